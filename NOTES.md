@@ -1,0 +1,50 @@
+# Notes
+
+## Open questions about the spec
+Each has the answer that the app gives today.
+
+- **Does a bare shelf count as an opening?** Yes. Every pack that was thought to be there has gone,
+  the one in use too, so a bare shelf with two spares is three packs to replace. If it didn't count,
+  the advice could never be to keep more.
+- **What is "the same view of the shelf"?** Two screens that have shown the same reports for that
+  supply. An order or a delivery in between doesn't make an opening a different one.
+- **Is a pack "not yet replaced" if nobody needs to buy its replacement?** No. When a shelf has more
+  than it should, after a large order or a cut in its spares, an extra pack replaces an opened one
+  at once. Otherwise, following advice to keep fewer would soon bring advice to keep more.
+- **Does "ever" include a freak week long ago?** Yes, as the spec says, so the advised number only
+  goes down when a mistake is undone. The buyer sees every wait, and may keep another number.
+
+## Rules that must always hold
+
+### Who may see and do what
+- A visitor, or someone who has joined and is waiting to be let in, sees nothing of the closet and
+  changes nothing in it.
+- Staff see each shelf and its latest report, make reports, and undo their own.
+- Only buyers and admins add or change supplies, order, receive, and undo what others did. Only they
+  see suppliers, buying notes, histories, advice and people's email addresses.
+- Buyers let in, invite and disable staff. Only admins give other roles.
+- Nobody can do anything in someone else's name.
+
+### The closet
+- When two people report the same opening from the same view of the shelf, only one replacement is
+  listed.
+- A report never takes a pack off the buyer's list.
+- Every pack that a shelf is short of is either on the list or on order.
+- Two buyers who see the same list don't both order it, or both receive the same delivery.
+- No more packs are received than are on order.
+- The advised number of spares equals the most packs ever opened and not yet replaced at one time.
+- A supply's history is never rewritten. Only its latest step can be undone, and only for a week.
+
+## Other rules that a user would notice
+- A supply keeps 1 to 99 spares, and its shelf is taken to be full when it's added.
+- An opening is believed even if the app knows of no spare there, and its replacement is listed.
+- A bare shelf takes no more reports until a delivery, whose first pack goes straight into use.
+- A report of a bare shelf is refused if a delivery has come since the reporter's screen was drawn.
+- Within ten minutes of an opening, the page asks the next reporter whether theirs is another pack.
+- The buyer may order more or fewer packs than are listed, up to 999 at a time, and may receive part
+  of an order. Canceled packs go back on the list.
+- Any pack that arrives replaces an opened one, if one is waiting.
+- Raising a supply's spares lists the new packs to buy. Those don't count as opened.
+- A supply is said to have too many spares only once it has had a delivery to judge by.
+- No two supplies in the closet have the same name, whatever their capitals.
+- A supply can be retired once nothing is on order. It keeps its history, and can be brought back.
