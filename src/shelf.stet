@@ -1,0 +1,136 @@
+// One supply's shelf, as it's worked out from what people report. Nobody counts it.
+
+pub type Spares = Int where 1 <= it <= 99, "Keep from 1 to 99 spares."
+pub type Packs = Int where 1 <= it <= 999, "Enter from 1 to 999 packs."
+
+// How many reports and deliveries a shelf has had. A report carries the view that was on its
+// reporter's screen, which tells a second report of one opening from a second opening.
+pub data View { reports: Int = 0, deliveries: Int = 0 }
+
+pub type Report = opened | found_bare
+
+pub type Event =
+  | reported(report: Report, seen: View)
+  | ordered(Packs)
+  | canceled(Packs)
+  | received(Packs)
+  | spares_set(Spares)
+
+pub type Refusal = already_reported | already_bare | out_of_date | not_on_order
+
+pub data Shelf {
+  spares: Spares,  // How many there should be behind the pack in use.
+  // How many packs it lacks. This is negative if it has extra ones.
+  short_by: Int = 0,
+  on_order: Int = 0,
+  // How many of the packs that it lacks were opened. The rest are spares that it's never had.
+  unreplaced: Int = 0,
+  is_bare: Bool = false,
+  view: View = View {},
+} where on_order >= 0 and 0 <= unreplaced <= max(0, short_by)
+
+pub fn Shelf.spares_left(self) -> Int { max(0, @spares - @short_by) }
+
+// How many packs are on the buyer's list.
+pub fn Shelf.to_order(self) -> Int {
+  // Every pack that's lacking is listed or on order, and no more than those are listed.
+  claim result >= 0 and result + @on_order >= @short_by
+  claim result == 0 or result + @on_order == @short_by
+
+  max(0, @short_by - @on_order)
+}
+
+// Returns why the event can't happen to this shelf, or none if it can.
+pub fn Shelf.refusal(self, event: Event) -> Refusal? {
+  match event {
+    :reported(_, _) if @is_bare => :already_bare
+    :reported(:opened, seen) if seen.reports < @view.reports => :already_reported
+    :reported(:opened, seen) if seen.reports > @view.reports => :out_of_date
+    :reported(:found_bare, seen) if seen.deliveries != @view.deliveries => :out_of_date
+    :canceled(packs) | :received(packs) if packs > @on_order => :not_on_order
+    else => none
+  }
+}
+
+// How many packs the event says have been opened. If the shelf is bare, that's all that were
+// thought to be there, including the one in use.
+pub fn Shelf.opened_by(self, event: Event) -> Int {
+  match event {
+    :reported(:opened, _) => 1
+    :reported(:found_bare, _) => max(0, @spares + 1 - @short_by)
+    else => 0
+  }
+}
+
+pub fn Shelf.after(self, event: Event) -> Shelf {
+  require @refusal(event) is none
+
+  match event {
+    :reported(report, _) => Shelf {
+      ..@with_fewer(@opened_by(event)),
+      is_bare: report is :found_bare,
+      view: View { ..@view, reports: @view.reports + 1 },
+    }
+    :ordered(packs) => Shelf { ..self, on_order: @on_order + packs }
+    :canceled(packs) => Shelf { ..self, on_order: @on_order - packs }
+    :received(packs) => Shelf {
+      ..@with_fewer(-packs),
+      on_order: @on_order - packs,
+      is_bare: false,
+      view: View { ..@view, deliveries: @view.deliveries + 1 },
+    }
+    :spares_set(spares) => {
+      short_by = @short_by + spares - @spares
+      Shelf { ..self, spares, short_by, unreplaced: still_lacking(@unreplaced, short_by) }
+    }
+  }
+}
+
+fn Shelf.with_fewer(self, packs: Int) -> Shelf {
+  short_by = @short_by + packs
+  Shelf { ..self, short_by, unreplaced: still_lacking(@unreplaced + packs, short_by) }
+}
+
+// An extra pack replaces an opened one at once, so only those that the shelf lacks are waiting.
+fn still_lacking(opened: Int, short_by: Int) -> Int { max(0, min(opened, short_by)) }
+
+// ## What users rely on
+
+// An opening from an up-to-date view is taken, and lists one pack unless an extra one covers it.
+pub proof fn an_opening_lists_one_pack(shelf: Shelf) {
+  require not shelf.is_bare
+
+  spec opening = Event.reported(:opened, shelf.view)
+  spec has_extra = shelf.on_order > shelf.short_by
+  claim shelf.refusal(opening) is none
+  claim shelf.after(opening).to_order() == shelf.to_order() + if has_extra { 0 } else { 1 }
+}
+
+// An opening's view is used up once it's taken, and no later event makes it good again.
+pub proof fn a_view_is_good_for_one_opening(shelf: Shelf, seen: View, event: Event) {
+  require shelf.refusal(event) is none
+
+  spec opening = Event.reported(:opened, seen)
+  spec is_used_up = seen.reports < shelf.view.reports
+  claim if is_used_up { shelf.refusal(opening) is not none }
+  claim if is_used_up or event == opening { seen.reports < shelf.after(event).view.reports }
+}
+
+// Reporting can't leave the office worse off, and what's listed or coming refills a bare shelf.
+pub proof fn a_report_does_no_harm(shelf: Shelf, report: Report, seen: View) {
+  require shelf.refusal(:reported(report, seen)) is none
+
+  spec next = shelf.after(:reported(report, seen))
+  claim next.to_order() >= shelf.to_order() and next.on_order == shelf.on_order
+  claim if report is :found_bare {
+    next.spares_left() == 0 and next.to_order() + next.on_order > shelf.spares
+  }
+}
+
+pub proof fn only_ordered_packs_are_received(shelf: Shelf, packs: Packs) {
+  claim (shelf.refusal(:received(packs)) is none) == (packs <= shelf.on_order)
+  claim if packs <= shelf.on_order {
+    shelf.after(:received(packs)).on_order == shelf.on_order - packs
+      and shelf.after(:received(packs)).to_order() == shelf.to_order()
+  }
+}
