@@ -1,9 +1,12 @@
-// What the server saves, and the rules that it follows. Rows are held in memory, and each change is
-// synced to a log on disk before the reply is sent.
+// What the server saves, and the rules that every change has to follow. Rows are held in memory,
+// and each change is synced to a log on disk before the reply is sent.
+import unicode
 import server/members
-import server/saved_state
+import server/private_rows { Private }
+import server/saved_state { Tx }
 import server/store
 import ./roles { Role }
+import ./shelf { Event, Shelf }
 
 // A form shows the message that follows each `where`.
 pub type UserName = Text
@@ -13,14 +16,42 @@ pub type SupplyName = Text
   where not it.is_blank() and it.char_count() <= 60, "Enter a name of up to 60 characters."
 
 pub type Label = Text where it.char_count() <= 60, "Keep this to 60 characters."
+pub type Note = Text where it.char_count() <= 300, "Keep the note to 300 characters."
 
 // `pack` says what one pack is, such as "Box of 12", and `place` is where it's kept.
-pub data Supply { name: SupplyName, pack: Label, place: Label }
+pub data Supply { name: SupplyName, pack: Label, place: Label, is_retired: Bool = false }
+
+pub data SupplyIndexes { name: store.Index<Text> }
+
+pub SupplyIndexes is store.Indexes<Text, Supply> {
+  fn add_keys(edit self, _id: Text, supply: Supply) {
+    if not supply.is_retired { @name.add_unique(unicode.name_key(supply.name)) }
+  }
+}
+
+// Where a supply is bought. The note may have a price or an account number, so it's private.
+pub data Source { supplier: Label, note: Note }
+
+// One thing that happened to a supply, and its shelf as that left it.
+pub data Step { at: Moment, user_id: Text, event: Event, shelf: Shelf }
+
+pub data StepIndexes { opening: store.Index<(Text, Int)> }
+
+pub StepIndexes is store.Indexes<(Text, Int), Step> {
+  // The store refuses a second opening from one view of a shelf, whatever `Shelf.refusal` says.
+  fn add_keys(edit self, key: (Text, Int), step: Step) {
+    if step.event is :reported(:opened, seen) { @opening.add_unique((key.0, seen.reports)) }
+  }
+}
 
 pub type State {
   // By user id. Show these to others, and not email addresses.
   pub names: store.Table<Text, UserName> = store.Table(),
-  pub supplies: store.Table<Text, Supply> = store.Table(),  // by id
+  pub supplies: store.Table<Text, Supply, store.InMemory, SupplyIndexes> = store.Table(),
+  pub sources: store.Table<Text, Private<Source>> = store.Table(),  // by supply id
+
+  // By the supply's id and the step's number. Step 0 sets up the shelf.
+  pub history: store.Table<(Text, Int), Step, store.InMemory, StepIndexes> = store.Table(),
 }
 
 pub State is store.Tables
@@ -37,6 +68,8 @@ pub const store_options: saved_state.Options = saved_state.Options {
   },
 }
 
+pub const time_to_undo = 24h * 7
+
 pub State is saved_state.Stored {
   keeps_members = true
   keeps_jobs = true
@@ -44,16 +77,56 @@ pub State is saved_state.Stored {
 
   // This runs after every change, whichever mutation, job or sign-up made it. If a rule is broken,
   // nothing is saved.
-  fn rules(before: State, after: State, edit tx: saved_state.Tx) {
-    State { names, supplies } = after
+  fn rules(before: State, after: State, edit tx: Tx) {
+    State { names, supplies, sources, history } = after
     is_buyer = tx.role >= Role.buyer.rank()
 
     only_own_name = names.all_changes(before.names, (member_id, _, _) => member_id == tx.user_id)
     tx.guard_rule("only a buyer can set someone else's name", only_own_name or is_buyer)
 
     same_supplies = supplies.all_changes(before.supplies, (_, _, _) => false)
+      and sources.all_changes(before.sources, (_, _, _) => false)
     kept_supplies =
       tx.keeps_rule("only a buyer can add or change a supply", is_buyer or same_supplies)
     proved require kept_supplies
+
+    only_own_reports = history.all_changes(before.history, (_, old_step, new_step) => {
+      step = new_step else old_step else return true
+      tx.role >= Role.staff.rank() and step.user_id == tx.user_id and step.event is :reported(_, _)
+    })
+
+    kept_roles =
+      tx.keeps_rule("staff can only make and undo their own reports", is_buyer or only_own_reports)
+    proved require kept_roles
+
+    is_signed = history.all_new_values(before.history, step => step.user_id, id => id == tx.user_id)
+    kept_names = tx.keeps_rule("nobody can act in someone else's name", is_signed)
+    proved require kept_names
+
+    steps_follow = history.all_changes(before.history, (key, _, new_step) => {
+      step = new_step else return true
+      if key.1 == 0 { return is_first_step(step) }
+      history.get((key.0, key.1 - 1)) is some(previous) and step.follows(previous)
+    })
+
+    kept_shelves = tx.keeps_rule("each shelf follows from the one before", steps_follow)
+    proved require kept_shelves
+
+    only_undone = history.all_changes(before.history, (key, old_step, new_step) => {
+      step = old_step else return true
+      is_latest = not before.history.has((key.0, key.1 + 1))
+      new_step is none and key.1 > 0 and is_latest and tx.now - step.at <= time_to_undo
+    })
+
+    kept_history = tx.keeps_rule("only the latest step can be undone, for a week", only_undone)
+    proved require kept_history
   }
+}
+
+fn is_first_step(step: Step) -> Bool {
+  step.event is :spares_set(spares) and step.shelf == Shelf { spares }
+}
+
+fn Step.follows(self, previous: Step) -> Bool {
+  previous.shelf.refusal(@event) is none and @shelf == previous.shelf.after(@event)
 }

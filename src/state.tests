@@ -3,16 +3,36 @@
 
 const paper = Supply { name: "Paper", pack: "Ream", place: "" }
 
+const opening = Event.reported(:opened, shelf.View {})
+
+// Bea has added paper, with two spares, and Ann has opened one.
 fn sample_state() -> State {
-  var sample = State {}
-  sample.supplies.insert("paper", paper)
-  sample
+  var db = State {}
+  db.supplies.insert("paper", paper)
+  db.history.insert(("paper", 0), step_by("bea", :spares_set(2), Shelf { spares: 2 }))
+  add_step(edit db, "ann", opening)
+  db
 }
 
-// Returns whether the rules let someone make this edit to the sample.
-fn is_allowed(user_id: Str, role: Role, make_edit: fn(edit State)) -> Bool {
+fn step_by(user_id: Str, event: Event, left: Shelf) -> Step {
+  Step { at: Moment.epoch(), user_id, event, shelf: left }
+}
+
+fn latest_shelf(db: State) -> Shelf {
+  (db.history.get(("paper", db.history.size() - 1)) else panic("the sample has steps")).shelf
+}
+
+fn add_step(edit db: State, user_id: Str, event: Event) {
+  db.history.put(
+    ("paper", db.history.size()),
+    step_by(user_id, event, latest_shelf(db).after(event)),
+  )
+}
+
+// Returns whether the rules let someone make this edit to the sample, some time `later`.
+fn is_allowed(user_id: Str, role: Role, later: Duration = 0s, make_edit: fn(edit State)) -> Bool {
   before = sample_state()
-  var after = copy before, tx = saved_state.fake_tx(user_id, Moment.epoch(), role.rank())
+  var after = copy before, tx = saved_state.fake_tx(user_id, Moment.epoch() + later, role.rank())
   make_edit(edit after)
   saved_state.run_rules(before, after, edit tx)
   tx.broken_rule is none
@@ -29,4 +49,52 @@ test "only a buyer can add or change a supply" {
   renamed = Supply { ..paper, name: "Card" }
   expect is_allowed("bo", role, db => db.supplies.put(each("paper", "card"), renamed))
     == (role is :buyer)
+  source = Private("buyers", Source { supplier: "Acme", note: "" })
+  expect is_allowed("bo", role, db => db.sources.put("paper", source)) == (role is :buyer)
+}
+
+test "staff can only make and undo their own reports" {
+  bare = Event.reported(:found_bare, shelf.View {})
+  expect is_allowed("bo", :staff, db => add_step(edit db, "bo", bare))
+  expect not is_allowed("bo", :waiting, db => add_step(edit db, "bo", bare))
+  expect not is_allowed("bo", :staff, db => add_step(edit db, "bo", :ordered(1)))
+  expect is_allowed("ann", :staff, db => db.history.remove(("paper", 1)))
+  expect not is_allowed("bo", :staff, db => db.history.remove(("paper", 1)))
+}
+
+test "nobody can act in someone else's name" {
+  expect is_allowed("bea", :buyer, db => add_step(edit db, "bea", :ordered(1)))
+  expect not is_allowed("bea", :buyer, db => add_step(edit db, "ann", :ordered(1)))
+}
+
+test "each shelf follows from the one before" {
+  now = latest_shelf(sample_state())
+  (number, step) = each(
+    (2, step_by("bea", :ordered(1), now.after(:ordered(2)))),
+    (2, step_by("bea", :received(1), Shelf { spares: 2 })),
+    (3, step_by("bea", :ordered(1), now.after(:ordered(1)))),
+  )
+  expect not is_allowed("bea", :buyer, db => db.history.put(("paper", number), step))
+  expect not is_allowed(
+    "bea",
+    :buyer,
+    db => db.history.put(("card", 0), step_by("bea", :spares_set(2), now)),
+  )
+}
+
+test "the store itself refuses a second opening from one view" {
+  db = sample_state()
+  again = step_by("bo", opening, latest_shelf(db))
+  expect db.history.has_conflict(("paper", 2), again)
+  expect not db.history.has_conflict(("card", 1), again)
+}
+
+test "only the latest step can be undone, for a week" {
+  expect is_allowed("bea", :buyer, later: 168h, db => db.history.remove(("paper", 1)))
+  expect not is_allowed("bea", :buyer, later: 168h + 1s, db => db.history.remove(("paper", 1)))
+  expect not is_allowed("bea", :buyer, db => db.history.remove(("paper", 0)))
+  expect not is_allowed("bea", :buyer, db => {
+    db.history.remove(("paper", 1))
+    add_step(edit db, "bea", :ordered(1))
+  })
 }
