@@ -2,8 +2,9 @@
 // test the user themselves. Having a `Staff` at all shows that the caller has been let in.
 import calls
 import server/backend { Staff }
+import server/private_rows { Private }
 import ./roles { Role }
-import ./state { State, Supply }
+import ./state { Source, State, Supply }
 
 pub fn check_buyer(staff: Staff) {
   claim succeeds == (staff.role >= Role.buyer.rank())
@@ -17,3 +18,26 @@ pub fn check_admin(staff: Staff) {
 
 // The supplies that are in the closet, by id.
 pub fn closet(db: State, _staff: Staff) -> Map<Text, Supply> { db.supplies.all().to_map() }
+
+pub fn all_supplies(db: State, staff: Staff) -> Map<Text, Supply> {
+  check_buyer(staff)
+  db.supplies.all().to_map()
+}
+
+pub fn supply_to_manage(db: State, staff: Staff, id: Str) -> Supply {
+  check_buyer(staff)
+  db.supplies.get(id) else fail calls.not_found("There's no such supply.")
+}
+
+// The buyers own their private rows together.
+const buyers = "buyers"
+
+pub fn for_buyers(take row: Source) -> Private<Source> { Private(buyers, row) }
+
+pub fn source(db: State, staff: Staff, id: Str) -> Source {
+  claim if succeeds { staff.role >= Role.buyer.rank() }
+
+  check_buyer(staff)
+  stored = db.sources.get(id) else panic("a supply is saved with its source")
+  stored.read(private_rows.read_as(buyers)) else panic("every source is the buyers'")
+}

@@ -3,7 +3,9 @@ import server/scenarios { anonymous }
 import server/two_worlds
 import ./account { joined, signed_in }
 import ./main { play }
+import ./office { paper_details }
 import ./people { invited }
+import ./supplies { Details }
 
 // Everyone who has been let in shares one closet, so this is about roles. It finds each export by
 // itself, and fails if a role can use one that isn't listed for it below.
@@ -23,6 +25,20 @@ test "only buyers can tell what someone's email address is" with scenarios {
       outsiders: [bo, anonymous()],
       () => admin.post_call(Server.people.invite("Ann", "ann@example.com", :staff)),
       () => admin.post_call(Server.people.invite("Ann", "amy@example.com", :staff)),
+    )
+  })
+}
+
+test "only buyers can tell where a supply is bought, or what its note says" with scenarios {
+  set_time_limit(5m)
+  two_worlds.run(play, worlds => {
+    (bea, bo) = (invited("bea", :buyer).0, invited("bo").0)
+    elsewhere = Details { ..paper_details, supplier: "Zenith", note: "Account 9902" }
+    _ = worlds.secretly_either(
+      owner: bea,
+      outsiders: [bo, anonymous()],
+      () => bea.post_call(Server.supplies.add(paper_details)),
+      () => bea.post_call(Server.supplies.add(elsewhere)),
     )
   })
 }

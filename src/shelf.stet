@@ -40,6 +40,19 @@ pub fn Shelf.to_order(self) -> Int {
   max(0, @short_by - @on_order)
 }
 
+// What the page is told about a shelf.
+pub data Stock { spares: Spares, spares_left: Int, to_order: Int, on_order: Int, is_bare: Bool }
+
+pub fn Shelf.stock(self) -> Stock {
+  Stock {
+    spares: @spares,
+    spares_left: @spares_left(),
+    to_order: @to_order(),
+    on_order: @on_order,
+    is_bare: @is_bare,
+  }
+}
+
 // Returns why the event can't happen to this shelf, or none if it can.
 pub fn Shelf.refusal(self, event: Event) -> Refusal? {
   match event {

@@ -8,6 +8,7 @@ import ./closet_screen
 import ./people_screen
 import ./reset_screens
 import ./sign_in { SignInForm }
+import ./supplies_screen
 
 const config = site.Config {}
 

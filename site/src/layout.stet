@@ -37,16 +37,19 @@ pub view Shell(children: view()) in Layout {
 }
 
 view BuyerNav() {
-  live section = router.segments().first() else ""
-
   <nav>
-    <a href="/" aria-current={if @section == "" { "page" }}>
-      <Icon name={icons.boxes}/>"Closet"
-    </a>
-    <a href="/people" aria-current={if @section == "people" { "page" }}>
-      <Icon name={icons.users}/>"People"
-    </a>
+    <NavLink section=""><Icon name={icons.boxes}/>"Closet"</NavLink>
+    <NavLink section="supplies"><Icon name={icons.tags}/>"Supplies"</NavLink>
+    <NavLink section="people"><Icon name={icons.users}/>"People"</NavLink>
   </nav>
+}
+
+view NavLink(section: Str, children: view()) {
+  live is_current = (router.segments().first() else "") == section
+
+  <a href="/{section}" aria-current={if @is_current { "page" }}>
+    children()
+  </a>
 }
 
 // Goes around what's shown to someone who isn't inside, such as the form for signing in.

@@ -1,0 +1,55 @@
+// Reading a supply's history, and adding to it.
+import calls
+import ./account
+import ./shelf { Event, Refusal, Shelf, Spares }
+import ./state { State, Step }
+
+// Returns the supply's latest step, and that step's number.
+pub fn latest(db: State, id: Str) -> (Step, Int) {
+  number = db.history.count_under(id) - 1
+  (db.history.get((id, number)) else panic("a supply's steps are numbered from 0"), number)
+}
+
+pub fn shelf_now(db: State, id: Str) -> Shelf { latest(db, id).0.shelf }
+
+pub fn latest_where(db: State, id: Str, is_wanted: fn(Event) -> Bool) -> Step? {
+  for row in db.history.all().under(id).reversed() {
+    step = row.value()
+    if is_wanted(step.event) { return step }
+  }
+
+  none
+}
+
+pub fn begin(edit db: State, id: Str, spares: Spares, user_id: Str, at: Moment) {
+  db.history.insert((id, 0), Step {
+    at,
+    user_id,
+    event: :spares_set(spares),
+    shelf: Shelf { spares },
+  })
+}
+
+// Adds a step, or tells the caller why the event can't have happened.
+pub fn record(edit db: State, id: Str, event: Event, user_id: Str, at: Moment) {
+  (previous, number) = latest(db, id)
+  if previous.shelf.refusal(event) is some(refusal) { fail calls.invalid(explain(db, id, refusal)) }
+  db.history.insert((id, number + 1), Step {
+    at,
+    user_id,
+    event,
+    shelf: previous.shelf.after(event),
+  })
+}
+
+fn explain(db: State, id: Str, refusal: Refusal) -> Text {
+  report = latest_where(db, id, event => event is :reported(_, _))
+  reporter = report.map(step => account.name_of(db, step.user_id)) else "Someone"
+  match refusal {
+    :already_reported => "{reporter} has already reported this, so it's only counted once. If you opened another pack, press again."
+    :already_bare =>
+      "{reporter} has already found this shelf bare, so all its packs are being replaced."
+    :out_of_date => "This shelf has changed since your screen showed it. Please look again."
+    :not_on_order => "That's more packs than are on order."
+  }
+}

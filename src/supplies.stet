@@ -1,0 +1,78 @@
+// The supplies that the closet keeps, as buyers set them up.
+import calls { Edit }
+import fields
+import unicode
+import server/backend { Staff, Tx }
+import ./access
+import ./history
+import ./shelf { Spares, Stock }
+import ./state { Label, Note, Source, State, Supply, SupplyName }
+
+pub data Details {
+  name: SupplyName,
+  pack: Label = "",
+  place: Label = "",
+  spares: Spares = 2,
+  supplier: Label = "",
+  note: Note = "",
+}
+
+pub data Listing { key id: Text, details: Details, stock: Stock }
+
+pub Listing is fields.Fields
+
+export query list(staff: Staff, db: State) -> List<Listing> {
+  access.all_supplies(db, staff).map((id, supply) => listing(db, staff, id, supply))
+}
+
+pub fn listing(db: State, staff: Staff, id: Str, supply: Supply) -> Listing {
+  Supply { name, pack, place, .. } = supply
+  Source { supplier, note } = access.source(db, staff, id)
+  stock = history.shelf_now(db, id).stock()
+  Listing {
+    id,
+    details: Details { name, pack, place, spares: stock.spares, supplier, note },
+    stock,
+  }
+}
+
+export mutation add(staff: Staff, edit db: State, edit tx: Tx, details: Details) -> Text {
+  access.check_buyer(staff)
+  id = tx.new_id()
+  save(edit db, id, details, is_retired: false)
+  history.begin(edit db, id, details.spares, tx.user_id, tx.now)
+  id
+}
+
+export mutation update(
+  staff: Staff,
+  edit db: State,
+  edit tx: Tx,
+  id: Text,
+  change: Edit<Details>,
+) -> Details {
+  supply = access.supply_to_manage(db, staff, id)
+  saved = listing(db, staff, id, supply).details
+  details = change.over(saved)
+  save(edit db, id, details, supply.is_retired)
+  if details.spares != saved.spares {
+    history.record(edit db, id, :spares_set(details.spares), tx.user_id, tx.now)
+  }
+
+  details
+}
+
+// Saves all but the number of spares, which belongs to the supply's history.
+pub fn save(edit db: State, id: Str, details: Details, is_retired: Bool) {
+  Details { name, pack, place, supplier, note, .. } = details
+  if not is_retired { check_name_is_free(db, id, name) }
+  db.supplies.put(id, Supply { name, pack, place, is_retired })
+  db.sources.put(id, access.for_buyers(Source { supplier, note }))
+}
+
+fn check_name_is_free(db: State, id: Str, name: Str) {
+  (other_id, other) = db.supplies.find(it => it.name, unicode.name_key(name)) else return
+  if other_id != id {
+    fail calls.invalid("The closet already has {other.name}.", field: "name")
+  }
+}
