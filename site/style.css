@@ -3,11 +3,21 @@
 /* Ballpoint blue, on the warm gray of cardboard. */
 @palette { color: #2450a8; gray: warm }
 
-:root { --radius: 0.625rem }
+:root {
+  --radius: 0.625rem;
+  --cardboard: light-dark(#cf9f62, #b3854c);
+  --tape: light-dark(#ebd0a6, #dab887);
+  --board: light-dark(#6f5b48, #85725f);
+  --primary-wash: color-mix(in oklab, var(--primary) 14%, var(--card));
+}
 
 .brand svg { color: var(--primary-text) }
 .me { color: inherit; text-decoration: none; flex-wrap: nowrap; --gap: 0.5rem }
 .short-form { max-width: 28rem }
+.search { flex: 0 1 18rem }
+.supply-form { width: 34rem }
+.field-pair { display: grid; grid-template-columns: repeat(auto-fit, minmax(12rem, 1fr)); gap: 1rem }
+.tiles { display: grid; grid-template-columns: repeat(auto-fill, minmax(min(100%, 19rem), 1fr)); gap: 1rem; margin: 0; padding: 0; list-style: none }
 
 .doorstep { max-width: 27rem; padding-top: 10vh }
 .doorstep .brand { display: flex; align-items: center; gap: 0.6rem; font-size: 1.6rem; font-weight: 700; color: inherit; text-decoration: none }

@@ -19,6 +19,10 @@ pub fn check_admin(staff: Staff) {
 // The supplies that are in the closet, by id.
 pub fn closet(db: State, _staff: Staff) -> Map<Text, Supply> { db.supplies.all().to_map() }
 
+pub fn check_in_closet(db: State, _staff: Staff, id: Str) {
+  if not db.supplies.has(id) { fail calls.not_found("That supply isn't in the closet.") }
+}
+
 pub fn all_supplies(db: State, staff: Staff) -> Map<Text, Supply> {
   check_buyer(staff)
   db.supplies.all().to_map()

@@ -1,13 +1,153 @@
-import test_tabs
-import server/scenarios { anonymous }
+import tasks
+import test_tabs { css }
+import server/scenarios { anonymous, becomes_true, kill, start, wait }
 import ./account { joined }
 import ./main { play }
+import ./office { Office, listed, report, set_up_office, tile_of }
 import ./people { invited }
+import ./supplies { Details }
 
-test "the closet starts empty, and only those who've been let in see it" with scenarios, test_tabs {
+with scenarios
+
+// ## Through the page
+
+test "the closet starts empty" with test_tabs {
   play(() => {
-    expect invited("ann").0.open_tab("/").is_visible("The closet is empty")
-    expect joined("mal").send(Server.closet.tiles()) fails e and e.kind is :forbidden
+    expect invited("ann").0.open_tab("/").is_visible("Your buyer hasn't added any supplies yet.")
+  })
+}
+
+test "supplies are grouped by place, and can be searched" with test_tabs {
+  play(() => {
+    Office { bea, ann, .. } = set_up_office()
+    for (name, place) in [("Tea", "Kitchen"), ("Tape", ""), ("Coffee", "Kitchen")] {
+      _ = bea.send(Server.supplies.add(Details { name, place }))
+    }
+
+    tab = ann.open_tab("/")
+    expect tab.texts(css(".place h2, .place h3"))
+      == ["Copy room", "Paper", "Kitchen", "Coffee", "Tea", "Elsewhere", "Tape"]
+    tab.type("Find a supply", "ape")
+    expect tab.texts(css("h3")) == ["Paper", "Tape"]
+    tab.type("Find a supply", "cake")
+    expect tab.is_visible("Nothing in the closet matches “cake”.")
+  })
+}
+
+test "an opening and then a bare shelf show on everyone's screen" with test_tabs {
+  play(() => {
+    here = set_up_office()
+    (ann, bo) = (here.ann.open_tab("/"), here.bo.open_tab("/"))
+    ann.click("Opened a spare: Paper")
+    expect ann.is_visible("Thanks. That's noted for Paper.")
+    wait(3s)
+    expect bo.texts(css(".tile .badge")) == ["2 spares left", "1 to order"]
+    expect (
+      bo.count(css(".pack.in-use")),
+      bo.count(css(".pack.spare")),
+      bo.count(css(".pack.listed")),
+    ) == (1, 2, 1)
+    expect bo.has_text(css(".last-report"), "ann opened one")
+
+    bo.click("Found none: Paper")
+    wait(3s)
+    expect ann.texts(css(".tile .badge")) == ["None left", "4 to order"]
+    expect ann.count(css(".pack")) == 4 and ann.count(css(".pack.listed")) == 4
+    expect not ann.is_visible("Opened a spare: Paper")
+  })
+}
+
+test "two people press for one opening from the same view, and one pack is listed" with test_tabs {
+  play(() => {
+    here = set_up_office()
+    (ann, bo) = (here.ann.open_tab("/"), here.bo.open_tab("/"))
+    bo.set_network(:late_request(2s))
+    bo.click("Opened a spare: Paper")
+    ann.click("Opened a spare: Paper")
+    expect becomes_true(10s, () => bo.has_text(css("body"), "ann has already reported this"))
+    expect listed(here.bea, here.paper) == 1
+  })
+}
+
+test "just after an opening, the next person is asked whether theirs is another" with test_tabs {
+  play(() => {
+    Office { ann, bo, paper, .. } = set_up_office()
+    report(ann, paper, :opened)
+    wait(9m)
+    tab = bo.open_tab("/")
+    tab.click("Opened a spare: Paper")
+    tab.click("It's the same one")
+    expect listed(bo, paper) == 1
+    tab.click("Opened a spare: Paper")
+    tab.click("It's another pack")
+    expect listed(bo, paper) == 2
+    wait(11m)
+    tab.click("Opened a spare: Paper")
+    expect listed(bo, paper) == 3
+  })
+}
+
+test "an opening is listed once, whatever the network does" with test_tabs {
+  play(() => {
+    Office { ann, paper, .. } = set_up_office()
+    tab = ann.open_tab("/")
+    tab.set_network(each(:lost_request(1), :lost_reply(1), :repeat(5s)))
+    tab.click("Opened a spare: Paper")
+    expect becomes_true(45s, () => tab.is_visible("Thanks. That's noted for Paper."))
+    wait(10s)
+    expect listed(ann, paper) == 1
+  })
+}
+
+// ## Without the page
+
+test "of three people who race to make one report, one is counted" {
+  play(() => {
+    simulate(only: [], () => {
+      Office { bea, ann, bo, paper } = set_up_office()
+      reporters = [copy bea, ann, bo]
+      for (kind, packs) in [(Report.opened, 1), (Report.found_bare, 4)] {
+        call = Server.closet.send_report(paper, kind, tile_of(bea, paper).view)
+        replies = tasks.map_index(reporters.size, i => reporters[i].post_call(call))
+        expect replies.count(reply => reply.status() == 200) == 1
+        expect listed(bea, paper) == packs
+      }
+    })
+  })
+}
+
+test "a view stays used up after a restart, and a made-up one is refused" {
+  play(() => {
+    Office { ann, bo, paper, .. } = set_up_office()
+    report(ann, paper, :opened)
+    kill()
+    start([])
+    expect bo.send(Server.closet.send_report(paper, :opened, View {})) fails e
+      and e.message.contains("ann has already")
+    expect bo.send(Server.closet.send_report(paper, :opened, View { reports: 9 })) fails e
+      and e.message.contains("look again")
+    expect listed(bo, paper) == 1
+  })
+}
+
+test "an opening is saved once, even if the server crashes or its disk fails" {
+  play(() => {
+    Office { ann, paper, .. } = set_up_office()
+    same_call = ann.with_header("idempotency-key", "first-opening")
+    opening = Server.closet.send_report(paper, :opened, View {})
+    _ = simulate(() => same_call.post_call(opening))
+    same_call.send(opening)
+    expect listed(ann, paper) == 1
+  })
+}
+
+test "someone who hasn't been let in can't look or report" {
+  play(() => {
+    opening = Server.closet.send_report(set_up_office().paper, :opened, View {})
+    stranger = joined("mal")
+    expect stranger.send(Server.closet.tiles()) fails e and e.kind is :forbidden
+    expect stranger.send(opening) fails e and e.kind is :forbidden
     expect anonymous().send(Server.closet.tiles()) fails e and e.kind is :signed_out
+    expect anonymous().send(opening) fails e and e.kind is :signed_out
   })
 }

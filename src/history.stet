@@ -1,7 +1,7 @@
 // Reading a supply's history, and adding to it.
 import calls
 import ./account
-import ./shelf { Event, Refusal, Shelf, Spares }
+import ./shelf { Event, Refusal, Report, Shelf, Spares }
 import ./state { State, Step }
 
 // Returns the supply's latest step, and that step's number.
@@ -12,10 +12,10 @@ pub fn latest(db: State, id: Str) -> (Step, Int) {
 
 pub fn shelf_now(db: State, id: Str) -> Shelf { latest(db, id).0.shelf }
 
-pub fn latest_where(db: State, id: Str, is_wanted: fn(Event) -> Bool) -> Step? {
+pub fn latest_report(db: State, id: Str) -> (Step, Report)? {
   for row in db.history.all().under(id).reversed() {
     step = row.value()
-    if is_wanted(step.event) { return step }
+    if step.event is :reported(report, _) { return (step, report) }
   }
 
   none
@@ -43,8 +43,8 @@ pub fn record(edit db: State, id: Str, event: Event, user_id: Str, at: Moment) {
 }
 
 fn explain(db: State, id: Str, refusal: Refusal) -> Text {
-  report = latest_where(db, id, event => event is :reported(_, _))
-  reporter = report.map(step => account.name_of(db, step.user_id)) else "Someone"
+  reporter =
+    latest_report(db, id).map(((step, _)) => account.name_of(db, step.user_id)) else "Someone"
   match refusal {
     :already_reported => "{reporter} has already reported this, so it's only counted once. If you opened another pack, press again."
     :already_bare =>

@@ -1,6 +1,8 @@
 // The people and supplies that most scenes begin with.
 import server/scenarios { TestClient }
+import ./closet { Tile }
 import ./people { invited }
+import ./shelf { Report }
 import ./supplies { Details }
 
 pub const paper_details = Details {
@@ -19,4 +21,19 @@ pub fn set_up_office() -> Office {
   bea = invited("bea", :buyer).0
   paper = bea.send(Server.supplies.add(paper_details))
   Office { bea, ann: invited("ann").0, bo: invited("bo").0, paper }
+}
+
+pub fn tile_of(person: TestClient, id: Str) -> Tile {
+  person.send(Server.closet.tiles()).first_where(tile => tile.id == id)
+    else panic("not in the closet")
+}
+
+// How many packs of the supply are on the buyer's list.
+pub fn listed(person: TestClient, id: Str) -> Int { tile_of(person, id).stock.to_order }
+
+// Makes a report from an up-to-date screen.
+pub fn report(person: TestClient, id: Str, kind: Report, times: Int = 1) {
+  for _ in 0..times {
+    person.send(Server.closet.send_report(id, kind, tile_of(person, id).view))
+  }
 }

@@ -1,13 +1,67 @@
 // The first screen, which has a tile for each supply.
-import ../../src/closet
+import icons { Icon }
+import locale
+import text_search
+import ../../src/account
+import ../../src/closet { Tile }
+import ./groups
 import ./layout { Shell }
+import ./supply_tile { SupplyTile }
 
-view ClosetScreen() at "/" in Shell {
+view ClosetScreen(edit search: Text = "") at "/" in Shell {
+  live me = await Server.account.me()
   live tiles = await Server.closet.tiles()
+  live places = groups.by_label(matching(@tiles, @search), tile => tile.place)
 
-  <h1>"The closet"</h1>
-  if @tiles.is_empty() { <p class="empty">"The closet is empty"</p> }
-  <ul class="list">
-    for tile in @tiles { <li>{tile.name}</li> }
-  </ul>
+  <header>
+    <hgroup>
+      <h1>"What did you open?"</h1>
+      <p>"No need to count. One press puts its replacement on the list."</p>
+    </hgroup>
+    <label class="input search">
+      <Icon name={icons.search}/>
+      <input
+        type="search"
+        aria-label="Find a supply"
+        placeholder="Find a supply"
+        value={edit @search}
+      />
+    </label>
+  </header>
+  if @tiles.is_empty() {
+    <EmptyCloset is_buyer={@me.is_buyer}/>
+  } else if @places.is_empty() {
+    <p class="empty">"Nothing in the closet matches “{@search}”."</p>
+  }
+  for place in @places {
+    <div class="stack place">
+      if not place.title.is_empty() {
+        <h2>{place.title}</h2>
+      } else if @places.size > 1 {
+        <h2>"Elsewhere"</h2>
+      }
+      <ul class="tiles">
+        for tile in place.items { <SupplyTile tile={tile}/> }
+      </ul>
+    </div>
+  }
+}
+
+fn matching(tiles: [Tile], search: Str) -> List<Tile> {
+  var found = tiles.filter(tile => text_search.contains("{tile.name} {tile.place}", search.trim()))
+  locale.sort_by(edit found, tile => tile.name)
+  found
+}
+
+view EmptyCloset(is_buyer: Bool) {
+  <div class="empty">
+    <Icon name={icons.boxes}/>
+    <h2>"The closet is empty"</h2>
+    if is_buyer {
+      <p>"Add what your office uses, and say how many spares you keep of each."</p>
+      <a class="button primary" href="/supplies">"Set up supplies"</a>
+    } else {
+      <p>"Your buyer hasn't added any supplies yet."</p>
+    }
+  </div>
 }

@@ -19,3 +19,20 @@ pub view StockBadges(stock: Stock) {
     }
   </span>
 }
+
+// The badges say all this in words, so screen readers skip it.
+pub view ShelfPicture(stock: Stock) {
+  <div class="shelf" aria-hidden="true">
+    if not stock.is_bare { <PackRun kind="in-use" count={1}/> }
+    <PackRun kind="spare" count={stock.spares_left}/>
+    <PackRun kind="coming" count={stock.on_order}/>
+    <PackRun kind="listed" count={stock.to_order}/>
+  </div>
+}
+
+const longest_run = 8
+
+view PackRun(kind: Literal, count: Int) {
+  for _ in 0..min(count, longest_run) { <span class="pack {kind}"></span> }
+  if count > longest_run { <small>"+{count - longest_run}"</small> }
+}

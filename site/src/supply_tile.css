@@ -1,0 +1,13 @@
+.tile { display: flex; flex-direction: column; gap: 0.75rem; padding: 1rem 1rem 0.75rem }
+.tile.bare { border-color: var(--destructive) }
+
+hgroup { flex-grow: 1; margin-bottom: -0.5rem; overflow-wrap: anywhere }
+h3 { font-size: 1.1rem }
+
+.report-buttons { display: flex; flex-wrap: wrap; gap: 0.5rem }
+.report-buttons button { flex: 1 0 auto; min-height: 2.75rem }
+.opened { border-color: transparent; background: var(--primary-wash); color: var(--primary-text); font-weight: 600 }
+.opened:hover { border-color: var(--primary-text) }
+
+.bare-note { display: grid; align-items: center; min-height: 2.75rem }
+.last-report { display: flex; justify-content: space-between; gap: 0.5rem; font-size: 0.8125rem; color: var(--muted-foreground) }

@@ -1,0 +1,75 @@
+// One supply in the closet, with its two buttons.
+import icons { Icon }
+import widgets/dialog
+import widgets/relative_time { RelativeTime }
+import widgets/toasts
+import ../../src/closet { LastReport, Tile }
+import ../../src/shelf { Report }
+import ./stock_views { ShelfPicture, StockBadges }
+
+// Screens follow each other's reports, so the second of two people who saw one opening may have a
+// fresh view by the time they press. For this long after an opening, the page asks first.
+const time_to_ask = 10m
+
+pub view SupplyTile(tile: Tile) {
+  <li class="card tile" class.bare={tile.stock.is_bare}>
+    <hgroup>
+      <h3>{tile.name}</h3>
+      <p>{tile.pack}</p>
+    </hgroup>
+    <ShelfPicture stock={tile.stock}/>
+    <StockBadges stock={tile.stock}/>
+    if tile.stock.is_bare {
+      <p class="bare-note">"Already reported. Every pack is being replaced."</p>
+    } else {
+      <div class="report-buttons">
+        <button
+          class="opened"
+          aria-label="Opened a spare: {tile.name}"
+          on.click={await send(tile, :opened)}
+        >
+          <Icon name={icons.package_open}/>"Opened a spare"
+        </button>
+        <button aria-label="Found none: {tile.name}" on.click={await send(tile, :found_bare)}>
+          "Found none"
+        </button>
+      </div>
+    }
+    <div class="last-report">
+      if tile.last_report is some(last) {
+        <p>"{describe(last)} " <RelativeTime at={last.at} is_past={true}/></p>
+      } else {
+        <p>"Nothing reported yet"</p>
+      }
+    </div>
+  </li>
+}
+
+fn describe(last: LastReport) -> Text {
+  who = if last.is_mine { "You" } else { last.reporter }
+  match last.report {
+    :opened => "{who} opened one"
+    :found_bare => "{who} found none"
+  }
+}
+
+fn send(take tile: Tile, report: Report) {
+  if report is :opened and not await is_another_pack(tile) { return }
+  await Server.closet.send_report(tile.id, report, tile.view) catch refusal {
+    if refusal.kind is not :invalid { fail refusal }
+    return toasts.show(refusal.message, kind: :warning, duration: 15s)
+  }
+
+  toasts.show("Thanks. That's noted for {tile.name}.", kind: :success)
+}
+
+fn is_another_pack(tile: Tile) -> Bool {
+  last = tile.last_report else return true
+  if last.report is not :opened or Clock.now() - last.at > time_to_ask { return true }
+  await dialog.confirm(
+    "Is this another pack of {tile.name}?",
+    detail: "{describe(last)} in the last few minutes, and that's been counted.",
+    accept: "It's another pack",
+    decline: "It's the same one",
+  )
+}
