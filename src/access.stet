@@ -4,7 +4,7 @@ import calls
 import server/backend { Staff }
 import server/private_rows { Private }
 import ./roles { Role }
-import ./state { Source, State, Supply }
+import ./state { Source, State, Step, Supply, time_to_undo }
 
 pub fn check_buyer(staff: Staff) {
   claim succeeds == (staff.role >= Role.buyer.rank())
@@ -31,6 +31,19 @@ pub fn all_supplies(db: State, staff: Staff) -> Map<Text, Supply> {
 pub fn supply_to_manage(db: State, staff: Staff, id: Str) -> Supply {
   check_buyer(staff)
   db.supplies.get(id) else fail calls.not_found("There's no such supply.")
+}
+
+// Returns why they may not undo a supply's latest step, or none if they may. Queries ask this too,
+// so the page offers only what the server would allow.
+pub fn undo_refusal(staff: Staff, step: Step, number: Int, now: Moment) -> Str? {
+  is_own_report = step.user_id == staff.id and step.event is :reported(_, _)
+  if staff.role < Role.buyer.rank() and not is_own_report {
+    return "You can only undo your own reports."
+  }
+
+  if number <= 0 { return "Adding a supply can't be undone." }
+  if now - step.at > time_to_undo { return "That was over a week ago, so it can't be undone." }
+  none
 }
 
 // The buyers own their private rows together.

@@ -47,7 +47,7 @@ test "only buyers can tell where a supply is bought, or what its note says" with
 const not_for_newcomers =
   "/_calls/* except /_calls/account/* /_calls/reset/* /_calls/session /_calls/sign_out"
 
-const not_for_staff = "{not_for_newcomers} /_calls/closet/*"
+const not_for_staff = "{not_for_newcomers} /_calls/closet/* /_calls/undo/*"
 const not_for_buyers = """
   /_calls/people/* except /_calls/people/list /_calls/people/invite /_calls/people/withdraw
   /_calls/people/set_disabled

@@ -1,10 +1,11 @@
 // The closet as staff see it, and the two things that they report.
-import server/backend { Staff, Tx }
+import server/backend { Now, Staff, Tx }
 import ./access
 import ./account
 import ./history
 import ./shelf { Report, Stock, View }
 import ./state { State, Supply }
+import ./undo { Undoable }
 
 pub data LastReport { report: Report, reporter: Text, is_mine: Bool, at: Moment }
 
@@ -16,15 +17,17 @@ pub data Tile {
   stock: Stock,
   view: View,
   last_report: LastReport?,
+  undoable: Undoable?,  // That report, if they may undo it.
 }
 
-export query tiles(staff: Staff, db: State) -> List<Tile> {
-  access.closet(db, staff).map((id, supply) => tile(db, staff, id, supply))
+export query tiles(staff: Staff, db: State, now: Now) -> List<Tile> {
+  access.closet(db, staff).map((id, supply) => tile(db, staff, id, supply, now))
 }
 
-fn tile(db: State, staff: Staff, id: Str, supply: Supply) -> Tile {
+fn tile(db: State, staff: Staff, id: Str, supply: Supply, now: Moment) -> Tile {
   Supply { name, pack, place, .. } = supply
   current = history.shelf_now(db, id)
+  offer = undo.offer(db, staff, id, now)
   Tile {
     id,
     name,
@@ -33,6 +36,7 @@ fn tile(db: State, staff: Staff, id: Str, supply: Supply) -> Tile {
     stock: current.stock(),
     view: current.view,
     last_report: last_report(db, staff, id),
+    undoable: if offer?.event is some(:reported(_, _)) { offer } else { none },
   }
 }
 

@@ -1,10 +1,12 @@
 // One supply in the closet, with its two buttons.
+import calls { Seen }
 import icons { Icon }
 import widgets/dialog
 import widgets/relative_time { RelativeTime }
 import widgets/toasts
 import ../../src/closet { LastReport, Tile }
 import ../../src/shelf { Report }
+import ../../src/undo
 import ./stock_views { ShelfPicture, StockBadges }
 
 // Screens follow each other's reports, so the second of two people who saw one opening may have a
@@ -40,6 +42,15 @@ pub view SupplyTile(tile: Tile) {
         <p>"{describe(last)} " <RelativeTime at={last.at} is_past={true}/></p>
       } else {
         <p>"Nothing reported yet"</p>
+      }
+      if tile.undoable is some(step) {
+        <button
+          class="link"
+          aria-label="Undo the report for {tile.name}"
+          on.click={await Server.undo.take_back(Seen.of(step))}
+        >
+          "Undo"
+        </button>
       }
     </div>
   </li>

@@ -1,0 +1,36 @@
+// Taking back a supply's latest step, for a button that was pressed by mistake.
+import calls { Seen }
+import server/backend { Staff, Tx }
+import ./access
+import ./history
+import ./shelf { Event }
+import ./state { State, Step }
+
+// An undone step's number is used again, so the number alone wouldn't say which step is meant.
+pub data Undoable { supply_id: Text, number: Int, at: Moment, event: Event }
+
+fn Undoable.new(supply_id: Str, number: Int, step: Step) -> Undoable {
+  Undoable { supply_id, number, at: step.at, event: step.event }
+}
+
+// Returns the supply's latest step, if this person may undo it.
+pub fn offer(db: State, staff: Staff, id: Str, now: Moment) -> Undoable? {
+  (step, number) = history.latest(db, id)
+  if access.undo_refusal(staff, step, number, now) is not none { return none }
+  Undoable(id, number, step)
+}
+
+export mutation take_back(staff: Staff, edit db: State, edit tx: Tx, seen: Seen<Undoable>) {
+  id = seen.value.supply_id
+  access.check_in_closet(db, staff, id)
+  (step, number) = history.latest(db, id)
+  seen.check_unchanged(
+    Undoable(id, number, step),
+    message: "That can't be undone, because more has happened since.",
+  )
+  if access.undo_refusal(staff, step, number, tx.now) is some(reason) {
+    fail calls.forbidden(reason)
+  }
+
+  db.history.remove((id, number))
+}

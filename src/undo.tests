@@ -1,0 +1,57 @@
+import test_tabs { css }
+import server/scenarios { TestClient, wait }
+import ./main { play }
+import ./office { Office, listed, report, set_up_office, tile_of }
+
+with scenarios
+
+fn offered(person: TestClient, id: Str) -> Seen<Undoable> {
+  Seen.of(tile_of(person, id).undoable else panic("nothing to undo"))
+}
+
+test "undoing a report puts the shelf back as it was" with test_tabs {
+  play(() => {
+    Office { ann, bo, paper, .. } = set_up_office()
+    report(bo, paper, :opened)
+    tab = ann.open_tab("/")
+    tab.click("Found none: Paper")
+    tab.click("Undo the report for Paper")
+    expect tab.texts(css(".tile .badge")) == ["2 spares left", "1 to order"]
+    expect tab.has_text(css(".last-report"), "bo opened one")
+    expect not tab.is_visible("Undo the report for Paper")
+  })
+}
+
+test "a buyer can undo someone else's report, and staff can't" {
+  play(() => {
+    Office { bea, ann, bo, paper } = set_up_office()
+    report(ann, paper, :opened)
+    expect bo.send(Server.undo.take_back(offered(ann, paper))) fails e and e.kind is :forbidden
+    bea.send(Server.undo.take_back(offered(bea, paper)))
+    expect listed(bea, paper) == 0
+  })
+}
+
+test "a late undo doesn't take back a newer report" {
+  play(() => {
+    Office { bea, ann, bo, paper } = set_up_office()
+    report(ann, paper, :opened)
+    undoing = Server.undo.take_back(offered(bea, paper))
+    if each(false, true) { ann.send(undoing) }
+    wait(1s)
+    report(bo, paper, :opened)
+    expect bea.send(undoing) fails e and e.message.contains("more has happened since")
+  })
+}
+
+test "a report can't be undone after a week" {
+  play(() => {
+    Office { ann, paper, .. } = set_up_office()
+    report(ann, paper, :opened)
+    wait(167h)
+    undoing = Server.undo.take_back(offered(ann, paper))
+    wait(2h)
+    expect tile_of(ann, paper).undoable is none
+    expect ann.send(undoing) fails e and e.message.contains("over a week ago")
+  })
+}
