@@ -3,7 +3,9 @@
 import calls
 import server/backend { Staff }
 import server/private_rows { Private }
+import ./history
 import ./roles { Role }
+import ./shelf { Shelf }
 import ./state { Source, State, Step, Supply, time_to_undo }
 
 pub fn check_buyer(staff: Staff) {
@@ -21,6 +23,17 @@ pub fn closet(db: State, _staff: Staff) -> Map<Text, Supply> { db.supplies.all()
 
 pub fn check_in_closet(db: State, _staff: Staff, id: Str) {
   if not db.supplies.has(id) { fail calls.not_found("That supply isn't in the closet.") }
+}
+
+pub fn supplies_to_buy(db: State, staff: Staff) -> Map<Text, Supply> {
+  check_buyer(staff)
+  closet(db, staff)
+}
+
+pub fn shelf_to_buy_for(db: State, staff: Staff, id: Str) -> Shelf {
+  check_buyer(staff)
+  check_in_closet(db, staff, id)
+  history.shelf_now(db, id)
 }
 
 pub fn all_supplies(db: State, staff: Staff) -> Map<Text, Supply> {

@@ -1,6 +1,8 @@
 // The people and supplies that most scenes begin with.
+import calls { Seen }
 import server/scenarios { TestClient }
 import ./closet { Tile }
+import ./orders { Batch, Line }
 import ./people { invited }
 import ./shelf { Report }
 import ./supplies { Details }
@@ -36,4 +38,25 @@ pub fn report(person: TestClient, id: Str, kind: Report, times: Int = 1) {
   for _ in 0..times {
     person.send(Server.closet.send_report(id, kind, tile_of(person, id).view))
   }
+}
+
+// The supply's listed packs, and those on order, as the buyer's screen would show them now.
+pub fn needed(buyer: TestClient, id: Str) -> Seen<Batch> {
+  batch_in(buyer.send(Server.orders.board()).to_order, id)
+}
+
+pub fn coming(buyer: TestClient, id: Str) -> Seen<Batch> {
+  batch_in(buyer.send(Server.orders.board()).on_the_way, id)
+}
+
+fn batch_in(lines: [Line], id: Str) -> Seen<Batch> {
+  Seen.of((lines.first_where(line => line.supply.id == id) else panic("it has no line")).batch)
+}
+
+pub fn order_packs(buyer: TestClient, id: Str, packs: Int) {
+  _ = buyer.send(Server.orders.order(needed(buyer, id), packs))
+}
+
+pub fn receive_packs(buyer: TestClient, id: Str, packs: Int) {
+  _ = buyer.send(Server.orders.receive(coming(buyer, id), packs))
 }

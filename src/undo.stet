@@ -9,7 +9,8 @@ import ./state { State, Step }
 // An undone step's number is used again, so the number alone wouldn't say which step is meant.
 pub data Undoable { supply_id: Text, number: Int, at: Moment, event: Event }
 
-fn Undoable.new(supply_id: Str, number: Int, step: Step) -> Undoable {
+pub fn latest(db: State, supply_id: Str) -> Undoable {
+  (step, number) = history.latest(db, supply_id)
   Undoable { supply_id, number, at: step.at, event: step.event }
 }
 
@@ -17,7 +18,7 @@ fn Undoable.new(supply_id: Str, number: Int, step: Step) -> Undoable {
 pub fn offer(db: State, staff: Staff, id: Str, now: Moment) -> Undoable? {
   (step, number) = history.latest(db, id)
   if access.undo_refusal(staff, step, number, now) is not none { return none }
-  Undoable(id, number, step)
+  latest(db, id)
 }
 
 export mutation take_back(staff: Staff, edit db: State, edit tx: Tx, seen: Seen<Undoable>) {
@@ -25,7 +26,7 @@ export mutation take_back(staff: Staff, edit db: State, edit tx: Tx, seen: Seen<
   access.check_in_closet(db, staff, id)
   (step, number) = history.latest(db, id)
   seen.check_unchanged(
-    Undoable(id, number, step),
+    latest(db, id),
     message: "That can't be undone, because more has happened since.",
   )
   if access.undo_refusal(staff, step, number, tx.now) is some(reason) {
