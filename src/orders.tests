@@ -1,4 +1,5 @@
 import tasks
+import test_tabs { BrowserTab, css }
 import server/scenarios { wait }
 import ./main { play }
 import ./office {
@@ -8,6 +9,94 @@ import ./people { invited }
 import ./supplies { Details }
 
 with scenarios
+
+// ## Through the page
+
+// The suppliers and rows that are to order, and the rows that are on the way.
+fn columns(tab: BrowserTab) -> (Text, Text) {
+  to_order = tab.texts(css(".to-order h3, .to-order .quantity, .to-order .name"))
+  (to_order.join(" "), tab.texts(css(".on-the-way .quantity, .on-the-way .name")).join(" "))
+}
+
+test "a supplier's list is copied and ordered at once, and that can be undone" with test_tabs {
+  play(() => {
+    Office { bea, ann, paper, .. } = set_up_office()
+    report(ann, paper, :opened, times: 2)
+    report(ann, bea.send(Server.supplies.add(Details { name: "Tea" })), :opened)
+    report(
+      ann,
+      bea.send(Server.supplies.add(Details { name: "Tape", supplier: "Acme" })),
+      :found_bare,
+    )
+    tab = bea.open_tab("/orders")
+    expect columns(tab) == ("Acme 3 × Tape 2 × Paper Any supplier 1 × Tea", "")
+    expect tab.texts(css("li .badge")) == ["None left", "1 spare left", "1 spare left"]
+    tab.click("Copy list: Acme")
+    expect tab.copied() == "3 × Tape\n2 × Paper (Ream)"
+
+    tab.click("Ordered all: Acme")
+    expect columns(tab) == ("Any supplier 1 × Tea", "3 × Tape 2 × Paper")
+    expect tab.is_visible("1 pack to order, and 5 on the way.")
+    tab.click("Undo")
+    expect tab.is_visible("6 packs to order, and 0 on the way.")
+  })
+}
+
+test "a pack that's opened after an order is still listed when that arrives" with test_tabs {
+  play(() => {
+    Office { bea, ann, paper, .. } = set_up_office()
+    report(ann, paper, :opened, times: 2)
+    tab = bea.open_tab("/orders")
+    tab.click("Ordered: Paper")
+    report(ann, paper, :opened)
+    wait(2s)
+    expect columns(tab) == ("Acme 1 × Paper", "2 × Paper")
+    tab.click("Received: Paper")
+    expect columns(tab) == ("Acme 1 × Paper", "")
+  })
+}
+
+test "a buyer is stopped once if the list grew while they were at the shop" with test_tabs {
+  play(() => {
+    Office { bea, ann, paper, .. } = set_up_office()
+    report(ann, paper, :opened)
+    tab = bea.open_tab("/orders")
+    report(ann, paper, :opened)
+    wait(2s)
+    tab.click("Ordered: Paper")
+    expect tab.has_text(css("body"), "has changed since") and listed(bea, paper) == 2
+    tab.click("Ordered: Paper")
+    expect columns(tab) == ("", "2 × Paper")
+  })
+}
+
+test "part of a larger order arrives, and the rest is canceled" with test_tabs {
+  play(() => {
+    Office { bea, ann, paper, .. } = set_up_office()
+    report(ann, paper, :opened, times: 3)
+    tab = bea.open_tab("/orders")
+    tab.click("Other ways to order Paper")
+    tab.click("Ordered another number…")
+    tab.type("Packs", "5")
+    tab.click("Save")
+    expect columns(tab) == ("", "5 × Paper")
+
+    tab.click("Problems with the order of Paper")
+    tab.click("Only some arrived…")
+    tab.type("Packs", "6")
+    tab.click("Save")
+    expect tab.is_visible("That's more packs than are on order.")
+    tab.type("Packs", "1")
+    tab.click("Save")
+    expect columns(tab) == ("", "4 × Paper")
+
+    tab.click("Problems with the order of Paper")
+    tab.click("The order was canceled")
+    expect columns(tab) == ("Acme 2 × Paper", "")
+  })
+}
+
+// ## Without the page
 
 test "two buyers who race to order, and then to receive, do each once" {
   play(() => {

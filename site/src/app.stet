@@ -5,6 +5,7 @@ import ../../src/account
 import ./layout { Doorstep, Layout }
 import ./account_screen
 import ./closet_screen
+import ./orders_screen
 import ./people_screen
 import ./reset_screens
 import ./sign_in { SignInForm }

@@ -43,6 +43,7 @@ pub view Shell(children: view()) in Layout {
 view BuyerNav() {
   <nav>
     <NavLink section=""><Icon name={icons.boxes}/>"Closet"</NavLink>
+    <NavLink section="orders"><Icon name={icons.clipboard_list}/>"Orders"</NavLink>
     <NavLink section="supplies"><Icon name={icons.tags}/>"Supplies"</NavLink>
     <NavLink section="people"><Icon name={icons.users}/>"People"</NavLink>
   </nav>
