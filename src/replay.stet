@@ -1,0 +1,44 @@
+// Replays a supply's history, to see how many spares would have seen it through every wait.
+import ./state { Step }
+
+// A time in which opened packs were waiting to be replaced. It ends when any of them are, and the
+// rest begin the next one. `packs` is how many were waiting by its end.
+pub data Wait { began: Moment, ended: Moment? = none, packs: Int = 0, ran_bare: Bool = false }
+
+// `waits` has the oldest first.
+pub data Replay { waits: List<Wait>, advised: Int }
+
+pub fn run(steps: [Step]) -> Replay {
+  // The advised number of spares equals the most packs ever opened and not yet replaced at one
+  // time.
+  claim every step in steps { step.shelf.unreplaced <= result.advised }
+  claim result.advised == 0 or any step in steps { step.shelf.unreplaced == result.advised }
+
+  var waits = List<Wait>(), advised = 0
+  var current: Wait? = none
+  for step in steps {
+    packs = step.shelf.unreplaced
+    advised = max(advised, packs)
+    if current is some(wait) and packs < wait.packs {
+      waits.push(Wait { ..wait, ended: step.at })
+      current = none
+    }
+
+    if packs > 0 {
+      so_far = current else Wait { began: step.at }
+      current = Wait { ..so_far, packs, ran_bare: step.shelf.is_bare }
+    }
+  }
+
+  if current is some(wait) { waits.push(wait) }
+  Replay { waits, advised }
+}
+
+pub type Verdict = too_few | too_many | just_right | too_early
+
+// Until a delivery has come, a low count only means that the supply is new.
+pub fn verdict(spares: Int, advised: Int, deliveries: Int) -> Verdict {
+  if advised > spares { return :too_few }
+  if deliveries == 0 { return :too_early }
+  if advised < spares { :too_many } else { :just_right }
+}

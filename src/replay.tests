@@ -1,0 +1,86 @@
+import ./shelf { Event, Shelf }
+
+type Few = Int where 1 <= it <= 4
+type Move = open | find_bare | order(Few) | cancel(Few) | receive(Few) | keep(Few)
+
+fn day(number: Int) -> Moment { Moment.epoch() + 24h * number }
+
+// Makes one move each day, and skips any that the shelf refuses.
+fn history_of(spares: Few, moves: [Move]) -> List<Step> {
+  var current = Shelf { spares }, steps = List<Step>()
+  for number, move in moves {
+    event: Event = match move {
+      :open => :reported(:opened, current.view)
+      :find_bare => :reported(:found_bare, current.view)
+      :order(packs) => :ordered(packs)
+      :cancel(packs) => :canceled(packs)
+      :receive(packs) => :received(packs)
+      :keep(count) => :spares_set(count)
+    }
+
+    if current.refusal(event) is not none { continue }
+    current = current.after(event)
+    steps.push(Step { at: day(number), user_id: "ann", event, shelf: current })
+  }
+
+  steps
+}
+
+test "packs that a delivery doesn't replace are carried into the next wait" {
+  moves: List<Move> = [
+    :open, :order(1), :open, :receive(1), :find_bare, :order(3), :receive(3), :open,
+  ]
+  replayed = run(history_of(2, moves))
+  expect replayed.advised == 3
+  expect replayed.waits == [
+    Wait { began: day(0), ended: day(3), packs: 2 },
+    Wait { began: day(3), ended: day(6), packs: 3, ran_bare: true },
+    Wait { began: day(7), packs: 1 },
+  ]
+}
+
+test "using up the spares that were cut doesn't bring advice to keep more" {
+  expect run(history_of(4, [
+    :open, :order(1), :receive(1), :keep(1), :open, :open, :open, :open,
+  ])).advised == 1
+}
+
+expect run([]) == Replay { waits: [], advised: 0 }
+expect verdict(2, 3, 0) is :too_few and verdict(2, 1, 0) is :too_early
+expect verdict(2, 1, 1) is :too_many and verdict(2, 2, 1) is :just_right
+
+// ## Against a closet that's run with a card for each pack
+
+type Place = on_shelf | on_list | on_order
+type Chore = open | find_bare | order_one | receive_one
+
+table card_move(chore: Chore) -> (Place, Place, Move) {
+  :open        => (:on_shelf, :on_list, :open)
+  :find_bare   => (:on_shelf, :on_list, :find_bare)
+  :order_one   => (:on_list, :on_order, :order(1))
+  :receive_one => (:on_order, :on_shelf, :receive(1))
+}
+
+test "the advice is the most cards that were ever off the shelf" (
+  spares: Few,
+  chores: List<Chore>,
+) {
+  var cards = List.filled(spares + 1, Place.on_shelf), moves = List<Move>(), most = 0
+  for chore in chores {
+    (source, target, move) = card_move(chore)
+    ready = cards.count(card => card == source)
+    if ready == 0 or (chore is :open and ready == 1) { continue }
+    moved = if chore is :find_bare { ready } else { 1 }
+    for _ in 0..moved {
+      cards[cards.find(source) else panic("they were counted")] = target
+    }
+
+    moves.push(move)
+    most = max(most, cards.count(card => card != :on_shelf))
+  }
+
+  steps = history_of(spares, moves)
+  expect run(steps).advised == most
+  expect (run(steps).waits.map(wait => wait.packs).max() else 0) == most
+  expect (steps.last()?.shelf.to_order() else 0) == cards.count(card => card == :on_list)
+}
