@@ -15,6 +15,9 @@
 .me { color: inherit; text-decoration: none; flex-wrap: nowrap; --gap: 0.5rem }
 .short-form { max-width: 28rem }
 .orders { --column-width: 24rem; align-items: start }
+.finding { padding: 1rem; overflow-wrap: anywhere }
+.advice { flex-wrap: nowrap }
+.advice button { flex: none }
 .search { flex: 0 1 18rem }
 .supply-form { width: 34rem }
 .field-pair { display: grid; grid-template-columns: repeat(auto-fit, minmax(12rem, 1fr)); gap: 1rem }

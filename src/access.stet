@@ -46,6 +46,12 @@ pub fn supply_to_manage(db: State, staff: Staff, id: Str) -> Supply {
   db.supplies.get(id) else fail calls.not_found("There's no such supply.")
 }
 
+// A supply's whole history, oldest first.
+pub fn steps(db: State, staff: Staff, id: Str) -> List<Step> {
+  check_buyer(staff)
+  db.history.all().under(id).values()
+}
+
 // Returns why they may not undo a supply's latest step, or none if they may. Queries ask this too,
 // so the page offers only what the server would allow.
 pub fn undo_refusal(staff: Staff, step: Step, number: Int, now: Moment) -> Str? {

@@ -60,3 +60,10 @@ pub fn order_packs(buyer: TestClient, id: Str, packs: Int) {
 pub fn receive_packs(buyer: TestClient, id: Str, packs: Int) {
   _ = buyer.send(Server.orders.receive(coming(buyer, id), packs))
 }
+
+// Orders all that's listed for the supply, and receives it.
+pub fn replace_all(buyer: TestClient, id: Str) {
+  packs = listed(buyer, id)
+  order_packs(buyer, id, packs)
+  receive_packs(buyer, id, packs)
+}

@@ -3,6 +3,7 @@ import server/backend
 import server/http
 import ./account
 import ./account_mail
+import ./advice
 import ./closet
 import ./orders
 import ./people
@@ -21,6 +22,7 @@ pub fn config() -> http.Config {
 // A file's add_routes serves its queries and mutations.
 pub fn add(edit router: backend.Router) {
   account.add_routes(edit router)
+  advice.add_routes(edit router)
   closet.add_routes(edit router)
   orders.add_routes(edit router)
   people.add_routes(edit router)

@@ -151,12 +151,15 @@ pub proof fn only_ordered_packs_are_received(shelf: Shelf, packs: Packs) {
 // The advice rests on this count. It's stated for a shelf that has no extra packs.
 pub proof fn unreplaced_packs_are_counted(shelf: Shelf, event: Event) {
   require shelf.refusal(event) is none and shelf.short_by >= 0
+
   spec count = shelf.after(event).unreplaced
   claim match event {
     :reported(:opened, _) => count == shelf.unreplaced + 1
-    :reported(:found_bare, _) => count == shelf.unreplaced + max(0, 1 + shelf.spares - shelf.short_by)
+    :reported(:found_bare, _) =>
+      count == shelf.unreplaced + max(0, 1 + shelf.spares - shelf.short_by)
     :received(packs) => count == max(0, shelf.unreplaced - packs)
     :ordered(_) | :canceled(_) => count == shelf.unreplaced
-    :spares_set(spares) => count == shelf.unreplaced or (spares < shelf.spares and count < shelf.unreplaced)
+    :spares_set(spares) =>
+      count == shelf.unreplaced or (spares < shelf.spares and count < shelf.unreplaced)
   }
 }

@@ -4,6 +4,7 @@ import site
 import ../../src/account
 import ./layout { Doorstep, Layout }
 import ./account_screen
+import ./advice_screen
 import ./closet_screen
 import ./orders_screen
 import ./people_screen

@@ -44,6 +44,7 @@ view BuyerNav() {
   <nav>
     <NavLink section=""><Icon name={icons.boxes}/>"Closet"</NavLink>
     <NavLink section="orders"><Icon name={icons.clipboard_list}/>"Orders"</NavLink>
+    <NavLink section="advice"><Icon name={icons.chart_column}/>"Advice"</NavLink>
     <NavLink section="supplies"><Icon name={icons.tags}/>"Supplies"</NavLink>
     <NavLink section="people"><Icon name={icons.users}/>"People"</NavLink>
   </nav>

@@ -1,0 +1,55 @@
+// Every supply's advice, with those that need a change first.
+import ../../src/advice { Finding }
+import ../../src/replay { Verdict }
+import ./advice_views { AdviceLine, heading, tone }
+import ./layout { Shell }
+import ./wait_chart { ChartKey, WaitChart }
+
+view AdviceScreen() at "/advice" in Shell {
+  live findings = await Server.advice.findings()
+
+  <title>"Advice"</title>
+  <header>
+    <hgroup>
+      <h1>"How many spares to keep"</h1>
+      <p>"Keep as many as were ever opened and not yet replaced at one time."</p>
+    </hgroup>
+  </header>
+  if @findings.is_empty() {
+    <p class="empty">"There's nothing to advise on until the closet has supplies."</p>
+    return
+  }
+  <dl class="stats">
+    for verdict in Verdict.all {
+      <div>
+        <dt><span class="status {tone(verdict)}">{heading(verdict)}</span></dt>
+        <dd>"{@findings.count(it => it.advice.verdict == verdict)}"</dd>
+      </div>
+    }
+  </dl>
+  <ChartKey/>
+  for verdict in Verdict.all {
+    alike = @findings.filter(it => it.advice.verdict == verdict)
+    if alike.is_empty() { continue }
+    <div class="stack verdict">
+      <h2>{heading(verdict)}</h2>
+      <ul class="tiles">
+        for finding in alike key finding.advice.supply_id { <FindingCard finding={finding}/> }
+      </ul>
+    </div>
+  }
+}
+
+view FindingCard(finding: Finding) {
+  <li class="card stack finding">
+    <div class="row">
+      <h3>{finding.name}</h3>
+      <small class="muted end">
+        if finding.recent_waits.size < finding.wait_count { "Last {finding.recent_waits.size} of " }
+        {finding.wait_count.with_noun("wait", "waits")}
+      </small>
+    </div>
+    <WaitChart waits={finding.recent_waits} advice={finding.advice}/>
+    <AdviceLine name={finding.name} advice={finding.advice}/>
+  </li>
+}

@@ -1,0 +1,41 @@
+// A stack of packs for each wait, against a line for the spares that are kept.
+import locale
+import ../../src/advice { Advice }
+import ../../src/replay { Wait }
+import ./stock_views { packs }
+
+pub view WaitChart(waits: [Wait], advice: Advice, has_dates: Bool = false) {
+  // The height of one pack, as a percentage of the chart's.
+  live unit = 100.0 / F64(max(advice.kept, advice.advised))
+
+  <div class="chart" class.dated={has_dates}>
+    <div class="kept" style.height="{@unit * F64(advice.kept)}%">
+      <span>"{advice.kept} kept"</span>
+    </div>
+    <ol aria-label="Packs opened and not yet replaced, in each wait">
+      for i, wait in waits key i {
+        <li
+          class="wait"
+          class.over={wait.packs > advice.kept}
+          class.ongoing={wait.ended is none}
+          style.height="{@unit * F64(wait.packs)}%"
+          style.background-size="100% {100.0 / F64(wait.packs)}%"
+          aria-label="{packs(wait.packs)}, from {locale.moment_date(wait.began)}"
+        >
+          <span class="count">"{wait.packs}"</span>
+          if has_dates {
+            <span class="date">{locale.moment_date(wait.began, :month_and_day)}</span>
+          }
+        </li>
+      }
+    </ol>
+  </div>
+}
+
+pub view ChartKey() {
+  <p class="row key">
+    <span><i></i>"Packs to replace, in one wait for a delivery"</span>
+    <span><i class="over"></i>"More than the spares kept"</span>
+    <span><i class="ongoing"></i>"Still waiting"</span>
+  </p>
+}

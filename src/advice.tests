@@ -1,0 +1,85 @@
+import test_tabs { css }
+import server/scenarios
+import ./main { play }
+import ./office { Office, listed, replace_all, report, set_up_office }
+import ./supplies { Details }
+
+with scenarios
+
+test "each supply is judged by its busiest wait" with test_tabs {
+  play(() => {
+    Office { bea, ann, .. } = set_up_office()
+    for (name, spares) in [("Tea", 2), ("Tape", 3), ("Pens", 4)] {
+      id = bea.send(Server.supplies.add(Details { name, spares }))
+      for opened in [1, 3, 2] {
+        report(ann, id, :opened, times: opened)
+        replace_all(bea, id)
+      }
+    }
+
+    tab = bea.open_tab("/advice")
+    expect tab.texts(css(".verdict h2, .verdict h3, .advice p")) == [
+      "Need more",
+      "Tea",
+      "Keeps 2 spares, but has needed 3.",
+      "Have too many",
+      "Pens",
+      "Keeps 4 spares, but has never needed more than 3.",
+      "Just right",
+      "Tape",
+      "Keeps 3 spares, and has needed just that.",
+      "Too early to say",
+      "Paper",
+      "Keeps 3 spares, and has needed 0 so far. No delivery has come yet.",
+    ]
+    expect tab.texts(css(".wait.over")) == ["3"]
+    tab.click("Keep 3: Pens")
+    expect tab.texts(css(".stats dd")) == ["1", "0", "2", "1"]
+  })
+}
+
+test "a bare shelf is drawn above the line, and following the advice lists a spare" with test_tabs {
+  play(() => {
+    Office { bea, ann, paper, .. } = set_up_office()
+    report(ann, paper, :found_bare)
+    replace_all(bea, paper)
+    report(ann, paper, :opened)
+    tab = bea.open_tab("/advice")
+    expect tab.texts(css(".wait")) == ["4", "1"]
+    for (part, height) in [(".wait.over", 100), (".kept", 75), (".wait.ongoing", 25)] {
+      expect tab.attribute(css(part), "style") is some(style)
+        and style.contains("height: {height}%")
+    }
+
+    tab.click("Keep 4: Paper")
+    expect tab.is_visible("4 kept") and listed(bea, paper) == 2
+  })
+}
+
+test "a report that's undone leaves no trace in the advice" {
+  play(() => {
+    Office { bea, ann, paper, .. } = set_up_office()
+    report(ann, paper, :found_bare)
+    ann.send(
+      Server.undo.take_back(Seen.of(office.tile_of(ann, paper).undoable else panic("it's hers")))
+    )
+    expect bea.send(Server.advice.findings())[0].advice.advised == 0
+  })
+}
+
+test "advice can't be followed too early, from an old screen or by staff" {
+  play(() => {
+    Office { bea, ann, paper, .. } = set_up_office()
+    report(ann, paper, :opened)
+    early = Seen.of(bea.send(Server.advice.findings())[0].advice)
+    expect bea.send(Server.advice.follow(early)) fails e
+      and e.message.contains("No change is advised")
+
+    replace_all(bea, paper)
+    cutting = Server.advice.follow(Seen.of(bea.send(Server.advice.findings())[0].advice))
+    expect ann.send(cutting) fails e and e.kind is :forbidden
+    expect ann.send(Server.advice.findings()) fails e and e.kind is :forbidden
+    report(ann, paper, :opened, times: 2)
+    expect bea.send(cutting) fails e and e.message.contains("That advice has changed")
+  })
+}
