@@ -8,6 +8,7 @@ import ./closet
 import ./orders
 import ./people
 import ./reset
+import ./sample
 import ./state { database }
 import ./supplies
 import ./undo
@@ -27,6 +28,7 @@ pub fn add(edit router: backend.Router) {
   orders.add_routes(edit router)
   people.add_routes(edit router)
   reset.add_routes(edit router)
+  sample.add_routes(edit router)
   supplies.add_routes(edit router)
   undo.add_routes(edit router)
   backend.add_sign_out(edit router, database)

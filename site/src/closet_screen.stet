@@ -2,8 +2,10 @@
 import icons { Icon }
 import locale
 import text_search
+import widgets/dialog
 import ../../src/account
 import ../../src/closet { Tile }
+import ../../src/sample
 import ./groups
 import ./layout { Shell }
 import ./supply_tile { SupplyTile }
@@ -59,9 +61,19 @@ view EmptyCloset(is_buyer: Bool) {
     <h2>"The closet is empty"</h2>
     if is_buyer {
       <p>"Add what your office uses, and say how many spares you keep of each."</p>
-      <a class="button primary" href="/supplies">"Set up supplies"</a>
+      <div class="row">
+        <a class="button primary" href="/supplies">"Set up supplies"</a>
+        <button on.click={await load_sample()}>"Try a sample closet"</button>
+      </div>
     } else {
       <p>"Your buyer hasn't added any supplies yet."</p>
     }
   </div>
+}
+
+fn load_sample() {
+  detail = "It adds nine supplies, with four months of made-up reports and orders in your name."
+  if await dialog.confirm("Load a sample closet?", detail: detail, accept: "Load the sample") {
+    await Server.sample.load()
+  }
 }
