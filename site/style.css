@@ -11,13 +11,13 @@
   --primary-wash: color-mix(in oklab, var(--primary) 14%, var(--card));
 }
 
-.brand svg { color: var(--primary-text) }
 .me { color: inherit; text-decoration: none; flex-wrap: nowrap; --gap: 0.5rem }
 .short-form { max-width: 28rem }
 .orders { --column-width: 24rem; align-items: start }
 .finding { padding: 1rem; overflow-wrap: anywhere }
 .advice { flex-wrap: nowrap }
 .advice button { flex: none }
+.place, .verdict, .orders > .stack { gap: 0.6rem; padding-top: 0.75rem }
 .search { flex: 0 1 18rem }
 .supply-form { width: 34rem }
 .field-pair { display: grid; grid-template-columns: repeat(auto-fit, minmax(12rem, 1fr)); gap: 1rem }

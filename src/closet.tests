@@ -47,7 +47,7 @@ test "an opening and then a bare shelf show on everyone's screen" with test_tabs
       bo.count(css(".pack.spare")),
       bo.count(css(".pack.listed")),
     ) == (1, 2, 1)
-    expect bo.has_text(css(".last-report"), "ann opened one")
+    expect bo.has_text(css(".last-report"), "ann opened a spare")
 
     bo.click("Found none: Paper")
     wait(3s)

@@ -17,7 +17,7 @@ test "undoing a report puts the shelf back as it was" with test_tabs {
     tab.click("Found none: Paper")
     tab.click("Undo the report for Paper")
     expect tab.texts(css(".tile .badge")) == ["2 spares left", "1 to order"]
-    expect tab.has_text(css(".last-report"), "bo opened one")
+    expect tab.has_text(css(".last-report"), "bo opened a spare")
     expect not tab.is_visible("Undo the report for Paper")
   })
 }

@@ -20,15 +20,13 @@ view ClosetScreen(edit search: Text = "") at "/" in Shell {
       <h1>"What did you open?"</h1>
       <p>"No need to count. One press puts its replacement on the list."</p>
     </hgroup>
-    <label class="input search">
-      <Icon name={icons.search}/>
-      <input
-        type="search"
-        aria-label="Find a supply"
-        placeholder="Find a supply"
-        value={edit @search}
-      />
-    </label>
+    <input
+      class="search"
+      type="search"
+      aria-label="Find a supply"
+      placeholder="Find a supply"
+      value={edit @search}
+    />
   </header>
   if @tiles.is_empty() {
     <EmptyCloset is_buyer={@me.is_buyer}/>

@@ -9,5 +9,6 @@ h3 { font-size: 1.1rem }
 .opened { border-color: transparent; background: var(--primary-wash); color: var(--primary-text); font-weight: 600 }
 .opened:hover { border-color: var(--primary-text) }
 
-.bare-note { display: grid; align-items: center; min-height: 2.75rem }
-.last-report { display: flex; justify-content: space-between; gap: 0.5rem; font-size: 0.8125rem; color: var(--muted-foreground) }
+.bare-note { display: grid; align-items: center; min-height: 2.75rem; margin: 0 }
+.last-report { display: flex; align-items: center; min-height: 2rem; margin-block: -0.25rem; justify-content: space-between; gap: 0.5rem; font-size: 0.8125rem; color: var(--muted-foreground) }
+.last-report p { margin: 0; overflow-wrap: anywhere }

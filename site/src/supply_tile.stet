@@ -59,7 +59,7 @@ pub view SupplyTile(tile: Tile) {
 fn describe(last: LastReport) -> Text {
   who = if last.is_mine { "You" } else { last.reporter }
   match last.report {
-    :opened => "{who} opened one"
+    :opened => "{who} opened a spare"
     :found_bare => "{who} found none"
   }
 }

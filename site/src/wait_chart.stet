@@ -4,9 +4,12 @@ import ../../src/advice { Advice }
 import ../../src/replay { Wait }
 import ./stock_views { packs }
 
+// With fewer, one pack would be drawn as tall as the chart.
+const fewest_rows = 4
+
 pub view WaitChart(waits: [Wait], advice: Advice, has_dates: Bool = false) {
   // The height of one pack, as a percentage of the chart's.
-  live unit = 100.0 / F64(max(advice.kept, advice.advised))
+  live unit = 100.0 / F64(max(fewest_rows, max(advice.kept, advice.advised)))
 
   <div class="chart" class.dated={has_dates}>
     <div class="kept" style.height="{@unit * F64(advice.kept)}%">
