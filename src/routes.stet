@@ -10,6 +10,7 @@ import ./people
 import ./reset
 import ./sample
 import ./state { database }
+import ./story
 import ./supplies
 import ./undo
 
@@ -29,6 +30,7 @@ pub fn add(edit router: backend.Router) {
   people.add_routes(edit router)
   reset.add_routes(edit router)
   sample.add_routes(edit router)
+  story.add_routes(edit router)
   supplies.add_routes(edit router)
   undo.add_routes(edit router)
   backend.add_sign_out(edit router, database)

@@ -43,7 +43,7 @@ view AdviceScreen() at "/advice" in Shell {
 view FindingCard(finding: Finding) {
   <li class="card stack finding">
     <div class="row">
-      <h3>{finding.name}</h3>
+      <h3><a href="/supplies/{finding.advice.supply_id}?section=waits">{finding.name}</a></h3>
       <small class="muted end">
         if finding.recent_waits.size < finding.wait_count { "Last {finding.recent_waits.size} of " }
         {finding.wait_count.with_noun("wait", "waits")}

@@ -11,6 +11,7 @@ import ./people_screen
 import ./reset_screens
 import ./sign_in { SignInForm }
 import ./supplies_screen
+import ./supply_screen
 
 const config = site.Config {}
 

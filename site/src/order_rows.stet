@@ -86,7 +86,7 @@ view Summary(line: Line, verb: Str) {
   <strong class="quantity">"{line.batch.packs} ×"</strong>
   <div class="summary">
     <span class="row">
-      <span class="name">{@details.name}</span>
+      <a class="name" href="/supplies/{line.supply.id}">{@details.name}</a>
       <SparesBadge stock={line.supply.stock}/>
     </span>
     <small>{dotted([@details.pack, @details.note])}</small>

@@ -1,0 +1,82 @@
+// The two tables on a supply's screen.
+import calls
+import fields
+import extra/data_table
+import widgets/dialog
+import ../../src/replay { Wait }
+import ../../src/story { Entry }
+import ../../src/undo { Undoable }
+
+pub view HistoryTable(entries: List<Entry>, undoable: Undoable?) {
+  live columns = [
+    data_table.column("what", "What happened"),
+    data_table.column("who", "Who"),
+    data_table.column("at", "When"),
+    data_table.column("unreplaced", "Not yet replaced"),
+    data_table.actions_column("Actions", width: 96),
+  ]
+  live table = data_table.table(entries, entry => "{entry.number}", @columns)
+
+  <data_table.Table table={@table} label="Everything that has happened">
+    view cell(entry, field) {
+      match field {
+        "actions" => if undoable is some(step) and step.number == entry.number {
+          <UndoButton entry={entry} step={step}/>
+        }
+        else => "{@table.cell_text(entry, field)}"
+      }
+    }
+  </data_table.Table>
+  <data_table.Footer table={@table}/>
+}
+
+view UndoButton(entry: Entry, step: Undoable) {
+  live decision = calls.deciding_on(step)
+
+  fn take_back() {
+    detail = "It will be taken out of the history, as if {entry.who} had never pressed the button."
+    if await dialog.confirm(
+      "Undo “{entry.what}”?",
+      detail: detail,
+      accept: "Undo it",
+      is_destructive: true,
+    ) {
+      await Server.undo.take_back(@decision.seen)
+    }
+  }
+
+  <button class="small" aria-label="Undo the latest step" on.click={await take_back()}>
+    "Undo"
+  </button>
+}
+
+data WaitRow { number: Int, wait: Wait }
+
+WaitRow is fields.Fields
+
+pub view WaitTable(waits: List<Wait>) {
+  live rows =
+    List.filled_by(waits.size, number => WaitRow { number, wait: waits[number] }).reversed()
+  live columns = [
+    data_table.column("wait.began", "From"),
+    data_table.column("wait.ended", "Until"),
+    data_table.column("wait.ran_bare", "Shelf"),
+    data_table.column("wait.packs", "Most packs not yet replaced"),
+  ]
+  live table = data_table.table(@rows, row => "{row.number}", @columns)
+
+  <data_table.Table table={@table} label="Every wait" empty="Nothing has had to be replaced yet.">
+    view cell(row, field) {
+      match field {
+        "wait.ended" if row.wait.ended is none => "Still waiting"
+        "wait.ran_bare" => if row.wait.ran_bare {
+          <span class="badge danger">"Ran bare"</span>
+        } else {
+          "Lasted"
+        }
+        else => "{@table.cell_text(row, field)}"
+      }
+    }
+  </data_table.Table>
+  <data_table.Footer table={@table}/>
+}

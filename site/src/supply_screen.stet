@@ -1,0 +1,78 @@
+// One supply's shelf, advice, waits and history.
+import icons { Icon }
+import widgets/tabs
+import ../../src/story { Story }
+import ./advice_views { AdviceLine }
+import ./layout { Shell }
+import ./stock_views { ShelfPicture, StockBadges, dotted }
+import ./story_tables { HistoryTable, WaitTable }
+import ./supply_form { EditSupplyDialog }
+import ./wait_chart { ChartKey, WaitChart }
+
+table Section | title: Str {
+  history     | "History"
+  waits       | "Waits"
+}
+
+view SupplyScreen(id: Text, edit section: Section = :history) at "/supplies/{id}" in Shell {
+  live shown = await Server.story.of_supply(id)
+  live details = @shown.supply.details
+  var is_editing = false
+
+  <title>{@details.name}</title>
+  <header>
+    <hgroup>
+      <h1>{@details.name}</h1>
+      <p>{dotted([@details.pack, @details.place, @details.supplier, @details.note])}</p>
+    </hgroup>
+    <button on.click={@is_editing = true}><Icon name={icons.pencil}/>"Edit"</button>
+  </header>
+  <div class="columns">
+    <ShelfCard shown={@shown}/>
+    <AdviceCard shown={@shown}/>
+  </div>
+  <tabs.Tabs
+    id="story"
+    aria-label="Records"
+    items={Section.all}
+    selected={@section}
+    on.select={@section = value}
+  >
+    view label(tab) { {tab.title} }
+  </tabs.Tabs>
+  <tabs.Panel id="story">
+    match @section {
+      :history => <HistoryTable entries={@shown.entries} undoable={@shown.undoable}/>
+      :waits => <WaitTable waits={@shown.waits}/>
+    }
+  </tabs.Panel>
+  if @is_editing {
+    <EditSupplyDialog supply={@shown.supply} on.close={@is_editing = false}/>
+  }
+}
+
+view ShelfCard(shown: Story) {
+  <div class="card stack">
+    <h2>"On the shelf"</h2>
+    <ShelfPicture stock={shown.supply.stock}/>
+    <StockBadges stock={shown.supply.stock}/>
+    <ul class="list facts">
+      <li><div>"Spares kept"</div><strong>"{shown.advice.kept}"</strong></li>
+      <li><div>"Spares advised"</div><strong>"{shown.advice.advised}"</strong></li>
+      <li><div>"Times found bare"</div><strong>"{shown.times_bare}"</strong></li>
+    </ul>
+  </div>
+}
+
+const most_waits_drawn = 12
+
+view AdviceCard(shown: Story) {
+  live recent = shown.waits[max(0, shown.waits.size - most_waits_drawn)..]
+
+  <div class="card stack wide">
+    <h2>"Recent waits for a delivery"</h2>
+    <WaitChart waits={@recent} advice={shown.advice} has_dates={true}/>
+    <ChartKey/>
+    <AdviceLine name={shown.supply.details.name} advice={shown.advice}/>
+  </div>
+}

@@ -1,0 +1,56 @@
+// All that a buyer is shown about one supply: its shelf, its advice and its history.
+import fields
+import server/backend { Now, Staff }
+import ./access
+import ./account
+import ./advice { Advice }
+import ./replay { Wait }
+import ./state { State, Step }
+import ./supplies { Listing }
+import ./undo { Undoable }
+
+pub data Entry { number: Int, at: Moment, who: Text, what: Text, unreplaced: Int }
+
+pub Entry is fields.Fields
+
+pub data Story {
+  supply: Listing,
+  advice: Advice,
+  waits: List<Wait>,
+  times_bare: Int,
+  entries: List<Entry>,  // The newest is first.
+  undoable: Undoable?,
+}
+
+export query of_supply(staff: Staff, db: State, now: Now, id: Text) -> Story {
+  supply = supplies.listing(db, staff, id, access.supply_to_manage(db, staff, id))
+  (given, waits) = advice.for_supply(db, staff, id)
+  steps = access.steps(db, staff, id)
+  times_bare = steps.count(step => step.event is :reported(:found_bare, _))
+  var entries = List<Entry>()
+  for number, step in reverse steps {
+    (who, what) = (account.name_of(db, step.user_id), describe(number, step))
+    entries.push(Entry { number, at: step.at, who, what, unreplaced: step.shelf.unreplaced })
+  }
+
+  Story {
+    supply,
+    advice: given,
+    waits,
+    times_bare,
+    entries,
+    undoable: undo.offer(db, staff, id, now),
+  }
+}
+
+fn describe(number: Int, step: Step) -> Text {
+  match step.event {
+    :reported(:opened, _) => "Opened a spare"
+    :reported(:found_bare, _) => "Found the shelf bare"
+    :ordered(packs) => "Ordered {packs}"
+    :canceled(packs) => "Canceled {packs}"
+    :received(packs) => "Received {packs}"
+    :spares_set(spares) if number == 0 => "Added it, with {spares.with_noun("spare", "spares")}"
+    :spares_set(spares) => "Set its spares to {spares}"
+  }
+}
