@@ -19,10 +19,16 @@ pub fn check_admin(staff: Staff) {
 }
 
 // The supplies that are in the closet, by id.
-pub fn closet(db: State, _staff: Staff) -> Map<Text, Supply> { db.supplies.all().to_map() }
+pub fn closet(db: State, _staff: Staff) -> Map<Text, Supply> {
+  var supplies = db.supplies.all().to_map()
+  supplies.retain((_, supply) => not supply.is_retired)
+  supplies
+}
 
 pub fn check_in_closet(db: State, _staff: Staff, id: Str) {
-  if not db.supplies.has(id) { fail calls.not_found("That supply isn't in the closet.") }
+  if db.supplies.get(id)?.is_retired != false {
+    fail calls.not_found("That supply is no longer in the closet.")
+  }
 }
 
 pub fn supplies_to_buy(db: State, staff: Staff) -> Map<Text, Supply> {

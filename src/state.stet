@@ -121,6 +121,18 @@ pub State is saved_state.Stored {
     kept_history = tx.keeps_rule("only the latest step can be undone, for a week", only_undone)
     proved require kept_history
   }
+
+  // These are tested after every change too, and on the rows that a new release starts with.
+  fn invariants(before: State, after: State, edit checks: saved_state.Checks) {
+    are_whole = after.supplies.all_changes(before.supplies, (id, _, _) => after.is_whole(id))
+      and after.sources.all_changes(before.sources, (id, _, _) => after.is_whole(id))
+      and after.history.all_changes(before.history, (key, _, _) => after.is_whole(key.0))
+    checks.guard_rule("a supply, its source and its history stay together", are_whole)
+  }
+}
+
+fn State.is_whole(self, id: Str) -> Bool {
+  @supplies.has(id) and @sources.has(id) and @history.has((id, 0))
 }
 
 fn is_first_step(step: Step) -> Bool {

@@ -8,10 +8,15 @@ const opening = Event.reported(:opened, shelf.View {})
 // Bea has added paper, with two spares, and Ann has opened one.
 fn sample_state() -> State {
   var db = State {}
-  db.supplies.insert("paper", paper)
-  db.history.insert(("paper", 0), step_by("bea", :spares_set(2), Shelf { spares: 2 }))
+  add_supply(edit db, "paper", Shelf { spares: 2 })
   add_step(edit db, "ann", opening)
   db
+}
+
+fn add_supply(edit db: State, id: Str, first: Shelf) {
+  db.supplies.insert(id, Supply { ..paper, name: id })
+  db.sources.insert(id, Private("buyers", Source { supplier: "", note: "" }))
+  db.history.insert((id, 0), step_by("bea", :spares_set(2), first))
 }
 
 fn step_by(user_id: Str, event: Event, left: Shelf) -> Step {
@@ -46,9 +51,10 @@ test "only a buyer can set someone else's name" {
 
 test "only a buyer can add or change a supply" {
   role = each(Role.waiting, Role.staff, Role.buyer)
-  renamed = Supply { ..paper, name: "Card" }
-  expect is_allowed("bo", role, db => db.supplies.put(each("paper", "card"), renamed))
+  expect is_allowed("bea", role, db => add_supply(edit db, "card", Shelf { spares: 2 }))
     == (role is :buyer)
+  renamed = Supply { ..paper, name: "Card" }
+  expect is_allowed("bo", role, db => db.supplies.put("paper", renamed)) == (role is :buyer)
   source = Private("buyers", Source { supplier: "Acme", note: "" })
   expect is_allowed("bo", role, db => db.sources.put("paper", source)) == (role is :buyer)
 }
@@ -75,11 +81,7 @@ test "each shelf follows from the one before" {
     (3, step_by("bea", :ordered(1), now.after(:ordered(1)))),
   )
   expect not is_allowed("bea", :buyer, db => db.history.put(("paper", number), step))
-  expect not is_allowed(
-    "bea",
-    :buyer,
-    db => db.history.put(("card", 0), step_by("bea", :spares_set(2), now)),
-  )
+  expect not is_allowed("bea", :buyer, db => add_supply(edit db, "card", now))
 }
 
 test "the store itself refuses a second opening from one view" {
@@ -97,4 +99,13 @@ test "only the latest step can be undone, for a week" {
     db.history.remove(("paper", 1))
     add_step(edit db, "bea", :ordered(1))
   })
+}
+
+test "a supply, its source and its history stay together" {
+  expect not is_allowed("bea", :buyer, db => db.supplies.remove("paper"))
+  expect not is_allowed("bea", :buyer, db => db.sources.remove("paper"))
+  expect not is_allowed("bea", :buyer, db => db.supplies.put("card", Supply {
+    ..paper,
+    name: "Card",
+  }))
 }

@@ -33,14 +33,8 @@ export query of_supply(staff: Staff, db: State, now: Now, id: Text) -> Story {
     entries.push(Entry { number, at: step.at, who, what, unreplaced: step.shelf.unreplaced })
   }
 
-  Story {
-    supply,
-    advice: given,
-    waits,
-    times_bare,
-    entries,
-    undoable: undo.offer(db, staff, id, now),
-  }
+  undoable = if supply.is_retired { none } else { undo.offer(db, staff, id, now) }
+  Story { supply, advice: given, waits, times_bare, entries, undoable }
 }
 
 fn describe(number: Int, step: Step) -> Text {

@@ -17,7 +17,7 @@ pub data Details {
   note: Note = "",
 }
 
-pub data Listing { key id: Text, details: Details, stock: Stock }
+pub data Listing { key id: Text, details: Details, stock: Stock, is_retired: Bool }
 
 pub Listing is fields.Fields
 
@@ -26,13 +26,14 @@ export query list(staff: Staff, db: State) -> List<Listing> {
 }
 
 pub fn listing(db: State, staff: Staff, id: Str, supply: Supply) -> Listing {
-  Supply { name, pack, place, .. } = supply
+  Supply { name, pack, place, is_retired } = supply
   Source { supplier, note } = access.source(db, staff, id)
   stock = history.shelf_now(db, id).stock()
   Listing {
     id,
     details: Details { name, pack, place, spares: stock.spares, supplier, note },
     stock,
+    is_retired,
   }
 }
 
@@ -62,17 +63,36 @@ export mutation update(
   details
 }
 
+// A retired supply leaves the closet and the buyers' list, so a delivery of it couldn't be
+// received.
+export mutation set_retired(
+  staff: Staff,
+  edit db: State,
+  edit _tx: Tx,
+  id: Text,
+  is_retired: Bool,
+) {
+  supply = access.supply_to_manage(db, staff, id)
+  if not is_retired {
+    check_name_is_free(db, id, supply.name, field: none)
+  } else if history.shelf_now(db, id).on_order > 0 {
+    fail calls.invalid("{supply.name} is on order. Receive or cancel that first.")
+  }
+
+  db.supplies.put(id, Supply { ..supply, is_retired })
+}
+
 // Saves all but the number of spares, which belongs to the supply's history.
 pub fn save(edit db: State, id: Str, details: Details, is_retired: Bool) {
   Details { name, pack, place, supplier, note, .. } = details
-  if not is_retired { check_name_is_free(db, id, name) }
+  if not is_retired { check_name_is_free(db, id, name, field: "name") }
   db.supplies.put(id, Supply { name, pack, place, is_retired })
   db.sources.put(id, access.for_buyers(Source { supplier, note }))
 }
 
-fn check_name_is_free(db: State, id: Str, name: Str) {
+fn check_name_is_free(db: State, id: Str, name: Str, field: Str?) {
   (other_id, other) = db.supplies.find(it => it.name, unicode.name_key(name)) else return
   if other_id != id {
-    fail calls.invalid("The closet already has {other.name}.", field: "name")
+    fail calls.invalid("The closet already has {other.name}.", field: field)
   }
 }

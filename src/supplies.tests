@@ -1,7 +1,9 @@
 import test_tabs { css, role }
 import server/scenarios
 import ./main { play }
-import ./office { Office, paper_details, set_up_office }
+import ./office { Office, listed, order_packs, paper_details, report, set_up_office }
+import ./closet
+import ./orders
 
 with scenarios
 
@@ -51,13 +53,44 @@ test "an edit from an old screen doesn't undo another buyer's" {
   })
 }
 
-test "staff can't list, add or edit supplies" with test_tabs {
+test "staff can't list, add, edit or retire supplies" with test_tabs {
   play(() => {
     Office { ann, paper, .. } = set_up_office()
     expect ann.open_tab("/supplies").is_visible("Only a buyer can do that.")
+    expect ann.send(Server.supplies.set_retired(paper, true)) fails e and e.kind is :forbidden
     cake = Details { name: "Cake" }
     expect ann.send(Server.supplies.add(cake)) fails e and e.kind is :forbidden
     expect ann.send(Server.supplies.update(paper, Edit.of(paper_details, cake))) fails e
       and e.kind is :forbidden
+  })
+}
+
+test "a retired supply leaves the closet and the list, and comes back as it was" with test_tabs {
+  play(() => {
+    Office { bea, ann, paper, .. } = set_up_office()
+    report(ann, paper, :opened)
+    late_report = Server.closet.send_report(paper, :opened, office.tile_of(ann, paper).view)
+    tab = bea.open_tab("/supplies/{paper}")
+    tab.click("Retire")
+    tab.click("Retire it")
+    expect ann.send(Server.closet.tiles()).is_empty()
+    expect bea.send(Server.orders.board()).to_order.is_empty()
+    expect ann.send(late_report) fails e and e.message == "That supply is no longer in the closet."
+    tab.click("Bring back")
+    expect listed(ann, paper) == 1
+  })
+}
+
+test "a supply can't be retired while it's on order, or come back to a name that's taken" {
+  play(() => {
+    Office { bea, ann, paper, .. } = set_up_office()
+    bea.send(Server.supplies.set_retired(paper, true))
+    new_paper = bea.send(Server.supplies.add(paper_details))
+    expect bea.send(Server.supplies.set_retired(paper, false)) fails e
+      and e.message == "The closet already has Paper."
+    report(ann, new_paper, :opened)
+    order_packs(bea, new_paper, 1)
+    expect bea.send(Server.supplies.set_retired(new_paper, true)) fails e
+      and e.message.contains("is on order")
   })
 }

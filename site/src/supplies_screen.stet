@@ -38,6 +38,7 @@ view SuppliesScreen() at "/supplies" in Shell {
     view cell(supply, field) {
       match field {
         "details.name" => <a class="row-link" href="/supplies/{supply.id}">{supply.details.name}</a>
+        "shelf" if supply.is_retired => <span class="badge">"Retired"</span>
         "shelf" => <StockBadges stock={supply.stock}/>
         "actions" => <button
           class="ghost icon small"

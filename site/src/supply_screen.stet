@@ -1,7 +1,9 @@
 // One supply's shelf, advice, waits and history.
 import icons { Icon }
+import widgets/dialog
 import widgets/tabs
 import ../../src/story { Story }
+import ../../src/supplies { Listing }
 import ./advice_views { AdviceLine }
 import ./layout { Shell }
 import ./stock_views { ShelfPicture, StockBadges, dotted }
@@ -26,7 +28,11 @@ view SupplyScreen(id: Text, edit section: Section = :history) at "/supplies/{id}
       <p>{dotted([@details.pack, @details.place, @details.supplier, @details.note])}</p>
     </hgroup>
     <button on.click={@is_editing = true}><Icon name={icons.pencil}/>"Edit"</button>
+    <RetireButton supply={@shown.supply}/>
   </header>
+  if @shown.supply.is_retired {
+    <p class="alert warning">"This supply is retired, so staff don't see it."</p>
+  }
   <div class="columns">
     <ShelfCard shown={@shown}/>
     <AdviceCard shown={@shown}/>
@@ -48,6 +54,22 @@ view SupplyScreen(id: Text, edit section: Section = :history) at "/supplies/{id}
   </tabs.Panel>
   if @is_editing {
     <EditSupplyDialog supply={@shown.supply} on.close={@is_editing = false}/>
+  }
+}
+
+view RetireButton(supply: Listing) {
+  fn retire() {
+    detail =
+      "It leaves the closet and the list to order. Its history stays, and you can bring it back."
+    if await dialog.confirm("Retire {supply.details.name}?", detail: detail, accept: "Retire it") {
+      await Server.supplies.set_retired(supply.id, true)
+    }
+  }
+
+  if supply.is_retired {
+    <button on.click={await Server.supplies.set_retired(supply.id, false)}>"Bring back"</button>
+  } else {
+    <button class="ghost" on.click={await retire()}><Icon name={icons.archive}/>"Retire"</button>
   }
 }
 
@@ -73,6 +95,8 @@ view AdviceCard(shown: Story) {
     <h2>"Recent waits for a delivery"</h2>
     <WaitChart waits={@recent} advice={shown.advice} has_dates={true}/>
     <ChartKey/>
-    <AdviceLine name={shown.supply.details.name} advice={shown.advice}/>
+    if not shown.supply.is_retired {
+      <AdviceLine name={shown.supply.details.name} advice={shown.advice}/>
+    }
   </div>
 }
