@@ -18,6 +18,7 @@
 .advice { flex-wrap: nowrap }
 .advice button { flex: none }
 .place, .verdict, .orders > .stack { gap: 0.6rem; padding-top: 0.75rem }
+.newcomer { padding-block: 0.75rem; overflow-wrap: anywhere }
 .search { flex: 0 1 18rem }
 .supply-form { width: 34rem }
 .field-pair { display: grid; grid-template-columns: repeat(auto-fit, minmax(12rem, 1fr)); gap: 1rem }

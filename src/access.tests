@@ -6,6 +6,7 @@ import ./main { play }
 import ./office { paper_details }
 import ./people { invited }
 import ./supplies { Details }
+import ./sample
 
 // Everyone who has been let in shares one closet, so this is about roles. It finds each export by
 // itself, and fails if a role can use one that isn't listed for it below.
@@ -40,6 +41,8 @@ test "only buyers can tell where a supply is bought, or what its note says" with
       () => bea.post_call(Server.supplies.add(paper_details)),
       () => bea.post_call(Server.supplies.add(elsewhere)),
     )
+
+    expect bo.send(Server.sample.load()) fails e and e.kind is :forbidden
   })
 }
 
@@ -50,7 +53,7 @@ const not_for_newcomers =
 const not_for_staff = "{not_for_newcomers} /_calls/closet/* /_calls/undo/*"
 const not_for_buyers = """
   /_calls/people/* except /_calls/people/list /_calls/people/invite /_calls/people/withdraw
-  /_calls/people/set_disabled
+  /_calls/people/set_disabled /_calls/people/let_in
   """
 
 // This is called for each of two names, on one server.

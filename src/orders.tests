@@ -31,6 +31,7 @@ test "a supplier's list is copied and ordered at once, and that can be undone" w
     tab = bea.open_tab("/orders")
     expect columns(tab) == ("Acme 3 × Tape 2 × Paper Any supplier 1 × Tea", "")
     expect tab.texts(css("li .badge")) == ["None left", "1 spare left", "1 spare left"]
+    expect tab.texts(css("nav .badge")) == ["6"]
     tab.click("Copy list: Acme")
     expect tab.copied() == "3 × Tape\n2 × Paper (Ream)"
 

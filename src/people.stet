@@ -4,6 +4,8 @@
 //
 // Nothing here sets a password or an address, since whoever can do that can sign in as anyone, and
 // read what's private to them. People choose their own passwords, by a link that's mailed to them.
+import calls
+import fields
 import server/backend { After, Staff, Tx }
 import server/members
 import server/password_reset
@@ -36,6 +38,8 @@ pub data Person {
   is_disabled: Bool,
   may_change: Bool,
 }
+
+pub Person is fields.Fields
 
 export query list(staff: Staff) -> List<Person> {
   access.check_buyer(staff)
@@ -81,6 +85,14 @@ export mutation withdraw(staff: Staff, edit db: State, edit tx: Tx, id: Text) {
   access.check_buyer(staff)
   members.withdraw_invitation(edit tx, id, members.as_staff(staff), database)
   db.names.remove(id)
+}
+
+// This leaves alone someone who is already in, since they may have been given a higher role.
+export mutation let_in(staff: Staff, edit _db: State, edit tx: Tx, id: Text) {
+  access.check_buyer(staff)
+  rank = tx.members.get(id)?.role else fail calls.not_found("There's no such person.")
+  if rank != Role.waiting.rank() { return }
+  members.set_role(edit tx, id, Role.staff.rank(), members.as_staff(staff), database)
 }
 
 export mutation set_role(staff: Staff, edit _db: State, edit tx: Tx, id: Text, role: Role) {

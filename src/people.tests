@@ -1,6 +1,6 @@
-import test_tabs { open_tab }
-import server/scenarios { TestClient, anonymous, checkpoint }
-import ./account { mailed_code, signed_in }
+import test_tabs { css, open_tab }
+import server/scenarios { TestClient, anonymous, becomes_true, checkpoint }
+import ./account { join_by_form, joined, mailed_code, signed_in }
 import ./main { play }
 import ./people
 import ./reset
@@ -22,19 +22,22 @@ fn id_of(staff: TestClient, name: Str) -> Text {
 test "an admin invites someone as a buyer, demotes them, and disables them"
     with scenarios, test_tabs {
   play(() => {
-    (office, since) = (signed_in("admin").open_tab("/account"), checkpoint())
-    office.click("People")
-    office.type("Their name", "ann")
-    office.type("Their email", "ann@example.com")
-    office.type("Their role", "buyer")
-    office.click("Invite")
+    (tab, since) = (signed_in("admin").open_tab("/account"), checkpoint())
+    tab.click("People")
+    tab.click("Invite someone")
+    tab.type("Their name", "ann")
+    tab.type("Their email", "ann@example.com")
+    tab.type("Their role", "buyer")
+    tab.click("Invite")
     anonymous().send(Server.reset.set_password(mailed_code("ann", since), "a-password"))
 
     ann = signed_in("ann")
     expect ann.send(Server.people.list()).size == 2
-    office.click("Make ann@example.com staff")
+    tab.click("Change ann@example.com")
+    tab.click("Make staff")
     expect ann.send(Server.people.list()) fails e and e.kind is :forbidden
-    office.click("Disable ann@example.com")
+    tab.click("Change ann@example.com")
+    tab.click("Disable")
     expect ann.send(Server.people.list()) fails e and e.kind is :signed_out
   })
 }
@@ -56,5 +59,30 @@ test "an admin can disable another, even the first, but not themselves" with sce
     ann.send(Server.people.set_disabled(id_of(ann, "admin"), true))
     expect first.send(Server.people.list()) fails e and e.kind is :signed_out
     expect ann.send(Server.people.set_disabled(ann_id, true)) fails e and e.kind is :forbidden
+  })
+}
+
+test "a newcomer's page opens on the closet once a buyer lets them in" with scenarios, test_tabs {
+  play(() => {
+    newcomer = open_tab("/")
+    join_by_form(newcomer, "cy")
+    expect newcomer.is_visible("Nearly there, cy")
+    bea = invited("bea", :buyer).0.open_tab("/people")
+    expect bea.texts(css("nav .badge")) == ["1"]
+    bea.click("Let in cy@example.com")
+    expect becomes_true(15s, () => newcomer.is_visible("What did you open?"))
+    expect bea.count(css("nav .badge")) == 0 and newcomer.count(css("nav a")) == 0
+  })
+}
+
+test "only a buyer lets people in, and doing that late demotes nobody" with scenarios {
+  play(() => {
+    (cy, ann, admin) = (joined("cy"), invited("ann").0, signed_in("admin"))
+    letting_in = Server.people.let_in(id_of(admin, "cy"))
+    expect cy.send(letting_in) fails e and e.kind is :forbidden
+    expect ann.send(letting_in) fails e and e.kind is :forbidden
+    admin.send(Server.people.set_role(id_of(admin, "cy"), :buyer))
+    admin.send(letting_in)
+    expect cy.send(Server.account.me()).is_buyer
   })
 }

@@ -5,6 +5,8 @@ import router
 import widgets/dialog
 import widgets/toasts
 import ../../src/account
+import ../../src/orders
+import ../../src/people
 import ./sign_in { SignInAgain }
 
 // Goes around every screen, including those for signing in.
@@ -41,20 +43,29 @@ pub view Shell(children: view()) in Layout {
 }
 
 view BuyerNav() {
+  live board = Server.orders.board()
+  live everyone = Server.people.list()
+  live packs_to_order = @board.map(it => it.to_order.sum(line => line.batch.packs)) else 0
+  live newcomers = (@everyone else []).count(it => it.role is :waiting and not it.is_disabled)
+
   <nav>
     <NavLink section=""><Icon name={icons.boxes}/>"Closet"</NavLink>
-    <NavLink section="orders"><Icon name={icons.clipboard_list}/>"Orders"</NavLink>
+    <NavLink section="orders" count={@packs_to_order}>
+      <Icon name={icons.clipboard_list}/>"Orders"
+    </NavLink>
     <NavLink section="advice"><Icon name={icons.chart_column}/>"Advice"</NavLink>
     <NavLink section="supplies"><Icon name={icons.tags}/>"Supplies"</NavLink>
-    <NavLink section="people"><Icon name={icons.users}/>"People"</NavLink>
+    <NavLink section="people" count={@newcomers}><Icon name={icons.users}/>"People"</NavLink>
   </nav>
 }
 
-view NavLink(section: Str, children: view()) {
+// `count` is how many things are waiting for the buyer there.
+view NavLink(section: Str, count: Int = 0, children: view()) {
   live is_current = (router.segments().first() else "") == section
 
   <a href="/{section}" aria-current={if @is_current { "page" }}>
     children()
+    if count > 0 { <span class="badge primary">"{count}"</span> }
   </a>
 }
 
