@@ -19,14 +19,21 @@
 .advice button { flex: none }
 .place, .verdict, .orders > .stack { gap: 0.6rem; padding-top: 0.75rem }
 .newcomer { padding-block: 0.75rem; overflow-wrap: anywhere }
+.empty > .row { justify-content: center; margin-top: 0.75rem }
 .search { flex: 0 1 18rem }
 .supply-form { width: 34rem }
 .field-pair { display: grid; grid-template-columns: repeat(auto-fit, minmax(12rem, 1fr)); gap: 1rem }
 .tiles { display: grid; grid-template-columns: repeat(auto-fill, minmax(min(100%, 19rem), 1fr)); gap: 1rem; margin: 0; padding: 0; list-style: none }
 
+/* On a phone, toasts have to clear the nav at the bottom. */
+@media (width < 40rem) {
+  .search { flex-grow: 1 }
+  .toasts { --toasts-inset: auto 1rem 4.5rem auto }
+}
+
 .doorstep { max-width: 27rem; padding-top: 10vh }
 .doorstep .brand { display: flex; align-items: center; gap: 0.6rem; font-size: 1.6rem; font-weight: 700; color: inherit; text-decoration: none }
-.doorstep .brand svg { width: 2.25rem; height: 2.25rem }
+.doorstep .brand svg { width: 2.25rem; height: 2.25rem; color: var(--primary-text) }
 
 .sign-in { width: 100% }
 .signed-out { visibility: hidden }

@@ -1,4 +1,4 @@
-.stock { --gap: 0.35rem }
+.stock { flex-wrap: wrap; --gap: 0.35rem }
 
 /* The packs stand on a board. They get narrower if there are many. */
 .shelf {

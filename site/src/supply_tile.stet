@@ -39,7 +39,7 @@ pub view SupplyTile(tile: Tile) {
     }
     <div class="last-report">
       if tile.last_report is some(last) {
-        <p>"{describe(last)} " <RelativeTime at={last.at} is_past={true}/></p>
+        <p>"{describe(last)} · " <RelativeTime at={last.at} is_past={true}/></p>
       } else {
         <p>"Nothing reported yet"</p>
       }
