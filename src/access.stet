@@ -60,11 +60,9 @@ pub fn steps(db: State, staff: Staff, id: Str) -> List<Step> {
 
 // Returns why they may not undo a supply's latest step, or none if they may. Queries ask this too,
 // so the page offers only what the server would allow.
-pub fn undo_refusal(staff: Staff, step: Step, number: Int, now: Moment) -> Str? {
-  is_own_report = step.user_id == staff.id and step.event is :reported(_, _)
-  if staff.role < Role.buyer.rank() and not is_own_report {
-    return "You can only undo your own reports."
-  }
+pub fn undo_refusal(user_id: Str, rank: Int, step: Step, number: Int, now: Moment) -> Str? {
+  is_own_report = step.user_id == user_id and step.event is :reported(_, _)
+  if rank < Role.buyer.rank() and not is_own_report { return "You can only undo your own reports." }
 
   if number <= 0 { return "Adding a supply can't be undone." }
   if now - step.at > time_to_undo { return "That was over a week ago, so it can't be undone." }

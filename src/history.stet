@@ -7,7 +7,9 @@ import ./state { State, Step }
 // Returns the supply's latest step, and that step's number.
 pub fn latest(db: State, id: Str) -> (Step, Int) {
   number = db.history.count_under(id) - 1
-  (db.history.get((id, number)) else panic("a supply's steps are numbered from 0"), number)
+  is_last = number >= 0 and not db.history.has((id, number + 1))
+  if is_last and db.history.get((id, number)) is some(step) { return (step, number) }
+  panic("a supply's steps are numbered from 0, with no gaps")
 }
 
 pub fn shelf_now(db: State, id: Str) -> Shelf { latest(db, id).0.shelf }

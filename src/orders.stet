@@ -86,6 +86,8 @@ export mutation order_all(
   access.check_buyer(staff)
   var steps = List<Undoable>()
   for batch in seen.value {
+    invariant db.has_grown_from(old db)
+
     packs = Packs.of(batch.packs) else fail calls.invalid("Order from 1 to 999 packs at a time.")
     steps.push(place_order(staff, edit db, tx, Seen.of(batch), packs))
   }

@@ -142,3 +142,18 @@ fn is_first_step(step: Step) -> Bool {
 fn Step.follows(self, previous: Step) -> Bool {
   previous.shelf.refusal(@event) is none and @shelf == previous.shelf.after(@event)
 }
+
+// What a loop that adds several steps has to keep true, for the rules about histories to be proved.
+pub spec fn State.has_grown_from(self, earlier: State) -> Bool {
+  every key: (Text, Int) {
+    if earlier.history.row(key) is not none {
+      identical(@history.row(key), earlier.history.row(key))
+    } else if @history.row(key) is some(step) {
+      if key.1 == 0 {
+        is_first_step(step)
+      } else {
+        key.1 > 0 and @history.row((key.0, key.1 - 1)) is some(previous) and step.follows(previous)
+      }
+    }
+  }
+}

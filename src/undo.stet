@@ -17,7 +17,7 @@ pub fn latest(db: State, supply_id: Str) -> Undoable {
 // Returns the supply's latest step, if this person may undo it.
 pub fn offer(db: State, staff: Staff, id: Str, now: Moment) -> Undoable? {
   (step, number) = history.latest(db, id)
-  if access.undo_refusal(staff, step, number, now) is not none { return none }
+  if access.undo_refusal(staff.id, staff.role, step, number, now) is not none { return none }
   latest(db, id)
 }
 
@@ -29,7 +29,7 @@ export mutation take_back(staff: Staff, edit db: State, edit tx: Tx, seen: Seen<
     latest(db, id),
     message: "That can't be undone, because more has happened since.",
   )
-  if access.undo_refusal(staff, step, number, tx.now) is some(reason) {
+  if access.undo_refusal(tx.user_id, tx.role, step, number, tx.now) is some(reason) {
     fail calls.forbidden(reason)
   }
 

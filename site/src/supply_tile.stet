@@ -1,12 +1,12 @@
 // One supply in the closet, with its two buttons.
-import calls { Seen }
+import calls
 import icons { Icon }
 import widgets/dialog
 import widgets/relative_time { RelativeTime }
 import widgets/toasts
 import ../../src/closet { LastReport, Tile }
 import ../../src/shelf { Report }
-import ../../src/undo
+import ../../src/undo { Undoable }
 import ./stock_views { ShelfPicture, StockBadges }
 
 // Screens follow each other's reports, so the second of two people who saw one opening may have a
@@ -43,17 +43,21 @@ pub view SupplyTile(tile: Tile) {
       } else {
         <p>"Nothing reported yet"</p>
       }
-      if tile.undoable is some(step) {
-        <button
-          class="link"
-          aria-label="Undo the report for {tile.name}"
-          on.click={await Server.undo.take_back(Seen.of(step))}
-        >
-          "Undo"
-        </button>
-      }
+      if tile.undoable is some(step) { <UndoButton name={tile.name} step={step}/> }
     </div>
   </li>
+}
+
+view UndoButton(name: Str, step: Undoable) {
+  live decision = calls.deciding_on(step)
+
+  <button
+    class="link"
+    aria-label="Undo the report for {name}"
+    on.click={await Server.undo.take_back(@decision.seen)}
+  >
+    "Undo"
+  </button>
 }
 
 fn describe(last: LastReport) -> Text {
