@@ -45,6 +45,7 @@ Each has the answer that the app gives today.
   of an order. Canceled packs go back on the list.
 - Any pack that arrives replaces an opened one, if one is waiting.
 - Raising a supply's spares lists the new packs to buy. Those don't count as opened.
-- A supply is said to have too many spares only once it has had a delivery to judge by.
+- A supply is said to have too many spares only once a delivery has replaced an opened pack.
 - No two supplies in the closet have the same name, whatever their capitals.
 - A supply can be retired once nothing is on order. It keeps its history, and can be brought back.
+- A buyer can load a sample, but only into an empty closet. Its supplies are retired like any others.

@@ -13,12 +13,15 @@ pub data Advice { supply_id: Text, kept: Int, advised: Int, verdict: Verdict }
 
 // Returns the advice, and the waits that it comes from.
 pub fn for_supply(db: State, staff: Staff, id: Str) -> (Advice, List<Wait>) {
-  (replayed, current) = (replay.run(access.steps(db, staff, id)), history.shelf_now(db, id))
-  verdict = replay.verdict(current.spares, replayed.advised, current.view.deliveries)
-  (
-    Advice { supply_id: id, kept: current.spares, advised: replayed.advised, verdict },
-    replayed.waits,
-  )
+  (replayed, kept) = (replay.run(access.steps(db, staff, id)), history.shelf_now(db, id).spares)
+  advice = Advice {
+    supply_id: id,
+    kept,
+    advised: replayed.advised,
+    verdict: replayed.verdict(kept),
+  }
+
+  (advice, replayed.waits)
 }
 
 pub data Finding { name: Text, advice: Advice, wait_count: Int, recent_waits: List<Wait> }

@@ -30,7 +30,7 @@ test "each supply is judged by its busiest wait" with test_tabs {
       "Keeps 3 spares, and has needed just that.",
       "Too early to say",
       "Paper",
-      "Keeps 3 spares, and has needed 0 so far. No delivery has come yet.",
+      "Keeps 3 spares, and has needed 0 so far. No replacement has come yet.",
     ]
     expect tab.texts(css(".wait.over")) == ["3"]
     tab.click("Keep 3: Pens")

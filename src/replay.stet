@@ -5,8 +5,8 @@ import ./state { Step }
 // rest begin the next one. `packs` is how many were waiting by its end.
 pub data Wait { began: Moment, ended: Moment? = none, packs: Int = 0, ran_bare: Bool = false }
 
-// `waits` has the oldest first.
-pub data Replay { waits: List<Wait>, advised: Int }
+// `waits` has the oldest first. `has_evidence` says that a delivery has ended one of them.
+pub data Replay { waits: List<Wait>, advised: Int, has_evidence: Bool }
 
 pub fn run(steps: [Step]) -> Replay {
   // The advised number of spares equals the most packs ever opened and not yet replaced at one
@@ -14,7 +14,7 @@ pub fn run(steps: [Step]) -> Replay {
   claim every step in steps { step.shelf.unreplaced <= result.advised }
   claim result.advised == 0 or any step in steps { step.shelf.unreplaced == result.advised }
 
-  var waits = List<Wait>(), advised = 0
+  var waits = List<Wait>(), advised = 0, has_evidence = false
   var current: Wait? = none
   for step in steps {
     packs = step.shelf.unreplaced
@@ -22,6 +22,7 @@ pub fn run(steps: [Step]) -> Replay {
     if current is some(wait) and packs < wait.packs {
       waits.push(Wait { ..wait, ended: step.at })
       current = none
+      if step.event is :received(_) { has_evidence = true }
     }
 
     if packs > 0 {
@@ -31,14 +32,14 @@ pub fn run(steps: [Step]) -> Replay {
   }
 
   if current is some(wait) { waits.push(wait) }
-  Replay { waits, advised }
+  Replay { waits, advised, has_evidence }
 }
 
 pub type Verdict = too_few | too_many | just_right | too_early
 
-// Until a delivery has come, a low count only means that the supply is new.
-pub fn verdict(spares: Int, advised: Int, deliveries: Int) -> Verdict {
-  if advised > spares { return :too_few }
-  if deliveries == 0 { return :too_early }
-  if advised < spares { :too_many } else { :just_right }
+// Until a whole wait has been seen, a low count may only mean that the supply is new.
+pub fn Replay.verdict(self, spares: Int) -> Verdict {
+  if @advised > spares { return :too_few }
+  if not @has_evidence { return :too_early }
+  if @advised < spares { :too_many } else { :just_right }
 }

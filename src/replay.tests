@@ -45,9 +45,17 @@ test "using up the spares that were cut doesn't bring advice to keep more" {
   ])).advised == 1
 }
 
-expect run([]) == Replay { waits: [], advised: 0 }
-expect verdict(2, 3, 0) is :too_few and verdict(2, 1, 0) is :too_early
-expect verdict(2, 1, 1) is :too_many and verdict(2, 2, 1) is :just_right
+expect run([]) == Replay { waits: [], advised: 0, has_evidence: false }
+
+test "fewer spares are only advised once a delivery has ended a wait" {
+  waiting = run(history_of(3, [:open, :open]))
+  expect waiting.verdict(1) is :too_few and waiting.verdict(each(2, 3)) is :too_early
+  replaced = run(history_of(3, [:open, :open, :order(2), :receive(2)]))
+  expect replaced.verdict(2) is :just_right and replaced.verdict(3) is :too_many
+
+  only_topped_up = run(history_of(2, [:keep(3), :order(1), :receive(1)]))
+  expect only_topped_up.verdict(3) is :too_early
+}
 
 // ## Against a closet that's run with a card for each pack
 
