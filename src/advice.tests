@@ -83,3 +83,20 @@ test "advice can't be followed too early, from an old screen or by staff" {
     expect bea.send(cutting) fails e and e.message.contains("That advice has changed")
   })
 }
+
+test "charts draw the latest twelve waits, but an older one still sets the advice" with test_tabs {
+  play(() => {
+    Office { bea, ann, paper, .. } = set_up_office()
+    for opened in [3, 1, 1, 1, 1, 1, 1, 1, 1, 1, 1, 1, 2] {
+      report(ann, paper, :opened, times: opened)
+      replace_all(bea, paper)
+    }
+
+    tab = bea.open_tab("/advice")
+    expect tab.is_visible("Last 12 of 13 waits")
+    expect tab.texts(css(".wait .count")).join("") == "111111111112"
+    tab.click("Paper")
+    expect tab.texts(css(".wait .count")).join("") == "111111111112"
+    expect tab.texts(css(".facts strong")) == ["3", "3", "0"] and tab.count(css("tbody tr")) == 13
+  })
+}

@@ -35,6 +35,7 @@ test "a supply's screen has its history and waits, and its latest step can be un
     tab.click("Undo the latest step")
     tab.click("Undo it")
     expect tab.texts(css(".stock .badge")) == ["None left", "3 to order", "1 on the way"]
+    expect tab.count(css(".pack.coming")) == 1 and tab.count(css(".pack.listed")) == 3
   })
 }
 
