@@ -1,0 +1,75 @@
+#!/usr/bin/env python3
+"""Runs a large office's year through the built server, and reads back what each screen is sent."""
+import http.client
+import json
+import os
+import subprocess
+import time
+from concurrent.futures import ThreadPoolExecutor
+
+SUPPLIES, WEEKS = 100, 52
+EMAIL, PASSWORD = "admin@example.com", "a-long-password"
+
+
+class Client:
+    def __init__(self, cookie=""):
+        self.connection = http.client.HTTPConnection("127.0.0.1", int(os.environ["PORT"]), 60)
+        self.cookie = cookie
+
+    def call(self, export, **arguments):
+        headers = {"content-type": "application/json", "cookie": self.cookie}
+        self.connection.request("POST", f"/_calls/{export}", json.dumps(arguments), headers)
+        reply = self.connection.getresponse()
+        body = reply.read()
+        assert reply.status == 200, (export, reply.status, body)
+        self.cookie = reply.getheader("set-cookie", self.cookie).split(";")[0]
+        return json.loads(body)
+
+
+def sign_in():
+    for _ in range(300):
+        try:
+            client = Client()
+            client.call("account/sign_in", email=EMAIL, password=PASSWORD)
+            return client.cookie
+        except ConnectionError:
+            time.sleep(0.1)
+    raise SystemExit("The server didn't start.")
+
+
+def run_a_year(cookie, number):
+    """One pack is opened each week, and its replacement arrives after the next one is opened."""
+    client = Client(cookie)
+    supply = client.call("supplies/add", details={"name": f"Supply {number}", "spares": 3})
+    for week in range(WEEKS):
+        deliveries = max(0, week - 1)
+        view = {"reports": week, "deliveries": deliveries}
+        batch = {"supply_id": supply, "deliveries": deliveries}
+        client.call("closet/send_report", id=supply, report="opened", seen=view)
+        client.call("orders/order", seen={**batch, "packs": 1, "on_order": min(week, 1)}, packs=1)
+        if week > 0:
+            client.call("orders/receive", seen={**batch, "packs": 2, "on_order": 2}, packs=1)
+
+
+def timed(cookie, query):
+    began = time.monotonic()
+    result = Client(cookie).call(query)
+    print(f"{query}: {(time.monotonic() - began) * 1000:.0f} ms")
+    return result
+
+
+settings = {"ADMIN_EMAIL": EMAIL, "ADMIN_PASSWORD": PASSWORD, "DATA": "data"}
+server = subprocess.Popen(
+    [os.environ["PROGRAM"]], env={**os.environ, **settings}, stderr=subprocess.DEVNULL
+)
+try:
+    cookie = sign_in()
+    with ThreadPoolExecutor(8) as pool:
+        list(pool.map(lambda number: run_a_year(cookie, number), range(SUPPLIES)))
+
+    assert [it["stock"]["spares_left"] for it in timed(cookie, "closet/tiles")] == [2] * SUPPLIES
+    assert len(timed(cookie, "orders/board")["on_the_way"]) == SUPPLIES
+    assert [it["advice"]["advised"] for it in timed(cookie, "advice/findings")] == [2] * SUPPLIES
+finally:
+    server.terminate()
+    server.wait()
