@@ -8,6 +8,7 @@ view AccountScreen() at "/account" in Shell {
   <title>"Your account"</title>
   <header>
     <h1>"Your account"</h1>
+    <a class="button ghost" href="/">"Back to the closet"</a>
     // This waits for unfinished saves itself, and holds even if the tab is closed meanwhile.
     <button on.click={Server.sign_out("/")}>"Sign out"</button>
   </header>
