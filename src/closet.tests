@@ -103,16 +103,16 @@ test "an opening is listed once, whatever the network does" with test_tabs {
 
 test "of three people who race to make one report, one is counted" {
   play(() => {
+    Office { bea, ann, bo, paper } = set_up_office()
+    reporters = [copy bea, ann, bo]
+    (kind, packs) = each((Report.opened, 1), (Report.found_bare, 4))
+    call = Server.closet.send_report(paper, kind, tile_of(bea, paper).view)
     simulate(only: [], () => {
-      Office { bea, ann, bo, paper } = set_up_office()
-      reporters = [copy bea, ann, bo]
-      for (kind, packs) in [(Report.opened, 1), (Report.found_bare, 4)] {
-        call = Server.closet.send_report(paper, kind, tile_of(bea, paper).view)
-        replies = tasks.map_index(reporters.size, i => reporters[i].post_call(call))
-        expect replies.count(reply => reply.status() == 200) == 1
-        expect listed(bea, paper) == packs
-      }
+      replies = tasks.map_index(reporters.size, i => reporters[i].post_call(call))
+      expect replies.count(reply => reply.status() == 200) == 1
     })
+
+    expect listed(bea, paper) == packs
   })
 }
 

@@ -101,11 +101,11 @@ test "part of a larger order arrives, and the rest is canceled" with test_tabs {
 
 test "two buyers who race to order, and then to receive, do each once" {
   play(() => {
+    Office { bea, ann, paper, .. } = set_up_office()
+    buyers = [copy bea, invited("cy", :buyer).0]
+    report(ann, paper, :opened, times: 3)
+    ordering = Server.orders.order(needed(bea, paper), 2)
     simulate(only: [], () => {
-      Office { bea, ann, paper, .. } = set_up_office()
-      buyers = [copy bea, invited("cy", :buyer).0]
-      report(ann, paper, :opened, times: 3)
-      ordering = Server.orders.order(needed(bea, paper), 2)
       _ = tasks.map_index(2, i => buyers[i].post_call(ordering))
       receiving = Server.orders.receive(coming(bea, paper), 1)
       _ = tasks.map_index(2, i => buyers[i].post_call(receiving))
