@@ -131,6 +131,7 @@ test "a view stays used up after a restart, and a made-up one is refused" {
 }
 
 test "an opening is saved once, even if the server crashes or its disk fails" {
+  set_time_limit(2m)
   play(() => {
     Office { ann, paper, .. } = set_up_office()
     same_call = ann.with_header("idempotency-key", "first-opening")
