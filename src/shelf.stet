@@ -148,6 +148,60 @@ pub proof fn only_ordered_packs_are_received(shelf: Shelf, packs: Packs) {
   }
 }
 
+// How many packs, on the shelf or on order, are more than it needs.
+spec fn Shelf.surplus(self) -> Int { max(0, @on_order - @short_by) }
+
+// An order takes its packs off the list, and changes nothing on the shelf.
+pub proof fn an_order_shortens_the_list(shelf: Shelf, packs: Packs) {
+  spec next = shelf.after(:ordered(packs))
+  claim shelf.refusal(:ordered(packs)) is none
+  claim next.to_order() == max(0, shelf.to_order() - packs)
+  claim next.on_order == shelf.on_order + packs
+  claim next == Shelf { ..shelf, on_order: next.on_order }
+}
+
+// Canceled packs go back on the list, apart from those that the shelf never needed.
+pub proof fn canceled_packs_are_listed_again(shelf: Shelf, packs: Packs) {
+  claim (shelf.refusal(:canceled(packs)) is none) == (packs <= shelf.on_order)
+  claim if packs <= shelf.on_order {
+    next = shelf.after(:canceled(packs))
+    next.to_order() == shelf.to_order() + max(0, packs - shelf.surplus())
+      and next == Shelf { ..shelf, on_order: shelf.on_order - packs }
+  }
+}
+
+// New spares are listed unless extra packs cover them, and spares that are cut leave the list.
+pub proof fn the_list_follows_the_spares(shelf: Shelf, spares: Spares) {
+  spec next = shelf.after(:spares_set(spares))
+  claim shelf.refusal(:spares_set(spares)) is none
+  claim next.spares == spares and next.on_order == shelf.on_order
+  claim next.to_order()
+    == if spares >= shelf.spares {
+      shelf.to_order() + max(0, spares - shelf.spares - shelf.surplus())
+    } else {
+      max(0, shelf.to_order() - (shelf.spares - spares))
+    }
+}
+
+// How many packs are thought to be there, with the one in use.
+spec fn Shelf.packs_there(self) -> Int { 1 + @spares - @short_by }
+
+// Paperwork never makes a pack appear or vanish, or turns away a report that's on its way.
+pub proof fn only_reports_and_deliveries_move_packs(shelf: Shelf, event: Event) {
+  require shelf.refusal(event) is none
+
+  spec next = shelf.after(event)
+  claim event is :spares_set(_) or next.spares == shelf.spares
+  claim match event {
+    :reported(:opened, _) => next.packs_there() == shelf.packs_there() - 1 and not next.is_bare
+    :reported(:found_bare, _) => next.packs_there() == min(0, shelf.packs_there()) and next.is_bare
+    :received(packs) => next.packs_there() == shelf.packs_there() + packs and not next.is_bare
+    :ordered(_) | :canceled(_) | :spares_set(_) => next.packs_there() == shelf.packs_there()
+      and next.is_bare == shelf.is_bare
+      and next.view == shelf.view
+  }
+}
+
 // The advice rests on this count. It's stated for a shelf that has no extra packs.
 pub proof fn unreplaced_packs_are_counted(shelf: Shelf, event: Event) {
   require shelf.refusal(event) is none and shelf.short_by >= 0
