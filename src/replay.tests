@@ -1,7 +1,5 @@
+import ./card_box { CardBox, Few, Move }
 import ./shelf { Event, Shelf }
-
-type Few = Int where 1 <= it <= 4
-type Move = open | find_bare | order(Few) | cancel(Few) | receive(Few) | keep(Few)
 
 fn day(number: Int) -> Moment { Moment.epoch() + 24h * number }
 
@@ -91,4 +89,34 @@ test "the advice is the most cards that were ever off the shelf" (
   expect run(steps).advised == most
   expect (run(steps).waits.map(wait => wait.packs).max() else 0) == most
   expect (steps.last()?.shelf.to_order() else 0) == cards.count(card => card == :on_list)
+}
+
+test "the shelf and its advice agree with a box of cards, after moves of every kind" (
+  spares: Few,
+  moves: List<Move>,
+) {
+  for count in 0..=moves.size { expect_to_agree(spares, moves[..count]) }
+}
+
+test "they also agree after every short run of moves" {
+  choices: List<Move> = [
+    :open, :find_bare, :order(3), :cancel(1), :receive(1), :receive(3), :keep(1), :keep(4),
+  ]
+  for number in 0..choices.size.pow(5) {
+    moves = List.filled_by(5, place => choices[number / choices.size.pow(place) % choices.size])
+    expect_to_agree(2, moves)
+  }
+}
+
+fn expect_to_agree(spares: Few, moves: [Move]) {
+  var box = CardBox { spares }
+  for move in moves {
+    if box.allows(move) { box.make(move) }
+  }
+
+  steps = history_of(spares, moves)
+  (current, replayed) = (steps.last()?.shelf else Shelf { spares }, run(steps))
+  expect (current.stock(), current.unreplaced) == (box.stock(), box.unreplaced())
+  expect (replayed.advised, replayed.verdict(current.spares)) == (box.most, box.verdict())
+  expect replayed.waits.map(wait => wait.packs) == box.waits()
 }

@@ -202,18 +202,29 @@ pub proof fn only_reports_and_deliveries_move_packs(shelf: Shelf, event: Event) 
   }
 }
 
-// The advice rests on this count. It's stated for a shelf that has no extra packs.
+// The advice rests on this count, which is given exactly for every shelf and event.
 pub proof fn unreplaced_packs_are_counted(shelf: Shelf, event: Event) {
-  require shelf.refusal(event) is none and shelf.short_by >= 0
+  require shelf.refusal(event) is none
 
   spec count = shelf.after(event).unreplaced
+  spec lacking = max(0, shelf.short_by)
+  spec never_had = lacking - shelf.unreplaced
   claim match event {
-    :reported(:opened, _) => count == shelf.unreplaced + 1
-    :reported(:found_bare, _) =>
-      count == shelf.unreplaced + max(0, 1 + shelf.spares - shelf.short_by)
+    // An extra pack replaces an opened one at once.
+    :reported(:opened, _) => count == shelf.unreplaced + if shelf.short_by < 0 { 0 } else { 1 }
+    :reported(:found_bare, _) => count == shelf.unreplaced + max(0, 1 + shelf.spares - lacking)
     :received(packs) => count == max(0, shelf.unreplaced - packs)
     :ordered(_) | :canceled(_) => count == shelf.unreplaced
+    // A cut first drops the spares that never came, and only then the opened ones.
     :spares_set(spares) =>
-      count == shelf.unreplaced or (spares < shelf.spares and count < shelf.unreplaced)
+      count == max(0, shelf.unreplaced - max(0, shelf.spares - spares - never_had))
   }
+}
+
+// Nothing that a buyer does raises the advice, and no report hides a pack that's waiting.
+pub proof fn only_reports_raise_the_count(shelf: Shelf, event: Event) {
+  require shelf.refusal(event) is none
+
+  spec count = shelf.after(event).unreplaced
+  claim if event is :reported(_, _) { count >= shelf.unreplaced } else { count <= shelf.unreplaced }
 }

@@ -1,0 +1,88 @@
+// A model of one supply, run by hand from NOTES.md: a box has a card for each pack to buy, and
+// packs are handled one at a time. It shares no code with shelf.stet or replay.stet.
+import ./replay { Verdict }
+import ./shelf { Stock }
+
+pub type Few = Int where 1 <= it <= 4
+pub type Move = open | find_bare | order(Few) | cancel(Few) | receive(Few) | keep(Few)
+pub type Card = opened | new_spare
+
+pub data CardBox {
+  spares: Int,
+  cards: List<Card> = [],
+  extra_packs: Int = 0,
+  on_order: Int = 0,
+  is_bare: Bool = false,
+  most: Int = 0,  // The most cards for opened packs that the box has held.
+  past_waits: List<Int> = [],  // How many it held, each time that some were taken out.
+  has_replaced: Bool = false,
+}
+
+pub fn CardBox.allows(self, move: Move) -> Bool {
+  match move {
+    :open | :find_bare => not @is_bare
+    :cancel(packs) | :receive(packs) => packs <= @on_order
+    :order(_) | :keep(_) => true
+  }
+}
+
+pub fn CardBox.make(edit self, move: Move) {
+  were_waiting = @unreplaced()
+  match move {
+    :open => @need_a_pack(:opened)
+    :find_bare => {
+      while @cards.size <= @spares { @need_a_pack(:opened) }
+      @is_bare = true
+    }
+    :order(packs) => @on_order += packs
+    :cancel(packs) => @on_order -= packs
+    :receive(packs) => {
+      for _ in 0..packs { @drop_a_card(:opened) }
+      @on_order -= packs
+      @is_bare = false
+      if were_waiting > 0 { @has_replaced = true }
+    }
+    :keep(spares) => {
+      for _ in @spares..spares { @need_a_pack(:new_spare) }
+      for _ in spares..@spares { @drop_a_card(:new_spare) }
+      @spares = spares
+    }
+  }
+
+  if @unreplaced() < were_waiting { @past_waits.push(were_waiting) }
+  @most = max(@most, @unreplaced())
+}
+
+fn CardBox.need_a_pack(edit self, card: Card) {
+  if @extra_packs > 0 { @extra_packs -= 1 } else { @cards.push(card) }
+}
+
+// Takes out a card of this kind, or else of the other. If there's none, a pack is left over.
+fn CardBox.drop_a_card(edit self, preferred: Card) {
+  if @cards.is_empty() { @extra_packs += 1 } else { @cards.remove(@cards.find(preferred) else 0) }
+}
+
+pub fn CardBox.unreplaced(self) -> Int { @cards.count(card => card is :opened) }
+
+pub fn CardBox.waits(self) -> List<Int> {
+  if @unreplaced() > 0 { @past_waits + [@unreplaced()] } else { @past_waits }
+}
+
+pub fn CardBox.stock(self) -> Stock {
+  Stock {
+    spares: @spares,
+    spares_left: max(0, @spares + @extra_packs - @cards.size),
+    to_order: max(0, @cards.size - @on_order),
+    on_order: @on_order,
+    is_bare: @is_bare,
+  }
+}
+
+pub fn CardBox.verdict(self) -> Verdict {
+  match (@most > @spares, @has_replaced, @most == @spares) {
+    (true, _, _) => :too_few
+    (false, false, _) => :too_early
+    (false, true, true) => :just_right
+    (false, true, false) => :too_many
+  }
+}
