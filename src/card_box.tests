@@ -13,7 +13,7 @@ pub data CardBox {
   extra_packs: Int = 0,
   on_order: Int = 0,
   is_bare: Bool = false,
-  most: Int = 0,  // The most cards for opened packs that the box has held.
+  most: Int = 0,               // The most cards for opened packs that the box has held.
   past_waits: List<Int> = [],  // How many it held, each time that some were taken out.
   has_replaced: Bool = false,
 }

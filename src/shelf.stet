@@ -107,6 +107,20 @@ fn Shelf.with_fewer(self, packs: Int) -> Shelf {
 // An extra pack replaces an opened one at once, so only those that the shelf lacks are waiting.
 fn still_lacking(opened: Int, short_by: Int) -> Int { max(0, min(opened, short_by)) }
 
+// Whether it's too late for this report from this view. The store's rules and the proofs use this
+// to check `refusal`, so that mustn't call it.
+pub fn Shelf.has_heard(self, report: Report, seen: View) -> Bool {
+  match report {
+    :opened => seen.reports < @view.reports
+    :found_bare => (seen.deliveries, false) < (@view.deliveries, @is_bare)
+  }
+}
+
+pub fn Shelf.has_heard_as_much_as(self, earlier: Shelf) -> Bool {
+  @view.reports >= earlier.view.reports
+    and (@view.deliveries, @is_bare) >= (earlier.view.deliveries, earlier.is_bare)
+}
+
 // ## What users rely on
 
 // An opening from an up-to-date view is taken, and lists one pack unless an extra one covers it.

@@ -128,6 +128,13 @@ pub State is saved_state.Stored {
       and after.sources.all_changes(before.sources, (id, _, _) => after.is_whole(id))
       and after.history.all_changes(before.history, (key, _, _) => after.is_whole(key.0))
     checks.guard_rule("a supply, its source and its history stay together", are_whole)
+
+    // Each change is proved to keep this true, so it's tested only where there were no rows before.
+    starts_valid = before.history.size() > 0 or after.has_valid_histories()
+    checks.guard_rule("a history has no gaps, and its shelves forget no report", starts_valid)
+    proved require if before.is_valid() and starts_valid and checks.have_passed() {
+      after.is_valid()
+    }
   }
 }
 
@@ -142,6 +149,35 @@ fn is_first_step(step: Step) -> Bool {
 fn Step.follows(self, previous: Step) -> Bool {
   previous.shelf.refusal(@event) is none and @shelf == previous.shelf.after(@event)
 }
+
+fn Step.remembers(self, previous: Step?) -> Bool {
+  if @event is :reported(report, seen) and not @shelf.has_heard(report, seen) { return false }
+  earlier = previous else return true
+  @shelf.has_heard_as_much_as(earlier.shelf)
+}
+
+// This is true of every saved State, whatever has been undone, so other proofs can rest on it.
+pub spec fn State.is_valid(self) -> Bool {
+  every key: (Text, Int) {
+    if @history.row(key) is some(step) {
+      key.1 >= 0
+        and (key.1 == 0 or @history.row((key.0, key.1 - 1)) is not none)
+        and step.remembers(@history.row((key.0, key.1 - 1)))
+    }
+  }
+}
+
+fn State.has_valid_histories(self) -> Bool {
+  claim if result { @is_valid() }
+
+  @history.all().to_list().all(((key, step)) => {
+    key.1 >= 0
+      and (key.1 == 0 or @history.has((key.0, key.1 - 1)))
+      and step.remembers(@history.get((key.0, key.1 - 1)))
+  })
+}
+
+pub proof fn a_new_state_is_valid() { claim State {}.is_valid() }
 
 // What a loop that adds several steps has to keep true, for the rules about histories to be proved.
 pub spec fn State.has_grown_from(self, earlier: State) -> Bool {

@@ -109,3 +109,18 @@ test "a supply, its source and its history stay together" {
     name: "Card",
   }))
 }
+
+test "a start finds a history that has a gap, or that forgets a report" {
+  var db = sample_state()
+  expect db.has_valid_histories()
+  now = latest_shelf(db)
+  (number, step) = each(
+    (3, step_by("bea", :ordered(1), now)),
+    (-1, step_by("bea", :ordered(1), Shelf { spares: 2 })),
+    (2, step_by("bea", :ordered(1), Shelf { spares: 2 })),
+    (2, step_by("bo", :reported(:opened, now.view), now)),
+    (2, step_by("bo", :reported(:found_bare, now.view), now)),
+  )
+  db.history.put(("paper", number), step)
+  expect not db.has_valid_histories()
+}
