@@ -8,6 +8,8 @@ import ./roles { Role }
 import ./shelf { Shelf }
 import ./state { Source, State, Step, Supply, time_to_undo }
 
+pub spec fn is_buyer(staff: Staff) -> Bool { staff.role >= Role.buyer.rank() }
+
 pub fn check_buyer(staff: Staff) {
   claim succeeds == (staff.role >= Role.buyer.rank())
 
@@ -20,6 +22,10 @@ pub fn check_admin(staff: Staff) {
 
 // The supplies that are in the closet, by id.
 pub fn closet(db: State, _staff: Staff) -> Map<Text, Supply> {
+  claim every id: Text {
+    result.get(id) == if db.is_in_closet(id) { db.supplies.row(id) } else { none }
+  }
+
   var supplies = db.supplies.all().to_map()
   supplies.retain((_, supply) => not supply.is_retired)
   supplies
@@ -54,8 +60,30 @@ pub fn supply_to_manage(db: State, staff: Staff, id: Str) -> Supply {
 
 // A supply's whole history, oldest first.
 pub fn steps(db: State, staff: Staff, id: Str) -> List<Step> {
+  claim succeeds == is_buyer(staff)
+  claim if succeeds and db.is_valid() {
+    every number: Int { db.history.row((id, number)) == result.get(number) }
+  }
+
   check_buyer(staff)
-  db.history.all().under(id).values()
+  var found = List<Step>()
+  for row in db.history.all().under(id) {
+    invariant if db.is_valid() {
+      every number: Int {
+        if 0 <= number < found.size {
+          db.history.row((id, number)) == found[number]
+            and _rest.rows_left().get((id, number)) is none
+        } else {
+          db.history.row((id, number)) == _rest.rows_left().get((id, number))
+        }
+      }
+    }
+
+    prove if db.is_valid() { row.key().1 == found.size } by { state.a_history_has_no_gaps(db, id) }
+    found.push(row.value())
+  }
+
+  found
 }
 
 // Returns why they may not undo a supply's latest step, or none if they may. Queries ask this too,

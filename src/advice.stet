@@ -11,8 +11,42 @@ import ./undo { Undoable }
 // `kept` is how many spares the supply keeps now.
 pub data Advice { supply_id: Text, kept: Int, advised: Int, verdict: Verdict }
 
+// What a buyer may rely on: the number comes from all of the supply's saved history and from no
+// other's, and the verdict fits it.
+pub spec fn Advice.is_right_for(self, db: State, id: Str) -> Bool {
+  opaque
+
+  @supply_id == id
+    and db.last_shelf(id)?.spares == @kept
+    and is_most_ever(db, id, @advised)
+    and match @verdict {
+      :too_few => @advised > @kept
+      :too_many => 1 <= @advised < @kept and has_had_a_replacement(db, id)
+      :just_right => @advised == @kept and has_had_a_replacement(db, id)
+      :too_early => @advised <= @kept and not has_had_a_replacement(db, id)
+    }
+}
+
+spec fn is_most_ever(db: State, id: Str, packs: Int) -> Bool {
+  (every number: Int {
+    (db.history.row((id, number))?.shelf.unreplaced else 0) <= packs
+  }) and (packs == 0 or any number: Int { db.history.row((id, number))?.shelf.unreplaced == packs })
+}
+
+spec fn has_had_a_replacement(db: State, id: Str) -> Bool {
+  any number in 1..=db.last_number(id) {
+    db.history.row((id, number - 1)) is some(previous)
+      and db.history.row((id, number)) is some(step)
+      and replay.is_replacement(previous, step)
+  }
+}
+
 // Returns the advice, and the waits that it comes from.
 pub fn for_supply(db: State, staff: Staff, id: Str) -> (Advice, List<Wait>) {
+  claim succeeds == access.is_buyer(staff)
+  claim if succeeds { result.0.supply_id == id }
+  claim if succeeds and db.is_valid() { result.0.is_right_for(db, id) }
+
   (replayed, kept) = (replay.run(access.steps(db, staff, id)), history.shelf_now(db, id).spares)
   advice = Advice {
     supply_id: id,
@@ -30,11 +64,35 @@ const waits_in_a_finding = 12
 
 // The supplies that are furthest from their advice come first.
 export query findings(staff: Staff, db: State) -> List<Finding> {
-  found = access.supplies_to_buy(db, staff).map((id, supply) => {
+  claim succeeds == access.is_buyer(staff)
+  claim if succeeds and db.is_valid() {
+    every finding in result {
+      id = finding.advice.supply_id
+      db.is_in_closet(id)
+        and db.supplies.row(id)?.name == finding.name
+        and finding.advice.is_right_for(db, id)
+    }
+  }
+
+  claim every id: Text {
+    if succeeds and db.is_in_closet(id) {
+      any finding in result { finding.advice.supply_id == id }
+    }
+  }
+
+  supplies = access.supplies_to_buy(db, staff)
+  var found = List<Finding>()
+  for id, supply in supplies {
+    invariant every done: Text {
+      if db.is_in_closet(done) and not _rest.has(done) {
+        any finding in found { finding.advice.supply_id == done }
+      }
+    }
+
     (advice, waits) = for_supply(db, staff, id)
     recent_waits = waits[max(0, waits.size - waits_in_a_finding)..]
-    Finding { name: supply.name, advice, wait_count: waits.size, recent_waits }
-  })
+    found.push(Finding { name: supply.name, advice, wait_count: waits.size, recent_waits })
+  }
 
   found.sorted_by(it => -(it.advice.advised - it.advice.kept).abs())
 }

@@ -6,6 +6,15 @@ import ./state { State, Step }
 
 // Returns the supply's latest step, and that step's number.
 pub fn latest(db: State, id: Str) -> (Step, Int) {
+  claim identical(db.history.row((id, result.1)), some(result.0)) and result.1 == db.last_number(id)
+  claim if db.is_valid() {
+    every number: Int {
+      (db.history.row((id, number)) is not none) == (0 <= number <= result.1)
+    }
+  } by {
+    state.a_history_has_no_gaps(db, id)
+  }
+
   number = db.history.count_under(id) - 1
   is_last = number >= 0 and not db.history.has((id, number + 1))
   if is_last and db.history.get((id, number)) is some(step) { return (step, number) }
@@ -32,8 +41,29 @@ pub fn begin(edit db: State, id: Str, spares: Spares, user_id: Str, at: Moment) 
   })
 }
 
+// Whether `db` is `earlier` with one more step, for this supply and event.
+pub spec fn has_recorded(db: State, earlier: State, id: Str, event: Event) -> Bool {
+  next = earlier.last_number(id) + 1
+  identical(db, State { ..earlier, history: db.history })
+    and db.history.differs_only_at(earlier.history, (id, next))
+    and earlier.history.row((id, next)) is none
+    and earlier.last_shelf(id) is some(was)
+    and db.history.row((id, next)) is some(step)
+    and step.event == event
+    and was.refusal(event) is none
+    and step.shelf == was.after(event)
+}
+
 // Adds a step, or tells the caller why the event can't have happened.
 pub fn record(edit db: State, id: Str, event: Event, user_id: Str, at: Moment) {
+  spec next = (old db).last_number(id) + 1
+  claim (old db).last_shelf(id) is some(was) and succeeds == (was.refusal(event) is none)
+  claim db.has_grown_from(old db)
+  claim if succeeds { has_recorded(db, old db, id, event) }
+  claim if succeeds {
+    db.history.row((id, next)) is some(step) and step.user_id == user_id and step.at == at
+  }
+
   (previous, number) = latest(db, id)
   if previous.shelf.refusal(event) is some(refusal) { fail calls.invalid(explain(db, id, refusal)) }
   db.history.insert((id, number + 1), Step {

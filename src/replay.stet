@@ -8,15 +8,25 @@ pub data Wait { began: Moment, ended: Moment? = none, packs: Int = 0, ran_bare: 
 // `waits` has the oldest first. `has_evidence` says that a delivery has ended one of them.
 pub data Replay { waits: List<Wait>, advised: Int, has_evidence: Bool }
 
+// Whether the step is a delivery that replaced an opened pack.
+pub spec fn is_replacement(previous: Step, step: Step) -> Bool {
+  step.event is :received(_) and step.shelf.unreplaced < previous.shelf.unreplaced
+}
+
 pub fn run(steps: [Step]) -> Replay {
   // The advised number of spares equals the most packs ever opened and not yet replaced at one
   // time.
   claim every step in steps { step.shelf.unreplaced <= result.advised }
   claim result.advised == 0 or any step in steps { step.shelf.unreplaced == result.advised }
+  claim result.has_evidence == any at in 1..steps.size { is_replacement(steps[at - 1], steps[at]) }
 
   var waits = List<Wait>(), advised = 0, has_evidence = false
   var current: Wait? = none
-  for step in steps {
+  for done, step in steps {
+    invariant (current?.packs else 0)
+      == if done == 0 { 0 } else { steps[done - 1].shelf.unreplaced }
+    invariant has_evidence == any at in 1..done { is_replacement(steps[at - 1], steps[at]) }
+
     packs = step.shelf.unreplaced
     advised = max(advised, packs)
     if current is some(wait) and packs < wait.packs {

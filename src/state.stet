@@ -179,6 +179,38 @@ fn State.has_valid_histories(self) -> Bool {
 
 pub proof fn a_new_state_is_valid() { claim State {}.is_valid() }
 
+// A step has every earlier one before it, and has heard all that they had.
+pub proof fn earlier_steps_stand(db: State, id: Str, earlier: Int, later: Int) {
+  require db.is_valid() and 0 <= earlier <= later
+
+  claim if db.history.row((id, later)) is some(step) {
+    db.history.row((id, earlier)) is some(first) and step.shelf.has_heard_as_much_as(first.shelf)
+  }
+
+  if earlier < later { earlier_steps_stand(db, id, earlier, later - 1) }
+}
+
+pub proof fn a_history_has_no_gaps(db: State, id: Str) {
+  claim every later: Int {
+    every earlier in 0..later {
+      if db.is_valid() and db.history.row((id, later)) is not none {
+        db.history.row((id, earlier)) is not none
+      }
+    }
+  } by {
+    earlier_steps_stand(db, id, earlier, later)
+  }
+}
+
+pub spec fn State.is_in_closet(self, id: Str) -> Bool { @supplies.row(id)?.is_retired == false }
+
+// How a claim names a supply's latest step. `history.latest` proves that none comes after it.
+pub spec fn State.last_number(self, id: Str) -> Int { @history.count_under(id) - 1 }
+
+pub spec fn State.last_shelf(self, id: Str) -> Shelf? {
+  @history.row((id, @last_number(id)))?.shelf
+}
+
 // What a loop that adds several steps has to keep true, for the rules about histories to be proved.
 pub spec fn State.has_grown_from(self, earlier: State) -> Bool {
   every key: (Text, Int) {

@@ -23,6 +23,9 @@ pub data Story {
 }
 
 export query of_supply(staff: Staff, db: State, now: Now, id: Text) -> Story {
+  claim succeeds == (access.is_buyer(staff) and db.supplies.has(id))
+  claim if succeeds and db.is_valid() { result.advice.is_right_for(db, id) }
+
   supply = supplies.listing(db, staff, id, access.supply_to_manage(db, staff, id))
   (given, waits) = advice.for_supply(db, staff, id)
   steps = access.steps(db, staff, id)
