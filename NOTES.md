@@ -43,6 +43,8 @@ Each has the answer that the app gives today.
 - Within ten minutes of an opening, the page asks the next reporter whether theirs is another pack.
 - The buyer may order more or fewer packs than are listed, up to 999 at a time, and may receive part
   of an order. Canceled packs go back on the list.
+- An order, a delivery or a cancellation is refused if any of the three has been saved for that
+  supply since the buyer's screen was drawn, even if the numbers look the same again.
 - Any pack that arrives replaces an opened one, if one is waiting.
 - Raising a supply's spares lists the new packs to buy. Those don't count as opened.
 - A supply is said to have too many spares only once a delivery has replaced an opened pack.

@@ -32,6 +32,17 @@ pub fn latest_report(db: State, id: Str) -> (Step, Report)? {
   none
 }
 
+// Returns the number of the supply's latest order, cancellation or delivery, or 0 if it has none.
+pub fn last_buying_step(db: State, id: Str) -> Int {
+  for number in reverse 1..latest(db, id).1 + 1 {
+    if db.history.get((id, number))?.event is some(:ordered(_) | :canceled(_) | :received(_)) {
+      return number
+    }
+  }
+
+  0
+}
+
 pub fn begin(edit db: State, id: Str, spares: Spares, user_id: Str, at: Moment) {
   db.history.insert((id, 0), Step {
     at,

@@ -9,16 +9,23 @@ import ./supplies { Listing }
 import ./undo { Undoable }
 
 // What a buyer decides on: some packs of one supply that are listed, or that are on order. The
-// other two counts tell it from a later batch of the same size.
-pub data Batch { supply_id: Text, packs: Int, on_order: Int, deliveries: Int }
-
-fn listed_batch(id: Str, current: Shelf) -> Batch {
-  Batch { ..coming_batch(id, current), packs: current.to_order() }
+// other fields tell it from a later batch of the same size.
+pub data Batch {
+  supply_id: Text,
+  packs: Int,
+  on_order: Int,
+  deliveries: Int,
+  last_buying_step: Int,
 }
 
-fn coming_batch(id: Str, current: Shelf) -> Batch {
+fn listed_batch(db: State, id: Str, current: Shelf) -> Batch {
+  Batch { ..coming_batch(db, id, current), packs: current.to_order() }
+}
+
+fn coming_batch(db: State, id: Str, current: Shelf) -> Batch {
   Shelf { on_order, view, .. } = current
-  Batch { supply_id: id, packs: on_order, on_order, deliveries: view.deliveries }
+  last_buying_step = history.last_buying_step(db, id)
+  Batch { supply_id: id, packs: on_order, on_order, deliveries: view.deliveries, last_buying_step }
 }
 
 // `since` is when the supply came on the list, or when the oldest of its packs was ordered.
@@ -33,14 +40,14 @@ export query board(staff: Staff, db: State) -> Board {
     if current.to_order() > 0 {
       lines.to_order.push(Line {
         supply,
-        batch: listed_batch(id, current),
+        batch: listed_batch(db, id, current),
         since: listed_since(db, id),
       })
     }
 
     if current.on_order > 0 {
       since = ordered_since(db, id, current.on_order)
-      lines.on_the_way.push(Line { supply, batch: coming_batch(id, current), since })
+      lines.on_the_way.push(Line { supply, batch: coming_batch(db, id, current), since })
     }
   }
 
@@ -128,7 +135,7 @@ export mutation cancel(
 
 fn place_order(staff: Staff, edit db: State, tx: Tx, seen: Seen<Batch>, packs: Packs) -> Undoable {
   id = seen.value.supply_id
-  batch = listed_batch(id, access.shelf_to_buy_for(db, staff, id))
+  batch = listed_batch(db, id, access.shelf_to_buy_for(db, staff, id))
   seen.check_unchanged(batch, message: "The list has changed since you saw it. Please look again.")
   if batch.packs == 0 { fail calls.invalid("That supply has nothing to order.") }
   history.record(edit db, id, :ordered(packs), tx.user_id, tx.now)
@@ -137,7 +144,7 @@ fn place_order(staff: Staff, edit db: State, tx: Tx, seen: Seen<Batch>, packs: P
 
 fn settle_order(staff: Staff, edit db: State, tx: Tx, seen: Seen<Batch>, event: Event) -> Undoable {
   id = seen.value.supply_id
-  batch = coming_batch(id, access.shelf_to_buy_for(db, staff, id))
+  batch = coming_batch(db, id, access.shelf_to_buy_for(db, staff, id))
   seen.check_unchanged(
     batch,
     message: "That order has changed since you saw it. Please look again.",

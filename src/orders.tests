@@ -132,6 +132,22 @@ test "a late press isn't taken for a newer batch of the same size" {
   })
 }
 
+test "a late press isn't taken for the order that replaced a canceled one" {
+  play(() => {
+    Office { bea, ann, paper, .. } = set_up_office()
+    cy = invited("cy", :buyer).0
+    report(ann, paper, :opened, times: 2)
+    order_packs(bea, paper, 2)
+    first_order = coming(cy, paper)
+    _ = bea.send(Server.orders.cancel(first_order, 2))
+    order_packs(bea, paper, 2)
+
+    expect cy.send(Server.orders.cancel(first_order, 2)) fails e and e.code == "changed_elsewhere"
+    expect cy.send(Server.orders.receive(first_order, 2)) fails e and e.code == "changed_elsewhere"
+    expect listed(bea, paper) == 0
+  })
+}
+
 test "if one line has changed, none of a supplier's list is ordered" {
   play(() => {
     Office { bea, ann, paper, .. } = set_up_office()

@@ -41,14 +41,20 @@ def run_a_year(cookie, number):
     """One pack is opened each week, and its replacement arrives after the next one is opened."""
     client = Client(cookie)
     supply = client.call("supplies/add", details={"name": f"Supply {number}", "spares": 3})
+    last_buying_step = 0
+
+    def buy_one(export, **batch):
+        nonlocal last_buying_step
+        seen = {"supply_id": supply, "last_buying_step": last_buying_step, **batch}
+        last_buying_step = client.call(export, seen=seen, packs=1)["number"]
+
     for week in range(WEEKS):
         deliveries = max(0, week - 1)
         view = {"reports": week, "deliveries": deliveries}
-        batch = {"supply_id": supply, "deliveries": deliveries}
         client.call("closet/send_report", id=supply, report="opened", seen=view)
-        client.call("orders/order", seen={**batch, "packs": 1, "on_order": min(week, 1)}, packs=1)
+        buy_one("orders/order", packs=1, on_order=min(week, 1), deliveries=deliveries)
         if week > 0:
-            client.call("orders/receive", seen={**batch, "packs": 2, "on_order": 2}, packs=1)
+            buy_one("orders/receive", packs=2, on_order=2, deliveries=deliveries)
 
 
 def timed(cookie, query):
