@@ -32,8 +32,19 @@ pub fn latest_report(db: State, id: Str) -> (Step, Report)? {
   none
 }
 
+pub spec fn is_buying_step(db: State, id: Str, number: Int) -> Bool {
+  db.history.row((id, number))?.event is some(:ordered(_) | :canceled(_) | :received(_))
+}
+
+pub spec fn is_last_buying_step(db: State, id: Str, number: Int) -> Bool {
+  (number == 0 or (number > 0 and is_buying_step(db, id, number)))
+    and every later: Int { later <= number or not is_buying_step(db, id, later) }
+}
+
 // Returns the number of the supply's latest order, cancellation or delivery, or 0 if it has none.
 pub fn last_buying_step(db: State, id: Str) -> Int {
+  claim if db.is_valid() { is_last_buying_step(db, id, result) }
+
   for number in reverse 1..latest(db, id).1 + 1 {
     if db.history.get((id, number))?.event is some(:ordered(_) | :canceled(_) | :received(_)) {
       return number

@@ -18,6 +18,24 @@ pub data Batch {
   last_buying_step: Int,
 }
 
+// Whether these are just the supply's packs that are on the list now.
+spec fn Batch.is_listed(self, db: State) -> Bool {
+  @is_up_to_date(db) and db.last_shelf(@supply_id)?.short_by == @packs + @on_order and @packs > 0
+}
+
+// Whether they're just those that are on order now.
+spec fn Batch.is_coming(self, db: State) -> Bool {
+  @is_up_to_date(db) and @packs == @on_order and @packs > 0
+}
+
+spec fn Batch.is_up_to_date(self, db: State) -> Bool {
+  db.is_in_closet(@supply_id)
+    and db.last_shelf(@supply_id) is some(current)
+    and @on_order == current.on_order
+    and @deliveries == current.view.deliveries
+    and history.is_last_buying_step(db, @supply_id, @last_buying_step)
+}
+
 fn listed_batch(db: State, id: Str, current: Shelf) -> Batch {
   Batch { ..coming_batch(db, id, current), packs: current.to_order() }
 }
@@ -32,10 +50,40 @@ fn coming_batch(db: State, id: Str, current: Shelf) -> Batch {
 pub data Line { supply: Listing, batch: Batch, since: Moment }
 pub data Board { to_order: List<Line> = [], on_the_way: List<Line> = [] }
 
+spec fn Board.is_up_to_date(self, db: State) -> Bool {
+  (every line in @to_order {
+    line.batch.is_listed(db) and line.batch.supply_id == line.supply.id
+  })
+    and every line in @on_the_way {
+      line.batch.is_coming(db) and line.batch.supply_id == line.supply.id
+    }
+}
+
+// Whether it leaves out none of the packs that this supply lacks or has on order.
+spec fn Board.covers(self, db: State, id: Str) -> Bool {
+  current = db.last_shelf(id) else return false
+  (current.short_by <= current.on_order or any line in @to_order { line.supply.id == id })
+    and (current.on_order == 0 or any line in @on_the_way { line.supply.id == id })
+}
+
 // The emptiest shelves come first.
 export query board(staff: Staff, db: State) -> Board {
+  claim succeeds == access.is_buyer(staff)
+  claim if succeeds and db.is_valid() { result.is_up_to_date(db) }
+  claim if succeeds {
+    every id: Text {
+      if db.is_in_closet(id) { result.covers(db, id) }
+    }
+  }
+
+  closet = access.supplies_to_buy(db, staff)
   var lines = Board {}
-  for id, saved in access.supplies_to_buy(db, staff) {
+  for id, saved in closet {
+    invariant if db.is_valid() { lines.is_up_to_date(db) }
+    invariant every done: Text {
+      if db.is_in_closet(done) and not _rest.has(done) { lines.covers(db, done) }
+    }
+
     (supply, current) = (supplies.listing(db, staff, id, saved), history.shelf_now(db, id))
     if current.to_order() > 0 {
       lines.to_order.push(Line {
@@ -109,6 +157,14 @@ export mutation order(
   seen: Seen<Batch>,
   packs: Packs,
 ) -> Undoable {
+  claim if (old db).is_valid() {
+    succeeds == (access.is_buyer(staff) and seen.value.is_listed(old db))
+  }
+
+  claim if succeeds {
+    history.has_recorded(db, old db, seen.value.supply_id, :ordered(packs))
+  }
+
   place_order(staff, edit db, tx, seen, packs)
 }
 
@@ -119,6 +175,15 @@ export mutation receive(
   seen: Seen<Batch>,
   packs: Packs,
 ) -> Undoable {
+  claim if (old db).is_valid() {
+    succeeds
+      == (access.is_buyer(staff) and seen.value.is_coming(old db) and packs <= seen.value.packs)
+  }
+
+  claim if succeeds {
+    history.has_recorded(db, old db, seen.value.supply_id, :received(packs))
+  }
+
   settle_order(staff, edit db, tx, seen, :received(packs))
 }
 
@@ -130,6 +195,15 @@ export mutation cancel(
   seen: Seen<Batch>,
   packs: Packs,
 ) -> Undoable {
+  claim if (old db).is_valid() {
+    succeeds
+      == (access.is_buyer(staff) and seen.value.is_coming(old db) and packs <= seen.value.packs)
+  }
+
+  claim if succeeds {
+    history.has_recorded(db, old db, seen.value.supply_id, :canceled(packs))
+  }
+
   settle_order(staff, edit db, tx, seen, :canceled(packs))
 }
 
