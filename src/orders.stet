@@ -131,6 +131,22 @@ fn ordered_since(db: State, id: Str, on_order: Int) -> Moment {
   panic("packs are only on order if they were ordered")
 }
 
+// Whether a buyer has ordered, received or canceled any of this supply since the batch was drawn.
+pub spec fn Batch.is_used_up(self, db: State) -> Bool {
+  any number: Int {
+    number > @last_buying_step and history.is_buying_step(db, @supply_id, number)
+  }
+}
+
+spec fn Batch.was_ordered(self, db: State, earlier: State) -> Bool {
+  if @is_used_up(earlier) { return false }
+  any number: Int {
+    number > @last_buying_step
+      and db.history.row((@supply_id, number))?.event is some(:ordered(packs))
+      and packs == @packs
+  }
+}
+
 // Orders just what's listed for each of these supplies, or nothing if any of them has changed.
 export mutation order_all(
   staff: Staff,
@@ -138,10 +154,17 @@ export mutation order_all(
   edit tx: Tx,
   seen: Seen<List<Batch>>,
 ) -> List<Undoable> {
+  claim if succeeds and (old db).is_valid() {
+    every batch in seen.value { batch.was_ordered(db, old db) }
+  }
+
   access.check_buyer(staff)
   var steps = List<Undoable>()
-  for batch in seen.value {
+  for done, batch in seen.value {
     invariant db.has_grown_from(old db)
+    invariant if (old db).is_valid() {
+      db.is_valid() and every at in 0..done { seen.value[at].was_ordered(db, old db) }
+    }
 
     packs = Packs.of(batch.packs) else fail calls.invalid("Order from 1 to 999 packs at a time.")
     steps.push(place_order(staff, edit db, tx, Seen.of(batch), packs))
