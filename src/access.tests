@@ -1,9 +1,9 @@
 import server/access_test { Customer }
-import server/scenarios { anonymous }
+import server/scenarios { TestClient, anonymous }
 import server/two_worlds
 import ./account { joined, signed_in }
 import ./main { play }
-import ./office { paper_details }
+import ./office { paper_details, replace_all, report }
 import ./people { invited }
 import ./supplies { Details }
 import ./sample
@@ -63,6 +63,7 @@ fn set_up_users(name: Str) -> Customer {
   (staff, buyer) = (invited(name).0, invited("buyer-{name}", :buyer).0)
   (leaver, leaver_id) = invited("left-{name}", :buyer)
   admin.send(Server.people.set_disabled(leaver_id, true))
+  report_after_a_delivery(staff, buyer, name)
   Customer {
     people: [admin, copy buyer, copy staff],
     refused: [
@@ -73,4 +74,12 @@ fn set_up_users(name: Str) -> Customer {
       (buyer, not_for_buyers),
     ],
   }
+}
+
+// The test can't make up a report that has a delivery's mark, so this shows it one.
+fn report_after_a_delivery(staff: TestClient, buyer: TestClient, name: Str) {
+  id = buyer.send(Server.supplies.add(Details { name: "Tea for {name}" }))
+  report(staff, id, :opened)
+  replace_all(buyer, id)
+  report(staff, id, :found_bare)
 }

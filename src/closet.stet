@@ -2,12 +2,16 @@
 import server/backend { Now, Staff, Tx }
 import ./access
 import ./account
-import ./history
+import ./history { Mark }
 import ./shelf { Report, Stock, View }
 import ./state { State, Supply }
 import ./undo { Undoable }
 
 pub data LastReport { report: Report, reporter: Text, is_mine: Bool, at: Moment }
+
+// The latest report and delivery that a view counts. After an undo the same counts can come round
+// again, and these tell an old view from the new one.
+pub data Marks { report: Mark? = none, delivery: Mark? = none }
 
 pub data Tile {
   key id: Text,
@@ -16,6 +20,7 @@ pub data Tile {
   place: Text,
   stock: Stock,
   view: View,
+  marks: Marks,
   last_report: LastReport?,
   undoable: Undoable?,  // That report, if they may undo it.
 }
@@ -35,6 +40,10 @@ fn tile(db: State, staff: Staff, id: Str, supply: Supply, now: Moment) -> Tile {
     place,
     stock: current.stock(),
     view: current.view,
+    marks: Marks {
+      report: history.latest_mark(db, id, event => event is :reported(_, _)),
+      delivery: history.latest_mark(db, id, event => event is :received(_)),
+    },
     last_report: last_report(db, staff, id),
     undoable: if offer?.event is some(:reported(_, _)) { offer } else { none },
   }
@@ -46,7 +55,7 @@ fn last_report(db: State, staff: Staff, id: Str) -> LastReport? {
   LastReport { report, reporter, is_mine: step.user_id == staff.id, at: step.at }
 }
 
-// `seen` is the tile's view, as it was when the button was pressed.
+// `seen` and `marks` are the tile's, as they were when the button was pressed.
 export mutation send_report(
   staff: Staff,
   edit db: State,
@@ -54,7 +63,10 @@ export mutation send_report(
   id: Text,
   report: Report,
   seen: View,
+  marks: Marks = Marks {},
 ) {
   access.check_in_closet(db, staff, id)
+  counted = if report is :opened { marks.report } else { marks.delivery }
+  if counted is some(mark) { history.check_not_undone(db, id, mark) }
   history.record(edit db, id, :reported(report, seen), tx.user_id, tx.now)
 }

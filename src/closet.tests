@@ -1,11 +1,15 @@
+import calls { Seen }
 import tasks
 import test_tabs { css }
 import server/scenarios { anonymous, becomes_true, kill, start, wait }
 import ./account { joined }
 import ./main { play }
-import ./office { Office, listed, report, set_up_office, tile_of }
+import ./office {
+  Office, coming, listed, order_packs, receive_packs, report, set_up_office, tile_of,
+}
 import ./people { invited }
 import ./supplies { Details }
+import ./orders
 
 with scenarios
 
@@ -66,6 +70,41 @@ test "two people press for one opening from the same view, and one pack is liste
     ann.click("Opened a spare: Paper")
     expect becomes_true(10s, () => bo.has_text(css("body"), "ann has already reported this"))
     expect listed(here.bea, here.paper) == 1
+  })
+}
+
+test "a screen that shows an undone report isn't made good by the next one" with test_tabs {
+  play(() => {
+    Office { bea, ann, bo, paper } = set_up_office()
+    report(bea, paper, :opened)
+    tab = bo.open_tab("/")
+    tab.set_network(:late_request(2s))
+    tab.click("Opened a spare: Paper")
+    tab.click("It's another pack")
+
+    bea.send(Server.undo.take_back(Seen.of(tile_of(bea, paper).undoable else panic("it's hers"))))
+    report(ann, paper, :opened)
+    wait(5s)
+    expect listed(bea, paper) == 1
+    expect tab.has_text(css("body"), "Please look again")
+  })
+}
+
+test "a screen that shows an undone delivery can't call the real one's shelf bare" with test_tabs {
+  play(() => {
+    Office { bea, ann, bo, paper } = set_up_office()
+    report(ann, paper, :found_bare)
+    order_packs(bea, paper, 4)
+    mistake = bea.send(Server.orders.receive(coming(bea, paper), 4))
+    tab = bo.open_tab("/")
+    tab.set_network(:late_request(2s))
+    tab.click("Found none: Paper")
+
+    bea.send(Server.undo.take_back(Seen.of(mistake)))
+    receive_packs(bea, paper, 4)
+    wait(5s)
+    expect listed(bea, paper) == 0
+    expect tab.has_text(css("body"), "Please look again")
   })
 }
 

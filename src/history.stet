@@ -32,6 +32,24 @@ pub fn latest_report(db: State, id: Str) -> (Step, Report)? {
   none
 }
 
+// Says which step is meant. An undone step's number is used again, but at another time.
+pub data Mark { number: Int, at: Moment }
+
+pub fn latest_mark(db: State, id: Str, is_wanted: fn(Event) -> Bool) -> Mark? {
+  for row in db.history.all().under(id).reversed() {
+    step = row.value()
+    if is_wanted(step.event) { return Mark { number: row.key().1, at: step.at } }
+  }
+
+  none
+}
+
+pub fn check_not_undone(db: State, id: Str, mark: Mark) {
+  if db.history.get((id, mark.number))?.at != mark.at {
+    fail calls.invalid(explain(db, id, :out_of_date))
+  }
+}
+
 pub spec fn is_buying_step(db: State, id: Str, number: Int) -> Bool {
   db.history.row((id, number))?.event is some(:ordered(_) | :canceled(_) | :received(_))
 }

@@ -36,7 +36,8 @@ pub fn listed(person: TestClient, id: Str) -> Int { tile_of(person, id).stock.to
 // Makes a report from an up-to-date screen.
 pub fn report(person: TestClient, id: Str, kind: Report, times: Int = 1) {
   for _ in 0..times {
-    person.send(Server.closet.send_report(id, kind, tile_of(person, id).view))
+    tile = tile_of(person, id)
+    person.send(Server.closet.send_report(id, kind, tile.view, tile.marks))
   }
 }
 

@@ -70,7 +70,7 @@ fn describe(last: LastReport) -> Text {
 
 fn send(take tile: Tile, report: Report) {
   if report is :opened and not await is_another_pack(tile) { return }
-  await Server.closet.send_report(tile.id, report, tile.view) catch refusal {
+  await Server.closet.send_report(tile.id, report, tile.view, tile.marks) catch refusal {
     if refusal.kind is not :invalid { fail refusal }
     return toasts.show(refusal.message, kind: :warning, duration: 15s)
   }
