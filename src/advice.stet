@@ -98,6 +98,14 @@ export query findings(staff: Staff, db: State) -> List<Finding> {
 }
 
 export mutation follow(staff: Staff, edit db: State, edit tx: Tx, seen: Seen<Advice>) -> Undoable {
+  // The supply gets the number that the buyer saw, and only if that's still the advice.
+  spec shown = seen.value
+  claim if succeeds and (old db).is_valid() { shown.is_right_for(old db, shown.supply_id) }
+  claim if succeeds {
+    Spares.of(shown.advised) is some(count)
+      and history.has_recorded(db, old db, shown.supply_id, :spares_set(count))
+  }
+
   id = seen.value.supply_id
   _ = access.shelf_to_buy_for(db, staff, id)
   (advice, _) = for_supply(db, staff, id)

@@ -30,6 +30,11 @@ export query tiles(staff: Staff, db: State, now: Now) -> List<Tile> {
 }
 
 fn tile(db: State, staff: Staff, id: Str, supply: Supply, now: Moment) -> Tile {
+  // So both buttons work from a screen that's up to date, unless the shelf is bare.
+  claim result.id == id and every report: Report {
+    is_news(db, id, report, result.view, result.marks) == not result.stock.is_bare
+  }
+
   Supply { name, pack, place, .. } = supply
   current = history.shelf_now(db, id)
   offer = undo.offer(db, staff, id, now)
@@ -55,6 +60,16 @@ fn last_report(db: State, staff: Staff, id: Str) -> LastReport? {
   LastReport { report, reporter, is_mine: step.user_id == staff.id, at: step.at }
 }
 
+// Whether the reporter's screen had shown all that could make this report a repeat or out of date.
+spec fn is_news(db: State, id: Str, report: Report, seen: View, marks: Marks) -> Bool {
+  current = db.last_shelf(id) else return false
+  not current.is_bare and match report {
+    :opened => seen.reports == current.view.reports and history.stands(db, id, marks.report)
+    :found_bare =>
+      seen.deliveries == current.view.deliveries and history.stands(db, id, marks.delivery)
+  }
+}
+
 // `seen` and `marks` are the tile's, as they were when the button was pressed.
 export mutation send_report(
   staff: Staff,
@@ -65,6 +80,11 @@ export mutation send_report(
   seen: View,
   marks: Marks = Marks {},
 ) {
+  claim succeeds == ((old db).is_in_closet(id) and is_news(old db, id, report, seen, marks))
+  claim if succeeds {
+    history.has_recorded(db, old db, id, :reported(report, seen))
+  }
+
   access.check_in_closet(db, staff, id)
   counted = if report is :opened { marks.report } else { marks.delivery }
   if counted is some(mark) { history.check_not_undone(db, id, mark) }

@@ -35,7 +35,15 @@ pub fn latest_report(db: State, id: Str) -> (Step, Report)? {
 // Says which step is meant. An undone step's number is used again, but at another time.
 pub data Mark { number: Int, at: Moment }
 
+// Whether the step, if there was one, is still in the history.
+pub spec fn stands(db: State, id: Str, shown: Mark?) -> Bool {
+  mark = shown else return true
+  db.history.row((id, mark.number))?.at == mark.at
+}
+
 pub fn latest_mark(db: State, id: Str, is_wanted: fn(Event) -> Bool) -> Mark? {
+  claim stands(db, id, result)
+
   for row in db.history.all().under(id).reversed() {
     step = row.value()
     if is_wanted(step.event) { return Mark { number: row.key().1, at: step.at } }

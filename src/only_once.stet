@@ -6,8 +6,9 @@
 // the first call's step hasn't been undone.
 import calls { Seen }
 import server/backend { Staff, Tx }
+import ./closet { Marks }
 import ./orders { Batch }
-import ./shelf { Packs }
+import ./shelf { Packs, Report, View }
 import ./state { State }
 
 spec fn still_stands(later: State, db: State, id: Str) -> Bool {
@@ -16,6 +17,50 @@ spec fn still_stands(later: State, db: State, id: Str) -> Bool {
       or identical(later.history.row((id, number)), db.history.row((id, number)))
   }
 }
+
+// ## Reports
+
+// Once a report has been taken, nobody can make it again from the same view, whatever its marks.
+pub fn a_report_is_taken_once(
+  id: Text,
+  report: Report,
+  seen: View,
+  first: Marks,
+  ann: Staff,
+  edit db: State,
+  edit tx: Tx,
+  seen_again: View,
+  second: Marks,
+  bo: Staff,
+  edit later: State,
+  edit later_tx: Tx,
+) -> ProofOnly<Bool> fails nothing {
+  claim result
+
+  // A delivery doesn't make an opening a different one, and an opening doesn't refill a shelf.
+  spec is_same_view = match report {
+    :opened => seen_again.reports == seen.reports
+    :found_bare => seen_again.deliveries == seen.deliveries
+  }
+
+  spec number = db.last_number(id) + 1
+  closet.send_report(ann, edit db, edit tx, id, report, seen, first) catch _ {
+    return proof_only(true)
+  }
+
+  spec stands = still_stands(later, db, id)
+  proof if stands and number <= later.last_number(id) {
+    state.earlier_steps_stand(later, id, number, later.last_number(id))
+  }
+
+  closet.send_report(bo, edit later, edit later_tx, id, report, seen_again, second) catch _ {
+    return proof_only(true)
+  }
+
+  proof_only(not (is_same_view and stands))
+}
+
+// ## Orders
 
 // Every export that takes a Batch. Add a case for each new one.
 pub type Press =

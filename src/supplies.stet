@@ -5,7 +5,7 @@ import unicode
 import server/backend { Staff, Tx }
 import ./access
 import ./history
-import ./shelf { Spares, Stock }
+import ./shelf { Event, Spares, Stock }
 import ./state { Label, Note, Source, State, Supply, SupplyName }
 
 pub data Details {
@@ -52,6 +52,14 @@ export mutation update(
   id: Text,
   change: Edit<Details>,
 ) -> Details {
+  claim if succeeds {
+    if (old db).last_shelf(id)?.spares == result.spares {
+      identical(db.history, (old db).history)
+    } else {
+      db.history.row((id, (old db).last_number(id) + 1))?.event == Event.spares_set(result.spares)
+    }
+  }
+
   supply = access.supply_to_manage(db, staff, id)
   saved = listing(db, staff, id, supply).details
   details = change.over(saved)

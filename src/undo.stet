@@ -22,6 +22,18 @@ pub fn offer(db: State, staff: Staff, id: Str, now: Moment) -> Undoable? {
 }
 
 export mutation take_back(staff: Staff, edit db: State, edit tx: Tx, seen: Seen<Undoable>) {
+  // It removes just the step that they were shown.
+  spec key = (seen.value.supply_id, seen.value.number)
+  claim if succeeds {
+    (old db).history.row(key) is some(shown)
+      and shown.at == seen.value.at
+      and shown.event == seen.value.event
+  }
+
+  claim if succeeds {
+    db.history.row(key) is none and db.history.differs_only_at((old db).history, key)
+  }
+
   id = seen.value.supply_id
   access.check_in_closet(db, staff, id)
   (step, number) = history.latest(db, id)
