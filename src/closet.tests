@@ -1,11 +1,10 @@
 import calls { Seen }
-import tasks
 import test_tabs { css }
 import server/scenarios { anonymous, becomes_true, kill, start, wait }
 import ./account { joined }
 import ./main { play }
 import ./office {
-  Office, coming, listed, order_packs, receive_packs, report, set_up_office, tile_of,
+  Delays, Office, coming, race, listed, order_packs, receive_packs, report, set_up_office, tile_of,
 }
 import ./people { invited }
 import ./supplies { Details }
@@ -140,18 +139,34 @@ test "an opening is listed once, whatever the network does" with test_tabs {
 
 // ## Without the page
 
-test "of three people who race to make one report, one is counted" {
+test "of three people who race to make one report, one is counted" (delays: Delays) {
   play(() => {
     Office { bea, ann, bo, paper } = set_up_office()
     reporters = [copy bea, ann, bo]
     (kind, packs) = each((Report.opened, 1), (Report.found_bare, 4))
     call = Server.closet.send_report(paper, kind, tile_of(bea, paper).view)
     simulate(only: [], () => {
-      replies = tasks.map_index(reporters.size, i => reporters[i].post_call(call))
-      expect replies.count(reply => reply.status() == 200) == 1
+      expect race(3, delays, i => reporters[i].post_call(call)).sorted() == [200, 400, 400]
     })
 
     expect listed(bea, paper) == packs
+  })
+}
+
+test "a repeat that races with the first report's undo is only counted after it" (delays: Delays) {
+  play(() => {
+    Office { bea, ann, bo, paper } = set_up_office()
+    repeat = Server.closet.send_report(paper, :opened, tile_of(bo, paper).view)
+    report(ann, paper, :opened)
+    undoing = Server.undo.take_back(Seen.of(tile_of(ann, paper).undoable else panic("it's hers")))
+    statuses = simulate(only: [], () => race(3, delays, i => match i {
+      0 => bo.post_call(repeat)
+      1 => ann.post_call(undoing)
+      else => bea.post_call(undoing)
+    }))
+
+    expect statuses[1..].sorted() == [200, 400]
+    expect (statuses[0], listed(bea, paper)) is (200, 1) | (400, 0)
   })
 }
 

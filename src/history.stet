@@ -62,22 +62,24 @@ pub spec fn is_buying_step(db: State, id: Str, number: Int) -> Bool {
   db.history.row((id, number))?.event is some(:ordered(_) | :canceled(_) | :received(_))
 }
 
-pub spec fn is_last_buying_step(db: State, id: Str, number: Int) -> Bool {
-  (number == 0 or (number > 0 and is_buying_step(db, id, number)))
-    and every later: Int { later <= number or not is_buying_step(db, id, later) }
+pub spec fn is_last_buying_step(db: State, id: Str, mark: Mark) -> Bool {
+  stands(db, id, mark)
+    and (mark.number == 0 or is_buying_step(db, id, mark.number))
+    and every later: Int { later <= mark.number or not is_buying_step(db, id, later) }
 }
 
-// Returns the number of the supply's latest order, cancellation or delivery, or 0 if it has none.
-pub fn last_buying_step(db: State, id: Str) -> Int {
+// Returns the supply's latest order, cancellation or delivery, or else its first step.
+pub fn last_buying_step(db: State, id: Str) -> Mark {
   claim if db.is_valid() { is_last_buying_step(db, id, result) }
 
-  for number in reverse 1..latest(db, id).1 + 1 {
-    if db.history.get((id, number))?.event is some(:ordered(_) | :canceled(_) | :received(_)) {
-      return number
+  for number in reverse 0..latest(db, id).1 + 1 {
+    step = db.history.get((id, number)) else break
+    if number == 0 or step.event is :ordered(_) | :canceled(_) | :received(_) {
+      return Mark { number, at: step.at }
     }
   }
 
-  0
+  panic("a supply's steps are numbered from 0, with no gaps")
 }
 
 pub fn begin(edit db: State, id: Str, spares: Spares, user_id: Str, at: Moment) {

@@ -1,6 +1,7 @@
 // The people and supplies that most scenes begin with.
 import calls { Seen }
-import server/scenarios { TestClient }
+import tasks
+import server/scenarios { Reply, TestClient, wait }
 import ./closet { Tile }
 import ./orders { Batch, Line }
 import ./people { invited }
@@ -67,4 +68,18 @@ pub fn replace_all(buyer: TestClient, id: Str) {
   packs = listed(buyer, id)
   order_packs(buyer, id, packs)
   receive_packs(buyer, id, packs)
+}
+
+// How many milliseconds late each person in a race is. A test that takes this as a parameter is
+// run many times, with the server's tasks in another order each time.
+pub type Delay = Int where 0 <= it <= 3
+pub type Delays = (Delay, Delay, Delay)
+
+// Makes up to three calls at about the same time, and returns their statuses.
+pub fn race(count: Int, delays: Delays, press: concurrent fn(Int) -> Reply) -> List<Int> {
+  tasks.map_index(count, racer => {
+    delay = [delays.0, delays.1, delays.2][racer]
+    if delay > 0 { wait(1ms * delay) }
+    Int(press(racer).status())
+  })
 }

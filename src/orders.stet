@@ -2,7 +2,7 @@
 import calls { Seen }
 import server/backend { Staff, Tx }
 import ./access
-import ./history
+import ./history { Mark }
 import ./shelf { Event, Packs, Shelf }
 import ./state { State }
 import ./supplies { Listing }
@@ -15,7 +15,7 @@ pub data Batch {
   packs: Int,
   on_order: Int,
   deliveries: Int,
-  last_buying_step: Int,
+  last_buying_step: Mark,
 }
 
 // Whether these are just the supply's packs that are on the list now.
@@ -134,14 +134,14 @@ fn ordered_since(db: State, id: Str, on_order: Int) -> Moment {
 // Whether a buyer has ordered, received or canceled any of this supply since the batch was drawn.
 pub spec fn Batch.is_used_up(self, db: State) -> Bool {
   any number: Int {
-    number > @last_buying_step and history.is_buying_step(db, @supply_id, number)
+    number > @last_buying_step.number and history.is_buying_step(db, @supply_id, number)
   }
 }
 
 spec fn Batch.was_ordered(self, db: State, earlier: State) -> Bool {
   if @is_used_up(earlier) { return false }
   any number: Int {
-    number > @last_buying_step
+    number > @last_buying_step.number
       and db.history.row((@supply_id, number))?.event is some(:ordered(packs))
       and packs == @packs
   }

@@ -1,9 +1,9 @@
-import tasks
 import test_tabs { BrowserTab, css }
 import server/scenarios { wait }
 import ./main { play }
 import ./office {
-  Office, coming, listed, needed, order_packs, receive_packs, report, set_up_office, tile_of,
+  Delays, Office, coming, race, listed, needed, order_packs, receive_packs, report, set_up_office,
+  tile_of,
 }
 import ./people { invited }
 import ./supplies { Details }
@@ -99,19 +99,45 @@ test "part of a larger order arrives, and the rest is canceled" with test_tabs {
 
 // ## Without the page
 
-test "two buyers who race to order, and then to receive, do each once" {
+test "two buyers who race to order, and then to receive, do each once" (delays: Delays) {
   play(() => {
     Office { bea, ann, paper, .. } = set_up_office()
     buyers = [copy bea, invited("cy", :buyer).0]
     report(ann, paper, :opened, times: 3)
     ordering = Server.orders.order(needed(bea, paper), 2)
     simulate(only: [], () => {
-      _ = tasks.map_index(2, i => buyers[i].post_call(ordering))
+      expect race(2, delays, i => buyers[i].post_call(ordering)).sorted() == [200, 400]
       receiving = Server.orders.receive(coming(bea, paper), 1)
-      _ = tasks.map_index(2, i => buyers[i].post_call(receiving))
+      expect race(2, delays, i => buyers[i].post_call(receiving)).sorted() == [200, 400]
       stock = tile_of(ann, paper).stock
       expect (stock.spares_left, stock.to_order, stock.on_order) == (1, 1, 1)
     })
+  })
+}
+
+test "of two buyers who race with different buttons, just the first is heard" (delays: Delays) {
+  play(() => {
+    Office { bea, ann, paper, .. } = set_up_office()
+    cy = invited("cy", :buyer).0
+    report(ann, paper, :opened, times: 3)
+    everything: List<Batch> = [needed(cy, paper).value]
+    ordering_two = Server.orders.order(needed(bea, paper), 2)
+    ordering_all = Server.orders.order_all(Seen.of(everything))
+    ordered = simulate(only: [], () => race(2, delays, i => {
+      if i == 0 { bea.post_call(ordering_two) } else { cy.post_call(ordering_all) }
+    }))
+
+    expect (ordered, listed(ann, paper)) is ([200, 400], 1) | ([400, 200], 0)
+
+    batch = coming(bea, paper)
+    (receiving, canceling) = (Server.orders.receive(batch, 1), Server.orders.cancel(batch, 1))
+    settled = simulate(only: [], () => race(2, delays, i => {
+      if i == 0 { bea.post_call(receiving) } else { cy.post_call(canceling) }
+    }))
+
+    stock = tile_of(ann, paper).stock
+    expect (settled, stock.spares_left) is ([200, 400], 1) | ([400, 200], 0)
+    expect stock.on_order == batch.value.packs - 1
   })
 }
 
@@ -132,14 +158,19 @@ test "a late press isn't taken for a newer batch of the same size" {
   })
 }
 
-test "a late press isn't taken for the order that replaced a canceled one" {
+test "a late press isn't taken for the order that replaced a canceled or undone one" {
   play(() => {
     Office { bea, ann, paper, .. } = set_up_office()
     cy = invited("cy", :buyer).0
     report(ann, paper, :opened, times: 2)
-    order_packs(bea, paper, 2)
+    step = bea.send(Server.orders.order(needed(bea, paper), 2))
     first_order = coming(cy, paper)
-    _ = bea.send(Server.orders.cancel(first_order, 2))
+    if each(true, false) {
+      _ = bea.send(Server.orders.cancel(first_order, 2))
+    } else {
+      bea.send(Server.undo.take_back(Seen.of(step)))
+    }
+
     order_packs(bea, paper, 2)
 
     expect cy.send(Server.orders.cancel(first_order, 2)) fails e and e.code == "changed_elsewhere"

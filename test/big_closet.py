@@ -41,12 +41,13 @@ def run_a_year(cookie, number):
     """One pack is opened each week, and its replacement arrives after the next one is opened."""
     client = Client(cookie)
     supply = client.call("supplies/add", details={"name": f"Supply {number}", "spares": 3})
-    last_buying_step = 0
+    last_buying_step = client.call("story/of_supply", id=supply)["entries"][0]
 
     def buy_one(export, **batch):
         nonlocal last_buying_step
-        seen = {"supply_id": supply, "last_buying_step": last_buying_step, **batch}
-        last_buying_step = client.call(export, seen=seen, packs=1)["number"]
+        mark = {"number": last_buying_step["number"], "at": last_buying_step["at"]}
+        seen = {"supply_id": supply, "last_buying_step": mark, **batch}
+        last_buying_step = client.call(export, seen=seen, packs=1)
 
     for week in range(WEEKS):
         deliveries = max(0, week - 1)
