@@ -1,0 +1,187 @@
+// Drives the real server with drawn presses, from fresh screens and old ones, and compares all that
+// it sends with a box of cards for each supply.
+import calls { Edit, Seen }
+import server/scenarios { kill, start, wait }
+import ./advice { Advice }
+import ./card_box { CardBox, Move }
+import ./closet { Tile }
+import ./main { play }
+import ./office { Office, paper_details, set_up_office, tile_of }
+import ./orders { Batch, Line }
+import ./story { Story }
+import ./supplies { Details }
+import ./undo
+
+type Button = move(Move) | undo | follow_advice
+
+// `look` draws the old screen again, and `turn` goes to the other supply.
+type Action = press(Button) | press_on_old_screen(Button) | look | turn | restart
+type Actions = List<Action> where it.size <= 24
+
+// ## The model
+
+// Each move that's taken gets a serial number, which is never used again.
+data Taken { serial: Int, move: Move }
+
+fn box_after(log: [Taken]) -> CardBox {
+  var box = CardBox { spares: paper_details.spares }
+  for taken in log { box.make(taken.move) }
+  box
+}
+
+// Whether someone making `move` has to have seen `other`, as NOTES.md has it.
+table must_have_seen(move: Move, other: Move) -> Bool {
+  :open                           | :open or :find_bare                    => true
+  :find_bare                      | :receive(_)                            => true
+  :open or :find_bare or :keep(_) | _                                      => false
+  _                               | :order(_) or :cancel(_) or :receive(_) => true
+  _                               | _                                      => false
+}
+
+// Whether a press should be taken, from a screen that was drawn when the log was `shown`.
+fn is_good(button: Button, shown: [Taken], log: [Taken]) -> Bool {
+  (then, now) = (box_after(shown), box_after(log))
+  match button {
+    :undo => not log.is_empty() and shown == log
+    :follow_advice =>
+      advice_of("", then) == advice_of("", now) and now.verdict() is :too_few | :too_many
+    :move(move) => {
+      has_seen_enough = shown.filter(it => must_have_seen(move, it.move))
+        == log.filter(it => must_have_seen(move, it.move))
+      has_seen_enough and now.allows(move) and match move {
+        :order(_) => 0 < now.stock().to_order == then.stock().to_order
+        :keep(_) => now.spares == then.spares
+        else => true
+      }
+    }
+  }
+}
+
+fn advice_of(supply_id: Str, box: CardBox) -> Advice {
+  Advice { supply_id, kept: box.spares, advised: box.most, verdict: box.verdict() }
+}
+
+fn note(edit log: List<Taken>, button: Button, serial: Int) {
+  box = box_after(log)
+  match button {
+    :undo => _ = log.pop()
+    :follow_advice => log.push(Taken { serial, move: :keep(box.most) })
+    :move(:keep(spares)) if spares == box.spares => {}
+    :move(move) => log.push(Taken { serial, move })
+  }
+}
+
+// ## The server
+
+data Screen { tile: Tile, story: Story, listed: Batch?, coming: Batch? }
+
+fn draw(here: Office, id: Str) -> Screen {
+  lines = here.bea.send(Server.orders.board())
+  Screen {
+    tile: tile_of(here.ann, id),
+    story: here.bea.send(Server.story.of_supply(id)),
+    listed: batch_in(lines.to_order, id),
+    coming: batch_in(lines.on_the_way, id),
+  }
+}
+
+fn batch_in(lines: [Line], id: Str) -> Batch? {
+  lines.first_where(line => line.supply.id == id)?.batch
+}
+
+// Returns whether the press was taken. It isn't if the screen has no such button.
+fn Screen.press(self, here: Office, button: Button) -> Bool {
+  Office { bea, ann, .. } = here
+  Tile { id, view, marks, .. } = @tile
+  details = @story.supply.details
+  reply = match button {
+    :undo => bea.post_call(Server.undo.take_back(Seen.of(@story.undoable else return false)))
+    :follow_advice => bea.post_call(Server.advice.follow(Seen.of(@story.advice)))
+    :move(:open) => ann.post_call(Server.closet.send_report(id, :opened, view, marks))
+    :move(:find_bare) => ann.post_call(Server.closet.send_report(id, :found_bare, view, marks))
+    :move(:order(packs)) =>
+      bea.post_call(Server.orders.order(Seen.of(@listed else return false), packs))
+    :move(:cancel(packs)) =>
+      bea.post_call(Server.orders.cancel(Seen.of(@coming else return false), packs))
+    :move(:receive(packs)) =>
+      bea.post_call(Server.orders.receive(Seen.of(@coming else return false), packs))
+    :move(:keep(spares)) =>
+      bea.post_call(Server.supplies.update(id, Edit.of(details, Details { ..details, spares })))
+  }
+
+  expect reply.status() is 200 | 400
+  reply.status() == 200
+}
+
+fn expect_to_agree(here: Office, id: Str, log: [Taken]) {
+  (screen, box) = (draw(here, id), box_after(log))
+  expect screen.tile.stock == box.stock() and screen.story.supply.stock == box.stock()
+  expect (screen.listed?.packs else 0) == box.stock().to_order
+  expect (screen.coming?.packs else 0) == box.on_order
+  expect screen.story.advice == advice_of(id, box)
+  expect screen.story.waits.map(it => it.packs) == box.waits()
+  expect screen.story.entries.size == 1 + log.size
+  expect screen.story.times_bare == log.count(it => it.move is :find_bare)
+  expect here.bea.send(Server.advice.findings()).count(it => it.advice == advice_of(id, box)) == 1
+}
+
+// ## Both together
+
+data Tracked { id: Text, log: List<Taken> = [], old_screen: Screen, old_log: List<Taken> = [] }
+
+fn play_both(actions: [Action]) {
+  play(() => {
+    here = set_up_office()
+    tea = here.bea.send(Server.supplies.add(Details { ..paper_details, name: "Tea" }))
+    var both = [copy here.paper, tea].map(id => Tracked { id, old_screen: draw(here, id) })
+    for serial, action in actions {
+      wait(100ms)
+      if action is :turn { both.swap(0, 1) }
+      edit supply = both[0]
+      match action {
+        :press(button) | :press_on_old_screen(button) => {
+          (screen, shown) = if action is :press(_) {
+            (draw(here, supply.id), supply.log)
+          } else {
+            (supply.old_screen, supply.old_log)
+          }
+
+          is_taken = screen.press(here, button)
+          expect is_taken == is_good(button, shown, supply.log)
+          if is_taken { note(edit supply.log, button, serial) }
+        }
+        :look => (supply.old_screen, supply.old_log) = (draw(here, supply.id), supply.log)
+        :turn => {}
+        :restart => {
+          kill()
+          start([])
+        }
+      }
+
+      expect_to_agree(here, supply.id, supply.log)
+    }
+  })
+}
+
+test "the server agrees with the cards, whatever is pressed or undone" (actions: Actions)
+    with scenarios {
+  set_time_limit(5m)
+  play_both(actions)
+}
+
+// Drawn actions seldom come back to the same numbers, which is when an old screen could pass.
+test "an old screen is judged rightly after a step is undone and done again" (
+  step: Move,
+  late: Button,
+) with scenarios {
+  set_time_limit(5m)
+  busy: List<Move> = [:open, :open, :open, :order(2)]
+  again: List<Action> = [
+    :press(:move(step)),
+    :look,
+    :press(:undo),
+    :press(:move(step)),
+    :press_on_old_screen(late),
+  ]
+  play_both(busy.map(move => Action.press(:move(move))) + again)
+}
