@@ -9,6 +9,7 @@ import ./shelf { Shelf }
 import ./state { Source, State, Step, Supply, time_to_undo }
 
 pub spec fn is_buyer(staff: Staff) -> Bool { staff.role >= Role.buyer.rank() }
+pub spec fn is_admin(staff: Staff) -> Bool { staff.role >= Role.admin.rank() }
 
 pub fn check_buyer(staff: Staff) {
   claim succeeds == (staff.role >= Role.buyer.rank())

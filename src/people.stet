@@ -42,6 +42,8 @@ pub data Person {
 pub Person is fields.Fields
 
 export query list(staff: Staff) -> List<Person> {
+  claim if succeeds { access.is_buyer(staff) }
+
   access.check_buyer(staff)
   database.members().list().items.map(member => Person {
     id: member.id,
@@ -73,6 +75,10 @@ data Invitation { name: UserName, email: Text, role: Role }
 
 Invitation is backend.Change {
   fn save(self, staff: Staff, edit db: State, edit tx: Tx) {
+    claim if succeeds {
+      access.is_admin(staff) or (access.is_buyer(staff) and @role is :staff)
+    }
+
     if @role is :staff { access.check_buyer(staff) } else { access.check_admin(staff) }
     member = password_reset.invite(edit tx, @email, members.as_staff(staff), database)
     members.set_role(edit tx, member.id, @role.rank(), members.as_staff(staff), database)
@@ -82,6 +88,8 @@ Invitation is backend.Change {
 
 // Removes someone who hasn't accepted, which ends their link and frees their address.
 export mutation withdraw(staff: Staff, edit db: State, edit tx: Tx, id: Text) {
+  claim if succeeds { access.is_buyer(staff) }
+
   access.check_buyer(staff)
   members.withdraw_invitation(edit tx, id, members.as_staff(staff), database)
   db.names.remove(id)
@@ -89,6 +97,8 @@ export mutation withdraw(staff: Staff, edit db: State, edit tx: Tx, id: Text) {
 
 // This leaves alone someone who is already in, since they may have been given a higher role.
 export mutation let_in(staff: Staff, edit _db: State, edit tx: Tx, id: Text) {
+  claim if succeeds { access.is_buyer(staff) }
+
   access.check_buyer(staff)
   rank = tx.members.get(id)?.role else fail calls.not_found("There's no such person.")
   if rank != Role.waiting.rank() { return }
@@ -96,6 +106,8 @@ export mutation let_in(staff: Staff, edit _db: State, edit tx: Tx, id: Text) {
 }
 
 export mutation set_role(staff: Staff, edit _db: State, edit tx: Tx, id: Text, role: Role) {
+  claim if succeeds { access.is_admin(staff) }
+
   access.check_admin(staff)
   members.set_role(edit tx, id, role.rank(), members.as_staff(staff), database)
 }
@@ -108,6 +120,8 @@ export mutation set_disabled(
   id: Text,
   is_disabled: Bool,
 ) {
+  claim if succeeds { access.is_buyer(staff) }
+
   access.check_buyer(staff)
   if is_disabled {
     members.disable(edit tx, id, members.as_staff(staff), database)

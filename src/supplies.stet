@@ -22,6 +22,8 @@ pub data Listing { key id: Text, details: Details, stock: Stock, is_retired: Boo
 pub Listing is fields.Fields
 
 export query list(staff: Staff, db: State) -> List<Listing> {
+  claim if succeeds { access.is_buyer(staff) }
+
   access.all_supplies(db, staff).map((id, supply) => listing(db, staff, id, supply))
 }
 
@@ -80,6 +82,8 @@ export mutation set_retired(
   id: Text,
   is_retired: Bool,
 ) {
+  claim if succeeds and is_retired { db.last_shelf(id)?.on_order == 0 }
+
   supply = access.supply_to_manage(db, staff, id)
   if not is_retired {
     check_name_is_free(db, id, supply.name, field: none)
