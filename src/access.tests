@@ -5,8 +5,10 @@ import ./account { joined, signed_in }
 import ./main { play }
 import ./office { paper_details, replace_all, report }
 import ./people { invited }
+import ./shelf { Report }
 import ./supplies { Details }
 import ./sample
+import ./closet
 
 // Everyone who has been let in shares one closet, so this is about roles. It finds each export by
 // itself, and fails if a role can use one that isn't listed for it below.
@@ -42,6 +44,13 @@ test "only buyers can tell where a supply is bought, or what its note says" with
       () => bea.post_call(Server.supplies.add(elsewhere)),
     )
 
+    // The calls that are made up afterward don't reach each of a report's refusals.
+    tile = copy bo.send(Server.closet.tiles())[0]
+    statuses = [Report.opened, :opened, :found_bare, :found_bare].map(kind => {
+      bo.post_call(Server.closet.send_report(tile.id, kind, tile.view)).status()
+    })
+
+    expect statuses == [200, 400, 200, 400]
     expect bo.send(Server.sample.load()) fails e and e.kind is :forbidden
   })
 }
