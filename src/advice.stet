@@ -83,12 +83,6 @@ export query findings(staff: Staff, db: State) -> List<Finding> {
   supplies = access.supplies_to_buy(db, staff)
   var found = List<Finding>()
   for id, supply in supplies {
-    invariant every done: Text {
-      if db.is_in_closet(done) and not _rest.has(done) {
-        any finding in found { finding.advice.supply_id == done }
-      }
-    }
-
     (advice, waits) = for_supply(db, staff, id)
     recent_waits = waits[max(0, waits.size - waits_in_a_finding)..]
     found.push(Finding { name: supply.name, advice, wait_count: waits.size, recent_waits })

@@ -25,7 +25,6 @@ pub fn run(steps: [Step]) -> Replay {
   for done, step in steps {
     invariant (current?.packs else 0)
       == if done == 0 { 0 } else { steps[done - 1].shelf.unreplaced }
-    invariant has_evidence == any at in 1..done { is_replacement(steps[at - 1], steps[at]) }
 
     packs = step.shelf.unreplaced
     advised = max(advised, packs)

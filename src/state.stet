@@ -197,8 +197,6 @@ pub proof fn a_history_has_no_gaps(db: State, id: Str) {
         db.history.row((id, earlier)) is not none
       }
     }
-  } by {
-    earlier_steps_stand(db, id, earlier, later)
   }
 }
 
