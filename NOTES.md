@@ -49,6 +49,8 @@ Each has the answer that the app gives today.
   supply since the buyer's screen was drawn, even if the numbers look the same again.
 - Any pack that arrives replaces an opened one, if one is waiting.
 - Raising a supply's spares lists the new packs to buy. Those don't count as opened.
+- Cutting its spares first drops new spares that haven't come, and then opened packs, which no longer
+  count as waiting to be replaced.
 - A supply is said to have too many spares only once a delivery has replaced an opened pack.
 - No two supplies in the closet have the same name, whatever their capitals.
 - A supply can be retired once nothing is on order. It keeps its history, and can be brought back.
