@@ -2,7 +2,7 @@
 import test_tabs { css }
 import server/scenarios
 import ./main { play }
-import ./office { set_up_office }
+import ./office { order_packs, report, set_up_office }
 
 with scenarios
 
@@ -11,5 +11,43 @@ test "a buyer's Closet link leads back to the closet" with test_tabs {
     tab = set_up_office().bea.open_tab("/orders")
     tab.click("Closet")
     expect tab.address() == "/" and tab.texts(css("nav [aria-current]")) == ["Closet"]
+  })
+}
+
+// Each of a buyer's screens, by its address, and its heading.
+fn headings(paper: Str) -> Map<Text, Text> {
+  screens: List<(Text, Text)> = [
+    ("/", "What did you open?"),
+    ("/orders", "Packs to replace"),
+    ("/advice", "How many spares to keep"),
+    ("/supplies", "Supplies"),
+    ("/supplies/{paper}", "Paper"),
+    ("/supplies/{paper}?section=waits", "Paper"),
+    ("/people", "People"),
+    ("/account", "Your account"),
+  ]
+  Map.of(screens, screen => screen)
+}
+
+test "every link leads to a screen, and every screen has a link" with test_tabs {
+  play(() => {
+    here = set_up_office()
+    report(here.ann, here.paper, :opened, times: 2)
+    order_packs(here.bea, here.paper, 1)
+    tab = here.bea.open_tab("/")
+    var linked = Set<Text>()
+    for address, heading in headings(here.paper) {
+      tab.visit(address)
+      expect tab.texts(css("h1")) == [heading]
+      var other_links = "a"
+      for target in headings(here.paper).keys() {
+        if tab.count(css("a[href='{target}']")) > 0 { linked.add(target) }
+        other_links += ":not([href='{target}'])"
+      }
+
+      expect tab.texts(css(other_links)) == []
+    }
+
+    expect linked.size == headings(here.paper).size
   })
 }
