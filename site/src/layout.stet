@@ -49,21 +49,21 @@ view BuyerNav() {
   live newcomers = (@everyone else []).count(it => it.role is :waiting and not it.is_disabled)
 
   <nav>
-    <NavLink section=""><Icon name={icons.boxes}/>"Closet"</NavLink>
-    <NavLink section="orders" count={@packs_to_order}>
+    <NavLink to="/"><Icon name={icons.boxes}/>"Closet"</NavLink>
+    <NavLink to="/orders" count={@packs_to_order}>
       <Icon name={icons.clipboard_list}/>"Orders"
     </NavLink>
-    <NavLink section="advice"><Icon name={icons.chart_column}/>"Advice"</NavLink>
-    <NavLink section="supplies"><Icon name={icons.tags}/>"Supplies"</NavLink>
-    <NavLink section="people" count={@newcomers}><Icon name={icons.users}/>"People"</NavLink>
+    <NavLink to="/advice"><Icon name={icons.chart_column}/>"Advice"</NavLink>
+    <NavLink to="/supplies"><Icon name={icons.tags}/>"Supplies"</NavLink>
+    <NavLink to="/people" count={@newcomers}><Icon name={icons.users}/>"People"</NavLink>
   </nav>
 }
 
 // `count` is how many things are waiting for the buyer there.
-view NavLink(section: Str, count: Int = 0, children: view()) {
-  live is_current = (router.segments().first() else "") == section
+view NavLink(to: Href, count: Int = 0, children: view()) {
+  live is_current = "/{router.segments().first() else ""}" == "{to}"
 
-  <a href="/{section}" aria-current={if @is_current { "page" }}>
+  <a href={to} aria-current={if @is_current { "page" }}>
     children()
     if count > 0 { <span class="badge primary">"{count}"</span> }
   </a>
