@@ -3,6 +3,7 @@ import test_tabs { css }
 import server/scenarios
 import ./main { play }
 import ./office { order_packs, report, set_up_office }
+import ./supplies { Details }
 
 with scenarios
 
@@ -49,5 +50,16 @@ test "every link leads to a screen, and every screen has a link" with test_tabs 
     }
 
     expect linked.size == headings(here.paper).size
+  })
+}
+
+test "a link that's pasted into a buying note fits on a phone" with test_tabs {
+  play(() => {
+    bea = set_up_office().bea
+    note = "https://shop.example/catalog/stationery/item/0123456789/B07QXV6N1B/ref=saved_for_later"
+    id = bea.send(Server.supplies.add(Details { name: "Tape", note }))
+    tab = bea.open_tab("/supplies/{id}")
+    tab.resize(390, 800)
+    expect not tab.overflows_horizontally(css("html"))
   })
 }
