@@ -63,3 +63,23 @@ test "a link that's pasted into a buying note fits on a phone" with test_tabs {
     expect not tab.overflows_horizontally(css("html"))
   })
 }
+
+test "the longest words that a buyer can type fit on a phone, on every screen" with test_tabs {
+  set_time_limit(2m)
+  play(() => {
+    bea = set_up_office().bea
+    (word, note) = ("W".repeat(60), "W".repeat(300))
+    details = Details { name: word, pack: word, place: word, supplier: word, note }
+    id = bea.send(Server.supplies.add(details))
+    report(bea, id, :opened, times: 2)
+    order_packs(bea, id, 1)
+    tab = bea.open_tab("/")
+    tab.resize(390, 800)
+    too_wide = headings(id).keys().filter(address => {
+      tab.visit(address)
+      tab.overflows_horizontally(css("html"))
+    })
+
+    expect too_wide == []
+  })
+}
