@@ -11,6 +11,9 @@
   --primary-wash: color-mix(in oklab, var(--primary) 14%, var(--card));
 }
 
+/* Headings show what people typed, which may be one long word, such as a link. */
+hgroup, h2, h3 { overflow-wrap: anywhere }
+
 .me { color: inherit; text-decoration: none; flex-wrap: nowrap; --gap: 0.5rem }
 .short-form { max-width: 28rem }
 .orders { --column-width: 24rem; align-items: start }

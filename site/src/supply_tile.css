@@ -1,7 +1,7 @@
 .tile { display: flex; flex-direction: column; gap: 0.75rem; padding: 1rem 1rem 0.75rem }
 .tile.bare { border-color: var(--destructive) }
 
-hgroup { flex-grow: 1; margin-bottom: -0.5rem; overflow-wrap: anywhere }
+hgroup { flex-grow: 1; margin-bottom: -0.5rem }
 h3 { font-size: 1.1rem }
 
 .report-buttons { display: flex; flex-wrap: wrap; gap: 0.5rem }
