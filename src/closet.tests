@@ -170,6 +170,15 @@ test "a repeat that races with the first report's undo is only counted after it"
   })
 }
 
+test "a bare shelf lists the pack that was in use, even if the app never knew of it" {
+  play(() => {
+    Office { ann, paper, .. } = set_up_office()
+    report(ann, paper, :opened, times: 4)  // Paper keeps only three spares.
+    report(ann, paper, :found_bare)
+    expect listed(ann, paper) == 5
+  })
+}
+
 test "a view stays used up after a restart, and a made-up one is refused" {
   play(() => {
     Office { ann, bo, paper, .. } = set_up_office()
