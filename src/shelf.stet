@@ -165,6 +165,19 @@ pub proof fn only_ordered_packs_are_received(shelf: Shelf, packs: Packs) {
 // How many packs, on the shelf or on order, are more than it needs.
 spec fn Shelf.surplus(self) -> Int { max(0, @on_order - @short_by) }
 
+// How many packs people are shown on the shelf, with the one in use.
+spec fn Stock.packs_shown(self) -> Int { if @is_bare { 0 } else { 1 + @spares_left } }
+
+// No report is taken and then ignored. Each pack that it takes out of the picture is listed, and
+// that's always at least one, unless extra packs cover them.
+pub proof fn every_pack_that_goes_is_listed(shelf: Shelf, report: Report, seen: View) {
+  require shelf.refusal(:reported(report, seen)) is none
+
+  spec next = shelf.after(:reported(report, seen))
+  spec gone = max(1, shelf.stock().packs_shown() - next.stock().packs_shown())
+  claim next.to_order() == shelf.to_order() + max(0, gone - shelf.surplus())
+}
+
 // An order takes its packs off the list, and changes nothing on the shelf.
 pub proof fn an_order_shortens_the_list(shelf: Shelf, packs: Packs) {
   spec next = shelf.after(:ordered(packs))
