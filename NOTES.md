@@ -37,7 +37,8 @@ Each has the answer that the app gives today.
 
 ## Other rules that a user would notice
 - A supply keeps 1 to 99 spares, and its shelf is taken to be full when it's added.
-- An opening is believed even if the app knows of no spare there, and its replacement is listed.
+- An opening is believed even if the app knows of no spare there, and its replacement is listed. If
+  that shelf is then found bare, the pack that was in use is listed too.
 - A bare shelf takes no more reports until a delivery, whose first pack goes straight into use.
 - A report of a bare shelf is refused if a delivery has come since the reporter's screen was drawn.
 - An opening is refused if the reporter's screen showed a report that has since been undone, and a

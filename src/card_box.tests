@@ -31,6 +31,7 @@ pub fn CardBox.make(edit self, move: Move) {
   match move {
     :open => @need_a_pack(:opened)
     :find_bare => {
+      @need_a_pack(:opened)  // for the one that was in use
       while @cards.size <= @spares { @need_a_pack(:opened) }
       @is_bare = true
     }

@@ -70,7 +70,7 @@ pub fn Shelf.refusal(self, event: Event) -> Refusal? {
 pub fn Shelf.opened_by(self, event: Event) -> Int {
   match event {
     :reported(:opened, _) => 1
-    :reported(:found_bare, _) => max(0, @spares + 1 - @short_by)
+    :reported(:found_bare, _) => @spares_left() + 1
     else => 0
   }
 }
@@ -166,7 +166,9 @@ pub proof fn only_ordered_packs_are_received(shelf: Shelf, packs: Packs) {
 spec fn Shelf.surplus(self) -> Int { max(0, @on_order - @short_by) }
 
 // How many packs people are shown on the shelf, with the one in use.
-spec fn Stock.packs_shown(self) -> Int { if @is_bare { 0 } else { 1 + @spares_left } }
+spec fn Stock.packs_shown(self) -> Int {
+  if @is_bare { 0 } else { 1 + @spares_left }
+}
 
 // No report is taken and then ignored. Each pack that it takes out of the picture is listed, and
 // that's always at least one, unless extra packs cover them.
@@ -210,7 +212,8 @@ pub proof fn the_list_follows_the_spares(shelf: Shelf, spares: Spares) {
     }
 }
 
-// How many packs are thought to be there, with the one in use.
+// How many packs are there, with the one in use, less any that were opened though the app never
+// knew of them.
 spec fn Shelf.packs_there(self) -> Int { 1 + @spares - @short_by }
 
 // Paperwork never makes a pack appear or vanish, or turns away a report that's on its way.
@@ -221,7 +224,8 @@ pub proof fn only_reports_and_deliveries_move_packs(shelf: Shelf, event: Event) 
   claim event is :spares_set(_) or next.spares == shelf.spares
   claim match event {
     :reported(:opened, _) => next.packs_there() == shelf.packs_there() - 1 and not next.is_bare
-    :reported(:found_bare, _) => next.packs_there() == min(0, shelf.packs_there()) and next.is_bare
+    :reported(:found_bare, _) =>
+      next.packs_there() == min(0, shelf.packs_there() - 1) and next.is_bare
     :received(packs) => next.packs_there() == shelf.packs_there() + packs and not next.is_bare
     :ordered(_) | :canceled(_) | :spares_set(_) => next.packs_there() == shelf.packs_there()
       and next.is_bare == shelf.is_bare
@@ -239,7 +243,7 @@ pub proof fn unreplaced_packs_are_counted(shelf: Shelf, event: Event) {
   claim match event {
     // An extra pack replaces an opened one at once.
     :reported(:opened, _) => count == shelf.unreplaced + if shelf.short_by < 0 { 0 } else { 1 }
-    :reported(:found_bare, _) => count == shelf.unreplaced + max(0, 1 + shelf.spares - lacking)
+    :reported(:found_bare, _) => count == shelf.unreplaced + max(1, 1 + shelf.spares - lacking)
     :received(packs) => count == max(0, shelf.unreplaced - packs)
     :ordered(_) | :canceled(_) => count == shelf.unreplaced
     // A cut first drops the spares that never came, and only then the opened ones.
