@@ -1,7 +1,8 @@
+import calls { Edit }
 import test_tabs { css }
 import server/scenarios
 import ./main { play }
-import ./office { Office, listed, replace_all, report, set_up_office }
+import ./office { Office, listed, paper_details, replace_all, report, set_up_office }
 import ./supplies { Details }
 
 with scenarios
@@ -64,6 +65,21 @@ test "a report that's undone leaves no trace in the advice" {
       Server.undo.take_back(Seen.of(office.tile_of(ann, paper).undoable else panic("it's hers")))
     )
     expect bea.send(Server.advice.findings())[0].advice.advised == 0
+  })
+}
+
+test "a cut in spares that's put right hides no opened pack from the advice" {
+  play(() => {
+    Office { bea, ann, paper, .. } = set_up_office()
+    report(ann, paper, :opened, times: 2)
+    mistyped = Details { ..paper_details, spares: 1 }
+    _ = bea.send(Server.supplies.update(paper, Edit.of(paper_details, mistyped)))
+    _ = bea.send(Server.supplies.update(paper, Edit.of(mistyped, paper_details)))
+    report(ann, paper, :opened)
+    expect listed(bea, paper) == 3
+    replace_all(bea, paper)
+    expect bea.send(Server.advice.findings())[0].advice
+      == Advice { supply_id: paper, kept: 3, advised: 3, verdict: :just_right }
   })
 }
 
