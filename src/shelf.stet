@@ -212,6 +212,13 @@ pub proof fn the_list_follows_the_spares(shelf: Shelf, spares: Spares) {
     }
 }
 
+// A number of spares that's changed again before any pack moves leaves no trace on the shelf, so a
+// slip that's put right can't hide an opened pack from the advice.
+pub proof fn only_the_last_number_of_spares_counts(shelf: Shelf, slip: Spares, meant: Spares) {
+  claim shelf.after(:spares_set(slip)).after(:spares_set(meant)) == shelf.after(:spares_set(meant))
+  claim shelf.after(:spares_set(shelf.spares)) == shelf
+}
+
 // How many packs are there, with the one in use, less any that were opened though the app never
 // knew of them.
 spec fn Shelf.packs_there(self) -> Int { 1 + @spares - @short_by }
