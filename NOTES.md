@@ -51,7 +51,8 @@ Each has the answer that the app gives today.
 - Any pack that arrives replaces an opened one, if one is waiting.
 - Raising a supply's spares lists the new packs to buy. Those don't count as opened.
 - Cutting its spares first drops new spares that haven't come, and then opened packs, which no longer
-  count as waiting to be replaced.
+  count as waiting to be replaced. They count again if the spares are put back before the next
+  report or delivery.
 - A supply is said to have too many spares only once a delivery has replaced an opened pack.
 - No two supplies in the closet have the same name, whatever their capitals.
 - A supply can be retired once nothing is on order. It keeps its history, and can be brought back.

@@ -11,6 +11,7 @@ pub data CardBox {
   spares: Int,
   cards: List<Card> = [],
   extra_packs: Int = 0,
+  set_aside: Int = 0,  // Cards for opened packs that a cut took out, which are kept until a pack moves.
   on_order: Int = 0,
   is_bare: Bool = false,
   most: Int = 0,               // The most cards for opened packs that the box has held.
@@ -28,6 +29,7 @@ pub fn CardBox.allows(self, move: Move) -> Bool {
 
 pub fn CardBox.make(edit self, move: Move) {
   were_waiting = @unreplaced()
+  if move is :open | :find_bare | :receive(_) { @set_aside = 0 }
   match move {
     :open => @need_a_pack(:opened)
     :find_bare => {
@@ -44,8 +46,12 @@ pub fn CardBox.make(edit self, move: Move) {
       if were_waiting > 0 { @has_replaced = true }
     }
     :keep(spares) => {
-      for _ in @spares..spares { @need_a_pack(:new_spare) }
+      for _ in @spares..spares {
+        @need_a_pack(if @unreplaced() < were_waiting + @set_aside { :opened } else { :new_spare })
+      }
+
       for _ in spares..@spares { @drop_a_card(:new_spare) }
+      @set_aside += were_waiting - @unreplaced()
       @spares = spares
     }
   }

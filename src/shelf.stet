@@ -25,9 +25,15 @@ pub data Shelf {
   on_order: Int = 0,
   // How many of the packs that it lacks were opened. The rest are spares that it's never had.
   unreplaced: Int = 0,
+  // How many opened packs a cut in its spares has let off, since the last report or delivery. They
+  // count again if the spares are put back.
+  let_off: Int = 0,
   is_bare: Bool = false,
   view: View = View {},
-} where on_order >= 0 and 0 <= unreplaced <= max(0, short_by)
+}
+  where on_order >= 0
+    and 0 <= unreplaced <= max(0, short_by)
+    and (let_off == 0 or (let_off > 0 and unreplaced >= short_by))
 
 pub fn Shelf.spares_left(self) -> Int { max(0, @spares - @short_by) }
 
@@ -94,14 +100,16 @@ pub fn Shelf.after(self, event: Event) -> Shelf {
     }
     :spares_set(spares) => {
       short_by = @short_by + spares - @spares
-      Shelf { ..self, spares, short_by, unreplaced: still_lacking(@unreplaced, short_by) }
+      opened = @unreplaced + @let_off
+      unreplaced = still_lacking(opened, short_by)
+      Shelf { ..self, spares, short_by, unreplaced, let_off: opened - unreplaced }
     }
   }
 }
 
 fn Shelf.with_fewer(self, packs: Int) -> Shelf {
   short_by = @short_by + packs
-  Shelf { ..self, short_by, unreplaced: still_lacking(@unreplaced + packs, short_by) }
+  Shelf { ..self, short_by, unreplaced: still_lacking(@unreplaced + packs, short_by), let_off: 0 }
 }
 
 // An extra pack replaces an opened one at once, so only those that the shelf lacks are waiting.
@@ -246,6 +254,7 @@ pub proof fn unreplaced_packs_are_counted(shelf: Shelf, event: Event) {
 
   spec count = shelf.after(event).unreplaced
   spec lacking = max(0, shelf.short_by)
+  spec extra = max(0, -shelf.short_by)
   spec never_had = lacking - shelf.unreplaced
   claim match event {
     // An extra pack replaces an opened one at once.
@@ -254,15 +263,24 @@ pub proof fn unreplaced_packs_are_counted(shelf: Shelf, event: Event) {
     :received(packs) => count == max(0, shelf.unreplaced - packs)
     :ordered(_) | :canceled(_) => count == shelf.unreplaced
     // A cut first drops the spares that never came, and only then the opened ones.
-    :spares_set(spares) =>
+    :spares_set(spares) if spares <= shelf.spares =>
       count == max(0, shelf.unreplaced - max(0, shelf.spares - spares - never_had))
+    // A raise first uses up extra packs, and then brings back those that were just let off.
+    :spares_set(spares) =>
+      count == shelf.unreplaced + min(shelf.let_off, max(0, spares - shelf.spares - extra))
   }
 }
 
-// Nothing that a buyer does raises the advice, and no report hides a pack that's waiting.
-pub proof fn only_reports_raise_the_count(shelf: Shelf, event: Event) {
+// Paperwork never takes the count above where the last report or delivery left it. So nothing that
+// a buyer does raises the advice, and no report hides a pack that's waiting.
+pub proof fn only_reports_raise_the_advice(shelf: Shelf, event: Event) {
   require shelf.refusal(event) is none
 
-  spec count = shelf.after(event).unreplaced
-  claim if event is :reported(_, _) { count >= shelf.unreplaced } else { count <= shelf.unreplaced }
+  spec next = shelf.after(event)
+  claim match event {
+    :reported(_, _) => next.unreplaced >= shelf.unreplaced and next.let_off == 0
+    :received(_) => next.unreplaced <= shelf.unreplaced and next.let_off == 0
+    :ordered(_) | :canceled(_) | :spares_set(_) =>
+      next.unreplaced + next.let_off == shelf.unreplaced + shelf.let_off
+  }
 }
