@@ -2,6 +2,7 @@ import test_tabs { css }
 import server/scenarios { TestClient, wait }
 import ./main { play }
 import ./office { Office, listed, report, set_up_office, tile_of }
+import ./supplies { Details }
 
 with scenarios
 
@@ -19,6 +20,21 @@ test "undoing a report puts the shelf back as it was" with test_tabs {
     expect tab.texts(css(".tile .badge")) == ["2 spares left", "1 to order"]
     expect tab.has_text(css(".last-report"), "bo opened a spare")
     expect not tab.is_visible("Undo the report for Paper")
+  })
+}
+
+test "if one line of a supplier's order can't be undone, none is" with test_tabs {
+  play(() => {
+    Office { bea, ann, paper, .. } = set_up_office()
+    tape = bea.send(Server.supplies.add(Details { name: "Tape", supplier: "Acme" }))
+    for id in [copy tape, copy paper] { report(ann, id, :opened) }
+    tab = bea.open_tab("/orders")
+    tab.click("Ordered all: Acme")
+    report(ann, paper, :opened)
+    wait(2s)
+    tab.click("Undo")
+    expect tab.has_text(css("body"), "That can't be undone")
+    expect listed(bea, tape) == 0
   })
 }
 
