@@ -38,6 +38,26 @@ test "if one line of a supplier's order can't be undone, none is" with test_tabs
   })
 }
 
+test "an undo takes back every line or none, whichever are reported meanwhile" with test_tabs {
+  play(() => {
+    Office { bea, ann, .. } = set_up_office()
+    ids = ["Tape", "Tea", "Pens"].map(name => bea.send(Server.supplies.add(Details { name })))
+    for id in ids { report(ann, id, :opened) }
+    tab = bea.open_tab("/orders")
+    tab.click("Ordered all: Any supplier")
+    reported = ids.filter(_ => each(false, true))
+    for id in reported { report(ann, id, :opened) }
+    wait(2s)
+    if each(false, true) { tab.set_network(:lost_reply(1)) }
+    tab.click("Undo")
+    wait(5s)
+
+    is_refused = not reported.is_empty()
+    expect tab.has_text(css("body"), "That can't be undone") == is_refused
+    expect ids.sum(id => tile_of(bea, id).stock.on_order) == if is_refused { 3 } else { 0 }
+  })
+}
+
 test "a buyer can undo someone else's report, and staff can't" {
   play(() => {
     Office { bea, ann, bo, paper } = set_up_office()
