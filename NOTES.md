@@ -48,6 +48,7 @@ Each has the answer that the app gives today.
   of an order. Canceled packs go back on the list.
 - An order, a delivery or a cancellation is refused if any of the three has been saved for that
   supply since the buyer's screen was drawn, even if the numbers look the same again.
+- "Ordered all" orders every line or none, and its Undo takes back every line or none.
 - Any pack that arrives replaces an opened one, if one is waiting.
 - Raising a supply's spares lists the new packs to buy. Those don't count as opened.
 - Cutting its spares first drops new spares that haven't come, and then opened packs, which no longer

@@ -80,6 +80,20 @@ test "a late undo doesn't take back a newer report" {
   })
 }
 
+test "one call can't undo two steps of a supply, or a colleague's report with one's own" {
+  play(() => {
+    Office { bea, ann, bo, paper } = set_up_office()
+    tape = bea.send(Server.supplies.add(Details { name: "Tape" }))
+    report(bo, tape, :opened)
+    report(ann, paper, :opened)
+    (other, status) = each((offered(ann, paper).value, 400), (offered(bo, tape).value, 403))
+    report(ann, paper, :opened)
+    both: List<Undoable> = [offered(ann, paper).value, other]
+    expect ann.post_call(Server.undo.take_back_all(Seen.of(both))).status() == status
+    expect (listed(bea, paper), listed(bea, tape)) == (2, 1)
+  })
+}
+
 test "a report can't be undone after a week" {
   play(() => {
     Office { ann, paper, .. } = set_up_office()

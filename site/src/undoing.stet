@@ -9,6 +9,6 @@ pub action offer(message: Text, steps: List<Undoable>) {
 
   if await toasts.show_with_button(message, "Undo", kind: :success) {
     // allow(unchecked-edit): these came in the reply to a save, so no refresh can change them.
-    for step in steps { await Server.undo.take_back(Seen.of(step)) }
+    await Server.undo.take_back_all(Seen.of(steps))
   }
 }
