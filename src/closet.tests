@@ -1,6 +1,6 @@
 import calls { Seen }
 import test_tabs { css }
-import server/scenarios { anonymous, becomes_true, kill, start, wait }
+import server/scenarios { anonymous, becomes_true, host, kill, start, wait }
 import ./account { joined }
 import ./main { play }
 import ./office {
@@ -122,6 +122,19 @@ test "just after an opening, the next person is asked whether theirs is another"
     wait(11m)
     tab.click("Opened a spare: Paper")
     expect listed(bo, paper) == 3
+  })
+}
+
+test "they're asked even if their phone's clock is an hour fast" with test_tabs {
+  play(() => {
+    Office { ann, bo, paper, .. } = set_up_office()
+    report(ann, paper, :opened)
+    host("phone").move_clock(1h)
+    host("phone").run_function(() => {
+      tab = bo.open_tab("/")
+      tab.click("Opened a spare: Paper")
+      expect tab.is_visible("Is this another pack of Paper?")
+    })
   })
 }
 
