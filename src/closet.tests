@@ -138,6 +138,23 @@ test "they're asked even if their phone's clock is an hour fast" with test_tabs 
   })
 }
 
+test "the question lasts for ten minutes, whatever a device's clock says" with test_tabs {
+  play(() => {
+    Office { ann, bo, paper, .. } = set_up_office()
+    host("phone").move_clock(each(-24h, -5m, 5m, 24h))
+    delay = each(9m, 11m)
+    report(ann, paper, :opened)
+    is_asked = host("phone").run_function(() => {
+      tab = bo.open_tab("/")
+      wait(delay)
+      tab.click("Opened a spare: Paper")
+      tab.is_visible("Is this another pack of Paper?")
+    })
+
+    expect (is_asked, listed(bo, paper)) == if delay < 10m { (true, 1) } else { (false, 2) }
+  })
+}
+
 test "an opening is listed once, whatever the network does" with test_tabs {
   play(() => {
     Office { ann, paper, .. } = set_up_office()
