@@ -43,7 +43,8 @@ Each has the answer that the app gives today.
 - A report of a bare shelf is refused if a delivery has come since the reporter's screen was drawn.
 - An opening is refused if the reporter's screen showed a report that has since been undone, and a
   bare shelf if it showed such a delivery. They're asked to look again.
-- Within ten minutes of an opening, the page asks the next reporter whether theirs is another pack.
+- Within ten minutes of an opening, by the server's clock, the page asks the next reporter whether
+  theirs is another pack.
 - The buyer may order more or fewer packs than are listed, up to 999 at a time, and may receive part
   of an order. Canceled packs go back on the list.
 - An order, a delivery or a cancellation is refused if any of the three has been saved for that

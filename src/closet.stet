@@ -7,7 +7,12 @@ import ./shelf { Report, Stock, View }
 import ./state { State, Supply }
 import ./undo { Undoable }
 
-pub data LastReport { report: Report, reporter: Text, is_mine: Bool, at: Moment }
+// Screens follow each other's reports, so the second of two people who saw one opening may have a
+// fresh view by the time they press. For this long after an opening, the page asks first.
+const time_to_ask = 10m
+
+// `is_recent` goes by the server's clock, since a device's may be wrong.
+pub data LastReport { report: Report, reporter: Text, is_mine: Bool, at: Moment, is_recent: Bool }
 
 // The latest report and delivery that a view counts. After an undo the same counts can come round
 // again, and these tell an old view from the new one.
@@ -49,15 +54,16 @@ fn tile(db: State, staff: Staff, id: Str, supply: Supply, now: Moment) -> Tile {
       report: history.latest_mark(db, id, event => event is :reported(_, _)),
       delivery: history.latest_mark(db, id, event => event is :received(_)),
     },
-    last_report: last_report(db, staff, id),
+    last_report: last_report(db, staff, id, now),
     undoable: if offer?.event is some(:reported(_, _)) { offer } else { none },
   }
 }
 
-fn last_report(db: State, staff: Staff, id: Str) -> LastReport? {
+fn last_report(db: State, staff: Staff, id: Str, now: Moment) -> LastReport? {
   (step, report) = try history.latest_report(db, id)
   reporter = account.name_of(db, step.user_id)
-  LastReport { report, reporter, is_mine: step.user_id == staff.id, at: step.at }
+  is_recent = now - step.at <= time_to_ask
+  LastReport { report, reporter, is_mine: step.user_id == staff.id, at: step.at, is_recent }
 }
 
 // Whether the reporter's screen had shown all that could make this report a repeat or out of date.

@@ -9,10 +9,6 @@ import ../../src/shelf { Report }
 import ../../src/undo { Undoable }
 import ./stock_views { ShelfPicture, StockBadges }
 
-// Screens follow each other's reports, so the second of two people who saw one opening may have a
-// fresh view by the time they press. For this long after an opening, the page asks first.
-const time_to_ask = 10m
-
 pub view SupplyTile(tile: Tile) {
   <li class="card tile" class.bare={tile.stock.is_bare}>
     <hgroup>
@@ -80,7 +76,7 @@ fn send(take tile: Tile, report: Report) {
 
 fn is_another_pack(tile: Tile) -> Bool {
   last = tile.last_report else return true
-  if last.report is not :opened or Clock.now() - last.at > time_to_ask { return true }
+  if last.report is not :opened or not last.is_recent { return true }
   await dialog.confirm(
     "Is this another pack of {tile.name}?",
     detail: "{describe(last)} in the last few minutes, and that's been counted.",
