@@ -223,6 +223,18 @@ test "a view stays used up after a restart, and a made-up one is refused" {
   })
 }
 
+test "a view of an undone report isn't made good by leaving out its mark" {
+  play(() => {
+    Office { ann, bo, paper, .. } = set_up_office()
+    report(ann, paper, :opened)
+    old_view = tile_of(bo, paper).view
+    ann.send(Server.undo.take_back(Seen.of(tile_of(ann, paper).undoable else panic("it's hers"))))
+    report(ann, paper, :opened)
+    expect bo.send(Server.closet.send_report(paper, :opened, old_view, Marks {})) fails e
+      and e.message.contains("look again")
+  })
+}
+
 test "an opening is saved once, even if the server crashes or its disk fails" {
   set_time_limit(2m)
   play(() => {
