@@ -11,7 +11,8 @@ pub data CardBox {
   spares: Int,
   cards: List<Card> = [],
   extra_packs: Int = 0,
-  set_aside: Int = 0,  // Cards for opened packs that a cut took out, which are kept until a pack moves.
+  // Cards for opened packs that a cut took out, which are kept until a pack moves.
+  set_aside: Int = 0,
   on_order: Int = 0,
   is_bare: Bool = false,
   most: Int = 0,               // The most cards for opened packs that the box has held.

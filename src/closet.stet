@@ -70,9 +70,10 @@ fn last_report(db: State, staff: Staff, id: Str, now: Moment) -> LastReport? {
 spec fn is_news(db: State, id: Str, report: Report, seen: View, marks: Marks) -> Bool {
   current = db.last_shelf(id) else return false
   not current.is_bare and match report {
-    :opened => seen.reports == current.view.reports and history.stands(db, id, marks.report)
-    :found_bare =>
-      seen.deliveries == current.view.deliveries and history.stands(db, id, marks.delivery)
+    :opened =>
+      seen.reports == current.view.reports and history.is_latest_mark(db, id, :report, marks.report)
+    :found_bare => seen.deliveries == current.view.deliveries
+      and history.is_latest_mark(db, id, :delivery, marks.delivery)
   }
 }
 

@@ -41,6 +41,23 @@ pub spec fn stands(db: State, id: Str, shown: Mark?) -> Bool {
   db.history.row((id, mark.number))?.at == mark.at
 }
 
+// The kinds of step that a view counts.
+pub type Counted = report | delivery
+
+spec fn is_counted(db: State, id: Str, number: Int, kind: Counted) -> Bool {
+  (kind, db.history.row((id, number))?.event) is (:report, some(:reported(_, _)))
+    | (:delivery, some(:received(_)))
+}
+
+// Whether `shown` is the supply's latest step of this kind, or is none because there's been none.
+pub spec fn is_latest_mark(db: State, id: Str, kind: Counted, shown: Mark?) -> Bool {
+  stands(db, id, shown)
+    and (if shown is some(mark) { is_counted(db, id, mark.number, kind) })
+    and every later in 0..=db.last_number(id) {
+      later <= (shown?.number else -1) or not is_counted(db, id, later, kind)
+    }
+}
+
 pub fn latest_mark(db: State, id: Str, is_wanted: fn(Event) -> Bool) -> Mark? {
   claim stands(db, id, result)
 
