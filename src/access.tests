@@ -47,7 +47,7 @@ test "only buyers can tell where a supply is bought, or what its note says" with
     // The calls that are made up afterward don't reach each of a report's refusals.
     tile = copy bo.send(Server.closet.tiles())[0]
     statuses = [Report.opened, :opened, :found_bare, :found_bare].map(kind => {
-      bo.post_call(Server.closet.send_report(tile.id, kind, tile.view)).status()
+      bo.post_call(Server.closet.send_report(tile.id, kind, tile.view, tile.marks)).status()
     })
 
     expect statuses == [200, 400, 200, 400]

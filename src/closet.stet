@@ -51,8 +51,8 @@ fn tile(db: State, staff: Staff, id: Str, supply: Supply, now: Moment) -> Tile {
     stock: current.stock(),
     view: current.view,
     marks: Marks {
-      report: history.latest_mark(db, id, event => event is :reported(_, _)),
-      delivery: history.latest_mark(db, id, event => event is :received(_)),
+      report: history.latest_mark(db, id, :report),
+      delivery: history.latest_mark(db, id, :delivery),
     },
     last_report: last_report(db, staff, id, now),
     undoable: if offer?.event is some(:reported(_, _)) { offer } else { none },
@@ -85,7 +85,7 @@ export mutation send_report(
   id: Text,
   report: Report,
   seen: View,
-  marks: Marks = Marks {},
+  marks: Marks,
 ) {
   claim succeeds == ((old db).is_in_closet(id) and is_news(old db, id, report, seen, marks))
   claim if succeeds {
@@ -93,7 +93,11 @@ export mutation send_report(
   }
 
   access.check_in_closet(db, staff, id)
-  counted = if report is :opened { marks.report } else { marks.delivery }
-  if counted is some(mark) { history.check_not_undone(db, id, mark) }
+  history.check_can_happen(db, id, :reported(report, seen))  // It says who has already reported.
+  match report {
+    :opened => history.check_is_latest(db, id, :report, marks.report)
+    :found_bare => history.check_is_latest(db, id, :delivery, marks.delivery)
+  }
+
   history.record(edit db, id, :reported(report, seen), tx.user_id, tx.now)
 }

@@ -174,7 +174,7 @@ test "of three people who race to make one report, one is counted" (delays: Dela
     Office { bea, ann, bo, paper } = set_up_office()
     reporters = [copy bea, ann, bo]
     (kind, packs) = each((Report.opened, 1), (Report.found_bare, 4))
-    call = Server.closet.send_report(paper, kind, tile_of(bea, paper).view)
+    call = Server.closet.send_report(paper, kind, tile_of(bea, paper).view, Marks {})
     simulate(only: [], () => {
       expect race(3, delays, i => reporters[i].post_call(call)).sorted() == [200, 400, 400]
     })
@@ -186,7 +186,7 @@ test "of three people who race to make one report, one is counted" (delays: Dela
 test "a repeat that races with the first report's undo is only counted after it" (delays: Delays) {
   play(() => {
     Office { bea, ann, bo, paper } = set_up_office()
-    repeat = Server.closet.send_report(paper, :opened, tile_of(bo, paper).view)
+    repeat = Server.closet.send_report(paper, :opened, tile_of(bo, paper).view, Marks {})
     report(ann, paper, :opened)
     undoing = Server.undo.take_back(Seen.of(tile_of(ann, paper).undoable else panic("it's hers")))
     statuses = simulate(only: [], () => race(3, delays, i => match i {
@@ -215,9 +215,9 @@ test "a view stays used up after a restart, and a made-up one is refused" {
     report(ann, paper, :opened)
     kill()
     start([])
-    expect bo.send(Server.closet.send_report(paper, :opened, View {})) fails e
+    expect bo.send(Server.closet.send_report(paper, :opened, View {}, Marks {})) fails e
       and e.message.contains("ann has already")
-    expect bo.send(Server.closet.send_report(paper, :opened, View { reports: 9 })) fails e
+    expect bo.send(Server.closet.send_report(paper, :opened, View { reports: 9 }, Marks {})) fails e
       and e.message.contains("look again")
     expect listed(bo, paper) == 1
   })
@@ -240,7 +240,7 @@ test "an opening is saved once, even if the server crashes or its disk fails" {
   play(() => {
     Office { ann, paper, .. } = set_up_office()
     same_call = ann.with_header("idempotency-key", "first-opening")
-    opening = Server.closet.send_report(paper, :opened, View {})
+    opening = Server.closet.send_report(paper, :opened, View {}, Marks {})
     _ = simulate(() => same_call.post_call(opening))
     same_call.send(opening)
     expect listed(ann, paper) == 1
@@ -249,7 +249,7 @@ test "an opening is saved once, even if the server crashes or its disk fails" {
 
 test "someone who hasn't been let in can't look or report" {
   play(() => {
-    opening = Server.closet.send_report(set_up_office().paper, :opened, View {})
+    opening = Server.closet.send_report(set_up_office().paper, :opened, View {}, Marks {})
     stranger = joined("mal")
     expect stranger.send(Server.closet.tiles()) fails e and e.kind is :forbidden
     expect stranger.send(opening) fails e and e.kind is :forbidden

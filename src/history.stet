@@ -36,7 +36,7 @@ pub fn latest_report(db: State, id: Str) -> (Step, Report)? {
 pub data Mark { number: Int, at: Moment }
 
 // Whether the step, if there was one, is still in the history.
-pub spec fn stands(db: State, id: Str, shown: Mark?) -> Bool {
+spec fn stands(db: State, id: Str, shown: Mark?) -> Bool {
   mark = shown else return true
   db.history.row((id, mark.number))?.at == mark.at
 }
@@ -52,27 +52,29 @@ spec fn is_counted(db: State, id: Str, number: Int, kind: Counted) -> Bool {
 // Whether `shown` is the supply's latest step of this kind, or is none because there's been none.
 pub spec fn is_latest_mark(db: State, id: Str, kind: Counted, shown: Mark?) -> Bool {
   stands(db, id, shown)
-    and (if shown is some(mark) { is_counted(db, id, mark.number, kind) })
+    and (if shown is some(mark) {
+      0 <= mark.number <= db.last_number(id) and is_counted(db, id, mark.number, kind)
+    })
     and every later in 0..=db.last_number(id) {
       later <= (shown?.number else -1) or not is_counted(db, id, later, kind)
     }
 }
 
-pub fn latest_mark(db: State, id: Str, is_wanted: fn(Event) -> Bool) -> Mark? {
-  claim stands(db, id, result)
+pub fn latest_mark(db: State, id: Str, kind: Counted) -> Mark? {
+  claim is_latest_mark(db, id, kind, result)
 
-  for row in db.history.all().under(id).reversed() {
-    step = row.value()
-    if is_wanted(step.event) { return Mark { number: row.key().1, at: step.at } }
+  for number in reverse 0..latest(db, id).1 + 1 {
+    step = db.history.get((id, number)) else panic("a supply's steps have no gaps")
+    if (kind, step.event) is (:report, :reported(_, _)) | (:delivery, :received(_)) {
+      return Mark { number, at: step.at }
+    }
   }
 
   none
 }
 
-pub fn check_not_undone(db: State, id: Str, mark: Mark) {
-  if db.history.get((id, mark.number))?.at != mark.at {
-    fail calls.invalid(explain(db, id, :out_of_date))
-  }
+pub fn check_is_latest(db: State, id: Str, kind: Counted, shown: Mark?) {
+  if shown != latest_mark(db, id, kind) { fail calls.invalid(explain(db, id, :out_of_date)) }
 }
 
 pub spec fn is_buying_step(db: State, id: Str, number: Int) -> Bool {
@@ -131,14 +133,19 @@ pub fn record(edit db: State, id: Str, event: Event, user_id: Str, at: Moment) {
     db.history.row((id, next)) is some(step) and step.user_id == user_id and step.at == at
   }
 
+  check_can_happen(db, id, event)
   (previous, number) = latest(db, id)
-  if previous.shelf.refusal(event) is some(refusal) { fail calls.invalid(explain(db, id, refusal)) }
   db.history.insert((id, number + 1), Step {
     at,
     user_id,
     event,
     shelf: previous.shelf.after(event),
   })
+}
+
+pub fn check_can_happen(db: State, id: Str, event: Event) {
+  refusal = shelf_now(db, id).refusal(event) else return
+  fail calls.invalid(explain(db, id, refusal))
 }
 
 fn explain(db: State, id: Str, refusal: Refusal) -> Text {

@@ -69,7 +69,8 @@ test "a retired supply leaves the closet and the list, and comes back as it was"
   play(() => {
     Office { bea, ann, paper, .. } = set_up_office()
     report(ann, paper, :opened)
-    late_report = Server.closet.send_report(paper, :opened, office.tile_of(ann, paper).view)
+    tile = office.tile_of(ann, paper)
+    late_report = Server.closet.send_report(paper, :opened, tile.view, tile.marks)
     tab = bea.open_tab("/supplies/{paper}")
     tab.click("Retire")
     tab.click("Retire it")

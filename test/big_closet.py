@@ -37,22 +37,30 @@ def sign_in():
     raise SystemExit("The server didn't start.")
 
 
+def mark(step):
+    return {"number": step["number"], "at": step["at"]}
+
+
 def run_a_year(cookie, number):
     """One pack is opened each week, and its replacement arrives after the next one is opened."""
     client = Client(cookie)
     supply = client.call("supplies/add", details={"name": f"Supply {number}", "spares": 3})
-    last_buying_step = client.call("story/of_supply", id=supply)["entries"][0]
+
+    def latest_step():
+        return client.call("story/of_supply", id=supply)["entries"][0]
+
+    last_buying_step, marks = latest_step(), {}
 
     def buy_one(export, **batch):
         nonlocal last_buying_step
-        mark = {"number": last_buying_step["number"], "at": last_buying_step["at"]}
-        seen = {"supply_id": supply, "last_buying_step": mark, **batch}
+        seen = {"supply_id": supply, "last_buying_step": mark(last_buying_step), **batch}
         last_buying_step = client.call(export, seen=seen, packs=1)
 
     for week in range(WEEKS):
         deliveries = max(0, week - 1)
         view = {"reports": week, "deliveries": deliveries}
-        client.call("closet/send_report", id=supply, report="opened", seen=view)
+        client.call("closet/send_report", id=supply, report="opened", seen=view, marks=marks)
+        marks = {"report": mark(latest_step())}
         buy_one("orders/order", packs=1, on_order=min(week, 1), deliveries=deliveries)
         if week > 0:
             buy_one("orders/receive", packs=2, on_order=2, deliveries=deliveries)
