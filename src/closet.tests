@@ -139,6 +139,7 @@ test "they're asked even if their phone's clock is an hour fast" with test_tabs 
 }
 
 test "the question lasts for ten minutes, whatever a device's clock says" with test_tabs {
+  set_time_limit(3m)
   play(() => {
     Office { ann, bo, paper, .. } = set_up_office()
     host("phone").move_clock(each(-24h, -5m, 5m, 24h))
