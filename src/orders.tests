@@ -97,6 +97,17 @@ test "part of a larger order arrives, and the rest is canceled" with test_tabs {
   })
 }
 
+test "two orders that add up to a thousand packs can be canceled" with test_tabs {
+  play(() => {
+    Office { bea, ann, paper, .. } = set_up_office()
+    report(ann, paper, :opened, times: 2)
+    for packs in [1, 999] { order_packs(bea, paper, packs) }
+    tab = bea.open_tab("/orders")
+    tab.click("Problems with the order of Paper")
+    expect tab.is_visible("The order was canceled")
+  })
+}
+
 // ## Without the page
 
 test "two buyers who race to order, and then to receive, do each once" (delays: Delays) {
