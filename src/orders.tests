@@ -108,6 +108,25 @@ test "two orders that add up to a thousand packs can be canceled" with test_tabs
   })
 }
 
+test "an order of any size is received or canceled by the usual button" with test_tabs {
+  play(() => {
+    Office { bea, ann, paper, .. } = set_up_office()
+    report(ann, paper, :opened, times: 3)
+    (total, is_received) = (each(3, 998, 999, 1000, 1001), each(true, false))
+    for packs in [2, total - 2] { order_packs(bea, paper, packs) }
+    tab = bea.open_tab("/orders")
+    for _ in 0..total.ceil_div(999) {
+      if not is_received { tab.click("Problems with the order of Paper") }
+      tab.click(if is_received { "Received: Paper" } else { "The order was canceled" })
+      wait(1s)
+    }
+
+    stock = tile_of(ann, paper).stock
+    expect (stock.spares_left, stock.to_order, stock.on_order)
+      == if is_received { (total, 0, 0) } else { (0, 3, 0) }
+  })
+}
+
 // ## Without the page
 
 test "two buyers who race to order, and then to receive, do each once" (delays: Delays) {
