@@ -46,7 +46,8 @@ Each has the answer that the app gives today.
 - Within ten minutes of an opening, by the server's clock, the page asks the next reporter whether
   theirs is another pack.
 - The buyer may order more or fewer packs than are listed, up to 999 at a time, and may receive part
-  of an order. Canceled packs go back on the list.
+  of an order. Canceled packs go back on the list. If over 999 are on order, a press receives or
+  cancels 999 of them.
 - An order, a delivery or a cancellation is refused if any of the three has been saved for that
   supply since the buyer's screen was drawn, even if the numbers look the same again.
 - "Ordered all" orders every line or none, and its Undo takes back every line or none.

@@ -4,6 +4,7 @@ import icons { Icon }
 import widgets/dialog
 import widgets/menus
 import widgets/relative_time { RelativeTime }
+import ../../share/batches { most_packs }
 import ../../src/orders { Line }
 import ../../src/shelf { Packs }
 import ./layout { Field }
@@ -43,7 +44,8 @@ pub view NeededRow(line: Line) {
 pub view ComingRow(line: Line) {
   live name = line.supply.details.name
   live decision = calls.deciding_on(line.batch)
-  live whole_order = Packs.of(line.batch.packs)
+  // Several orders can add up to more than one press takes. The rest then stay in the row.
+  live at_once = min(line.batch.packs, most_packs)
   var is_asking = false
 
   fn receive(count: Packs) {
@@ -59,15 +61,11 @@ pub view ComingRow(line: Line) {
 
   <li>
     <Summary line={line} verb="Ordered"/>
-    if @whole_order is some(count) {
-      <button aria-label="Received: {@name}" on.click={await receive(count)}>"Received"</button>
-    }
+    <button aria-label="Received: {@name}" on.click={await receive(@at_once)}>"Received"</button>
     <menus.Menu class="ghost icon" aria-label="Problems with the order of {@name}">
       view label() { <Icon name={icons.ellipsis}/> }
       <menus.MenuItem on.click={@is_asking = true}>"Only some arrived…"</menus.MenuItem>
-      if @whole_order is some(count) {
-        <menus.MenuItem on.click={await cancel(count)}>"The order was canceled"</menus.MenuItem>
-      }
+      <menus.MenuItem on.click={await cancel(@at_once)}>"The order was canceled"</menus.MenuItem>
     </menus.Menu>
     if @is_asking {
       <CountDialog

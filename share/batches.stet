@@ -1,0 +1,2 @@
+// The most packs that one press can order, receive or cancel.
+pub const most_packs = 999
