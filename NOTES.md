@@ -10,9 +10,26 @@ Each has the answer that the app gives today.
   supply. An order or a delivery in between doesn't make an opening a different one.
 - **Is a pack "not yet replaced" if nobody needs to buy its replacement?** No. When a shelf has more
   than it should, after a large order or a cut in its spares, an extra pack replaces an opened one
-  at once. Otherwise, following advice to keep fewer would soon bring advice to keep more.
+  at once. Otherwise, following advice to keep fewer would soon bring advice to keep more. The cost
+  is that a cut can hide a busy wait: keep 6, open 2, order them, cut to 2, and open 3 more before
+  they come. The advice is 2, where the spec's words give 5.
 - **Does "ever" include a freak week long ago?** Yes, as the spec says, so the advised number only
   goes down when a mistake is undone. The buyer sees every wait, and may keep another number.
+- **Can an older mistake be struck out?** No. A stray "Found none" takes one tap, and sets the advice
+  above the spares kept. Undoing it means undoing every later step too, and after a week it's there
+  for good. The alternative is to let a buyer strike out any report.
+- **Should "Found none" ask first, just after a delivery?** It doesn't. Someone who saw the shelf
+  bare, and reports it once their screen has shown the delivery, lists a whole shelf again. The page
+  could ask for ten minutes, as it does after an opening.
+- **What if packs reach a bare shelf before they're marked received?** Staff can't report opening
+  them until then, so those go unlisted. The alternative is to believe the opening.
+- **When a spare that the app didn't know of is replaced, is its replacement an extra pack?** No. So
+  the real shelf has more than the app shows, and following the advice buys them a second time. The
+  alternative is to count it as extra, which would trust a mistaken report as well.
+- **Should an undo leave a trace?** It leaves none, and a buyer can undo a whole week, a step at a
+  time. If a report is undone, a repeat that was refused because of it isn't brought back.
+- **May two people have the same name?** Yes, even "Admin". Tiles and histories show only names, so
+  they can't be told apart there. The alternative is to refuse a name that's taken.
 
 ## Rules that must always hold
 
