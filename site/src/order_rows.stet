@@ -44,6 +44,7 @@ pub view NeededRow(line: Line) {
 pub view ComingRow(line: Line) {
   live name = line.supply.details.name
   live decision = calls.deciding_on(line.batch)
+
   // Several orders can add up to more than one press takes. The rest then stay in the row.
   live at_once = min(line.batch.packs, most_packs)
   var is_asking = false
