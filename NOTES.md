@@ -1,35 +1,7 @@
 # Notes
 
 ## Open questions about the spec
-Each has the answer that the app gives today.
-
-- **Does a bare shelf count as an opening?** Yes. Every pack that was thought to be there has gone,
-  the one in use too, so a bare shelf with two spares is three packs to replace. If it didn't count,
-  the advice could never be to keep more.
-- **What is "the same view of the shelf"?** Two screens that have shown the same reports for that
-  supply. An order or a delivery in between doesn't make an opening a different one.
-- **Is a pack "not yet replaced" if nobody needs to buy its replacement?** No. When a shelf has more
-  than it should, after a large order or a cut in its spares, an extra pack replaces an opened one
-  at once. Otherwise, following advice to keep fewer would soon bring advice to keep more. The cost
-  is that a cut can hide a busy wait: keep 6, open 2, order them, cut to 2, and open 3 more before
-  they come. The advice is 2, where the spec's words give 5.
-- **Does "ever" include a freak week long ago?** Yes, as the spec says, so the advised number only
-  goes down when a mistake is undone. The buyer sees every wait, and may keep another number.
-- **Can an older mistake be struck out?** No. A stray "Found none" takes one tap, and sets the advice
-  above the spares kept. Undoing it means undoing every later step too, and after a week it's there
-  for good. The alternative is to let a buyer strike out any report.
-- **Should "Found none" ask first, just after a delivery?** It doesn't. Someone who saw the shelf
-  bare, and reports it once their screen has shown the delivery, lists a whole shelf again. The page
-  could ask for ten minutes, as it does after an opening.
-- **What if packs reach a bare shelf before they're marked received?** Staff can't report opening
-  them until then, so those go unlisted. The alternative is to believe the opening.
-- **When a spare that the app didn't know of is replaced, is its replacement an extra pack?** No. So
-  the real shelf has more than the app shows, and following the advice buys them a second time. The
-  alternative is to count it as extra, which would trust a mistaken report as well.
-- **Should an undo leave a trace?** It leaves none, and a buyer can undo a whole week, a step at a
-  time. If a report is undone, a repeat that was refused because of it isn't brought back.
-- **May two people have the same name?** Yes, even "Admin". Tiles and histories show only names, so
-  they can't be told apart there. The alternative is to refuse a name that's taken.
+None.
 
 ## Rules that must always hold
 
@@ -44,7 +16,8 @@ Each has the answer that the app gives today.
 
 ### The closet
 - When two people report the same opening from the same view of the shelf, only one replacement is
-  listed.
+  listed. That goes for a bare shelf too.
+- A shelf is reported bare at most once between deliveries.
 - A report never takes a pack off the buyer's list.
 - Every pack that a shelf is short of is either on the list or on order.
 - Two buyers who see the same list don't both order it, or both receive the same delivery.
@@ -54,9 +27,22 @@ Each has the answer that the app gives today.
 
 ## Other rules that a user would notice
 - A supply keeps 1 to 99 spares, and its shelf is taken to be full when it's added.
+- A bare shelf counts as the opening of every pack that was thought to be there, and of the one in
+  use. So a bare shelf with two spares is three packs to replace.
+- Two screens have "the same view of the shelf" if they've shown the same reports for that supply. An
+  order or a delivery in between doesn't make an opening a different one.
 - An opening is believed even if the app knows of no spare there, and its replacement is listed. If
   that shelf is then found bare, the pack that was in use is listed too.
-- A bare shelf takes no more reports until a delivery, whose first pack goes straight into use.
+- The replacement for a spare that the app didn't know of isn't counted as an extra pack.
+- "Found none" asks first if the tile shows a spare, or within ten minutes of a delivery by the
+  server's clock. It says how many spares should be there, and that a delivery has just come if one
+  has. Declining saves nothing, and confirming reports the shelf as it was shown at the first tap.
+- A shelf stays bare until a delivery is received, whose first pack goes straight into use.
+- A bare shelf takes an opening while packs are on order, and otherwise takes no report. The page
+  always asks first, in one question, which says that the delivery's first pack is already counted
+  and names any recent opening. The opening is listed, counted and undone like any other.
+- While such an opening stands, and the shelf is bare with packs on order, its tile and its line
+  under "On the way" say that the delivery may have come.
 - A report of a bare shelf is refused if a delivery has come since the reporter's screen was drawn.
 - An opening is refused if the reporter's screen showed a report that has since been undone, and a
   bare shelf if it showed such a delivery. They're asked to look again.
@@ -66,14 +52,23 @@ Each has the answer that the app gives today.
   of an order. Canceled packs go back on the list. If over 999 are on order, a press receives or
   cancels 999 of them.
 - An order, a delivery or a cancellation is refused if any of the three has been saved for that
-  supply since the buyer's screen was drawn, even if the numbers look the same again.
+  supply since the buyer's screen was drawn, even if the numbers look the same again. One that has
+  been undone doesn't count, so the press is then taken.
 - "Ordered all" orders every line or none, and its Undo takes back every line or none.
 - Any pack that arrives replaces an opened one, if one is waiting.
+- A large order or a cut in spares can leave extra packs. If no pack is waiting, an extra one replaces
+  an opened one at once.
 - Raising a supply's spares lists the new packs to buy. Those don't count as opened.
 - Cutting its spares first drops new spares that haven't come, and then opened packs, which no longer
   count as waiting to be replaced. They count again if the spares are put back before the next
   report or delivery.
+- The advice covers a supply's whole history, even a freak wait long ago, so it only goes down when a
+  step is undone. The buyer sees every wait, and may keep another number.
+- An older mistake can't be struck out, except by undoing every later step too.
+- An undo leaves no trace, and a buyer can undo a whole week, a step at a time. If a report is undone,
+  a repeat that was refused because of it isn't brought back.
 - A supply is said to have too many spares only once a delivery has replaced an opened pack.
 - No two supplies in the closet have the same name, whatever their capitals.
 - A supply can be retired once nothing is on order. It keeps its history, and can be brought back.
 - A buyer can load a sample, but only into an empty closet. Its supplies are retired like any others.
+- Two people may have the same name, even "Admin". Tiles and histories show only names.
