@@ -2,7 +2,10 @@ import calls { Edit }
 import test_tabs { css }
 import server/scenarios
 import ./main { play }
-import ./office { Office, listed, paper_details, replace_all, report, set_up_office }
+import ./office {
+  Office, add_tea, advised, listed, order_packs, paper_details, receive_packs, replace_all, report,
+  set_spares, set_up_office,
+}
 import ./supplies { Details }
 
 with scenarios
@@ -80,6 +83,61 @@ test "a cut in spares that's put right hides no opened pack from the advice" {
     replace_all(bea, paper)
     expect bea.send(Server.advice.findings())[0].advice
       == Advice { supply_id: paper, kept: 3, advised: 3, verdict: :just_right }
+  })
+}
+
+test "a cut during a wait for a delivery hides none of that wait's openings" with test_tabs {
+  play(() => {
+    Office { bea, ann, .. } = set_up_office()
+    tea = add_tea(bea, 6)
+    report(ann, tea, :opened, times: 2)
+    order_packs(bea, tea, 2)
+    set_spares(bea, tea, 2)
+    report(ann, tea, :opened, times: 3)
+    tab = bea.open_tab("/?search=Tea")
+    expect tab.texts(css(".tile .badge")) == ["1 spare left", "2 on the way"]
+    tab.visit("/advice")
+    expect tab.texts(css(".verdict h2, .verdict h3, .advice p"))[..3]
+      == ["Need more", "Tea", "Keeps 2 spares, but has needed 5."]
+
+    receive_packs(bea, tea, 2)
+    tab.visit("/?search=Tea")
+    expect tab.texts(css(".tile .badge")) == ["3 spares left"] and advised(bea, tea) == 5
+  })
+}
+
+test "nor does a cut that leaves packs listed, even if it's first mistyped" {
+  play(() => {
+    Office { bea, ann, .. } = set_up_office()
+    tea = add_tea(bea, 6)
+    report(ann, tea, :opened, times: 5)
+    if each(false, true) { set_spares(bea, tea, 1) }
+    set_spares(bea, tea, 4)
+    report(ann, tea, :opened)
+    expect (listed(bea, tea), advised(bea, tea)) == (4, 6)
+  })
+}
+
+test "a cut that leaves nothing listed or on order ends the wait" {
+  play(() => {
+    Office { bea, ann, .. } = set_up_office()
+    tea = add_tea(bea, 6)
+    report(ann, tea, :opened, times: 2)
+    set_spares(bea, tea, 2)
+    report(ann, tea, :opened, times: 3)
+    expect (listed(bea, tea), advised(bea, tea)) == (1, 2)
+  })
+}
+
+test "extra packs replace opened ones at once if none is waiting, even with more on order" {
+  play(() => {
+    Office { bea, ann, .. } = set_up_office()
+    tea = add_tea(bea, 2)
+    report(ann, tea, :opened)
+    order_packs(bea, tea, 10)
+    receive_packs(bea, tea, 9)
+    report(ann, tea, :opened, times: 5)
+    expect (listed(bea, tea), advised(bea, tea)) == (0, 1)
   })
 }
 

@@ -1,11 +1,12 @@
 // The people and supplies that most scenes begin with.
-import calls { Seen }
+import calls { Edit, Seen }
 import tasks
 import server/scenarios { Reply, TestClient, wait }
 import ./closet { Tile }
 import ./orders { Batch, Line }
 import ./people { invited }
 import ./shelf { Report }
+import ./story
 import ./supplies { Details }
 
 pub const paper_details = Details {
@@ -24,6 +25,20 @@ pub fn set_up_office() -> Office {
   bea = invited("bea", :buyer).0
   paper = bea.send(Server.supplies.add(paper_details))
   Office { bea, ann: invited("ann").0, bo: invited("bo").0, paper }
+}
+
+// Adds a second supply, and returns its id.
+pub fn add_tea(buyer: TestClient, spares: Int) -> Text {
+  buyer.send(Server.supplies.add(Details { name: "Tea", spares }))
+}
+
+pub fn set_spares(buyer: TestClient, id: Str, spares: Int) {
+  details = buyer.send(Server.story.of_supply(id)).supply.details
+  _ = buyer.send(Server.supplies.update(id, Edit.of(details, Details { ..details, spares })))
+}
+
+pub fn advised(buyer: TestClient, id: Str) -> Int {
+  buyer.send(Server.story.of_supply(id)).advice.advised
 }
 
 pub fn tile_of(person: TestClient, id: Str) -> Tile {
