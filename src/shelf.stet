@@ -249,6 +249,17 @@ pub proof fn only_reports_and_deliveries_move_packs(shelf: Shelf, event: Event) 
   }
 }
 
+// While packs are listed or on order, only a delivery ends a wait. Until then the count never
+// falls, and every pack that leaves the shelf adds to it, whatever is done to the spares.
+pub proof fn a_wait_hides_no_pack(shelf: Shelf, event: Event) {
+  require shelf.refusal(event) is none and event is not :received(_)
+
+  spec next = shelf.after(event)
+  claim if shelf.unreplaced > 0 and next.to_order() + next.on_order > 0 {
+    next.unreplaced >= shelf.unreplaced + shelf.packs_there() - next.packs_there()
+  }
+}
+
 // The advice rests on this count, which is given exactly for every shelf and event.
 pub proof fn unreplaced_packs_are_counted(shelf: Shelf, event: Event) {
   require shelf.refusal(event) is none
