@@ -1,7 +1,11 @@
 # Notes
 
 ## Open questions about the spec
-None.
+Each has the answer that the app gives today.
+
+- **Does part of an order count as "a delivery", at which extra packs replace waiting ones?** Yes.
+  So keep 6, open 2, order them, cut to 2, receive 1 and open 3: the advice is 2, though one pack was
+  still on order. If extra packs had to wait for the whole order, it would be 4.
 
 ## Rules that must always hold
 
@@ -23,6 +27,7 @@ None.
 - Two buyers who see the same list don't both order it, or both receive the same delivery.
 - No more packs are received than are on order.
 - The advised number of spares equals the most packs ever opened and not yet replaced at one time.
+- A cut in spares hides no waiting pack while anything is listed or on order.
 - A supply's history is never rewritten. Only its latest step can be undone, and only for a week.
 
 ## Other rules that a user would notice
@@ -59,9 +64,13 @@ None.
 - A large order or a cut in spares can leave extra packs. If no pack is waiting, an extra one replaces
   an opened one at once.
 - Raising a supply's spares lists the new packs to buy. Those don't count as opened.
-- Cutting its spares first drops new spares that haven't come, and then opened packs, which no longer
-  count as waiting to be replaced. They count again if the spares are put back before the next
-  report or delivery.
+- Once an opened pack is waiting, and for as long as anything is listed or on order, a cut shortens
+  the list but not the count of waiting packs. Every further opened pack adds to that count, even if
+  the shelf has extra ones.
+- Extra packs replace waiting ones only at a delivery, or once nothing is listed or on order. In the
+  second case they count again if the spares are put back before the next report or delivery, so two
+  changes of spares in a row act as the second alone.
+- Saved steps keep their counts when a rule changes, and the next report goes on from the latest.
 - The advice covers a supply's whole history, even a freak wait long ago, so it only goes down when a
   step is undone. The buyer sees every wait, and may keep another number.
 - An older mistake can't be struck out, except by undoing every later step too.

@@ -24,7 +24,7 @@ It's also proved that no mutation leaves a gap in a history, or a shelf that has
 - An opening lists one pack, and a bare shelf lists every pack that it was shown to have, with the one in use, unless extra ones cover them. A report never shortens the list. Every pack that a shelf lacks is listed or on order, and after it's found bare those are enough to refill it.
 - An order takes its packs off the list. A cancellation puts them back, and new spares are listed, apart from any that extra packs cover. Spares that are cut leave the list. None of these changes what's on the shelf.
 - No more packs are received or canceled than are on order.
-- Each event moves the count of packs opened and not yet replaced exactly as NOTES.md says, with or without extra packs. No report lowers that count, and nothing else takes it above where the last report or delivery left it. Two changes of spares in a row leave the shelf as the second alone would.
+- Each event moves the count of packs opened and not yet replaced exactly as NOTES.md says, with or without extra packs. While anything is listed or on order, only a delivery lowers that count, and once a pack is waiting every further one adds to it. No report lowers the count, and nothing else takes it above where the last report or delivery left it. Two changes of spares in a row leave the shelf as the second alone would.
 
 **Proved of the exports that the page calls:**
 - **Reports** (src/closet.stet). A report on a supply in the closet is taken exactly when the shelf isn't bare and the view that was sent is up to date, and then that report is all that's added to the closet. A tile that has just been drawn has such a view. An undo can bring a view's counts round again, so an opening also has to name the latest report, and a bare shelf the latest delivery.

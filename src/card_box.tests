@@ -32,42 +32,56 @@ pub fn CardBox.make(edit self, move: Move) {
   were_waiting = @unreplaced()
   if move is :open | :find_bare | :receive(_) { @set_aside = 0 }
   match move {
-    :open => @need_a_pack(:opened)
+    :open => @open_a_pack()
     :find_bare => {
-      @need_a_pack(:opened)  // for the one that was in use
-      while @cards.size <= @spares { @need_a_pack(:opened) }
+      while @stock().spares_left > 0 { @open_a_pack() }
+      @open_a_pack()  // for the one that was in use
       @is_bare = true
     }
     :order(packs) => @on_order += packs
     :cancel(packs) => @on_order -= packs
     :receive(packs) => {
-      for _ in 0..packs { @drop_a_card(:opened) }
+      @extra_packs += packs
+      _ = @use_extra_packs(:opened)
+      _ = @use_extra_packs(:new_spare)
       @on_order -= packs
       @is_bare = false
       if were_waiting > 0 { @has_replaced = true }
     }
     :keep(spares) => {
-      for _ in @spares..spares {
-        @need_a_pack(if @unreplaced() < were_waiting + @set_aside { :opened } else { :new_spare })
-      }
+      for _ in 0..@set_aside { @cards.push(:opened) }
+      @extra_packs += @set_aside
+      @set_aside = 0
 
-      for _ in spares..@spares { @drop_a_card(:new_spare) }
-      @set_aside += were_waiting - @unreplaced()
+      for _ in @spares..spares { @cards.push(:new_spare) }
+      for _ in spares..@spares { @extra_packs += 1 }
+      _ = @use_extra_packs(:new_spare)
       @spares = spares
     }
+  }
+
+  if @stock().to_order == 0 and @on_order == 0 {
+    replaced = @use_extra_packs(:opened)
+    @set_aside += replaced
   }
 
   if @unreplaced() < were_waiting { @past_waits.push(were_waiting) }
   @most = max(@most, @unreplaced())
 }
 
-fn CardBox.need_a_pack(edit self, card: Card) {
-  if @extra_packs > 0 { @extra_packs -= 1 } else { @cards.push(card) }
+fn CardBox.open_a_pack(edit self) {
+  if @extra_packs > 0 and @unreplaced() == 0 { @extra_packs -= 1 } else { @cards.push(:opened) }
 }
 
-// Takes out a card of this kind, or else of the other. If there's none, a pack is left over.
-fn CardBox.drop_a_card(edit self, preferred: Card) {
-  if @cards.is_empty() { @extra_packs += 1 } else { @cards.remove(@cards.find(preferred) else 0) }
+// Trades each extra pack for a card of this kind, and returns how many cards it took out.
+fn CardBox.use_extra_packs(edit self, kind: Card) -> Int {
+  cards_before = @cards.size
+  while @extra_packs > 0 {
+    @cards.remove(@cards.find(kind) else break)
+    @extra_packs -= 1
+  }
+
+  cards_before - @cards.size
 }
 
 pub fn CardBox.unreplaced(self) -> Int { @cards.count(card => card is :opened) }
@@ -80,7 +94,7 @@ pub fn CardBox.stock(self) -> Stock {
   Stock {
     spares: @spares,
     spares_left: max(0, @spares + @extra_packs - @cards.size),
-    to_order: max(0, @cards.size - @on_order),
+    to_order: max(0, @cards.size - @extra_packs - @on_order),
     on_order: @on_order,
     is_bare: @is_bare,
   }

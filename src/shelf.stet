@@ -24,7 +24,8 @@ pub data Shelf {
   // How many packs it lacks. This is negative if it has extra ones.
   short_by: Int = 0,
   on_order: Int = 0,
-  // How many of the packs that it lacks were opened. The rest are spares that it's never had.
+  // How many opened packs are waiting to be replaced. After a cut in its spares, that can be more
+  // than it lacks.
   unreplaced: Int = 0,
   // How many opened packs a cut in its spares has let off, since the last report or delivery. They
   // count again if the spares are put back.
@@ -33,7 +34,7 @@ pub data Shelf {
   view: View = View {},
 }
   where on_order >= 0
-    and 0 <= unreplaced <= max(0, short_by)
+    and (unreplaced == 0 or (unreplaced > 0 and (short_by > 0 or on_order > 0)))
     and (let_off == 0 or (let_off > 0 and unreplaced >= short_by))
 
 pub fn Shelf.spares_left(self) -> Int { max(0, @spares - @short_by) }
@@ -86,35 +87,53 @@ pub fn Shelf.after(self, event: Event) -> Shelf {
   require @refusal(event) is none
 
   match event {
-    :reported(report, _) => Shelf {
-      ..@with_fewer(@opened_by(event)),
-      is_bare: report is :found_bare,
-      view: View { ..@view, reports: @view.reports + 1 },
+    :reported(report, _) => {
+      packs = @opened_by(event)
+      short_by = @short_by + packs
+      Shelf {
+        ..self,
+        short_by,
+        unreplaced: if @unreplaced > 0 {
+          @unreplaced + packs
+        } else {
+          still_lacking(packs, short_by)
+        },
+        let_off: 0,
+        is_bare: report is :found_bare,
+        view: View { ..@view, reports: @view.reports + 1 },
+      }
     }
     :ordered(packs) => Shelf { ..self, on_order: @on_order + packs }
-    :canceled(packs) => Shelf { ..self, on_order: @on_order - packs }
+    :canceled(packs) => {
+      on_order = @on_order - packs
+      unreplaced = still_waiting(@unreplaced, @short_by, on_order)
+      Shelf { ..self, on_order, unreplaced, let_off: @let_off + @unreplaced - unreplaced }
+    }
     :received(packs) => Shelf {
-      ..@with_fewer(-packs),
+      ..self,
+      short_by: @short_by - packs,
       on_order: @on_order - packs,
+      unreplaced: still_lacking(@unreplaced - packs, @short_by - packs),
+      let_off: 0,
       is_bare: false,
       view: View { ..@view, deliveries: @view.deliveries + 1 },
     }
     :spares_set(spares) => {
       short_by = @short_by + spares - @spares
       opened = @unreplaced + @let_off
-      unreplaced = still_lacking(opened, short_by)
+      unreplaced = still_waiting(opened, short_by, @on_order)
       Shelf { ..self, spares, short_by, unreplaced, let_off: opened - unreplaced }
     }
   }
 }
 
-fn Shelf.with_fewer(self, packs: Int) -> Shelf {
-  short_by = @short_by + packs
-  Shelf { ..self, short_by, unreplaced: still_lacking(@unreplaced + packs, short_by), let_off: 0 }
-}
-
-// An extra pack replaces an opened one at once, so only those that the shelf lacks are waiting.
+// How many opened packs are left once extra ones have replaced all that they can.
 fn still_lacking(opened: Int, short_by: Int) -> Int { max(0, min(opened, short_by)) }
+
+// With no delivery, extra packs don't replace waiting ones until nothing is listed or on order.
+fn still_waiting(opened: Int, short_by: Int, on_order: Int) -> Int {
+  if short_by > 0 or on_order > 0 { opened } else { 0 }
+}
 
 // Whether it's too late for this report from this view. The store's rules and the proofs use this
 // to check `refusal`, so that mustn't call it.
@@ -174,6 +193,8 @@ pub proof fn only_ordered_packs_are_received(shelf: Shelf, packs: Packs) {
 // How many packs, on the shelf or on order, are more than it needs.
 spec fn Shelf.surplus(self) -> Int { max(0, @on_order - @short_by) }
 
+spec fn Shelf.is_expecting_packs(self) -> Bool { @to_order() + @on_order > 0 }
+
 // How many packs people are shown on the shelf, with the one in use.
 spec fn Stock.packs_shown(self) -> Int {
   if @is_bare { 0 } else { 1 + @spares_left }
@@ -204,7 +225,13 @@ pub proof fn canceled_packs_are_listed_again(shelf: Shelf, packs: Packs) {
   claim if packs <= shelf.on_order {
     next = shelf.after(:canceled(packs))
     next.to_order() == shelf.to_order() + max(0, packs - shelf.surplus())
-      and next == Shelf { ..shelf, on_order: shelf.on_order - packs }
+      and next.on_order == shelf.on_order - packs
+      and next == Shelf {
+        ..shelf,
+        on_order: next.on_order,
+        unreplaced: next.unreplaced,
+        let_off: next.let_off,
+      }
   }
 }
 
@@ -225,7 +252,10 @@ pub proof fn the_list_follows_the_spares(shelf: Shelf, spares: Spares) {
 // slip that's put right can't hide an opened pack from the advice.
 pub proof fn only_the_last_number_of_spares_counts(shelf: Shelf, slip: Spares, meant: Spares) {
   claim shelf.after(:spares_set(slip)).after(:spares_set(meant)) == shelf.after(:spares_set(meant))
-  claim shelf.after(:spares_set(shelf.spares)) == shelf
+
+  // An earlier release let packs off in the middle of a wait, and any new number counts them again.
+  spec is_hiding_packs = shelf.let_off > 0 and shelf.is_expecting_packs()
+  claim (shelf.after(:spares_set(shelf.spares)) == shelf) == not is_hiding_packs
 }
 
 // How many packs are there, with the one in use, less any that were opened though the app never
@@ -255,7 +285,7 @@ pub proof fn a_wait_hides_no_pack(shelf: Shelf, event: Event) {
   require shelf.refusal(event) is none and event is not :received(_)
 
   spec next = shelf.after(event)
-  claim if shelf.unreplaced > 0 and next.to_order() + next.on_order > 0 {
+  claim if shelf.unreplaced > 0 and next.is_expecting_packs() {
     next.unreplaced >= shelf.unreplaced + shelf.packs_there() - next.packs_there()
   }
 }
@@ -264,22 +294,19 @@ pub proof fn a_wait_hides_no_pack(shelf: Shelf, event: Event) {
 pub proof fn unreplaced_packs_are_counted(shelf: Shelf, event: Event) {
   require shelf.refusal(event) is none
 
-  spec count = shelf.after(event).unreplaced
-  spec lacking = max(0, shelf.short_by)
-  spec extra = max(0, -shelf.short_by)
-  spec never_had = lacking - shelf.unreplaced
-  claim match event {
-    // An extra pack replaces an opened one at once.
-    :reported(:opened, _) => count == shelf.unreplaced + if shelf.short_by < 0 { 0 } else { 1 }
-    :reported(:found_bare, _) => count == shelf.unreplaced + max(1, 1 + shelf.spares - lacking)
-    :received(packs) => count == max(0, shelf.unreplaced - packs)
-    :ordered(_) | :canceled(_) => count == shelf.unreplaced
-    // A cut first drops the spares that never came, and only then the opened ones.
-    :spares_set(spares) if spares <= shelf.spares =>
-      count == max(0, shelf.unreplaced - max(0, shelf.spares - spares - never_had))
-    // A raise first uses up extra packs, and then brings back those that were just let off.
-    :spares_set(spares) =>
-      count == shelf.unreplaced + min(shelf.let_off, max(0, spares - shelf.spares - extra))
+  spec next = shelf.after(event)
+  spec waiting = shelf.unreplaced
+  claim next.unreplaced == match event {
+    :reported(:opened, _) if waiting > 0 => waiting + 1
+    :reported(:found_bare, _) if waiting > 0 => waiting + max(1, shelf.packs_there())
+    // If no pack is waiting, an extra one replaces an opened one at once.
+    :reported(:opened, _) => if shelf.short_by < 0 { 0 } else { 1 }
+    :reported(:found_bare, _) => max(1, 1 + shelf.spares - max(0, shelf.short_by))
+    // Each pack that arrives replaces one, and so does each that a cut has made extra.
+    :received(packs) => max(0, waiting - packs - max(0, waiting - shelf.short_by))
+    :ordered(_) => waiting
+    :canceled(_) => if next.is_expecting_packs() { waiting } else { 0 }
+    :spares_set(_) => if next.is_expecting_packs() { waiting + shelf.let_off } else { 0 }
   }
 }
 

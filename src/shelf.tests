@@ -57,3 +57,22 @@ test "extra packs are used up before more are listed" {
 test "new spares are listed, but weren't opened" {
   expect full.open().after(:spares_set(5)).counts() == (2, 3, 0, 1)
 }
+
+test "packs that a cut made extra replace waiting ones at a delivery, or once none is expected" {
+  cut = Shelf { spares: 6 }.open().open().open().after(:ordered(3)).after(:spares_set(5))
+  expect cut.counts() == (3, 0, 3, 3)
+  expect cut.find_bare().counts() == (0, 3, 3, 7)
+  expect cut.after(:received(1)).counts() == (4, 0, 2, 1)
+  expect cut.after(:canceled(3)).counts() == (3, 2, 0, 3)
+
+  cut_again = cut.after(:spares_set(2))
+  expect cut_again.after(:canceled(2)).counts() == (3, 0, 1, 3)
+  expect cut_again.after(:canceled(3)).counts() == (3, 0, 0, 0)
+  expect cut_again.after(:canceled(3)).after(:spares_set(6)).counts() == (3, 3, 0, 3)
+}
+
+test "a shelf whose cut was saved by an earlier release goes on from its saved count" {
+  saved = Shelf { spares: 4, short_by: 3, unreplaced: 3, let_off: 2 }
+  expect saved.after(:ordered(3)).open().counts() == (0, 1, 3, 4)
+  expect saved.after(:spares_set(6)).counts() == (1, 5, 0, 5)
+}
