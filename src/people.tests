@@ -1,6 +1,7 @@
 import test_tabs { css, open_tab }
-import server/scenarios { TestClient, anonymous, becomes_true, checkpoint }
+import server/scenarios { TestClient, anonymous, becomes_true, checkpoint, wait }
 import ./account { join_by_form, joined, mailed_code, signed_in }
+import ./closet
 import ./main { play }
 import ./people
 import ./reset
@@ -84,5 +85,19 @@ test "only a buyer lets people in, and doing that late demotes nobody" with scen
     admin.send(Server.people.set_role(id_of(admin, "cy"), :buyer))
     admin.send(letting_in)
     expect cy.send(Server.account.me()).is_buyer
+  })
+}
+
+test "a late Turn away leaves someone who was just let in signed in" with scenarios, test_tabs {
+  play(() => {
+    cy = joined("cy")
+    bea = invited("bea", :buyer).0.open_tab("/people")
+    bo = invited("bo", :buyer).0.open_tab("/people")
+    bo.set_network(:late_request(5s))
+    bo.click("Turn away cy@example.com")
+    bea.click("Let in cy@example.com")
+    wait(7s)
+    expect cy.send(Server.closet.tiles()) == [] and not cy.send(Server.account.me()).is_buyer
+    expect bo.has_text(css("body"), "cy has already been let in")
   })
 }
