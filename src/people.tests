@@ -101,3 +101,19 @@ test "a late Turn away leaves someone who was just let in signed in" with scenar
     expect bo.has_text(css("body"), "cy has already been let in")
   })
 }
+
+test "no late answer to a newcomer changes someone who is in, in any role"
+    with scenarios, test_tabs {
+  play(() => {
+    (_, admin) = (joined("cy"), signed_in("admin"))
+    tab = invited("bo", each(Role.buyer, Role.admin)).0.open_tab("/people")
+    button = each("Let in", "Turn away")
+    tab.set_network(:late_request(5s))
+    tab.click("{button} cy@example.com")
+    admin.send(Server.people.set_role(id_of(admin, "cy"), each(Role.staff, Role.buyer, Role.admin)))
+    everyone = admin.send(Server.people.list())
+    wait(7s)
+    expect admin.send(Server.people.list()) == everyone
+    expect tab.has_text(css("body"), "cy has already been let in") == (button == "Turn away")
+  })
+}
