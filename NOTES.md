@@ -81,3 +81,5 @@ Each has the answer that the app gives today.
 - A supply can be retired once nothing is on order. It keeps its history, and can be brought back.
 - A buyer can load a sample, but only into an empty closet. Its supplies are retired like any others.
 - Two people may have the same name, even "Admin". Tiles and histories show only names.
+- "Turn away" disables only someone who is still waiting. If they've been let in, it says so and
+  changes nothing.

@@ -32,7 +32,7 @@ It's also proved that no mutation leaves a gap in a history, or a shelf that has
 - **Only once** (src/only_once.stet). After a report is taken, the same report from the same view is refused. After a line is ordered, received or canceled, every button for that line is refused. Both hold whoever presses and whatever is done or undone in between, unless the first press is itself undone.
 - **Advice** (src/advice.stet and src/story.stet). Every supply in the closet gets advice. On both screens, the advised number is the highest count of unreplaced packs in that supply's whole history. The verdict is "too few" exactly when that's more than it keeps now. Otherwise it's "too early" until a delivery has replaced an opened pack, and then "too many" or "just right" as the numbers say. Following advice sets the number that was shown, and only if it's still the advice.
 - An undo that's taken removes the step that was shown, or every step of an "Ordered all", and no other. A supply can't be retired while it's on order.
-- Only buyers and admins get the list, advice, histories, supplies' details or the list of people, or can let in, invite or disable anyone. Only admins can set a role, or invite someone as anything but staff. A new export would need a claim of its own.
+- Only buyers and admins get the list, advice, histories, supplies' details or the list of people, or can let in, turn away, invite or disable anyone. Only someone who is still waiting can be turned away. Only admins can set a role, or invite someone as anything but staff. A new export would need a claim of its own.
 
 Suppliers and buying notes are private rows. Only one function can read them, and it's proved to refuse staff.
 

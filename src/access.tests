@@ -62,7 +62,7 @@ const not_for_newcomers =
 const not_for_staff = "{not_for_newcomers} /_calls/closet/* /_calls/undo/*"
 const not_for_buyers = """
   /_calls/people/* except /_calls/people/list /_calls/people/invite /_calls/people/withdraw
-  /_calls/people/set_disabled /_calls/people/let_in
+  /_calls/people/set_disabled /_calls/people/let_in /_calls/people/turn_away
   """
 
 // This is called for each of two names, on one server.

@@ -100,9 +100,26 @@ export mutation let_in(staff: Staff, edit _db: State, edit tx: Tx, id: Text) {
   claim if succeeds { access.is_buyer(staff) }
 
   access.check_buyer(staff)
-  rank = tx.members.get(id)?.role else fail calls.not_found("There's no such person.")
-  if rank != Role.waiting.rank() { return }
+  if not is_waiting(tx, id) { return }
   members.set_role(edit tx, id, Role.staff.rank(), members.as_staff(staff), database)
+}
+
+// Disables a newcomer, unless another buyer has let them in meanwhile.
+export mutation turn_away(staff: Staff, edit db: State, edit tx: Tx, id: Text) {
+  claim if succeeds { access.is_buyer(staff) }
+  claim if succeeds { (old tx).members.get(id)?.role == Role.waiting.rank() }
+
+  access.check_buyer(staff)
+  if not is_waiting(tx, id) {
+    fail calls.invalid("{account.name_of(db, id)} has already been let in, so nothing has changed.")
+  }
+
+  members.disable(edit tx, id, members.as_staff(staff), database)
+}
+
+fn is_waiting(tx: Tx, id: Str) -> Bool {
+  rank = tx.members.get(id)?.role else fail calls.not_found("There's no such person.")
+  rank == Role.waiting.rank()
 }
 
 export mutation set_role(staff: Staff, edit _db: State, edit tx: Tx, id: Text, role: Role) {

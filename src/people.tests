@@ -117,3 +117,13 @@ test "no late answer to a newcomer changes someone who is in, in any role"
     expect tab.has_text(css("body"), "cy has already been let in") == (button == "Turn away")
   })
 }
+
+test "a buyer turns away someone who is still waiting" with scenarios, test_tabs {
+  play(() => {
+    cy = joined("cy")
+    tab = invited("bea", :buyer).0.open_tab("/people")
+    tab.click("Turn away cy@example.com")
+    expect tab.count(css(".newcomer")) == 0 and tab.texts(css("td .badge")) == ["Disabled"]
+    expect cy.send(Server.account.me()) fails e and e.kind is :signed_out
+  })
+}

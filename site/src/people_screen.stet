@@ -38,7 +38,7 @@ view Newcomer(person: Person) {
     <button
       class="ghost end"
       aria-label="Turn away {person.email}"
-      on.click={await Server.people.set_disabled(person.id, true)}
+      on.click={await Server.people.turn_away(person.id)}
     >
       "Turn away"
     </button>
