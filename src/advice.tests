@@ -174,3 +174,13 @@ test "charts draw the latest twelve waits, but an older one still sets the advic
     expect tab.texts(css(".facts strong")) == ["3", "3", "0"] and tab.count(css("tbody tr")) == 13
   })
 }
+
+test "advice to keep 100 states the limit, and has no button" with test_tabs {
+  play(() => {
+    bea = set_up_office().bea
+    report(bea, add_tea(bea, 99), :found_bare)
+    tab = bea.open_tab("/advice")
+    expect not tab.is_visible("Keep 100: Tea")
+    expect tab.is_visible("Keeps 99 spares, but has needed 100. A supply keeps 99 spares at most.")
+  })
+}
