@@ -184,3 +184,21 @@ test "advice to keep 100 states the limit, and has no button" with test_tabs {
     expect tab.is_visible("Keeps 99 spares, but has needed 100. A supply keeps 99 spares at most.")
   })
 }
+
+test "on both screens, advice has either a button that works or the limit" with test_tabs {
+  set_time_limit(2m)
+  play(() => {
+    bea = set_up_office().bea
+    (kept, opened) = each((1, 0), (98, 0), (99, 0), (50, 100))
+    tea = add_tea(bea, kept)
+    report(bea, tea, :opened, times: opened)
+    report(bea, tea, :found_bare)
+    needed = max(kept, opened) + 1
+    tab = bea.open_tab(if each(true, false) { "/advice" } else { "/supplies/{tea}" })
+    expect tab.has_text(css("main"), "but has needed {needed}.")
+    if tab.count(css(".advice button")) > 0 { tab.click("Keep {needed}: Tea") }
+    expect tab.count(css(".advice button")) == 0
+    expect office.tile_of(bea, tea).stock.spares == if needed <= 99 { needed } else { kept }
+    expect tab.has_text(css("main"), "A supply keeps 99 spares at most.") == (needed > 99)
+  })
+}

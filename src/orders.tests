@@ -108,6 +108,21 @@ test "two orders that add up to a thousand packs can be canceled" with test_tabs
   })
 }
 
+test "a supplier's whole list is only offered if each line can be ordered at once" with test_tabs {
+  set_time_limit(3m)
+  play(() => {
+    Office { bea, paper, .. } = set_up_office()
+    card = bea.send(Server.supplies.add(Details { name: "Card", supplier: "Acme" }))
+    report(bea, card, :opened)
+    packs = each(999, 1000)
+    report(bea, paper, :opened, times: packs)
+    tab = bea.open_tab("/orders")
+    is_offered = tab.is_visible("Ordered all: Acme")
+    if is_offered { tab.click("Ordered all: Acme") }
+    expect (is_offered, listed(bea, paper)) == if packs <= 999 { (true, 0) } else { (false, packs) }
+  })
+}
+
 test "an order of any size is received or canceled by the usual button" with test_tabs {
   play(() => {
     Office { bea, ann, paper, .. } = set_up_office()
