@@ -59,7 +59,8 @@ Each has the answer that the app gives today.
 - An order, a delivery or a cancellation is refused if any of the three has been saved for that
   supply since the buyer's screen was drawn, even if the numbers look the same again. One that has
   been undone doesn't count, so the press is then taken.
-- "Ordered all" orders every line or none, and its Undo takes back every line or none.
+- "Ordered all" orders every line or none, and its Undo takes back every line or none. It isn't
+  offered if a line has over 999 packs.
 - Any pack that arrives replaces an opened one, if one is waiting.
 - A large order or a cut in spares can leave extra packs. If no pack is waiting, an extra one replaces
   an opened one at once.
@@ -76,6 +77,7 @@ Each has the answer that the app gives today.
 - An older mistake can't be struck out, except by undoing every later step too.
 - An undo leaves no trace, and a buyer can undo a whole week, a step at a time. If a report is undone,
   a repeat that was refused because of it isn't brought back.
+- Advice above 99 shows the true number with no button, and says that a supply keeps 99 at most.
 - A supply is said to have too many spares only once a delivery has replaced an opened pack.
 - No two supplies in the closet have the same name, whatever their capitals.
 - A supply can be retired once nothing is on order. It keeps its history, and can be brought back.

@@ -1,7 +1,8 @@
 // One supply's shelf, as it's worked out from what people report. Nobody counts it.
 import ../share/batches { most_packs }
+import ../share/shelves { most_spares }
 
-pub type Spares = Int where 1 <= it <= 99, "Keep from 1 to 99 spares."
+pub type Spares = Int where 1 <= it <= most_spares, "Keep from 1 to 99 spares."
 pub type Packs = Int where 1 <= it <= most_packs, "Enter from 1 to 999 packs."
 
 // How many reports and deliveries a shelf has had. A report carries the view that was on its

@@ -1,5 +1,6 @@
 // How advice is worded, and the button that follows it.
 import calls
+import ../../share/shelves { most_spares }
 import ../../src/advice { Advice }
 import ../../src/replay { Verdict }
 import ./stock_views { spares }
@@ -29,7 +30,7 @@ pub view AdviceLine(name: Str, advice: Advice) {
 
   <div class="row advice">
     <p>{explain(advice)}</p>
-    if advice.verdict is :too_few | :too_many {
+    if advice.verdict is :too_few | :too_many and advice.advised <= most_spares {
       <button class="end" aria-label="Keep {advice.advised}: {name}" on.click={await follow()}>
         "Keep {advice.advised}"
       </button>
@@ -40,6 +41,8 @@ pub view AdviceLine(name: Str, advice: Advice) {
 fn explain(shown: Advice) -> Text {
   kept = spares(shown.kept)
   match shown.verdict {
+    :too_few if shown.advised > most_spares =>
+      "Keeps {kept}, but has needed {shown.advised}. A supply keeps {most_spares} spares at most."
     :too_few => "Keeps {kept}, but has needed {shown.advised}."
     :too_many => "Keeps {kept}, but has never needed more than {shown.advised}."
     :just_right => "Keeps {kept}, and has needed just that."

@@ -2,6 +2,7 @@
 import calls
 import icons { Icon }
 import widgets/toasts
+import ../../share/batches { most_packs }
 import ../../src/orders { Line }
 import ./groups
 import ./layout { Shell }
@@ -61,7 +62,7 @@ view SupplierCard(supplier: Str, lines: List<Line>) {
       >
         <Icon name={icons.clipboard_copy}/>"Copy list"
       </button>
-      if lines.size > 1 {
+      if lines.size > 1 and lines.all(line => line.batch.packs <= most_packs) {
         <button
           class="small"
           aria-label="Ordered all: {@title}"

@@ -1,0 +1,2 @@
+// The most spares that one supply can keep.
+pub const most_spares = 99
