@@ -8,7 +8,8 @@ import ./state { State, Supply }
 import ./undo { Undoable }
 
 // Screens follow each other's reports, so the second of two people who saw one opening may have a
-// fresh view by the time they press. For this long after an opening, the page asks first.
+// fresh view by the time they press. So may someone who saw a shelf bare just before its delivery.
+// For this long after an opening or a delivery, the page asks first.
 const time_to_ask = 10m
 
 // `is_recent` goes by the server's clock, since a device's may be wrong.
@@ -26,6 +27,7 @@ pub data Tile {
   stock: Stock,
   view: View,
   marks: Marks,
+  is_delivery_recent: Bool,
   last_report: LastReport?,
   undoable: Undoable?,  // That report, if they may undo it.
 }
@@ -42,6 +44,7 @@ fn tile(db: State, staff: Staff, id: Str, supply: Supply, now: Moment) -> Tile {
 
   Supply { name, pack, place, .. } = supply
   current = history.shelf_now(db, id)
+  delivery = history.latest_mark(db, id, :delivery)
   offer = undo.offer(db, staff, id, now)
   Tile {
     id,
@@ -50,10 +53,8 @@ fn tile(db: State, staff: Staff, id: Str, supply: Supply, now: Moment) -> Tile {
     place,
     stock: current.stock(),
     view: current.view,
-    marks: Marks {
-      report: history.latest_mark(db, id, :report),
-      delivery: history.latest_mark(db, id, :delivery),
-    },
+    marks: Marks { report: history.latest_mark(db, id, :report), delivery },
+    is_delivery_recent: delivery is some(mark) and now - mark.at <= time_to_ask,
     last_report: last_report(db, staff, id, now),
     undoable: if offer?.event is some(:reported(_, _)) { offer } else { none },
   }

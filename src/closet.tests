@@ -53,6 +53,7 @@ test "an opening and then a bare shelf show on everyone's screen" with test_tabs
     expect bo.has_text(css(".last-report"), "ann opened a spare")
 
     bo.click("Found none: Paper")
+    bo.click("There's none left")
     wait(3s)
     expect ann.texts(css(".tile .badge")) == ["None left", "4 to order"]
     expect ann.count(css(".pack")) == 4 and ann.count(css(".pack.listed")) == 4
@@ -98,6 +99,7 @@ test "a screen that shows an undone delivery can't call the real one's shelf bar
     tab = bo.open_tab("/")
     tab.set_network(:late_request(2s))
     tab.click("Found none: Paper")
+    tab.click("There's none left")
 
     bea.send(Server.undo.take_back(Seen.of(mistake)))
     receive_packs(bea, paper, 4)

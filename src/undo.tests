@@ -16,6 +16,7 @@ test "undoing a report puts the shelf back as it was" with test_tabs {
     report(bo, paper, :opened)
     tab = ann.open_tab("/")
     tab.click("Found none: Paper")
+    tab.click("There's none left")
     tab.click("Undo the report for Paper")
     expect tab.texts(css(".tile .badge")) == ["2 spares left", "1 to order"]
     expect tab.has_text(css(".last-report"), "bo opened a spare")

@@ -7,7 +7,7 @@ import widgets/toasts
 import ../../src/closet { LastReport, Tile }
 import ../../src/shelf { Report }
 import ../../src/undo { Undoable }
-import ./stock_views { ShelfPicture, StockBadges }
+import ./stock_views { ShelfPicture, StockBadges, spares }
 
 pub view SupplyTile(tile: Tile) {
   <li class="card tile" class.bare={tile.stock.is_bare}>
@@ -64,8 +64,10 @@ fn describe(last: LastReport) -> Text {
   }
 }
 
+// The report goes with the tile as it was when they pressed, however long they take to answer.
 fn send(take tile: Tile, report: Report) {
   if report is :opened and not await is_another_pack(tile) { return }
+  if report is :found_bare and not await is_really_bare(tile) { return }
   await Server.closet.send_report(tile.id, report, tile.view, tile.marks) catch refusal {
     if refusal.kind is not :invalid { fail refusal }
     return toasts.show(refusal.message, kind: :warning, duration: 15s)
@@ -82,5 +84,17 @@ fn is_another_pack(tile: Tile) -> Bool {
     detail: "{describe(last)} in the last few minutes, and that's been counted.",
     accept: "It's another pack",
     decline: "It's the same one",
+  )
+}
+
+fn is_really_bare(tile: Tile) -> Bool {
+  left = tile.stock.spares_left
+  if left == 0 and not tile.is_delivery_recent { return true }
+  delivery = if tile.is_delivery_recent { "A delivery has just come. " } else { "" }
+  await dialog.confirm(
+    "Is there really no {tile.name} left?",
+    detail: "{delivery}{spares(left)} should be there, besides the pack in use.",
+    accept: "There's none left",
+    decline: "I'll look again",
   )
 }
