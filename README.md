@@ -2,6 +2,8 @@
 
 A supply closet's reorder list that needs no counting. Staff press one button when they open a spare, and another when they find the shelf bare. Buyers see what to order from each supplier, and mark it ordered and received. The app replays every wait for a delivery, and shows which supplies need more spares and which have too many. NOTES.md has the rules.
 
+Press Received as soon as packs arrive. A delivery that's marked late makes the wait look longer, and so can raise the advice.
+
 ## Starting it
     ADMIN_EMAIL=you@example.com ADMIN_PASSWORD=a-long-password stet run --watch
 
@@ -22,12 +24,13 @@ It's also proved that no mutation leaves a gap in a history, or a shelf that has
 
 **Proved for every shelf and event** (src/shelf.stet):
 - An opening lists one pack, and a bare shelf lists every pack that it was shown to have, with the one in use, unless extra ones cover them. A report never shortens the list. Every pack that a shelf lacks is listed or on order, and after it's found bare those are enough to refill it.
+- A bare shelf stays bare until a delivery, and can't be found bare again meanwhile.
 - An order takes its packs off the list. A cancellation puts them back, and new spares are listed, apart from any that extra packs cover. Spares that are cut leave the list. None of these changes what's on the shelf.
 - No more packs are received or canceled than are on order.
 - Each event moves the count of packs opened and not yet replaced exactly as NOTES.md says, with or without extra packs. While anything is listed or on order, only a delivery lowers that count, and once a pack is waiting every further one adds to it. No report lowers the count, and nothing else takes it above where the last report or delivery left it. Two changes of spares in a row leave the shelf as the second alone would.
 
 **Proved of the exports that the page calls:**
-- **Reports** (src/closet.stet). A report on a supply in the closet is taken exactly when the shelf isn't bare and the view that was sent is up to date, and then that report is all that's added to the closet. A tile that has just been drawn has such a view. An undo can bring a view's counts round again, so an opening also has to name the latest report, and a bare shelf the latest delivery.
+- **Reports** (src/closet.stet). A report on a supply in the closet is taken exactly when the view that was sent is up to date, and either the shelf isn't bare or it's an opening while packs are on order. That report is then all that's added to the closet. A tile that has just been drawn has such a view. An undo can bring a view's counts round again, so an opening also has to name the latest report, and a bare shelf the latest delivery.
 - **Orders** (src/orders.stet). The buyers' list has a line for each supply in the closet that has packs to order or on order, with the right number. Ordering, receiving or canceling a line is taken exactly when a buyer sends it up to date, and doesn't receive or cancel too many. It saves the number that they gave. When "Ordered all" is taken, it orders each line in full. That it takes a good list is only tested.
 - **Only once** (src/only_once.stet). After a report is taken, the same report from the same view is refused. After a line is ordered, received or canceled, every button for that line is refused. Both hold whoever presses and whatever is done or undone in between, unless the first press is itself undone.
 - **Advice** (src/advice.stet and src/story.stet). Every supply in the closet gets advice. On both screens, the advised number is the highest count of unreplaced packs in that supply's whole history. The verdict is "too few" exactly when that's more than it keeps now. Otherwise it's "too early" until a delivery has replaced an opened pack, and then "too many" or "just right" as the numbers say. Following advice sets the number that was shown, and only if it's still the advice.

@@ -22,7 +22,8 @@ pub data CardBox {
 
 pub fn CardBox.allows(self, move: Move) -> Bool {
   match move {
-    :open | :find_bare => not @is_bare
+    :open => not @is_bare or @on_order > 0
+    :find_bare => not @is_bare
     :cancel(packs) | :receive(packs) => packs <= @on_order
     :order(_) | :keep(_) => true
   }

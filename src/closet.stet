@@ -37,9 +37,9 @@ export query tiles(staff: Staff, db: State, now: Now) -> List<Tile> {
 }
 
 fn tile(db: State, staff: Staff, id: Str, supply: Supply, now: Moment) -> Tile {
-  // So both buttons work from a screen that's up to date, unless the shelf is bare.
+  // So each button that a tile offers works from a screen that's up to date.
   claim result.id == id and every report: Report {
-    is_news(db, id, report, result.view, result.marks) == not result.stock.is_bare
+    is_news(db, id, report, result.view, result.marks) == is_offered(report, result.stock)
   }
 
   Supply { name, pack, place, .. } = supply
@@ -67,13 +67,19 @@ fn last_report(db: State, staff: Staff, id: Str, now: Moment) -> LastReport? {
   LastReport { report, reporter, is_mine: step.user_id == staff.id, at: step.at, is_recent }
 }
 
+spec fn is_offered(report: Report, stock: Stock) -> Bool {
+  not stock.is_bare or (report is :opened and stock.on_order > 0)
+}
+
 // Whether the reporter's screen had shown all that could make this report a repeat or out of date.
 spec fn is_news(db: State, id: Str, report: Report, seen: View, marks: Marks) -> Bool {
   current = db.last_shelf(id) else return false
-  not current.is_bare and match report {
-    :opened =>
-      seen.reports == current.view.reports and history.is_latest_mark(db, id, :report, marks.report)
-    :found_bare => seen.deliveries == current.view.deliveries
+  match report {
+    :opened => (not current.is_bare or current.on_order > 0)
+      and seen.reports == current.view.reports
+      and history.is_latest_mark(db, id, :report, marks.report)
+    :found_bare => not current.is_bare
+      and seen.deliveries == current.view.deliveries
       and history.is_latest_mark(db, id, :delivery, marks.delivery)
   }
 }

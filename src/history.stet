@@ -153,9 +153,18 @@ fn explain(db: State, id: Str, refusal: Refusal) -> Text {
     latest_report(db, id).map(((step, _)) => account.name_of(db, step.user_id)) else "Someone"
   match refusal {
     :already_reported => "{reporter} has already reported this, so it's only counted once. If you opened another pack, press again."
-    :already_bare =>
-      "{reporter} has already found this shelf bare, so all its packs are being replaced."
+    :already_bare => "{who_found_bare(db, id)} has already found this shelf bare, so all its packs are being replaced."
     :out_of_date => "This shelf has changed since your screen showed it. Please look again."
     :not_on_order => "That's more packs than are on order."
   }
+}
+
+// Others may have opened spares since, so this isn't always the latest reporter.
+fn who_found_bare(db: State, id: Str) -> Text {
+  for row in db.history.all().under(id).reversed() {
+    step = row.value()
+    if step.event is :reported(:found_bare, _) { return account.name_of(db, step.user_id) }
+  }
+
+  panic("a shelf is only bare if someone found it so")
 }

@@ -65,7 +65,9 @@ pub fn Shelf.stock(self) -> Stock {
 // Returns why the event can't happen to this shelf, or none if it can.
 pub fn Shelf.refusal(self, event: Event) -> Refusal? {
   match event {
-    :reported(_, _) if @is_bare => :already_bare
+    :reported(:found_bare, _) if @is_bare => :already_bare
+    // Packs that are on order may reach a bare shelf before they're marked received.
+    :reported(:opened, _) if @is_bare and @on_order == 0 => :already_bare
     :reported(:opened, seen) if seen.reports < @view.reports => :already_reported
     :reported(:opened, seen) if seen.reports > @view.reports => :out_of_date
     :reported(:found_bare, seen) if seen.deliveries != @view.deliveries => :out_of_date
@@ -100,7 +102,7 @@ pub fn Shelf.after(self, event: Event) -> Shelf {
           still_lacking(packs, short_by)
         },
         let_off: 0,
-        is_bare: report is :found_bare,
+        is_bare: @is_bare or report is :found_bare,
         view: View { ..@view, reports: @view.reports + 1 },
       }
     }
@@ -154,7 +156,7 @@ pub fn Shelf.has_heard_as_much_as(self, earlier: Shelf) -> Bool {
 
 // An opening from an up-to-date view is taken, and lists one pack unless an extra one covers it.
 pub proof fn an_opening_lists_one_pack(shelf: Shelf) {
-  require not shelf.is_bare
+  require not shelf.is_bare or shelf.on_order > 0
 
   spec opening = Event.reported(:opened, shelf.view)
   spec has_extra = shelf.on_order > shelf.short_by
@@ -170,6 +172,18 @@ pub proof fn a_view_is_good_for_one_opening(shelf: Shelf, seen: View, event: Eve
   spec is_used_up = seen.reports < shelf.view.reports
   claim if is_used_up { shelf.refusal(opening) is not none }
   claim if is_used_up or event == opening { seen.reports < shelf.after(event).view.reports }
+}
+
+// Only a delivery refills a bare shelf. Until then it can't be found bare again, from any view, and
+// with nothing on order it has nothing to open.
+pub proof fn a_shelf_is_bare_until_a_delivery(shelf: Shelf, seen: View, event: Event) {
+  require shelf.is_bare
+
+  claim shelf.refusal(:reported(:found_bare, seen)) is not none
+  claim shelf.on_order > 0 or shelf.refusal(:reported(:opened, seen)) is not none
+  claim if shelf.refusal(event) is none {
+    shelf.after(event).is_bare == (event is not :received(_))
+  }
 }
 
 // Reporting can't leave the office worse off, and what's listed or coming refills a bare shelf.
@@ -270,7 +284,8 @@ pub proof fn only_reports_and_deliveries_move_packs(shelf: Shelf, event: Event) 
   spec next = shelf.after(event)
   claim event is :spares_set(_) or next.spares == shelf.spares
   claim match event {
-    :reported(:opened, _) => next.packs_there() == shelf.packs_there() - 1 and not next.is_bare
+    :reported(:opened, _) =>
+      next.packs_there() == shelf.packs_there() - 1 and next.is_bare == shelf.is_bare
     :reported(:found_bare, _) =>
       next.packs_there() == min(0, shelf.packs_there() - 1) and next.is_bare
     :received(packs) => next.packs_there() == shelf.packs_there() + packs and not next.is_bare

@@ -175,7 +175,7 @@ test "an old screen is judged rightly after a step is undone and done again" (
   late: Button,
 ) with scenarios {
   set_time_limit(5m)
-  busy: List<Move> = [:open, :open, :open, :order(2)]
+  busy: List<Move> = [:open, :open, each(Move.open, Move.find_bare), :order(2)]
   again: List<Action> = [
     :press(:move(step)),
     :look,

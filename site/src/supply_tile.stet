@@ -19,7 +19,8 @@ pub view SupplyTile(tile: Tile) {
     <StockBadges stock={tile.stock}/>
     if tile.stock.is_bare {
       <p class="bare-note">"Already reported. Every pack is being replaced."</p>
-    } else {
+    }
+    if not tile.stock.is_bare or tile.stock.on_order > 0 {
       <div class="report-buttons">
         <button
           class="opened"
@@ -28,9 +29,11 @@ pub view SupplyTile(tile: Tile) {
         >
           <Icon name={icons.package_open}/>"Opened a spare"
         </button>
-        <button aria-label="Found none: {tile.name}" on.click={await send(tile, :found_bare)}>
-          "Found none"
-        </button>
+        if not tile.stock.is_bare {
+          <button aria-label="Found none: {tile.name}" on.click={await send(tile, :found_bare)}>
+            "Found none"
+          </button>
+        }
       </div>
     }
     <div class="last-report">
@@ -77,13 +80,21 @@ fn send(take tile: Tile, report: Report) {
 }
 
 fn is_another_pack(tile: Tile) -> Bool {
-  last = tile.last_report else return true
-  if last.report is not :opened or not last.is_recent { return true }
+  var counted = List<Text>()
+  if tile.stock.is_bare {
+    counted.push("The delivery's first pack is already counted.")
+  }
+
+  if tile.last_report is some(last) and last.report is :opened and last.is_recent {
+    counted.push("{describe(last)} in the last few minutes, and that's been counted.")
+  }
+
+  if counted.is_empty() { return true }
   await dialog.confirm(
     "Is this another pack of {tile.name}?",
-    detail: "{describe(last)} in the last few minutes, and that's been counted.",
+    detail: counted.join(" "),
     accept: "It's another pack",
-    decline: "It's the same one",
+    decline: if tile.stock.is_bare { "It's already counted" } else { "It's the same one" },
   )
 }
 
