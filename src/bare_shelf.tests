@@ -1,6 +1,6 @@
 // Finding a shelf bare, and what can be reported until its delivery is received.
 import calls { Seen }
-import test_tabs { css }
+import test_tabs { BrowserTab, css }
 import server/scenarios { host, wait }
 import ./closet { Tile }
 import ./main { play }
@@ -208,4 +208,44 @@ test "an opening that's confirmed after the delivery is received still counts" w
     tab.click("It's another pack")
     expect tab.texts(css(".tile .badge")) == ["1 spare left", "1 to order"]
   })
+}
+
+test "both screens say that the delivery may have come, while that opening stands" with test_tabs {
+  play(() => {
+    here = set_up_office()
+    tea = bare_tea(here)
+    (ann, bea) = (here.ann.open_tab("/?search=Tea"), here.bea.open_tab("/orders"))
+    expect hints(ann, bea) == (false, false)
+    report(here.ann, tea, :opened)
+    expect hints(ann, bea) == (true, true) and not bea.has_text(css(".to-order"), "may have come")
+
+    ann.click("Undo the report for Tea")
+    expect hints(ann, bea) == (false, false)
+    expect (listed(here.bea, tea), advised(here.bea, tea)) == (0, 3)
+
+    report(here.ann, tea, :opened)
+    receive_packs(here.bea, tea, 3)
+    expect hints(ann, bea) == (false, false)
+    expect ann.texts(css(".tile .badge")) == ["1 spare left", "1 to order"]
+  })
+}
+
+test "they only say so while packs are on order" with test_tabs {
+  play(() => {
+    here = set_up_office()
+    tea = bare_tea(here)
+    (ann, bea) = (here.ann.open_tab("/?search=Tea"), here.bea.open_tab("/orders"))
+    report(here.ann, tea, :opened)
+    _ = here.bea.send(Server.orders.cancel(coming(here.bea, tea), 3))
+    expect hints(ann, bea) == (false, false) and not ann.is_visible("Opened a spare: Tea")
+    order_packs(here.bea, tea, 4)
+    expect hints(ann, bea) == (true, true)
+  })
+}
+
+// Whether the tile and the buyer's line each say so, once their screens have caught up.
+fn hints(ann: BrowserTab, bea: BrowserTab) -> (Bool, Bool) {
+  wait(5s)
+  hint = "the delivery may have come"
+  (ann.has_text(css(".tile"), hint), bea.has_text(css(".on-the-way"), hint))
 }

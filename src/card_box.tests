@@ -15,6 +15,7 @@ pub data CardBox {
   set_aside: Int = 0,
   on_order: Int = 0,
   is_bare: Bool = false,
+  was_opened_while_bare: Bool = false,
   most: Int = 0,               // The most cards for opened packs that the box has held.
   past_waits: List<Int> = [],  // How many it held, each time that some were taken out.
   has_replaced: Bool = false,
@@ -33,7 +34,10 @@ pub fn CardBox.make(edit self, move: Move) {
   were_waiting = @unreplaced()
   if move is :open | :find_bare | :receive(_) { @set_aside = 0 }
   match move {
-    :open => @open_a_pack()
+    :open => {
+      @open_a_pack()
+      @was_opened_while_bare = @is_bare
+    }
     :find_bare => {
       while @stock().spares_left > 0 { @open_a_pack() }
       @open_a_pack()  // for the one that was in use
@@ -47,6 +51,7 @@ pub fn CardBox.make(edit self, move: Move) {
       _ = @use_extra_packs(:new_spare)
       @on_order -= packs
       @is_bare = false
+      @was_opened_while_bare = false
       if were_waiting > 0 { @has_replaced = true }
     }
     :keep(spares) => {

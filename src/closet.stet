@@ -28,6 +28,7 @@ pub data Tile {
   view: View,
   marks: Marks,
   is_delivery_recent: Bool,
+  delivery_may_have_come: Bool,
   last_report: LastReport?,
   undoable: Undoable?,  // That report, if they may undo it.
 }
@@ -55,6 +56,7 @@ fn tile(db: State, staff: Staff, id: Str, supply: Supply, now: Moment) -> Tile {
     view: current.view,
     marks: Marks { report: history.latest_mark(db, id, :report), delivery },
     is_delivery_recent: delivery is some(mark) and now - mark.at <= time_to_ask,
+    delivery_may_have_come: history.delivery_may_have_come(db, id, current),
     last_report: last_report(db, staff, id, now),
     undoable: if offer?.event is some(:reported(_, _)) { offer } else { none },
   }

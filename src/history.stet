@@ -32,6 +32,11 @@ pub fn latest_report(db: State, id: Str) -> (Step, Report)? {
   none
 }
 
+// Whether someone has opened a spare on a shelf that's still bare, with packs on order.
+pub fn delivery_may_have_come(db: State, id: Str, current: Shelf) -> Bool {
+  current.is_bare and current.on_order > 0 and latest_report(db, id) is some((_, :opened))
+}
+
 // Says which step is meant. An undone step's number is used again, but at another time.
 pub data Mark { number: Int, at: Moment }
 

@@ -47,7 +47,7 @@ fn coming_batch(db: State, id: Str, current: Shelf) -> Batch {
 }
 
 // `since` is when the supply came on the list, or when the oldest of its packs was ordered.
-pub data Line { supply: Listing, batch: Batch, since: Moment }
+pub data Line { supply: Listing, batch: Batch, since: Moment, may_have_come: Bool = false }
 pub data Board { to_order: List<Line> = [], on_the_way: List<Line> = [] }
 
 spec fn Board.is_up_to_date(self, db: State) -> Bool {
@@ -94,8 +94,12 @@ export query board(staff: Staff, db: State) -> Board {
     }
 
     if current.on_order > 0 {
-      since = ordered_since(db, id, current.on_order)
-      lines.on_the_way.push(Line { supply, batch: coming_batch(db, id, current), since })
+      lines.on_the_way.push(Line {
+        supply,
+        batch: coming_batch(db, id, current),
+        since: ordered_since(db, id, current.on_order),
+        may_have_come: history.delivery_may_have_come(db, id, current),
+      })
     }
   }
 

@@ -73,7 +73,7 @@ fn note(edit log: List<Taken>, button: Button, serial: Int) {
 
 // ## The server
 
-data Screen { tile: Tile, story: Story, listed: Batch?, coming: Batch? }
+data Screen { tile: Tile, story: Story, listed: Batch?, coming: Batch?, may_have_come: Bool }
 
 fn draw(here: Office, id: Str) -> Screen {
   lines = here.bea.send(Server.orders.board())
@@ -82,6 +82,7 @@ fn draw(here: Office, id: Str) -> Screen {
     story: here.bea.send(Server.story.of_supply(id)),
     listed: batch_in(lines.to_order, id),
     coming: batch_in(lines.on_the_way, id),
+    may_have_come: lines.on_the_way.any(line => line.supply.id == id and line.may_have_come),
   }
 }
 
@@ -123,6 +124,10 @@ fn expect_to_agree(here: Office, id: Str, log: [Taken]) {
   expect screen.story.entries.size == 1 + log.size
   expect screen.story.times_bare == log.count(it => it.move is :find_bare)
   expect here.bea.send(Server.advice.findings()).count(it => it.advice == advice_of(id, box)) == 1
+
+  may_have_come = box.was_opened_while_bare and box.on_order > 0
+  expect (screen.tile.delivery_may_have_come, screen.may_have_come)
+    == (may_have_come, may_have_come)
 }
 
 // ## Both together

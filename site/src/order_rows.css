@@ -4,3 +4,4 @@ li { flex-wrap: nowrap; column-gap: 0.4rem }
 .summary .row { flex-wrap: wrap; gap: 0.1rem 0.5rem }
 .name { font-weight: 600; color: inherit }
 .name:not(:hover) { text-decoration: none }
+.delivery-hint { margin: 0.25rem 0 0; font-size: 0.875rem; font-weight: 600; color: var(--primary-text) }

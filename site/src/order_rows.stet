@@ -8,7 +8,7 @@ import ../../share/batches { most_packs }
 import ../../src/orders { Line }
 import ../../src/shelf { Packs }
 import ./layout { Field }
-import ./stock_views { SparesBadge, dotted, packs }
+import ./stock_views { SparesBadge, delivery_hint, dotted, packs }
 import ./undoing
 
 pub view NeededRow(line: Line) {
@@ -90,6 +90,7 @@ view Summary(line: Line, verb: Str) {
     </span>
     <small>{dotted([@details.pack, @details.note])}</small>
     <small>"{verb} " <RelativeTime at={line.since} is_past={true}/></small>
+    if line.may_have_come { <p class="delivery-hint">{delivery_hint}</p> }
   </div>
 }
 

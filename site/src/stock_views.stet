@@ -26,6 +26,8 @@ pub view StockBadges(stock: Stock) {
   </span>
 }
 
+pub const delivery_hint = "A spare has been opened, so the delivery may have come."
+
 // The badges say all this in words, so screen readers skip it.
 pub view ShelfPicture(stock: Stock) {
   <div class="shelf" aria-hidden="true">

@@ -7,7 +7,7 @@ import widgets/toasts
 import ../../src/closet { LastReport, Tile }
 import ../../src/shelf { Report }
 import ../../src/undo { Undoable }
-import ./stock_views { ShelfPicture, StockBadges, spares }
+import ./stock_views { ShelfPicture, StockBadges, delivery_hint, spares }
 
 pub view SupplyTile(tile: Tile) {
   <li class="card tile" class.bare={tile.stock.is_bare}>
@@ -17,7 +17,9 @@ pub view SupplyTile(tile: Tile) {
     </hgroup>
     <ShelfPicture stock={tile.stock}/>
     <StockBadges stock={tile.stock}/>
-    if tile.stock.is_bare {
+    if tile.delivery_may_have_come {
+      <p class="bare-note">{delivery_hint}</p>
+    } else if tile.stock.is_bare {
       <p class="bare-note">"Already reported. Every pack is being replaced."</p>
     }
     if not tile.stock.is_bare or tile.stock.on_order > 0 {
