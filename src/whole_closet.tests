@@ -174,6 +174,18 @@ test "the server agrees with the cards, whatever is pressed or undone" (actions:
   play_both(actions)
 }
 
+test "a buyer's old screen is good again once the step in between is undone" with scenarios {
+  play(() => {
+    here = set_up_office()
+    office.report(here.ann, here.paper, :opened, times: 3)
+    office.order_packs(here.bea, here.paper, 2)
+    screen = draw(here, here.paper)
+    expect screen.press(here, :move(each(Move.order(1), Move.receive(1), Move.cancel(1))))
+    expect draw(here, here.paper).press(here, :undo)
+    expect screen.press(here, :move(each(Move.order(1), Move.receive(2), Move.cancel(2))))
+  })
+}
+
 // Drawn actions seldom come back to the same numbers, which is when an old screen could pass.
 test "an old screen is judged rightly after a step is undone and done again" (
   step: Move,
