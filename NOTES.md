@@ -52,7 +52,7 @@ Each has the answer that the app gives today.
 - An opening is refused if the reporter's screen showed a report that has since been undone, and a
   bare shelf if it showed such a delivery. They're asked to look again.
 - Within ten minutes of an opening, by the server's clock, the page asks the next reporter whether
-  theirs is another pack.
+  theirs is another pack. An opening stops being recent once the shelf is found bare.
 - The buyer may order more or fewer packs than are listed, up to 999 at a time, and may receive part
   of an order. Canceled packs go back on the list. If over 999 are on order, a press receives or
   cancels 999 of them.

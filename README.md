@@ -17,7 +17,7 @@ The proofs trust Stet's store and sign-in, including that changes are made one a
 **Proved for every mutation** (src/state.stet), and checked again at each save:
 - Only a buyer or an admin can add or change a supply, order or receive. Staff can only make and undo their own reports, and someone who hasn't been let in can't report.
 - No step in a history is saved in someone else's name.
-- Each saved shelf is what src/shelf.stet makes of the one before, by an event that it allows.
+- Each saved shelf is what src/shelf.stet makes of the one before, by an event that it allows. Steps that an earlier release saved keep the counts that it gave them.
 - No step is ever edited. Only the latest can be removed, within a week.
 
 It's also proved that no mutation leaves a gap in a history, or a shelf that has forgotten an earlier report. A new release checks that of the rows that it starts with. The proofs about exports rest on it.
@@ -27,10 +27,10 @@ It's also proved that no mutation leaves a gap in a history, or a shelf that has
 - A bare shelf stays bare until a delivery, and can't be found bare again meanwhile.
 - An order takes its packs off the list. A cancellation puts them back, and new spares are listed, apart from any that extra packs cover. Spares that are cut leave the list. None of these changes what's on the shelf.
 - No more packs are received or canceled than are on order.
-- Each event moves the count of packs opened and not yet replaced exactly as NOTES.md says, with or without extra packs. While anything is listed or on order, only a delivery lowers that count, and once a pack is waiting every further one adds to it. No report lowers the count, and nothing else takes it above where the last report or delivery left it. Two changes of spares in a row leave the shelf as the second alone would.
+- Each event moves the count of packs opened and not yet replaced exactly as NOTES.md says, with or without extra packs. Only a delivery, or a step that leaves nothing listed or on order, lowers that count. Once a pack is waiting, every further one adds to it. No report lowers the count, and nothing else takes it above where the last report or delivery left it. Two changes of spares in a row leave the shelf as the second alone would.
 
 **Proved of the exports that the page calls:**
-- **Reports** (src/closet.stet). A report on a supply in the closet is taken exactly when the view that was sent is up to date, and either the shelf isn't bare or it's an opening while packs are on order. That report is then all that's added to the closet. A tile that has just been drawn has such a view. An undo can bring a view's counts round again, so an opening also has to name the latest report, and a bare shelf the latest delivery.
+- **Reports** (src/closet.stet). A report on a supply in the closet is taken exactly when the view that was sent is up to date, and either the shelf isn't bare or it's an opening while packs are on order. That report is then all that's added to the closet. A tile that has just been drawn has an up-to-date view. An undo can bring a view's counts round again, so an opening also has to name the latest report, and a bare shelf the latest delivery.
 - **Orders** (src/orders.stet). The buyers' list has a line for each supply in the closet that has packs to order or on order, with the right number. Ordering, receiving or canceling a line is taken exactly when a buyer sends it up to date, and doesn't receive or cancel too many. It saves the number that they gave. When "Ordered all" is taken, it orders each line in full. That it takes a good list is only tested.
 - **Only once** (src/only_once.stet). After a report is taken, the same report from the same view is refused. After a line is ordered, received or canceled, every button for that line is refused. Both hold whoever presses and whatever is done or undone in between, unless the first press is itself undone.
 - **Advice** (src/advice.stet and src/story.stet). Every supply in the closet gets advice. On both screens, the advised number is the highest count of unreplaced packs in that supply's whole history. The verdict is "too few" exactly when that's more than it keeps now. Otherwise it's "too early" until a delivery has replaced an opened pack, and then "too many" or "just right" as the numbers say. Following advice sets the number that was shown, and only if it's still the advice.
@@ -41,7 +41,7 @@ Suppliers and buying notes are private rows. Only one function can read them, an
 
 **Only checked at each save:** that nobody but a buyer or an admin sets someone else's name, and that a supply, its source and its history stay together.
 
-**Only tested:** everything on the page; that visitors and newcomers see nothing; that no other reply gives away an email address; accounts, including that someone who is let in becomes staff; that each step has the time at which it was made, which the week for undoing goes by; that a fair undo, edit or retirement is taken, and that good advice can be followed; a history's waits; that every supply has a tile, and the figures on it; and the dates and order of lines. src/whole_closet.tests compares the server with a box of cards, through drawn reports, bulk orders, cancellations, changes of spares, undos, old screens and restarts. Other tests cover races, lost replies, crashes, devices with wrong clocks and a year of 100 supplies. The app only knows what people report, so none of this shows that a real shelf matches.
+**Only tested:** everything on the page, including when it asks before a report, and when it says that a delivery may have come; that visitors and newcomers see nothing; that no other reply gives away an email address; accounts, including that someone who is let in becomes staff, and someone who is turned away is disabled; that each step has the time at which it was made, which the week for undoing goes by; that a fair undo, edit or retirement is taken, and that good advice can be followed; a history's waits; that every supply has a tile, and the figures on it; and the dates and order of lines. src/whole_closet.tests compares the server with a box of cards, through drawn reports, bulk orders, cancellations, changes of spares, undos, old screens and restarts. Other tests cover races, lost replies, crashes, devices with wrong clocks and a year of 100 supplies. The app only knows what people report, so none of this shows that a real shelf matches.
 
 ## Reading the code
 Start with src/shelf.stet, which is how a shelf changes, and src/state.stet, which is what's saved. src/access.stet says who may see and do what, and src/replay.stet works out the advice. Most of the rest of src/ exports what the screens in site/src/ call.
