@@ -4,7 +4,16 @@ import ./replay { Verdict }
 import ./shelf { Stock }
 
 pub type Few = Int where 1 <= it <= 4
-pub type Move = open | find_bare | order(Few) | cancel(Few) | receive(Few) | keep(Few)
+
+pub type Move =
+  | open
+  | find_bare
+  | order(Few)
+  | cancel(Few)
+  | receive(Few)
+  | keep(Few)
+  | follow_advice
+
 pub type Card = opened | new_spare
 
 pub data CardBox {
@@ -27,6 +36,7 @@ pub fn CardBox.allows(self, move: Move) -> Bool {
     :find_bare => not @is_bare
     :cancel(packs) | :receive(packs) => packs <= @on_order
     :order(_) | :keep(_) => true
+    :follow_advice => @verdict() is :too_few | :too_many and @most <= 99
   }
 }
 
@@ -54,16 +64,8 @@ pub fn CardBox.make(edit self, move: Move) {
       @was_opened_while_bare = false
       if were_waiting > 0 { @has_replaced = true }
     }
-    :keep(spares) => {
-      for _ in 0..@set_aside { @cards.push(:opened) }
-      @extra_packs += @set_aside
-      @set_aside = 0
-
-      for _ in @spares..spares { @cards.push(:new_spare) }
-      for _ in spares..@spares { @extra_packs += 1 }
-      _ = @use_extra_packs(:new_spare)
-      @spares = spares
-    }
+    :keep(spares) => @keep(spares)
+    :follow_advice => @keep(@most)
   }
 
   if @stock().to_order == 0 and @on_order == 0 {
@@ -73,6 +75,17 @@ pub fn CardBox.make(edit self, move: Move) {
 
   if @unreplaced() < were_waiting { @past_waits.push(were_waiting) }
   @most = max(@most, @unreplaced())
+}
+
+fn CardBox.keep(edit self, spares: Int) {
+  for _ in 0..@set_aside { @cards.push(:opened) }
+  @extra_packs += @set_aside
+  @set_aside = 0
+
+  for _ in @spares..spares { @cards.push(:new_spare) }
+  for _ in spares..@spares { @extra_packs += 1 }
+  _ = @use_extra_packs(:new_spare)
+  @spares = spares
 }
 
 fn CardBox.open_a_pack(edit self) {

@@ -14,6 +14,11 @@ fn history_of(spares: Few, moves: [Move]) -> List<Step> {
       :cancel(packs) => :canceled(packs)
       :receive(packs) => :received(packs)
       :keep(count) => :spares_set(count)
+      :follow_advice => {
+        replayed = run(steps)
+        if replayed.verdict(current.spares) is :just_right | :too_early { continue }
+        :spares_set(shelf.Spares.of(replayed.advised) else continue)
+      }
     }
 
     if current.refusal(event) is not none { continue }

@@ -12,7 +12,7 @@ import ./story { Story }
 import ./supplies { Details }
 import ./undo
 
-type Button = move(Move) | undo | follow_advice
+type Button = move(Move) | undo
 
 // `look` draws the old screen again, and `turn` goes to the other supply.
 type Action = press(Button) | press_on_old_screen(Button) | look | turn | restart
@@ -31,11 +31,12 @@ fn box_after(log: [Taken]) -> CardBox {
 
 // Whether someone making `move` has to have seen `other`, as NOTES.md has it.
 table must_have_seen(move: Move, other: Move) -> Bool {
-  :open                           | :open or :find_bare                    => true
-  :find_bare                      | :receive(_)                            => true
-  :open or :find_bare or :keep(_) | _                                      => false
-  _                               | :order(_) or :cancel(_) or :receive(_) => true
-  _                               | _                                      => false
+  :open                      | :open or :find_bare                    => true
+  :find_bare                 | :receive(_)                            => true
+  :open or :find_bare        | _                                      => false
+  :keep(_) or :follow_advice | _                                      => false
+  _                          | :order(_) or :cancel(_) or :receive(_) => true
+  _                          | _                                      => false
 }
 
 // Whether a press should be taken, from a screen that was drawn when the log was `shown`.
@@ -43,14 +44,13 @@ fn is_good(button: Button, shown: [Taken], log: [Taken]) -> Bool {
   (then, now) = (box_after(shown), box_after(log))
   match button {
     :undo => not log.is_empty() and shown == log
-    :follow_advice =>
-      advice_of("", then) == advice_of("", now) and now.verdict() is :too_few | :too_many
     :move(move) => {
       has_seen_enough = shown.filter(it => must_have_seen(move, it.move))
         == log.filter(it => must_have_seen(move, it.move))
       has_seen_enough and now.allows(move) and match move {
         :order(_) => 0 < now.stock().to_order == then.stock().to_order
         :keep(_) => now.spares == then.spares
+        :follow_advice => advice_of("", then) == advice_of("", now)
         else => true
       }
     }
@@ -65,7 +65,6 @@ fn note(edit log: List<Taken>, button: Button, serial: Int) {
   box = box_after(log)
   match button {
     :undo => _ = log.pop()
-    :follow_advice => log.push(Taken { serial, move: :keep(box.most) })
     :move(:keep(spares)) if spares == box.spares => {}
     :move(move) => log.push(Taken { serial, move })
   }
@@ -97,7 +96,7 @@ fn Screen.press(self, here: Office, button: Button) -> Bool {
   details = @story.supply.details
   reply = match button {
     :undo => bea.post_call(Server.undo.take_back(Seen.of(@story.undoable else return false)))
-    :follow_advice => bea.post_call(Server.advice.follow(Seen.of(@story.advice)))
+    :move(:follow_advice) => bea.post_call(Server.advice.follow(Seen.of(@story.advice)))
     :move(:open) => ann.post_call(Server.closet.send_report(id, :opened, view, marks))
     :move(:find_bare) => ann.post_call(Server.closet.send_report(id, :found_bare, view, marks))
     :move(:order(packs)) =>
