@@ -201,3 +201,14 @@ test "an old screen is judged rightly after a step is undone and done again" (
   ]
   play_both(busy.map(move => Action.press(:move(move))) + again)
 }
+
+test "advice that a bare shelf's opening raised can be followed from an old screen" with scenarios {
+  busy: List<Move> = [:find_bare, :order(2), :open]
+  again: List<Action> = [
+    :look,
+    :press(:undo),
+    :press(:move(:open)),
+    :press_on_old_screen(:move(:follow_advice)),
+  ]
+  play_both(busy.map(move => Action.press(:move(move))) + again)
+}
