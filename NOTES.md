@@ -3,9 +3,12 @@
 ## Open questions about the spec
 Each has the answer that the app gives today.
 
-- **Does part of an order count as "a delivery", at which extra packs replace waiting ones?** Yes.
-  So keep 6, open 2, order them, cut to 2, receive 1 and open 3: the advice is 2, though one pack was
-  still on order. If extra packs had to wait for the whole order, it would be 4.
+- **Once an earlier report is struck out, which "number shown" does a correction's line give?** The
+  one that the buyer really saw. So keep 3, open 1, correct to 1 and strike the opening: the line still
+  says that 2 were shown, though without that report it would have been 3.
+- **If a cut has ended a wait, and a correction then lists packs, can that wait come back?** Yes, as a
+  correction is neither a report nor a delivery. So keep 6, open 2, cut to 4 and correct to 3: nothing
+  is waiting, but go back to 6 and the 2 are waiting again. After a correction to 4 they wouldn't be.
 
 ## Rules that must always hold
 
@@ -13,21 +16,30 @@ Each has the answer that the app gives today.
 - A visitor, or someone who has joined and is waiting to be let in, sees nothing of the closet and
   changes nothing in it.
 - Staff see each shelf and its latest report, make reports, and undo their own.
-- Only buyers and admins add or change supplies, order, receive, and undo what others did. Only they
-  see suppliers, buying notes, histories, advice and people's email addresses.
+- Only buyers and admins add or change supplies, order, receive, correct a shelf, strike out a report,
+  and undo what others did. Only they see suppliers, buying notes, histories, advice and people's
+  email addresses.
 - Buyers let in, invite and disable staff. Only admins give other roles.
 - Nobody can do anything in someone else's name.
 
 ### The closet
 - When two people report the same opening from the same view of the shelf, only one replacement is
   listed. That goes for a bare shelf too.
-- A shelf is reported bare at most once between deliveries.
+- A shelf is reported bare at most once between deliveries or corrections, not counting struck
+  reports.
 - A report never takes a pack off the buyer's list.
 - Every pack that a shelf is short of is either on the list or on order.
 - Two buyers who see the same list don't both order it, or both receive the same delivery.
 - No more packs are received than are on order.
 - The advised number of spares equals the most packs ever opened and not yet replaced at one time.
-- A cut in spares hides no waiting pack while anything is listed or on order.
+- While anything is listed or on order, a cut in spares hides no waiting pack until the next delivery
+  of any size.
+- With a report struck out, the shelf, list and advice are exactly those of the same history without
+  that report.
+- A correction leaves the shelf at the number entered, with every pack that it lacks listed or on
+  order, and doesn't change the advised number.
+- Neither a correction nor a strike changes what's on order or how many spares are kept, or erases who
+  did what and when.
 - A supply's history is never rewritten. Only its latest step can be undone, and only for a week.
 
 ## Other rules that a user would notice
@@ -42,7 +54,8 @@ Each has the answer that the app gives today.
 - "Found none" asks first if the tile shows a spare, or within ten minutes of a delivery by the
   server's clock. It says how many spares should be there, and that a delivery has just come if one
   has. Declining saves nothing, and confirming reports the shelf as it was shown at the first tap.
-- A shelf stays bare until a delivery is received, whose first pack goes straight into use.
+- A shelf stays bare until a delivery is received, whose first pack goes straight into use, or until
+  it's corrected or its "Found none" is struck out.
 - A bare shelf takes an opening while packs are on order, and otherwise takes no report. The page
   always asks first, in one question, which says that the delivery's first pack is already counted
   and names any recent opening. The opening is listed, counted and undone like any other.
@@ -68,13 +81,12 @@ Each has the answer that the app gives today.
 - Once an opened pack is waiting, and for as long as anything is listed or on order, a cut shortens
   the list but not the count of waiting packs. Every further opened pack adds to that count, even if
   the shelf has extra ones.
-- Extra packs replace waiting ones only at a delivery, or once nothing is listed or on order. In the
-  second case they count again if the spares are put back before the next report or delivery, so two
-  changes of spares in a row act as the second alone.
+- Extra packs replace waiting ones only at a delivery, even of part of an order, or once nothing is
+  listed or on order. In the second case they count again if the spares are put back before the next
+  report or delivery, so two changes of spares in a row act as the second alone.
 - Saved steps keep their counts when a rule changes, and the next report goes on from the latest.
 - The advice covers a supply's whole history, even a freak wait long ago, so it only goes down when a
-  step is undone. The buyer sees every wait, and may keep another number.
-- An older mistake can't be struck out, except by undoing every later step too.
+  step is undone or a report is struck out. The buyer sees every wait, and may keep another number.
 - An undo leaves no trace, and a buyer can undo a whole week, a step at a time. If a report is undone,
   a repeat that was refused because of it isn't brought back.
 - Advice above 99 shows the true number with no button, and says that a supply keeps 99 at most.
@@ -85,3 +97,23 @@ Each has the answer that the app gives today.
 - Two people may have the same name, even "Admin". Tiles and histories show only names.
 - "Turn away" disables only someone who is still waiting. If they've been let in, it says so and
   changes nothing.
+
+### Corrections and strikes
+- A correction says how many spares are behind the pack in use, from 0 to 999. It's saved even if
+  that's the number shown. The list then has the spares kept, less that number and those on order.
+- If packs are on order, the form says to first receive any that have come.
+- After "Received", the orders screen says how many spares should now be there, and offers a
+  correction. That's for the latest delivery received on that screen, and goes if it's undone.
+- A correction is neither an opening nor a delivery. The count of waiting packs stays as it was, unless
+  nothing is then listed or on order, which ends the wait for good.
+- Any opening or "Found none" can be struck out, however old, once. No other step can. The page asks
+  first, with the spares left, packs to order and advice, before and after.
+- A strike replays every step after the earliest struck report by today's rules, and they all stand.
+  So counts that an earlier release saved there can change too. Steps before it keep theirs.
+- A struck report stays in the history, crossed out, with who struck it and when. Its line has the
+  count of the step before it. It isn't a tile's latest report, or a time found bare.
+- Both are steps in the buyer's name, and are undone like any other. Both are refused for a retired
+  supply, or if its history differs from when the form or question was opened, which then closes. A
+  step that was made and undone meanwhile makes no difference.
+- A report is refused from a screen that was drawn before a correction or strike that stands, or that
+  showed one that has since been undone. Its sender is asked to look again.
