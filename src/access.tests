@@ -2,8 +2,9 @@ import server/access_test { Customer }
 import server/scenarios { TestClient, anonymous }
 import server/two_worlds
 import ./account { joined, signed_in }
+import ./amendments
 import ./main { play }
-import ./office { paper_details, replace_all, report }
+import ./office { latest_step, paper_details, replace_all, report }
 import ./people { invited }
 import ./shelf { Report }
 import ./supplies { Details }
@@ -52,6 +53,8 @@ test "only buyers can tell where a supply is bought, or what its note says" with
 
     expect statuses == [200, 400, 200, 400]
     expect bo.send(Server.sample.load()) fails e and e.kind is :forbidden
+    latest = latest_step(bea, tile.id)
+    expect bo.send(Server.amendments.correct(tile.id, latest, 1)) fails e and e.kind is :forbidden
   })
 }
 

@@ -4,6 +4,7 @@ import ./replay { Verdict }
 import ./shelf { Stock }
 
 pub type Few = Int where 1 <= it <= 4
+pub type Counted = Int where 0 <= it <= 5
 
 pub type Move =
   | open
@@ -13,7 +14,9 @@ pub type Move =
   | receive(Few)
   | keep(Few)
   | follow_advice
+  | correct(Counted)
 
+// A pack that a correction finds missing gets a new spare's card, since nobody opened it.
 pub type Card = opened | new_spare
 
 pub data CardBox {
@@ -35,7 +38,7 @@ pub fn CardBox.allows(self, move: Move) -> Bool {
     :open => not @is_bare or @on_order > 0
     :find_bare => not @is_bare
     :cancel(packs) | :receive(packs) => packs <= @on_order
-    :order(_) | :keep(_) => true
+    :order(_) | :keep(_) | :correct(_) => true
     :follow_advice => @verdict() is :too_few | :too_many and @most <= 99
   }
 }
@@ -66,11 +69,19 @@ pub fn CardBox.make(edit self, move: Move) {
     }
     :keep(spares) => @keep(spares)
     :follow_advice => @keep(@most)
+    :correct(found) => {
+      while @spares + @extra_packs - @cards.size > found { @cards.push(:new_spare) }
+      while @spares + @extra_packs - @cards.size < found { @extra_packs += 1 }
+      _ = @use_extra_packs(:new_spare)
+      @is_bare = false
+      @was_opened_while_bare = false
+    }
   }
 
   if @stock().to_order == 0 and @on_order == 0 {
     replaced = @use_extra_packs(:opened)
     @set_aside += replaced
+    if move is :correct(_) { @set_aside = 0 }
   }
 
   if @unreplaced() < were_waiting { @past_waits.push(were_waiting) }

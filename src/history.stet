@@ -40,6 +40,11 @@ pub fn delivery_may_have_come(db: State, id: Str, current: Shelf) -> Bool {
 // Says which step is meant. An undone step's number is used again, but at another time.
 pub data Mark { number: Int, at: Moment }
 
+pub fn last_step(db: State, id: Str) -> Mark {
+  (step, number) = latest(db, id)
+  Mark { number, at: step.at }
+}
+
 // Whether the step, if there was one, is still in the history.
 spec fn stands(db: State, id: Str, shown: Mark?) -> Bool {
   mark = shown else return true

@@ -2,12 +2,15 @@
 import calls { Edit, Seen }
 import tasks
 import server/scenarios { Reply, TestClient, wait }
+import ./amendments
 import ./closet { Tile }
+import ./history { Mark }
 import ./orders { Batch, Line }
 import ./people { invited }
 import ./shelf { Report }
-import ./story
+import ./story { Story }
 import ./supplies { Details }
+import ./undo
 
 pub const paper_details = Details {
   name: "Paper",
@@ -83,6 +86,28 @@ pub fn replace_all(buyer: TestClient, id: Str) {
   packs = listed(buyer, id)
   order_packs(buyer, id, packs)
   receive_packs(buyer, id, packs)
+}
+
+pub fn story_of(buyer: TestClient, id: Str) -> Story { buyer.send(Server.story.of_supply(id)) }
+
+// The spares left, the packs that are listed and waiting, and the advice.
+pub fn figures(buyer: TestClient, id: Str) -> (Int, Int, Int, Int) {
+  Story { supply, entries, advice, .. } = story_of(buyer, id)
+  (supply.stock.spares_left, supply.stock.to_order, entries[0].unreplaced, advice.advised)
+}
+
+pub fn latest_step(buyer: TestClient, id: Str) -> Mark {
+  entries = story_of(buyer, id).entries
+  Mark { number: entries[0].number, at: entries[0].at }
+}
+
+pub fn undo_latest(buyer: TestClient, id: Str) {
+  step = story_of(buyer, id).undoable else panic("it has nothing to undo")
+  buyer.send(Server.undo.take_back(Seen.of(step)))
+}
+
+pub fn correct(buyer: TestClient, id: Str, found: Int) {
+  _ = buyer.send(Server.amendments.correct(id, latest_step(buyer, id), found))
 }
 
 // How many milliseconds late each person in a race is. A test that takes this as a parameter is

@@ -36,7 +36,7 @@ pub fn run(steps: [Step]) -> Replay {
 
     if packs > 0 {
       so_far = current else Wait { began: step.at }
-      current = Wait { ..so_far, packs, ran_bare: step.shelf.is_bare }
+      current = Wait { ..so_far, packs, ran_bare: so_far.ran_bare or step.shelf.is_bare }
     }
   }
 

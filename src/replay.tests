@@ -14,6 +14,7 @@ fn history_of(spares: Few, moves: [Move]) -> List<Step> {
       :cancel(packs) => :canceled(packs)
       :receive(packs) => :received(packs)
       :keep(count) => :spares_set(count)
+      :correct(found) => :corrected(found)
       :follow_advice => {
         replayed = run(steps)
         if replayed.verdict(current.spares) is :just_right | :too_early { continue }
@@ -106,6 +107,7 @@ test "the shelf and its advice agree with a box of cards, after moves of every k
 test "they also agree after every short run of moves" {
   choices: List<Move> = [
     :open, :find_bare, :order(3), :cancel(1), :receive(1), :receive(3), :keep(1), :keep(4),
+    :correct(0), :correct(2),
   ]
   for number in 0..choices.size.pow(5) {
     moves = List.filled_by(5, place => choices[number / choices.size.pow(place) % choices.size])

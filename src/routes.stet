@@ -4,6 +4,7 @@ import server/http
 import ./account
 import ./account_mail
 import ./advice
+import ./amendments
 import ./closet
 import ./orders
 import ./people
@@ -24,6 +25,7 @@ pub fn config() -> http.Config {
 pub fn add(edit router: backend.Router) {
   account.add_routes(edit router)
   advice.add_routes(edit router)
+  amendments.add_routes(edit router)
   closet.add_routes(edit router)
   orders.add_routes(edit router)
   people.add_routes(edit router)

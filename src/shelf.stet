@@ -1,13 +1,15 @@
-// One supply's shelf, as it's worked out from what people report. Nobody counts it.
+// One supply's shelf, as it's worked out from what people report. Nobody has to count it.
 import ../share/batches { most_packs }
 import ../share/shelves { most_spares }
 
 pub type Spares = Int where 1 <= it <= most_spares, "Keep from 1 to 99 spares."
 pub type Packs = Int where 1 <= it <= most_packs, "Enter from 1 to 999 packs."
+pub type SparesFound = Int where 0 <= it <= 999, "Enter from 0 to 999 spares."
 
-// How many reports and deliveries a shelf has had. A report carries the view that was on its
-// reporter's screen, which tells a second report of one opening from a second opening.
-pub data View { reports: Int = 0, deliveries: Int = 0 }
+// How many reports, deliveries and amendments a shelf has had. An amendment is a buyer's
+// correction. A report carries the view that was on its reporter's screen, which tells a second
+// report of one opening from a second opening.
+pub data View { reports: Int = 0, deliveries: Int = 0, amendments: Int = 0 }
 
 pub type Report = opened | found_bare
 
@@ -17,6 +19,7 @@ pub type Event =
   | canceled(Packs)
   | received(Packs)
   | spares_set(Spares)
+  | corrected(SparesFound)
 
 pub type Refusal = already_reported | already_bare | out_of_date | not_on_order
 
@@ -36,7 +39,7 @@ pub data Shelf {
 }
   where on_order >= 0
     and (unreplaced == 0 or (unreplaced > 0 and (short_by > 0 or on_order > 0)))
-    and (let_off == 0 or (let_off > 0 and unreplaced >= short_by))
+    and let_off >= 0
 
 pub fn Shelf.spares_left(self) -> Int { max(0, @spares - @short_by) }
 
@@ -65,6 +68,7 @@ pub fn Shelf.stock(self) -> Stock {
 // Returns why the event can't happen to this shelf, or none if it can.
 pub fn Shelf.refusal(self, event: Event) -> Refusal? {
   match event {
+    :reported(_, seen) if seen.amendments != @view.amendments => :out_of_date
     :reported(:found_bare, _) if @is_bare => :already_bare
     // Packs that are on order may reach a bare shelf before they're marked received.
     :reported(:opened, _) if @is_bare and @on_order == 0 => :already_bare
@@ -127,6 +131,17 @@ pub fn Shelf.after(self, event: Event) -> Shelf {
       unreplaced = still_waiting(opened, short_by, @on_order)
       Shelf { ..self, spares, short_by, unreplaced, let_off: opened - unreplaced }
     }
+    :corrected(found) => {
+      short_by = @spares - found
+      Shelf {
+        ..self,
+        short_by,
+        unreplaced: still_waiting(@unreplaced, short_by, @on_order),
+        let_off: still_waiting(@let_off, short_by, @on_order),
+        is_bare: false,
+        view: View { ..@view, amendments: @view.amendments + 1 },
+      }
+    }
   }
 }
 
@@ -143,13 +158,15 @@ fn still_waiting(opened: Int, short_by: Int, on_order: Int) -> Int {
 pub fn Shelf.has_heard(self, report: Report, seen: View) -> Bool {
   match report {
     :opened => seen.reports < @view.reports
-    :found_bare => (seen.deliveries, false) < (@view.deliveries, @is_bare)
+    :found_bare =>
+      (seen.deliveries, seen.amendments, false) < (@view.deliveries, @view.amendments, @is_bare)
   }
 }
 
 pub fn Shelf.has_heard_as_much_as(self, earlier: Shelf) -> Bool {
   @view.reports >= earlier.view.reports
-    and (@view.deliveries, @is_bare) >= (earlier.view.deliveries, earlier.is_bare)
+    and (@view.deliveries, @view.amendments, @is_bare)
+      >= (earlier.view.deliveries, earlier.view.amendments, earlier.is_bare)
 }
 
 // ## What users rely on
@@ -174,15 +191,15 @@ pub proof fn a_view_is_good_for_one_opening(shelf: Shelf, seen: View, event: Eve
   claim if is_used_up or event == opening { seen.reports < shelf.after(event).view.reports }
 }
 
-// Only a delivery refills a bare shelf. Until then it can't be found bare again, from any view, and
-// with nothing on order it has nothing to open.
+// A shelf stays bare until a delivery, unless a buyer amends it. Until then it can't be found bare
+// again, from any view, and with nothing on order it has nothing to open.
 pub proof fn a_shelf_is_bare_until_a_delivery(shelf: Shelf, seen: View, event: Event) {
   require shelf.is_bare
 
   claim shelf.refusal(:reported(:found_bare, seen)) is not none
   claim shelf.on_order > 0 or shelf.refusal(:reported(:opened, seen)) is not none
   claim if shelf.refusal(event) is none {
-    shelf.after(event).is_bare == (event is not :received(_))
+    shelf.after(event).is_bare == (event is not :received(_) | :corrected(_))
   }
 }
 
@@ -292,6 +309,7 @@ pub proof fn only_reports_and_deliveries_move_packs(shelf: Shelf, event: Event) 
     :ordered(_) | :canceled(_) | :spares_set(_) => next.packs_there() == shelf.packs_there()
       and next.is_bare == shelf.is_bare
       and next.view == shelf.view
+    :corrected(found) => next.packs_there() == 1 + found and not next.is_bare
   }
 }
 
@@ -321,7 +339,7 @@ pub proof fn unreplaced_packs_are_counted(shelf: Shelf, event: Event) {
     // Each pack that arrives replaces one, and so does each that a cut has made extra.
     :received(packs) => max(0, waiting - packs - max(0, waiting - shelf.short_by))
     :ordered(_) => waiting
-    :canceled(_) => if next.is_expecting_packs() { waiting } else { 0 }
+    :canceled(_) | :corrected(_) => if next.is_expecting_packs() { waiting } else { 0 }
     :spares_set(_) => if next.is_expecting_packs() { waiting + shelf.let_off } else { 0 }
   }
 }
@@ -337,5 +355,17 @@ pub proof fn only_reports_raise_the_advice(shelf: Shelf, event: Event) {
     :received(_) => next.unreplaced <= shelf.unreplaced and next.let_off == 0
     :ordered(_) | :canceled(_) | :spares_set(_) =>
       next.unreplaced + next.let_off == shelf.unreplaced + shelf.let_off
+    :corrected(_) => next.unreplaced <= shelf.unreplaced
+      and next.let_off == if next.is_expecting_packs() { shelf.let_off } else { 0 }
   }
+}
+
+// A correction is always taken. It leaves the number that was entered, and lists all that's
+// lacking.
+pub proof fn a_correction_sets_the_shelf(shelf: Shelf, found: SparesFound) {
+  spec next = shelf.after(:corrected(found))
+  claim shelf.refusal(:corrected(found)) is none
+  claim next.spares_left() == found and not next.is_bare
+  claim next.to_order() == max(0, shelf.spares - found - shelf.on_order)
+  claim next.spares == shelf.spares and next.on_order == shelf.on_order
 }

@@ -76,3 +76,10 @@ test "a shelf whose cut was saved by an earlier release goes on from its saved c
   expect saved.after(:ordered(3)).open().counts() == (0, 1, 3, 4)
   expect saved.after(:spares_set(6)).counts() == (1, 5, 0, 5)
 }
+
+test "packs that a cut let off outlast a correction, unless that leaves nothing to wait for" {
+  cut = Shelf { spares: 6 }.open().open().after(:spares_set(4))
+  expect cut.after(:corrected(3)).counts() == (3, 1, 0, 0)
+  expect cut.after(:corrected(3)).after(:spares_set(6)).counts() == (3, 3, 0, 2)
+  expect cut.after(:corrected(4)).after(:spares_set(6)).counts() == (4, 2, 0, 0)
+}

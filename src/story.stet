@@ -32,7 +32,7 @@ export query of_supply(staff: Staff, db: State, now: Now, id: Text) -> Story {
   times_bare = steps.count(step => step.event is :reported(:found_bare, _))
   var entries = List<Entry>()
   for number, step in reverse steps {
-    (who, what) = (account.name_of(db, step.user_id), describe(number, step))
+    (who, what) = (account.name_of(db, step.user_id), describe(steps, number))
     entries.push(Entry { number, at: step.at, who, what, unreplaced: step.shelf.unreplaced })
   }
 
@@ -40,8 +40,8 @@ export query of_supply(staff: Staff, db: State, now: Now, id: Text) -> Story {
   Story { supply, advice: given, waits, times_bare, entries, undoable }
 }
 
-fn describe(number: Int, step: Step) -> Text {
-  match step.event {
+fn describe(steps: [Step], number: Int) -> Text {
+  match steps[number].event {
     :reported(:opened, _) => "Opened a spare"
     :reported(:found_bare, _) => "Found the shelf bare"
     :ordered(packs) => "Ordered {packs}"
@@ -49,5 +49,7 @@ fn describe(number: Int, step: Step) -> Text {
     :received(packs) => "Received {packs}"
     :spares_set(spares) if number == 0 => "Added it, with {spares.with_noun("spare", "spares")}"
     :spares_set(spares) => "Set its spares to {spares}"
+    :corrected(found) =>
+      "Corrected the shelf: {steps[number - 1].shelf.spares_left()} shown, {found} found"
   }
 }

@@ -3,8 +3,10 @@
 import calls { Edit, Seen }
 import server/scenarios { kill, start, wait }
 import ./advice { Advice }
+import ./amendments
 import ./card_box { CardBox, Move }
 import ./closet { Tile }
+import ./history { Mark }
 import ./main { play }
 import ./office { Office, paper_details, set_up_office, tile_of }
 import ./orders { Batch, Line }
@@ -33,6 +35,8 @@ fn box_after(log: [Taken]) -> CardBox {
 table must_have_seen(move: Move, other: Move) -> Bool {
   :open                      | :open or :find_bare                    => true
   :find_bare                 | :receive(_)                            => true
+  :open or :find_bare        | :correct(_)                            => true
+  :correct(_)                | _                                      => true
   :open or :find_bare        | _                                      => false
   :keep(_) or :follow_advice | _                                      => false
   _                          | :order(_) or :cancel(_) or :receive(_) => true
@@ -94,6 +98,7 @@ fn Screen.press(self, here: Office, button: Button) -> Bool {
   Office { bea, ann, .. } = here
   Tile { id, view, marks, .. } = @tile
   details = @story.supply.details
+  latest = Mark { number: @story.entries[0].number, at: @story.entries[0].at }
   reply = match button {
     :undo => bea.post_call(Server.undo.take_back(Seen.of(@story.undoable else return false)))
     :move(:follow_advice) => bea.post_call(Server.advice.follow(Seen.of(@story.advice)))
@@ -107,6 +112,7 @@ fn Screen.press(self, here: Office, button: Button) -> Bool {
       bea.post_call(Server.orders.receive(Seen.of(@coming else return false), packs))
     :move(:keep(spares)) =>
       bea.post_call(Server.supplies.update(id, Edit.of(details, Details { ..details, spares })))
+    :move(:correct(found)) => bea.post_call(Server.amendments.correct(id, latest, found))
   }
 
   expect reply.status() is 200 | 400

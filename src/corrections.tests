@@ -1,0 +1,160 @@
+// Correcting a shelf to the number of spares that are really there.
+import calls { Seen }
+import json
+import server/scenarios { wait }
+import ./account { signed_in }
+import ./advice
+import ./amendments
+import ./main { play }
+import ./office {
+  Delays, Office, add_tea, correct, figures, latest_step, order_packs, race, replace_all, report,
+  set_spares, set_up_office, story_of, tile_of, undo_latest,
+}
+import ./undo
+import ./supplies
+
+with scenarios
+
+// `figures` gives the spares left, the packs that are listed and waiting, and the advice.
+
+test "missing packs are listed, but don't count as opened" {
+  play(() => {
+    Office { bea, ann, .. } = set_up_office()
+    tea = add_tea(bea, 6)
+    report(ann, tea, :opened, times: 2)
+    replace_all(bea, tea)
+    correct(bea, tea, 4)
+    expect figures(bea, tea) == (4, 2, 0, 2)
+    line = copy story_of(bea, tea).entries[0]
+    expect (line.who, line.what) == ("bea", "Corrected the shelf: 6 shown, 4 found")
+    report(ann, tea, :opened)
+    expect figures(bea, tea) == (3, 3, 1, 2)
+  })
+}
+
+test "a wait goes on through a correction, unless nothing is then listed or on order" {
+  play(() => {
+    Office { bea, ann, .. } = set_up_office()
+    tea = add_tea(bea, 4)
+    report(ann, tea, :opened, times: 3)
+    correct(bea, tea, 3)
+    expect figures(bea, tea) == (3, 1, 3, 3)
+    report(ann, tea, :opened)
+    expect figures(bea, tea) == (2, 2, 4, 4)
+    correct(bea, tea, 4)
+    expect figures(bea, tea) == (4, 0, 0, 4) and story_of(bea, tea).advice.verdict is :too_early
+    if each(true, false) {
+      report(ann, tea, :opened)
+      expect figures(bea, tea) == (3, 1, 1, 4)
+    } else {
+      set_spares(bea, tea, 9)
+      expect figures(bea, tea) == (4, 5, 0, 4)
+    }
+  })
+}
+
+test "spares that the app didn't know of can be counted, and then kept" {
+  play(() => {
+    Office { bea, ann, .. } = set_up_office()
+    tea = add_tea(bea, 2)
+    report(ann, tea, :opened, times: 5)
+    replace_all(bea, tea)
+    expect figures(bea, tea) == (2, 0, 0, 5)
+    correct(bea, tea, 5)
+    _ = bea.send(Server.advice.follow(Seen.of(story_of(bea, tea).advice)))
+    expect figures(bea, tea) == (5, 0, 0, 5) and tile_of(ann, tea).stock.spares == 5
+  })
+}
+
+test "a correction to the number shown is saved, and can shorten the list" {
+  play(() => {
+    Office { bea, ann, .. } = set_up_office()
+    tea = add_tea(bea, 2)
+    report(ann, tea, :opened, times: 5)
+    expect figures(bea, tea) == (0, 5, 5, 5)
+    correct(bea, tea, 0)
+    expect figures(bea, tea) == (0, 2, 5, 5)
+    expect story_of(bea, tea).entries[0].what == "Corrected the shelf: 0 shown, 0 found"
+  })
+}
+
+test "a corrected shelf can be found bare again, and its wait still ran bare" {
+  play(() => {
+    Office { bea, ann, .. } = set_up_office()
+    tea = add_tea(bea, 2)
+    report(ann, tea, :found_bare)
+    order_packs(bea, tea, 3)
+    correct(bea, tea, 1)
+    stock = tile_of(ann, tea).stock
+    expect figures(bea, tea) == (1, 0, 3, 3) and (stock.is_bare, stock.on_order) == (false, 3)
+    expect story_of(bea, tea).waits.map(it => it.ran_bare) == [true]
+    report(ann, tea, :found_bare)
+    expect figures(bea, tea) == (0, 0, 5, 5) and story_of(bea, tea).times_bare == 2
+  })
+}
+
+test "undoing a correction puts everything back" {
+  play(() => {
+    Office { bea, ann, paper, .. } = set_up_office()
+    report(ann, paper, :found_bare)
+    before = (tile_of(ann, paper), story_of(bea, paper))
+    correct(bea, paper, each(0, 3, 999))
+    undo_latest(bea, paper)
+    expect (tile_of(ann, paper), story_of(bea, paper)) == before
+  })
+}
+
+test "of two buyers who correct a shelf from the same view, one is taken" (delays: Delays) {
+  play(() => {
+    Office { bea, paper, .. } = set_up_office()
+    (buyers, latest) = ([copy bea, signed_in("admin")], latest_step(bea, paper))
+    statuses = simulate(only: [], () => race(2, delays, i => {
+      buyers[i].post_call(Server.amendments.correct(paper, latest, i))
+    }))
+
+    expect (statuses[0], statuses[1], figures(bea, paper).0) is (200, 400, 0) | (400, 200, 1)
+  })
+}
+
+test "a correction is refused exactly if the history differs from when its form was opened" {
+  play(() => {
+    Office { bea, ann, paper, .. } = set_up_office()
+    at_first = Server.amendments.correct(paper, latest_step(bea, paper), 1)
+    report(ann, paper, :opened)
+    after_opening = Server.amendments.correct(paper, latest_step(bea, paper), 1)
+    expect bea.send(at_first) fails e and e.message.contains("look again")
+
+    undo_latest(bea, paper)
+    wait(1s)
+    report(ann, paper, :opened)
+    expect bea.send(after_opening) fails e and e.message.contains("look again")
+
+    undo_latest(bea, paper)
+    _ = bea.send(at_first)
+    expect figures(bea, paper) == (1, 2, 0, 0)
+  })
+}
+
+test "staff can't correct a shelf or undo that, and nobody can correct a retired one" {
+  play(() => {
+    Office { bea, ann, paper, .. } = set_up_office()
+    step = bea.send(Server.amendments.correct(paper, latest_step(bea, paper), 1))
+    another = Server.amendments.correct(paper, latest_step(bea, paper), 2)
+    expect ann.send(another) fails e and e.kind is :forbidden
+    expect ann.send(Server.undo.take_back(Seen.of(step))) fails e and e.kind is :forbidden
+    bea.send(Server.supplies.set_retired(paper, true))
+    expect bea.send(another) fails e and e.kind is :not_found
+    expect figures(bea, paper) == (1, 2, 0, 0) and story_of(bea, paper).entries.size == 2
+  })
+}
+
+test "the server takes a correction from 0 to 999, and no other" {
+  play(() => {
+    Office { bea, paper, .. } = set_up_office()
+    (found, status, left) = each((-1, 400, 3), (0, 200, 0), (999, 200, 999), (1000, 400, 3))
+    latest = "\{\"number\": 0, \"at\": {json.encode(latest_step(bea, paper).at)}}"
+    body = "\{\"id\": \"{paper}\", \"latest\": {latest}, \"found\": {found}}"
+    expect Int(bea.post("/_calls/amendments/correct", body).status()) == status
+    expect figures(bea, paper).0 == left
+  })
+}
