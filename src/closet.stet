@@ -15,9 +15,9 @@ const time_to_ask = 10m
 // `is_recent` goes by the server's clock, since a device's may be wrong.
 pub data LastReport { report: Report, reporter: Text, is_mine: Bool, at: Moment, is_recent: Bool }
 
-// The latest report and delivery that a view counts. After an undo the same counts can come round
-// again, and these tell an old view from the new one.
-pub data Marks { report: Mark? = none, delivery: Mark? = none }
+// The latest report, delivery and amendment that a view counts. After an undo the same counts can
+// come round again, and these tell an old view from the new one.
+pub data Marks { report: Mark? = none, delivery: Mark? = none, amendment: Mark? = none }
 
 pub data Tile {
   key id: Text,
@@ -46,6 +46,14 @@ fn tile(db: State, staff: Staff, id: Str, supply: Supply, now: Moment) -> Tile {
   Supply { name, pack, place, .. } = supply
   current = history.shelf_now(db, id)
   delivery = history.latest_mark(db, id, :delivery)
+
+  // Many supplies are never amended, and looking would walk the whole history.
+  amendment = if current.view.amendments != 0 {
+    history.latest_mark(db, id, :amendment)
+  } else {
+    none
+  }
+
   offer = undo.offer(db, staff, id, now)
   Tile {
     id,
@@ -54,7 +62,7 @@ fn tile(db: State, staff: Staff, id: Str, supply: Supply, now: Moment) -> Tile {
     place,
     stock: current.stock(),
     view: current.view,
-    marks: Marks { report: history.latest_mark(db, id, :report), delivery },
+    marks: Marks { report: history.latest_mark(db, id, :report), delivery, amendment },
     is_delivery_recent: delivery is some(mark) and now - mark.at <= time_to_ask,
     delivery_may_have_come: history.delivery_may_have_come(db, id, current),
     last_report: last_report(db, staff, id, now),
@@ -76,7 +84,9 @@ spec fn is_offered(report: Report, stock: Stock) -> Bool {
 // Whether the reporter's screen had shown all that could make this report a repeat or out of date.
 spec fn is_news(db: State, id: Str, report: Report, seen: View, marks: Marks) -> Bool {
   current = db.last_shelf(id) else return false
-  match report {
+  has_seen_amendments = seen.amendments == current.view.amendments
+    and (seen.amendments == 0 or history.is_latest_mark(db, id, :amendment, marks.amendment))
+  has_seen_amendments and match report {
     :opened => (not current.is_bare or current.on_order > 0)
       and seen.reports == current.view.reports
       and history.is_latest_mark(db, id, :report, marks.report)
@@ -102,6 +112,7 @@ export mutation send_report(
   }
 
   access.check_in_closet(db, staff, id)
+  if seen.amendments != 0 { history.check_is_latest(db, id, :amendment, marks.amendment) }
   history.check_can_happen(db, id, :reported(report, seen))  // It says who has already reported.
   match report {
     :opened => history.check_is_latest(db, id, :report, marks.report)

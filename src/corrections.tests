@@ -5,10 +5,11 @@ import server/scenarios { wait }
 import ./account { signed_in }
 import ./advice
 import ./amendments
+import ./closet { Tile }
 import ./main { play }
 import ./office {
-  Delays, Office, add_tea, correct, figures, latest_step, order_packs, race, replace_all, report,
-  set_spares, set_up_office, story_of, tile_of, undo_latest,
+  Delays, Office, add_tea, correct, expect_out_of_date, figures, latest_step, order_packs, race,
+  replace_all, report, set_spares, set_up_office, story_of, tile_of, undo_latest,
 }
 import ./undo
 import ./supplies
@@ -90,6 +91,39 @@ test "a corrected shelf can be found bare again, and its wait still ran bare" {
     expect story_of(bea, tea).waits.map(it => it.ran_bare) == [true]
     report(ann, tea, :found_bare)
     expect figures(bea, tea) == (0, 0, 5, 5) and story_of(bea, tea).times_bare == 2
+  })
+}
+
+test "both reports are refused from any screen that was drawn before a correction" {
+  play(() => {
+    Office { bea, ann, bo, .. } = set_up_office()
+    tea = add_tea(bea, 2)
+    var screens: List<Tile> = [tile_of(bo, tea)]
+    report(ann, tea, :found_bare)
+    screens.push(tile_of(bo, tea))
+    order_packs(bea, tea, 3)
+    screens.push(tile_of(bo, tea))
+    correct(bea, tea, 1)
+    for tile in screens { expect_out_of_date(bo, tile) }
+    report(ann, tea, :found_bare)
+    for tile in screens { expect_out_of_date(bo, tile) }
+  })
+}
+
+test "an undo makes earlier screens good again, but not one that showed the correction" {
+  play(() => {
+    Office { bea, ann, paper, .. } = set_up_office()
+    before = tile_of(ann, paper)
+    correct(bea, paper, 0)
+    during = tile_of(ann, paper)
+    undo_latest(bea, paper)
+    expect_out_of_date(ann, during)
+    wait(1s)
+    correct(bea, paper, 5)
+    expect_out_of_date(ann, during)
+    undo_latest(bea, paper)
+    ann.send(Server.closet.send_report(paper, :opened, before.view, before.marks))
+    expect figures(bea, paper) == (2, 1, 1, 1)
   })
 }
 

@@ -52,11 +52,12 @@ spec fn stands(db: State, id: Str, shown: Mark?) -> Bool {
 }
 
 // The kinds of step that a view counts.
-pub type Counted = report | delivery
+pub type Counted = report | delivery | amendment
 
 spec fn is_counted(db: State, id: Str, number: Int, kind: Counted) -> Bool {
   (kind, db.history.row((id, number))?.event) is (:report, some(:reported(_, _)))
     | (:delivery, some(:received(_)))
+    | (:amendment, some(:corrected(_)))
 }
 
 // Whether `shown` is the supply's latest step of this kind, or is none because there's been none.
@@ -75,7 +76,9 @@ pub fn latest_mark(db: State, id: Str, kind: Counted) -> Mark? {
 
   for number in reverse 0..latest(db, id).1 + 1 {
     step = db.history.get((id, number)) else panic("a supply's steps have no gaps")
-    if (kind, step.event) is (:report, :reported(_, _)) | (:delivery, :received(_)) {
+    if (kind, step.event) is (:report, :reported(_, _))
+        | (:delivery, :received(_))
+        | (:amendment, :corrected(_)) {
       return Mark { number, at: step.at }
     }
   }

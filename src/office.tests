@@ -60,6 +60,14 @@ pub fn report(person: TestClient, id: Str, kind: Report, times: Int = 1) {
   }
 }
 
+// Sends each kind of report from this tile, and expects its sender to be asked to look again.
+pub fn expect_out_of_date(person: TestClient, tile: Tile) {
+  for kind in Report.all {
+    expect person.send(Server.closet.send_report(tile.id, kind, tile.view, tile.marks)) fails e
+      and e.message.contains("Please look again")
+  }
+}
+
 // The supply's listed packs, and those on order, as the buyer's screen would show them now.
 pub fn needed(buyer: TestClient, id: Str) -> Seen<Batch> {
   batch_in(buyer.send(Server.orders.board()).to_order, id)

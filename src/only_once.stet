@@ -40,7 +40,8 @@ pub fn a_report_is_taken_once(
   // A delivery doesn't make an opening a different one, and an opening doesn't refill a shelf.
   spec is_same_view = match report {
     :opened => seen_again.reports == seen.reports
-    :found_bare => seen_again.deliveries == seen.deliveries and seen_again.amendments == seen.amendments
+    :found_bare =>
+      seen_again.deliveries == seen.deliveries and seen_again.amendments == seen.amendments
   }
 
   spec number = db.last_number(id) + 1
