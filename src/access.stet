@@ -3,7 +3,7 @@
 import calls
 import server/backend { Staff }
 import server/private_rows { Private }
-import ./history
+import ./history { Mark }
 import ./roles { Role }
 import ./shelf { Shelf }
 import ./state { Source, State, Step, Supply, time_to_undo }
@@ -47,6 +47,14 @@ pub fn shelf_to_buy_for(db: State, staff: Staff, id: Str) -> Shelf {
   check_buyer(staff)
   check_in_closet(db, staff, id)
   history.shelf_now(db, id)
+}
+
+// Returns the step that an amendment would have to name, or none if they may not make one.
+pub fn amendable(db: State, staff: Staff, id: Str) -> Mark? {
+  claim (result is not none) == (is_buyer(staff) and db.is_in_closet(id))
+
+  if staff.role < Role.buyer.rank() or db.supplies.get(id)?.is_retired != false { return none }
+  history.last_step(db, id)
 }
 
 pub fn all_supplies(db: State, staff: Staff) -> Map<Text, Supply> {

@@ -19,7 +19,7 @@ spec fn may_amend(db: State, staff: Staff, id: Str, latest: Mark) -> Bool {
 fn check_may_amend(db: State, staff: Staff, id: Str, latest: Mark) {
   _ = access.shelf_to_buy_for(db, staff, id)
   if latest != history.last_step(db, id) {
-    fail calls.invalid("This shelf has changed since you began. Please look again.")
+    fail calls.invalid("This shelf has changed meanwhile, so nothing was saved. Please look again.")
   }
 }
 

@@ -31,6 +31,7 @@ pub data Tile {
   delivery_may_have_come: Bool,
   last_report: LastReport?,
   undoable: Undoable?,  // That report, if they may undo it.
+  amendable: Mark?,     // The latest step, if they may correct the shelf.
 }
 
 export query tiles(staff: Staff, db: State, now: Now) -> List<Tile> {
@@ -67,6 +68,7 @@ fn tile(db: State, staff: Staff, id: Str, supply: Supply, now: Moment) -> Tile {
     delivery_may_have_come: history.delivery_may_have_come(db, id, current),
     last_report: last_report(db, staff, id, now),
     undoable: if offer?.event is some(:reported(_, _)) { offer } else { none },
+    amendable: access.amendable(db, staff, id),
   }
 }
 

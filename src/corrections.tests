@@ -1,6 +1,7 @@
 // Correcting a shelf to the number of spares that are really there.
 import calls { Seen }
 import json
+import test_tabs { css }
 import server/scenarios { wait }
 import ./account { signed_in }
 import ./advice
@@ -16,6 +17,7 @@ import ./supplies
 
 with scenarios
 
+// ## Without the page
 // `figures` gives the spares left, the packs that are listed and waiting, and the advice.
 
 test "missing packs are listed, but don't count as opened" {
@@ -190,5 +192,74 @@ test "the server takes a correction from 0 to 999, and no other" {
     body = "\{\"id\": \"{paper}\", \"latest\": {latest}, \"found\": {found}}"
     expect Int(bea.post("/_calls/amendments/correct", body).status()) == status
     expect figures(bea, paper).0 == left
+  })
+}
+
+// ## Through the page
+
+test "a buyer corrects a shelf from its tile or its screen, and can undo that" with test_tabs {
+  play(() => {
+    Office { bea, paper, .. } = set_up_office()
+    tab = bea.open_tab(each(Text("/"), "/supplies/{paper}"))
+    tab.click("Correct the shelf: Paper")
+    expect tab.has_text(css("dialog"), "The app shows 3.")
+    expect not tab.has_text(css("dialog"), "First receive")
+    for wrong in ["-1", "1000"] {
+      tab.type("Spares found", wrong)
+      tab.click("Save")
+      expect tab.has_text(css("dialog"), "Enter from 0 to 999 spares.")
+    }
+
+    tab.type("Spares found", "1")
+    tab.click("Save")
+    expect tab.texts(css(".stock .badge")) == ["1 spare left", "2 to order"]
+    expect tab.is_visible("Corrected Paper to 1 spare.") and tab.count(css("dialog")) == 0
+    tab.click(css(".toast button", text: "Undo"))
+    expect tab.texts(css(".stock .badge")) == ["3 spares left"]
+  })
+}
+
+test "the form says to first receive any packs that have come" with test_tabs {
+  play(() => {
+    Office { bea, ann, paper, .. } = set_up_office()
+    report(ann, paper, :found_bare)
+    order_packs(bea, paper, 3)
+    tab = bea.open_tab("/")
+    tab.click("Correct the shelf: Paper")
+    expect tab.has_text(css("dialog"), "3 packs on order. First receive any that have come")
+    tab.type("Spares found", "1")
+    tab.click("Save")
+    expect tab.texts(css(".stock .badge")) == ["1 spare left", "3 on the way"]
+  })
+}
+
+test "a form is refused after an opening, though the screen behind it has caught up"
+    with test_tabs {
+  play(() => {
+    Office { bea, ann, paper, .. } = set_up_office()
+    tab = bea.open_tab("/")
+    tab.click("Correct the shelf: Paper")
+    tab.type("Spares found", "1")
+    report(ann, paper, :opened)
+    wait(5s)
+    tab.click("Save")
+    expect tab.has_text(css("body"), "Please look again") and figures(bea, paper) == (2, 1, 1, 1)
+
+    tab.click("Correct the shelf: Paper")
+    expect tab.value("Spares found") == ""
+    tab.type("Spares found", "0")
+    tab.click("Save")
+    expect figures(bea, paper) == (0, 3, 1, 1)
+  })
+}
+
+test "no correction is offered to staff, or for a retired supply" with test_tabs {
+  play(() => {
+    Office { bea, ann, paper, .. } = set_up_office()
+    report(ann, paper, :opened)
+    correct(bea, paper, 1)
+    expect ann.open_tab("/").texts(css(".tile button")) == ["Opened a spare", "Found none"]
+    bea.send(Server.supplies.set_retired(paper, true))
+    expect not bea.open_tab("/supplies/{paper}").is_visible("Correct the shelf: Paper")
   })
 }

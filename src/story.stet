@@ -4,6 +4,7 @@ import server/backend { Now, Staff }
 import ./access
 import ./account
 import ./advice { Advice }
+import ./history { Mark }
 import ./replay { Wait }
 import ./state { State, Step }
 import ./supplies { Listing }
@@ -20,6 +21,7 @@ pub data Story {
   times_bare: Int,
   entries: List<Entry>,  // The newest is first.
   undoable: Undoable?,
+  amendable: Mark?,  // The latest step, unless the supply is retired.
 }
 
 export query of_supply(staff: Staff, db: State, now: Now, id: Text) -> Story {
@@ -37,7 +39,8 @@ export query of_supply(staff: Staff, db: State, now: Now, id: Text) -> Story {
   }
 
   undoable = if supply.is_retired { none } else { undo.offer(db, staff, id, now) }
-  Story { supply, advice: given, waits, times_bare, entries, undoable }
+  amendable = access.amendable(db, staff, id)
+  Story { supply, advice: given, waits, times_bare, entries, undoable, amendable }
 }
 
 fn describe(steps: [Step], number: Int) -> Text {

@@ -5,6 +5,7 @@ import widgets/tabs
 import ../../src/story { Story }
 import ../../src/supplies { Listing }
 import ./advice_views { AdviceLine }
+import ./correction_form { CorrectButton, Shown }
 import ./layout { Shell }
 import ./stock_views { ShelfPicture, StockBadges, dotted }
 import ./story_tables { HistoryTable, WaitTable }
@@ -83,6 +84,10 @@ view ShelfCard(shown: Story) {
       <li><div>"Spares advised"</div><strong>"{shown.advice.advised}"</strong></li>
       <li><div>"Times found bare"</div><strong>"{shown.times_bare}"</strong></li>
     </ul>
+    if shown.amendable is some(latest) {
+      Listing { id, details, stock, .. } = shown.supply
+      <CorrectButton shelf={Shown { id, name: details.name, stock, latest }}/>
+    }
   </div>
 }
 

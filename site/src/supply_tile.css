@@ -4,6 +4,9 @@
 hgroup { flex-grow: 1; margin-bottom: -0.5rem }
 h3 { font-size: 1.1rem }
 
+.counts { --gap: 0.35rem }
+.correct { font-size: 0.8125rem }
+
 .report-buttons { display: flex; flex-wrap: wrap; gap: 0.5rem }
 .report-buttons button { flex: 1 0 auto; min-height: 2.75rem }
 .opened { border-color: transparent; background: var(--primary-wash); color: var(--primary-text); font-weight: 600 }

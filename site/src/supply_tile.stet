@@ -7,6 +7,7 @@ import widgets/toasts
 import ../../src/closet { LastReport, Tile }
 import ../../src/shelf { Report }
 import ../../src/undo { Undoable }
+import ./correction_form { CorrectButton, Shown }
 import ./stock_views { ShelfPicture, StockBadges, delivery_hint, spares }
 
 pub view SupplyTile(tile: Tile) {
@@ -16,7 +17,15 @@ pub view SupplyTile(tile: Tile) {
       <p>{tile.pack}</p>
     </hgroup>
     <ShelfPicture stock={tile.stock}/>
-    <StockBadges stock={tile.stock}/>
+    <div class="row counts">
+      <StockBadges stock={tile.stock}/>
+      if tile.amendable is some(latest) {
+        <CorrectButton
+          class="link end correct"
+          shelf={Shown { id: tile.id, name: tile.name, stock: tile.stock, latest }}
+        />
+      }
+    </div>
     if tile.delivery_may_have_come {
       <p class="bare-note">{delivery_hint}</p>
     } else if tile.stock.is_bare {
