@@ -263,3 +263,38 @@ test "no correction is offered to staff, or for a retired supply" with test_tabs
     expect not bea.open_tab("/supplies/{paper}").is_visible("Correct the shelf: Paper")
   })
 }
+
+test "after Received, the page says how many spares should be there, and offers a correction"
+    with test_tabs {
+  play(() => {
+    Office { bea, ann, .. } = set_up_office()
+    (kept, opened) = each((6, 2), (2, 5))
+    tea = add_tea(bea, kept)
+    report(ann, tea, :opened, times: opened)
+    order_packs(bea, tea, opened)
+    tab = bea.open_tab("/orders")
+    tab.click("Received: Tea")
+    expect tab.has_text(css(".just-received"), "Tea: {kept} spares should be there now")
+    tab.click("Correct the shelf: Tea")
+    tab.type("Spares found", "4")
+    tab.click("Save")
+    expect tab.has_text(css(".just-received"), "Tea: 4 spares should be there now")
+    expect tab.texts(css(".to-order .quantity")).join("") == if kept == 6 { "2 ×" } else { "" }
+  })
+}
+
+test "it says so after part of an order too, until that delivery is undone" with test_tabs {
+  play(() => {
+    Office { bea, ann, paper, .. } = set_up_office()
+    report(ann, paper, :found_bare)
+    order_packs(bea, paper, 4)
+    tab = bea.open_tab("/orders")
+    tab.click("Problems with the order of Paper")
+    tab.click("Only some arrived…")
+    tab.type("Packs", "2")
+    tab.click("Save")
+    expect tab.has_text(css(".just-received"), "Paper: 1 spare should be there now")
+    tab.click(css(".toast button", text: "Undo"))
+    expect tab.count(css(".just-received")) == 0
+  })
+}

@@ -7,6 +7,7 @@ import widgets/relative_time { RelativeTime }
 import ../../share/batches { most_packs }
 import ../../src/orders { Line }
 import ../../src/shelf { Packs }
+import ../../src/undo { Undoable }
 import ./layout { Field }
 import ./stock_views { SparesBadge, delivery_hint, dotted, packs }
 import ./undoing
@@ -41,7 +42,7 @@ pub view NeededRow(line: Line) {
   </li>
 }
 
-pub view ComingRow(line: Line) {
+pub view ComingRow(line: Line, on.received: Undoable) {
   live name = line.supply.details.name
   live decision = calls.deciding_on(line.batch)
 
@@ -52,7 +53,9 @@ pub view ComingRow(line: Line) {
   fn receive(count: Packs) {
     hint = if line.supply.stock.is_bare { " Put one straight into use." } else { "" }
     message = "Received {packs(count)} of {@name}.{hint}"
-    undoing.offer(message, [await Server.orders.receive(@decision.seen, count)])
+    step = await Server.orders.receive(@decision.seen, count)
+    undoing.offer(message, [step])
+    await on.received(step)
   }
 
   fn cancel(count: Packs) {

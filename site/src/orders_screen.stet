@@ -4,7 +4,9 @@ import icons { Icon }
 import widgets/toasts
 import ../../share/batches { most_packs }
 import ../../src/orders { Line }
+import ../../src/undo { Undoable }
 import ./groups
+import ./just_received { JustReceived }
 import ./layout { Shell }
 import ./order_rows { ComingRow, NeededRow }
 import ./stock_views { packs }
@@ -13,6 +15,7 @@ import ./undoing
 view OrdersScreen() at "/orders" in Shell {
   live board = await Server.orders.board()
   live suppliers = groups.by_label(@board.to_order, line => line.supply.details.supplier)
+  var received: Undoable? = none
 
   <title>"Orders"</title>
   <header>
@@ -33,12 +36,15 @@ view OrdersScreen() at "/orders" in Shell {
     </div>
     <div class="stack on-the-way">
       <h2>"On the way"</h2>
+      if @received is some(step) { <JustReceived delivery={step}/> }
       if @board.on_the_way.is_empty() {
         <p class="empty">"No deliveries are expected."</p>
       } else {
         <div class="card">
           <ul class="list">
-            for line in @board.on_the_way key line.supply.id { <ComingRow line={line}/> }
+            for line in @board.on_the_way key line.supply.id {
+              <ComingRow line={line} on.received={@received = value}/>
+            }
           </ul>
         </div>
       }
