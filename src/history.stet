@@ -57,7 +57,7 @@ pub type Counted = report | delivery | amendment
 spec fn is_counted(db: State, id: Str, number: Int, kind: Counted) -> Bool {
   (kind, db.history.row((id, number))?.event) is (:report, some(:reported(_, _)))
     | (:delivery, some(:received(_)))
-    | (:amendment, some(:corrected(_)))
+    | (:amendment, some(:corrected(_) | :struck(_, _)))
 }
 
 // Whether `shown` is the supply's latest step of this kind, or is none because there's been none.
@@ -78,7 +78,7 @@ pub fn latest_mark(db: State, id: Str, kind: Counted) -> Mark? {
     step = db.history.get((id, number)) else panic("a supply's steps have no gaps")
     if (kind, step.event) is (:report, :reported(_, _))
         | (:delivery, :received(_))
-        | (:amendment, :corrected(_)) {
+        | (:amendment, :corrected(_) | :struck(_, _)) {
       return Mark { number, at: step.at }
     }
   }

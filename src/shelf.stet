@@ -7,8 +7,8 @@ pub type Packs = Int where 1 <= it <= most_packs, "Enter from 1 to 999 packs."
 pub type SparesFound = Int where 0 <= it <= 999, "Enter from 0 to 999 spares."
 
 // How many reports, deliveries and amendments a shelf has had. An amendment is a buyer's
-// correction. A report carries the view that was on its reporter's screen, which tells a second
-// report of one opening from a second opening.
+// correction or strike. A report carries the view that was on its reporter's screen, which tells a
+// second report of one opening from a second opening. So a struck report still counts here.
 pub data View { reports: Int = 0, deliveries: Int = 0, amendments: Int = 0 }
 
 pub type Report = opened | found_bare
@@ -20,6 +20,14 @@ pub type Event =
   | received(Packs)
   | spares_set(Spares)
   | corrected(SparesFound)
+  | struck(number: Int, left: Recount)  // `number` is the report's, in the supply's history.
+
+// What a strike makes of the shelf. That takes the whole history, so strikes.stet works it out.
+pub data Recount { short_by: Int, unreplaced: Int, let_off: Int, is_bare: Bool }
+
+pub fn Event.struck_number(self) -> Int? {
+  if self is :struck(number, _) { number } else { none }
+}
 
 pub type Refusal = already_reported | already_bare | out_of_date | not_on_order
 
@@ -65,6 +73,10 @@ pub fn Shelf.stock(self) -> Stock {
   }
 }
 
+pub fn Shelf.recount(self) -> Recount {
+  Recount { short_by: @short_by, unreplaced: @unreplaced, let_off: @let_off, is_bare: @is_bare }
+}
+
 // Returns why the event can't happen to this shelf, or none if it can.
 pub fn Shelf.refusal(self, event: Event) -> Refusal? {
   match event {
@@ -93,6 +105,11 @@ pub fn Shelf.opened_by(self, event: Event) -> Int {
 pub fn Shelf.after(self, event: Event) -> Shelf {
   require @refusal(event) is none
 
+  @replayed(event)
+}
+
+// A saved step stands when it's replayed, though its view may count a report that's now left out.
+pub fn Shelf.replayed(self, event: Event) -> Shelf {
   match event {
     :reported(report, _) => {
       packs = @opened_by(event)
@@ -141,6 +158,10 @@ pub fn Shelf.after(self, event: Event) -> Shelf {
         is_bare: false,
         view: View { ..@view, amendments: @view.amendments + 1 },
       }
+    }
+    :struck(_, Recount { short_by, unreplaced, let_off, is_bare }) => {
+      view = View { ..@view, amendments: @view.amendments + 1 }
+      Shelf { ..self, short_by, unreplaced, let_off, is_bare, view }
     }
   }
 }
@@ -198,7 +219,7 @@ pub proof fn a_shelf_is_bare_until_a_delivery(shelf: Shelf, seen: View, event: E
 
   claim shelf.refusal(:reported(:found_bare, seen)) is not none
   claim shelf.on_order > 0 or shelf.refusal(:reported(:opened, seen)) is not none
-  claim if shelf.refusal(event) is none {
+  claim if shelf.refusal(event) is none and event is not :struck(_, _) {
     shelf.after(event).is_bare == (event is not :received(_) | :corrected(_))
   }
 }
@@ -310,17 +331,19 @@ pub proof fn only_reports_and_deliveries_move_packs(shelf: Shelf, event: Event) 
       and next.is_bare == shelf.is_bare
       and next.view == shelf.view
     :corrected(found) => next.packs_there() == 1 + found and not next.is_bare
+    :struck(_, left) => next.recount() == left
   }
 }
 
-// While packs are listed or on order, only a delivery ends a wait. Until then the count never
-// falls, and every pack that leaves the shelf adds to it, whatever is done to the spares.
+// While packs are listed or on order, only a delivery ends a wait. Until then only a strike lowers
+// the count, and every pack that's opened adds to it, whatever is done to the spares.
 pub proof fn a_wait_hides_no_pack(shelf: Shelf, event: Event) {
-  require shelf.refusal(event) is none and event is not :received(_)
+  require shelf.refusal(event) is none and event is not :received(_) | :struck(_, _)
 
   spec next = shelf.after(event)
   claim if shelf.unreplaced > 0 and next.is_expecting_packs() {
-    next.unreplaced >= shelf.unreplaced + shelf.packs_there() - next.packs_there()
+    opened = if event is :corrected(_) { 0 } else { shelf.packs_there() - next.packs_there() }
+    next.unreplaced >= shelf.unreplaced + opened
   }
 }
 
@@ -341,11 +364,12 @@ pub proof fn unreplaced_packs_are_counted(shelf: Shelf, event: Event) {
     :ordered(_) => waiting
     :canceled(_) | :corrected(_) => if next.is_expecting_packs() { waiting } else { 0 }
     :spares_set(_) => if next.is_expecting_packs() { waiting + shelf.let_off } else { 0 }
+    :struck(_, left) => left.unreplaced
   }
 }
 
-// Paperwork never takes the count above where the last report or delivery left it. So nothing that
-// a buyer does raises the advice, and no report hides a pack that's waiting.
+// Paperwork never takes the count above where the last report or delivery left it. So, strikes
+// apart, nothing that a buyer does raises the advice, and no report hides a pack that's waiting.
 pub proof fn only_reports_raise_the_advice(shelf: Shelf, event: Event) {
   require shelf.refusal(event) is none
 
@@ -357,6 +381,7 @@ pub proof fn only_reports_raise_the_advice(shelf: Shelf, event: Event) {
       next.unreplaced + next.let_off == shelf.unreplaced + shelf.let_off
     :corrected(_) => next.unreplaced <= shelf.unreplaced
       and next.let_off == if next.is_expecting_packs() { shelf.let_off } else { 0 }
+    :struck(_, left) => next.recount() == left
   }
 }
 
@@ -368,4 +393,15 @@ pub proof fn a_correction_sets_the_shelf(shelf: Shelf, found: SparesFound) {
   claim next.spares_left() == found and not next.is_bare
   claim next.to_order() == max(0, shelf.spares - found - shelf.on_order)
   claim next.spares == shelf.spares and next.on_order == shelf.on_order
+}
+
+// An amendment leaves orders and the spares kept alone, and turns away reports that hadn't seen it.
+pub proof fn an_amendment_does_no_harm(shelf: Shelf, event: Event, report: Report, seen: View) {
+  require event is :corrected(_) | :struck(_, _)
+
+  spec next = shelf.after(event)
+  claim next.spares == shelf.spares and next.on_order == shelf.on_order
+  claim if seen.amendments <= shelf.view.amendments {
+    next.refusal(:reported(report, seen)) is some(:out_of_date)
+  }
 }

@@ -34,7 +34,7 @@ export query of_supply(staff: Staff, db: State, now: Now, id: Text) -> Story {
   times_bare = steps.count(step => step.event is :reported(:found_bare, _))
   var entries = List<Entry>()
   for number, step in reverse steps {
-    (who, what) = (account.name_of(db, step.user_id), describe(steps, number))
+    (who, what) = (account.name_of(db, step.user_id), describe(db, steps, number))
     entries.push(Entry { number, at: step.at, who, what, unreplaced: step.shelf.unreplaced })
   }
 
@@ -43,7 +43,7 @@ export query of_supply(staff: Staff, db: State, now: Now, id: Text) -> Story {
   Story { supply, advice: given, waits, times_bare, entries, undoable, amendable }
 }
 
-fn describe(steps: [Step], number: Int) -> Text {
+fn describe(db: State, steps: [Step], number: Int) -> Text {
   match steps[number].event {
     :reported(:opened, _) => "Opened a spare"
     :reported(:found_bare, _) => "Found the shelf bare"
@@ -54,5 +54,6 @@ fn describe(steps: [Step], number: Int) -> Text {
     :spares_set(spares) => "Set its spares to {spares}"
     :corrected(found) =>
       "Corrected the shelf: {steps[number - 1].shelf.spares_left()} shown, {found} found"
+    :struck(report, _) => "Struck out {account.name_of(db, steps[report].user_id)}'s report"
   }
 }
