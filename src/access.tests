@@ -55,6 +55,8 @@ test "only buyers can tell where a supply is bought, or what its note says" with
     expect bo.send(Server.sample.load()) fails e and e.kind is :forbidden
     latest = latest_step(bea, tile.id)
     expect bo.send(Server.amendments.correct(tile.id, latest, 1)) fails e and e.kind is :forbidden
+    expect bo.send(Server.amendments.strike(tile.id, latest, 1)) fails e and e.kind is :forbidden
+    expect bo.post_call(Server.amendments.strike_question(tile.id, latest)).status() == 403
   })
 }
 

@@ -5,39 +5,43 @@ import ./access
 import ./history
 import ./replay { Verdict, Wait }
 import ./shelf { Spares }
-import ./state { State }
+import ./state { State, Step }
+import ./strikes { shelf_at }
 import ./undo { Undoable }
 
 // `kept` is how many spares the supply keeps now.
 pub data Advice { supply_id: Text, kept: Int, advised: Int, verdict: Verdict }
 
 // What a buyer may rely on: the number comes from all of the supply's saved history and from no
-// other's, and the verdict fits it.
+// other's, with its struck reports left out, and the verdict fits it.
 pub spec fn Advice.is_right_for(self, db: State, id: Str) -> Bool {
   opaque
 
   @supply_id == id
     and db.last_shelf(id)?.spares == @kept
-    and is_most_ever(db, id, @advised)
-    and match @verdict {
-      :too_few => @advised > @kept
-      :too_many => 1 <= @advised < @kept and has_had_a_replacement(db, id)
-      :just_right => @advised == @kept and has_had_a_replacement(db, id)
-      :too_early => @advised <= @kept and not has_had_a_replacement(db, id)
-    }
+    and any steps: List<Step> { db.has_steps(id, steps) and @fits(steps) }
 }
 
-spec fn is_most_ever(db: State, id: Str, packs: Int) -> Bool {
-  (every number: Int {
-    (db.history.row((id, number))?.shelf.unreplaced else 0) <= packs
-  }) and (packs == 0 or any number: Int { db.history.row((id, number))?.shelf.unreplaced == packs })
+spec fn Advice.fits(self, steps: [Step]) -> Bool {
+  is_most_ever(steps, @advised) and match @verdict {
+    :too_few => @advised > @kept
+    :too_many => 1 <= @advised < @kept and has_had_a_replacement(steps)
+    :just_right => @advised == @kept and has_had_a_replacement(steps)
+    :too_early => @advised <= @kept and not has_had_a_replacement(steps)
+  }
 }
 
-spec fn has_had_a_replacement(db: State, id: Str) -> Bool {
-  any number in 1..=db.last_number(id) {
-    db.history.row((id, number - 1)) is some(previous)
-      and db.history.row((id, number)) is some(step)
-      and replay.is_replacement(previous, step)
+spec fn waiting_at(steps: [Step], number: Int) -> Int { shelf_at(steps, none, number).unreplaced }
+
+spec fn is_most_ever(steps: [Step], packs: Int) -> Bool {
+  (every number in 0..steps.size { waiting_at(steps, number) <= packs })
+    and (packs == 0 or any number in 0..steps.size { waiting_at(steps, number) == packs })
+}
+
+spec fn has_had_a_replacement(steps: [Step]) -> Bool {
+  any number in 1..steps.size {
+    steps[number].event is :received(_)
+      and waiting_at(steps, number) < waiting_at(steps, number - 1)
   }
 }
 
@@ -47,7 +51,8 @@ pub fn for_supply(db: State, staff: Staff, id: Str) -> (Advice, List<Wait>) {
   claim if succeeds { result.0.supply_id == id }
   claim if succeeds and db.is_valid() { result.0.is_right_for(db, id) }
 
-  (replayed, kept) = (replay.run(access.steps(db, staff, id)), history.shelf_now(db, id).spares)
+  steps = access.steps(db, staff, id)
+  (replayed, kept) = (replay.run(strikes.standing(steps)), history.shelf_now(db, id).spares)
   advice = Advice {
     supply_id: id,
     kept,

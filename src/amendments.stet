@@ -1,11 +1,15 @@
-// How a buyer puts right what people forgot to report.
+// How a buyer puts right what people forgot to report, or reported by mistake.
 import calls
 import server/backend { Staff, Tx }
 import ./access
 import ./history { Mark }
+import ./replay
 import ./shelf { SparesFound }
-import ./state { State }
+import ./state { State, Step }
+import ./strikes
 import ./undo { Undoable }
+
+const look_again = "This shelf has changed meanwhile, so nothing was saved. Please look again."
 
 // Whether they may amend the supply, from a form that opened when `latest` was its last step.
 spec fn may_amend(db: State, staff: Staff, id: Str, latest: Mark) -> Bool {
@@ -18,9 +22,7 @@ spec fn may_amend(db: State, staff: Staff, id: Str, latest: Mark) -> Bool {
 // Only the latest step can be undone, so two histories that end in the same step are the same.
 fn check_may_amend(db: State, staff: Staff, id: Str, latest: Mark) {
   _ = access.shelf_to_buy_for(db, staff, id)
-  if latest != history.last_step(db, id) {
-    fail calls.invalid("This shelf has changed meanwhile, so nothing was saved. Please look again.")
-  }
+  if latest != history.last_step(db, id) { fail calls.invalid(look_again) }
 }
 
 export mutation correct(
@@ -36,5 +38,51 @@ export mutation correct(
 
   check_may_amend(db, staff, id, latest)
   history.record(edit db, id, :corrected(found), tx.user_id, tx.now)
+  undo.latest(db, id)
+}
+
+pub data Outcome { spares_left: Int, to_order: Int, advised: Int }
+
+// What a strike would change, for as long as `latest` is the supply's last step.
+pub data StrikeQuestion { latest: Mark, before: Outcome, after: Outcome }
+
+export query strike_question(staff: Staff, db: State, id: Text, shown: Mark) -> StrikeQuestion {
+  claim if succeeds { may_amend(db, staff, id, result.latest) }
+
+  _ = access.shelf_to_buy_for(db, staff, id)
+  steps = access.steps(db, staff, id)
+  if steps.get(shown.number)?.at != shown.at { fail calls.invalid(look_again) }
+  if strikes.refusal(steps, shown.number) is some(reason) { fail calls.invalid(reason) }
+  StrikeQuestion {
+    latest: history.last_step(db, id),
+    before: outcome_of(strikes.standing(steps)),
+    after: outcome_of(strikes.standing(steps, also: shown.number)),
+  }
+}
+
+fn outcome_of(steps: [Step]) -> Outcome {
+  last = steps[steps.size - 1].shelf
+  Outcome {
+    spares_left: last.spares_left(),
+    to_order: last.to_order(),
+    advised: replay.run(steps).advised,
+  }
+}
+
+// `number` is the report's.
+export mutation strike(
+  staff: Staff,
+  edit db: State,
+  edit tx: Tx,
+  id: Text,
+  latest: Mark,
+  number: Int,
+) -> Undoable {
+  claim if succeeds { may_amend(old db, staff, id, latest) }
+
+  check_may_amend(db, staff, id, latest)
+  steps = access.steps(db, staff, id)
+  if strikes.refusal(steps, number) is some(reason) { fail calls.invalid(reason) }
+  history.record(edit db, id, strikes.strike_of(steps, number), tx.user_id, tx.now)
   undo.latest(db, id)
 }

@@ -23,10 +23,13 @@ pub fn latest(db: State, id: Str) -> (Step, Int) {
 
 pub fn shelf_now(db: State, id: Str) -> Shelf { latest(db, id).0.shelf }
 
+// This passes over reports that have been struck out.
 pub fn latest_report(db: State, id: Str) -> (Step, Report)? {
+  var struck = Set<Int>()
   for row in db.history.all().under(id).reversed() {
     step = row.value()
-    if step.event is :reported(report, _) { return (step, report) }
+    if step.event is :struck(number, _) { struck.add(number) }
+    if step.event is :reported(report, _) and not struck.has(row.key().1) { return (step, report) }
   }
 
   none

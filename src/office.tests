@@ -2,7 +2,7 @@
 import calls { Edit, Seen }
 import tasks
 import server/scenarios { Reply, TestClient, wait }
-import ./amendments
+import ./amendments { StrikeQuestion }
 import ./closet { Tile }
 import ./history { Mark }
 import ./orders { Batch, Line }
@@ -116,6 +116,15 @@ pub fn undo_latest(buyer: TestClient, id: Str) {
 
 pub fn correct(buyer: TestClient, id: Str, found: Int) {
   _ = buyer.send(Server.amendments.correct(id, latest_step(buyer, id), found))
+}
+
+pub fn ask_to_strike(buyer: TestClient, id: Str, number: Int) -> StrikeQuestion {
+  at = story_of(buyer, id).entries.reversed()[number].at
+  buyer.send(Server.amendments.strike_question(id, Mark { number, at }))
+}
+
+pub fn strike_out(buyer: TestClient, id: Str, number: Int) {
+  _ = buyer.send(Server.amendments.strike(id, ask_to_strike(buyer, id, number).latest, number))
 }
 
 // How many milliseconds late each person in a race is. A test that takes this as a parameter is

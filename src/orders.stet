@@ -4,7 +4,8 @@ import server/backend { Staff, Tx }
 import ./access
 import ./history { Mark }
 import ./shelf { Event, Packs, Shelf }
-import ./state { State }
+import ./state { State, Step }
+import ./strikes
 import ./supplies { Listing }
 import ./undo { Undoable }
 
@@ -89,7 +90,7 @@ export query board(staff: Staff, db: State) -> Board {
       lines.to_order.push(Line {
         supply,
         batch: listed_batch(db, id, current),
-        since: listed_since(db, id),
+        since: listed_since(db, staff, id),
       })
     }
 
@@ -112,15 +113,24 @@ fn urgency(line: Line) -> (Bool, Int, Moment) {
   (not line.supply.stock.is_bare, line.supply.stock.spares_left, line.since)
 }
 
-fn listed_since(db: State, id: Str) -> Moment {
+fn listed_since(db: State, staff: Staff, id: Str) -> Moment {
   var since = history.latest(db, id).0.at
   for row in db.history.all().under(id).reversed() {
     step = row.value()
     if step.shelf.to_order() == 0 { break }
+    if step.event is :struck(_, _) {
+      return listed_since_in(strikes.standing(access.steps(db, staff, id)))
+    }
+
     since = step.at
   }
 
   since
+}
+
+fn listed_since_in(steps: [Step]) -> Moment {
+  unlisted = steps[..steps.size - 1].find_last_where(step => step.shelf.to_order() == 0)
+  steps[(unlisted else panic("a shelf is full when it's added")) + 1].at
 }
 
 // Orders are taken to arrive in turn, so the packs that are still coming are the latest ones.

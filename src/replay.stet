@@ -9,7 +9,7 @@ pub data Wait { began: Moment, ended: Moment? = none, packs: Int = 0, ran_bare: 
 pub data Replay { waits: List<Wait>, advised: Int, has_evidence: Bool }
 
 // Whether the step is a delivery that replaced an opened pack.
-pub spec fn is_replacement(previous: Step, step: Step) -> Bool {
+spec fn is_replacement(previous: Step, step: Step) -> Bool {
   step.event is :received(_) and step.shelf.unreplaced < previous.shelf.unreplaced
 }
 

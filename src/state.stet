@@ -209,6 +209,11 @@ pub spec fn State.last_shelf(self, id: Str) -> Shelf? {
   @history.row((id, @last_number(id)))?.shelf
 }
 
+// Whether these are all of the supply's saved steps, oldest first.
+pub spec fn State.has_steps(self, id: Str, steps: [Step]) -> Bool {
+  every number: Int { @history.row((id, number)) == steps.get(number) }
+}
+
 // What a loop that adds several steps has to keep true, for the rules about histories to be proved.
 pub spec fn State.has_grown_from(self, earlier: State) -> Bool {
   every key: (Text, Int) {

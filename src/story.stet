@@ -7,10 +7,21 @@ import ./advice { Advice }
 import ./history { Mark }
 import ./replay { Wait }
 import ./state { State, Step }
+import ./strikes
 import ./supplies { Listing }
 import ./undo { Undoable }
 
-pub data Entry { number: Int, at: Moment, who: Text, what: Text, unreplaced: Int }
+pub data Struck { who: Text, at: Moment }
+
+pub data Entry {
+  number: Int,
+  at: Moment,
+  who: Text,
+  what: Text,
+  unreplaced: Int,
+  is_report: Bool,
+  struck: Struck?,
+}
 
 pub Entry is fields.Fields
 
@@ -31,18 +42,34 @@ export query of_supply(staff: Staff, db: State, now: Now, id: Text) -> Story {
   supply = supplies.listing(db, staff, id, access.supply_to_manage(db, staff, id))
   (given, waits) = advice.for_supply(db, staff, id)
   steps = access.steps(db, staff, id)
-  times_bare = steps.count(step => step.event is :reported(:found_bare, _))
-  var entries = List<Entry>()
-  for number, step in reverse steps {
-    (who, what) = (account.name_of(db, step.user_id), describe(db, steps, number))
-    entries.push(Entry { number, at: step.at, who, what, unreplaced: step.shelf.unreplaced })
-  }
-
+  entries = entries_of(db, steps)
+  times_bare =
+    entries.count(it => it.struck is none and steps[it.number].event is :reported(:found_bare, _))
   undoable = if supply.is_retired { none } else { undo.offer(db, staff, id, now) }
   amendable = access.amendable(db, staff, id)
   Story { supply, advice: given, waits, times_bare, entries, undoable, amendable }
 }
 
+fn entries_of(db: State, steps: [Step]) -> List<Entry> {
+  var entries = List<Entry>(), struck = Map<Int, Struck>()
+  for number, step in reverse strikes.standing(steps) {
+    who = account.name_of(db, step.user_id)
+    if step.event is :struck(report, _) { struck[report] = Struck { who, at: step.at } }
+    entries.push(Entry {
+      number,
+      at: step.at,
+      who,
+      what: describe(db, steps, number),
+      unreplaced: step.shelf.unreplaced,
+      is_report: step.event is :reported(_, _),
+      struck: struck.get(number),
+    })
+  }
+
+  entries
+}
+
+// These are the steps as they were saved, so a correction gives the number that was really shown.
 fn describe(db: State, steps: [Step], number: Int) -> Text {
   match steps[number].event {
     :reported(:opened, _) => "Opened a spare"
