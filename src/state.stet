@@ -7,6 +7,7 @@ import server/saved_state { Tx }
 import server/store
 import ./roles { Role }
 import ./shelf { Event, Shelf }
+import ./strikes
 
 // A form shows the message that follows each `where`.
 pub type UserName = Text
@@ -111,6 +112,17 @@ pub State is saved_state.Stored {
 
     kept_shelves = tx.keeps_rule("each shelf follows from the one before", steps_follow)
     proved require kept_shelves
+
+    strikes_are_right = history.all_changes(before.history, (key, _, new_step) => {
+      step = new_step else return true
+      number = step.event.struck_number() else return true
+      steps = before.history.all().under(key.0).values()
+      steps.size == key.1
+        and strikes.refusal(steps, number) is none
+        and step.event == strikes.strike_of(steps, number)
+    })
+
+    tx.guard_rule("a strike recounts the shelf without one more report", strikes_are_right)
 
     only_undone = history.all_changes(before.history, (key, old_step, new_step) => {
       step = old_step else return true

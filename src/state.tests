@@ -84,6 +84,17 @@ test "each shelf follows from the one before" {
   expect not is_allowed("bea", :buyer, db => add_supply(edit db, "card", now))
 }
 
+test "a strike recounts the shelf without one more report" {
+  (full, opened) = (Shelf { spares: 2 }.recount(), latest_shelf(sample_state()).recount())
+  expect is_allowed("bea", :buyer, db => add_step(edit db, "bea", :struck(1, full)))
+  expect not is_allowed("ann", :staff, db => add_step(edit db, "ann", :struck(1, full)))
+  number = each(0, 1, 2)
+  expect not is_allowed("bea", :buyer, db => add_step(edit db, "bea", :struck(number, opened)))
+  expect not is_allowed("bea", :buyer, db => {
+    for _ in 0..2 { add_step(edit db, "bea", :struck(1, full)) }
+  })
+}
+
 test "the store itself refuses a second opening from one view" {
   db = sample_state()
   again = step_by("bo", opening, latest_shelf(db))
