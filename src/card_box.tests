@@ -43,7 +43,8 @@ pub fn CardBox.allows(self, move: Move) -> Bool {
   }
 }
 
-pub fn CardBox.make(edit self, move: Move) {
+// `advised` is the advice that was followed at the time, if this move is being replayed.
+pub fn CardBox.make(edit self, move: Move, advised: Int? = none) {
   were_waiting = @unreplaced()
   if move is :open | :find_bare | :receive(_) { @set_aside = 0 }
   match move {
@@ -68,7 +69,7 @@ pub fn CardBox.make(edit self, move: Move) {
       if were_waiting > 0 { @has_replaced = true }
     }
     :keep(spares) => @keep(spares)
-    :follow_advice => @keep(@most)
+    :follow_advice => @keep(advised else @most)
     :correct(found) => {
       while @spares + @extra_packs - @cards.size > found { @cards.push(:new_spare) }
       while @spares + @extra_packs - @cards.size < found { @extra_packs += 1 }

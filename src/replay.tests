@@ -1,5 +1,6 @@
 import ./card_box { CardBox, Few, Move }
 import ./shelf { Event, Shelf }
+import ./strikes
 
 fn day(number: Int) -> Moment { Moment.epoch() + 24h * number }
 
@@ -125,5 +126,70 @@ fn expect_to_agree(spares: Few, moves: [Move]) {
   (current, replayed) = (steps.last()?.shelf else Shelf { spares }, run(steps))
   expect (current.stock(), current.unreplaced) == (box.stock(), box.unreplaced())
   expect (replayed.advised, replayed.verdict(current.spares)) == (box.most, box.verdict())
+  expect replayed.waits.map(wait => wait.packs) == box.waits()
+}
+
+// ## With reports struck out
+
+test "with reports struck out, they agree with a box of cards that never had them" (
+  spares: Few,
+  moves: List<Move>,
+  picks: (u8, u8, u8),
+) {
+  var steps = history_of(spares, [Move.keep(spares)] + moves), struck = List<Int>()
+  for pick in [picks.0, picks.1, picks.2] {
+    reports = List.filled_by(steps.size, it => it).filter(it => strikes.refusal(steps, it) is none)
+    if reports.is_empty() { break }
+    number = reports[Int(pick) % reports.size]
+    struck.push(number)
+    steps = with_strike(steps, number)
+    expect_to_agree_without(struck, steps)
+  }
+}
+
+test "they also agree with any one report struck out of any short run of moves" {
+  choices: List<Move> = [
+    :open, :find_bare, :order(3), :cancel(3), :receive(1), :keep(1), :keep(4), :correct(1),
+  ]
+  for run_number in 0..choices.size.pow(5) {
+    moves = List.filled_by(5, place => choices[run_number / choices.size.pow(place) % choices.size])
+    steps = history_of(2, [Move.keep(2)] + moves)
+    for number, step in steps {
+      if step.event is :reported(_, _) {
+        expect_to_agree_without([number], with_strike(steps, number))
+      }
+    }
+  }
+}
+
+fn with_strike(steps: [Step], number: Int) -> List<Step> {
+  event = strikes.strike_of(steps, number)
+  left = steps[steps.size - 1].shelf.after(event)
+  steps + [Step { at: day(steps.size), user_id: "bea", event, shelf: left }]
+}
+
+fn expect_to_agree_without(struck: [Int], steps: [Step]) {
+  standing = strikes.standing(steps)
+  var box = CardBox { spares: steps[0].shelf.spares }
+  for number, step in standing {
+    match step.event {
+      :struck(_, _) => {}
+      :reported(_, _) if struck.has(number) => {}
+      :reported(:opened, _) => box.make(:open)
+      :reported(:found_bare, _) => box.make(:find_bare)
+      :ordered(packs) => box.make(:order(packs))
+      :canceled(packs) => box.make(:cancel(packs))
+      :received(packs) => box.make(:receive(packs))
+      :spares_set(count) => box.make(:follow_advice, advised: count)
+      :corrected(found) => box.make(:correct(found))
+    }
+
+    expect step.shelf.unreplaced == box.unreplaced()
+  }
+
+  (saved, replayed) = (steps[steps.size - 1].shelf, run(standing))
+  expect (saved.stock(), saved.unreplaced, saved.let_off)
+    == (box.stock(), box.unreplaced(), box.set_aside)
+  expect (replayed.advised, replayed.verdict(saved.spares)) == (box.most, box.verdict())
   expect replayed.waits.map(wait => wait.packs) == box.waits()
 }

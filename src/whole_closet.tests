@@ -3,8 +3,8 @@
 import calls { Edit, Seen }
 import server/scenarios { kill, start, wait }
 import ./advice { Advice }
-import ./amendments
-import ./card_box { CardBox, Move }
+import ./amendments { Outcome }
+import ./card_box { CardBox, Few, Move }
 import ./closet { Tile }
 import ./history { Mark }
 import ./main { play }
@@ -14,7 +14,8 @@ import ./story { Story }
 import ./supplies { Details }
 import ./undo
 
-type Button = move(Move) | undo
+// `strike` says which of the reports that stand is meant, counting back from the latest.
+type Button = move(Move) | undo | strike(Few)
 
 // `look` draws the old screen again, and `turn` goes to the other supply.
 type Action = press(Button) | press_on_old_screen(Button) | look | turn | restart
@@ -22,12 +23,23 @@ type Actions = List<Action> where it.size <= 24
 
 // ## The model
 
-// Each move that's taken gets a serial number, which is never used again.
-data Taken { serial: Int, move: Move }
+// Each press that's taken gets a serial number, which is never used again. A strike has no move,
+// and `struck` is its report's serial number. `advised` is the advice when it was pressed.
+data Taken { serial: Int, move: Move?, struck: Int? = none, advised: Int }
+
+// The same history, had its struck reports never been made.
+fn without_struck(log: [Taken]) -> List<Taken> {
+  log.filter(taken => not log.any(it => it.struck == taken.serial))
+}
+
+fn report_to_strike(log: [Taken], back: Few) -> Int? {
+  reports = without_struck(log).filter(it => it.move is some(:open | :find_bare))
+  reports.get(reports.size - back)?.serial
+}
 
 fn box_after(log: [Taken]) -> CardBox {
   var box = CardBox { spares: paper_details.spares }
-  for taken in log { box.make(taken.move) }
+  for taken in without_struck(log) { box.make(taken.move else continue, taken.advised) }
   box
 }
 
@@ -43,14 +55,19 @@ table must_have_seen(move: Move, other: Move) -> Bool {
   _                          | _                                      => false
 }
 
+// A strike has to have been seen by whoever has to have seen a correction.
+fn to_be_seen(move: Move, log: [Taken]) -> List<Taken> {
+  log.filter(it => must_have_seen(move, it.move else :correct(0)))
+}
+
 // Whether a press should be taken, from a screen that was drawn when the log was `shown`.
 fn is_good(button: Button, shown: [Taken], log: [Taken]) -> Bool {
   (then, now) = (box_after(shown), box_after(log))
   match button {
     :undo => not log.is_empty() and shown == log
+    :strike(back) => report_to_strike(log, back) is not none and shown == log
     :move(move) => {
-      has_seen_enough = shown.filter(it => must_have_seen(move, it.move))
-        == log.filter(it => must_have_seen(move, it.move))
+      has_seen_enough = to_be_seen(move, shown) == to_be_seen(move, log)
       has_seen_enough and now.allows(move) and match move {
         :order(_) => 0 < now.stock().to_order == then.stock().to_order
         :keep(_) => now.spares == then.spares
@@ -70,7 +87,9 @@ fn note(edit log: List<Taken>, button: Button, serial: Int) {
   match button {
     :undo => _ = log.pop()
     :move(:keep(spares)) if spares == box.spares => {}
-    :move(move) => log.push(Taken { serial, move })
+    :move(move) => log.push(Taken { serial, move, advised: box.most })
+    :strike(back) =>
+      log.push(Taken { serial, move: none, struck: report_to_strike(log, back), advised: box.most })
   }
 }
 
@@ -93,6 +112,11 @@ fn batch_in(lines: [Line], id: Str) -> Batch? {
   lines.first_where(line => line.supply.id == id)?.batch
 }
 
+fn Screen.report_mark(self, back: Few) -> Mark? {
+  reports = @story.entries.filter(it => it.is_report and it.struck is none)
+  reports.get(back - 1).map(it => Mark { number: it.number, at: it.at })
+}
+
 // Returns whether the press was taken. It isn't if the screen has no such button.
 fn Screen.press(self, here: Office, button: Button) -> Bool {
   Office { bea, ann, .. } = here
@@ -113,6 +137,9 @@ fn Screen.press(self, here: Office, button: Button) -> Bool {
     :move(:keep(spares)) =>
       bea.post_call(Server.supplies.update(id, Edit.of(details, Details { ..details, spares })))
     :move(:correct(found)) => bea.post_call(Server.amendments.correct(id, latest, found))
+    :strike(back) => bea.post_call(
+      Server.amendments.strike(id, latest, (@report_mark(back) else return false).number)
+    )
   }
 
   expect reply.status() is 200 | 400
@@ -127,12 +154,23 @@ fn expect_to_agree(here: Office, id: Str, log: [Taken]) {
   expect screen.story.advice == advice_of(id, box)
   expect screen.story.waits.map(it => it.packs) == box.waits()
   expect screen.story.entries.size == 1 + log.size
-  expect screen.story.times_bare == log.count(it => it.move is :find_bare)
+  expect screen.story.times_bare == without_struck(log).count(it => it.move is some(:find_bare))
+  expect screen.story.entries[0].unreplaced == box.unreplaced()
   expect here.bea.send(Server.advice.findings()).count(it => it.advice == advice_of(id, box)) == 1
 
   may_have_come = box.was_opened_while_bare and box.on_order > 0
   expect (screen.tile.delivery_may_have_come, screen.may_have_come)
     == (may_have_come, may_have_come)
+
+  question = here.bea.send(Server.amendments.strike_question(id, screen.report_mark(1) else return))
+  var if_struck: List<Taken> = copy log
+  note(edit if_struck, :strike(1), -1)
+  expect (question.before, question.after) == (outcome_of(box), outcome_of(box_after(if_struck)))
+}
+
+fn outcome_of(box: CardBox) -> Outcome {
+  stock = box.stock()
+  Outcome { spares_left: stock.spares_left, to_order: stock.to_order, advised: box.most }
 }
 
 // ## Both together
@@ -217,4 +255,24 @@ test "advice that a bare shelf's opening raised can be followed from an old scre
     :press_on_old_screen(:move(:follow_advice)),
   ]
   play_both(busy.map(move => Action.press(:move(move))) + again)
+}
+
+test "advice that was followed stands when the report behind it is struck out" with scenarios {
+  buttons: List<Button> = [:move(:find_bare), :move(:follow_advice), :strike(1), :move(:open)]
+  play_both(buttons.map(button => Action.press(button)))
+}
+
+test "an old screen is judged rightly after a strike is undone and done again" (late: Button)
+    with scenarios {
+  set_time_limit(5m)
+  actions: List<Action> = [
+    :press(:move(:open)),
+    :press(:move(:open)),
+    :press(:strike(1)),
+    :look,
+    :press(:undo),
+    :press(:strike(1)),
+    :press_on_old_screen(late),
+  ]
+  play_both(actions)
 }
