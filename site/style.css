@@ -23,6 +23,7 @@ hgroup, h2, h3 { overflow-wrap: anywhere }
 .place, .verdict, .orders > .stack { gap: 0.6rem; padding-top: 0.75rem }
 .newcomer { padding-block: 0.75rem; overflow-wrap: anywhere }
 .empty > .row { justify-content: center; margin-top: 0.75rem }
+.struck { display: grid }
 .search { flex: 0 1 18rem }
 .supply-form { width: 34rem }
 .field-pair { display: grid; grid-template-columns: repeat(auto-fit, minmax(12rem, 1fr)); gap: 1rem }

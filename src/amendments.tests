@@ -1,5 +1,6 @@
 // Striking out a report. Corrections are in corrections.tests.
 import calls { Seen }
+import test_tabs { css }
 import server/scenarios { kill, start, wait }
 import ./account { signed_in }
 import ./main { play }
@@ -189,5 +190,64 @@ test "staff can't strike out even their own report or undo that, and nobody can 
     expect bea.send(question) fails e and e.kind is :not_found
     expect bea.send(another) fails e and e.kind is :not_found
     expect figures(bea, paper) == (2, 1, 1, 1) and story_of(bea, paper).entries.size == 4
+  })
+}
+
+// ## Through the page
+
+test "the page asks first, and then shows the report crossed out until that's undone"
+    with test_tabs {
+  set_time_limit(2m)
+  play(() => {
+    tea = spoiled_tea(set_up_office())
+    bea = signed_in("bea")
+    tab = bea.open_tab("/supplies/{tea}")
+    expect tab.count(css("button", text: "Strike out")) == 2
+    tab.click("Strike out step 4: Found the shelf bare")
+    expect tab.texts(css("dialog li > *")) == [
+      "Spares left", "from 5 to 11", "Packs to order", "stays at 0", "Spares advised",
+      "from 6 to 1",
+    ]
+    expect tab.has_text(css("dialog"), "This is for something that never happened.")
+    tab.click("Keep it")
+    expect story_of(bea, tea).entries.size == 7
+
+    tab.click("Strike out step 4: Found the shelf bare")
+    tab.click("Strike it out")
+    expect tab.texts(css(".stock .badge")) == ["11 spares left"]
+    expect tab.texts(css(".facts strong")) == ["5", "1", "0"]
+    expect tab.texts(css("del")) == ["Found the shelf bare"]
+    expect tab.has_text(css(".struck"), "Struck out by bea, Apr 1, 2027")
+    expect tab.texts(css("tbody tr:first-child td"))[..2] == ["Struck out bo's report", "bea"]
+    expect tab.count(css("button", text: "Strike out")) == 1
+
+    tab.click("Undo the latest step")
+    tab.click("Undo it")
+    expect tab.texts(css(".stock .badge")) == ["5 spares left"] and tab.count(css("del")) == 0
+    expect tab.texts(css(".facts strong")) == ["5", "6", "1"]
+  })
+}
+
+test "a strike is refused if a step has been made since its question was asked" with test_tabs {
+  set_time_limit(2m)
+  play(() => {
+    Office { bea, ann, paper, .. } = set_up_office()
+    report(ann, paper, :opened)
+    tab = bea.open_tab("/supplies/{paper}")
+    tab.click("Strike out step 1: Opened a spare")
+    order_packs(bea, paper, 1)
+    wait(5s)
+    tab.click("Strike it out")
+    expect tab.has_text(css("body"), "Please look again") and figures(bea, paper) == (2, 0, 1, 1)
+  })
+}
+
+test "no strike is offered for a retired supply" with test_tabs {
+  play(() => {
+    Office { bea, ann, paper, .. } = set_up_office()
+    report(ann, paper, :opened)
+    bea.send(Server.supplies.set_retired(paper, true))
+    tab = bea.open_tab("/supplies/{paper}")
+    expect tab.is_visible("Opened a spare") and tab.count(css("tbody button")) == 0
   })
 }

@@ -1,33 +1,70 @@
 // The two tables on a supply's screen.
 import calls
 import fields
+import locale
 import extra/data_table
 import widgets/dialog
+import ../../src/amendments { StrikeQuestion }
+import ../../src/history { Mark }
 import ../../src/replay { Wait }
-import ../../src/story { Entry }
+import ../../src/story { Entry, Story }
 import ../../src/undo { Undoable }
+import ./strike_question { StrikeDialog }
 
-pub view HistoryTable(entries: List<Entry>, undoable: Undoable?) {
+pub view HistoryTable(shown: Story) {
   live columns = [
     data_table.column("what", "What happened"),
     data_table.column("who", "Who"),
     data_table.column("at", "When"),
     data_table.column("unreplaced", "Not yet replaced"),
-    data_table.actions_column("Actions", width: 96),
+    data_table.actions_column("Actions", width: 176),
   ]
-  live table = data_table.table(entries, entry => "{entry.number}", @columns)
+  live table = data_table.table(shown.entries, entry => "{entry.number}", @columns)
+  var asking: (Entry, StrikeQuestion)? = none
+
+  fn ask_to_strike(take entry: Entry) {
+    mark = Mark { number: entry.number, at: entry.at }
+    question = await Server.amendments.strike_question(shown.supply.id, mark)
+    @asking = (entry, question)
+  }
 
   <data_table.Table table={@table} label="Everything that has happened">
     view cell(entry, field) {
       match field {
-        "actions" => if undoable is some(step) and step.number == entry.number {
-          <UndoButton entry={entry} step={step}/>
+        "what" => <WhatHappened entry={entry}/>
+        "actions" => {
+          if shown.undoable is some(step) and step.number == entry.number {
+            <UndoButton entry={entry} step={step}/>
+          }
+          if shown.amendable is not none and entry.is_report and entry.struck is none {
+            <button
+              class="small ghost"
+              aria-label="Strike out step {entry.number}: {entry.what}"
+              on.click={await ask_to_strike(entry)}
+            >
+              "Strike out"
+            </button>
+          }
         }
         else => "{@table.cell_text(entry, field)}"
       }
     }
   </data_table.Table>
   <data_table.Footer table={@table}/>
+  if @asking is some((entry, question)) {
+    <StrikeDialog id={shown.supply.id} entry={entry} question={question} on.close={@asking = none}/>
+  }
+}
+
+view WhatHappened(entry: Entry) {
+  if entry.struck is some(struck) {
+    <div class="struck">
+      <del>{entry.what}</del>
+      <small class="muted">"Struck out by {struck.who}, {locale.date_time(struck.at)}"</small>
+    </div>
+  } else {
+    {entry.what}
+  }
 }
 
 view UndoButton(entry: Entry, step: Undoable) {

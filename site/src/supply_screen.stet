@@ -49,7 +49,7 @@ view SupplyScreen(id: Text, edit section: Section = :history) at "/supplies/{id}
   </tabs.Tabs>
   <tabs.Panel id="story">
     match @section {
-      :history => <HistoryTable entries={@shown.entries} undoable={@shown.undoable}/>
+      :history => <HistoryTable shown={@shown}/>
       :waits => <WaitTable waits={@shown.waits}/>
     }
   </tabs.Panel>
