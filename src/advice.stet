@@ -45,6 +45,22 @@ spec fn has_had_a_replacement(steps: [Step]) -> Bool {
   }
 }
 
+pub proof fn a_correction_keeps_the_advice(steps: [Step], next: Step, advised: Int) {
+  require strikes.is_sound(steps) and is_most_ever(steps, advised)
+  require next.event is :corrected(_) and next.follows(steps[steps.size - 1])
+  require strikes.never_overflows(steps + [next], none)
+
+  claim is_most_ever(steps + [next], advised)
+
+  prove every number in 0..steps.size {
+    waiting_at(steps + [next], number) == waiting_at(steps, number)
+  } by {
+    strikes.only_a_strike_changes_the_past(steps, next, number)
+  }
+
+  strikes.each_step_keeps_it_sound(steps, next)
+}
+
 // Returns the advice, and the waits that it comes from.
 pub fn for_supply(db: State, staff: Staff, id: Str) -> (Advice, List<Wait>) {
   claim succeeds == access.is_buyer(staff)

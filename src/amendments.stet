@@ -79,6 +79,16 @@ export mutation strike(
   number: Int,
 ) -> Undoable {
   claim if succeeds { may_amend(old db, staff, id, latest) }
+  claim if (old db).is_valid() and may_amend(old db, staff, id, latest) {
+    any saved: List<Step> {
+      (old db).has_steps(id, saved)
+        and succeeds == strikes.can_be_struck(saved, number)
+        and if succeeds {
+          left = strikes.shelf_at(saved, number, saved.size - 1).recount()
+          history.has_recorded(db, old db, id, :struck(number, left))
+        }
+    }
+  }
 
   check_may_amend(db, staff, id, latest)
   steps = access.steps(db, staff, id)

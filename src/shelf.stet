@@ -24,6 +24,7 @@ pub type Event =
 
 // What a strike makes of the shelf. That takes the whole history, so strikes.stet works it out.
 pub data Recount { short_by: Int, unreplaced: Int, let_off: Int, is_bare: Bool }
+  where unreplaced >= 0 and let_off >= 0
 
 pub fn Event.struck_number(self) -> Int? {
   if self is :struck(number, _) { number } else { none }
@@ -110,6 +111,8 @@ pub fn Shelf.after(self, event: Event) -> Shelf {
 
 // A saved step stands when it's replayed, though its view may count a report that's now left out.
 pub fn Shelf.replayed(self, event: Event) -> Shelf {
+  require @refusal(event) is not some(:not_on_order)
+
   match event {
     :reported(report, _) => {
       packs = @opened_by(event)
@@ -159,9 +162,13 @@ pub fn Shelf.replayed(self, event: Event) -> Shelf {
         view: View { ..@view, amendments: @view.amendments + 1 },
       }
     }
-    :struck(_, Recount { short_by, unreplaced, let_off, is_bare }) => {
-      view = View { ..@view, amendments: @view.amendments + 1 }
-      Shelf { ..self, short_by, unreplaced, let_off, is_bare, view }
+    :struck(_, left) => Shelf {
+      ..self,
+      short_by: left.short_by,
+      unreplaced: still_waiting(left.unreplaced, left.short_by, @on_order),
+      let_off: left.let_off,
+      is_bare: left.is_bare,
+      view: View { ..@view, amendments: @view.amendments + 1 },
     }
   }
 }
@@ -331,7 +338,7 @@ pub proof fn only_reports_and_deliveries_move_packs(shelf: Shelf, event: Event) 
       and next.is_bare == shelf.is_bare
       and next.view == shelf.view
     :corrected(found) => next.packs_there() == 1 + found and not next.is_bare
-    :struck(_, left) => next.recount() == left
+    :struck(_, left) => next.short_by == left.short_by and next.is_bare == left.is_bare
   }
 }
 
@@ -364,7 +371,7 @@ pub proof fn unreplaced_packs_are_counted(shelf: Shelf, event: Event) {
     :ordered(_) => waiting
     :canceled(_) | :corrected(_) => if next.is_expecting_packs() { waiting } else { 0 }
     :spares_set(_) => if next.is_expecting_packs() { waiting + shelf.let_off } else { 0 }
-    :struck(_, left) => left.unreplaced
+    :struck(_, left) => if next.is_expecting_packs() { left.unreplaced } else { 0 }
   }
 }
 
@@ -381,7 +388,7 @@ pub proof fn only_reports_raise_the_advice(shelf: Shelf, event: Event) {
       next.unreplaced + next.let_off == shelf.unreplaced + shelf.let_off
     :corrected(_) => next.unreplaced <= shelf.unreplaced
       and next.let_off == if next.is_expecting_packs() { shelf.let_off } else { 0 }
-    :struck(_, left) => next.recount() == left
+    :struck(_, left) => next.unreplaced <= left.unreplaced and next.let_off == left.let_off
   }
 }
 

@@ -158,7 +158,7 @@ fn is_first_step(step: Step) -> Bool {
   step.event is :spares_set(spares) and step.shelf == Shelf { spares }
 }
 
-fn Step.follows(self, previous: Step) -> Bool {
+pub fn Step.follows(self, previous: Step) -> Bool {
   previous.shelf.refusal(@event) is none and @shelf == previous.shelf.after(@event)
 }
 

@@ -11,12 +11,17 @@ pub spec fn is_struck(steps: [Step], also: Int?, number: Int) -> Bool {
 // The shelf after this step. Up to the first struck report that's the saved one, which an earlier
 // release may have counted by other rules.
 pub spec fn shelf_at(steps: [Step], also: Int?, number: Int) -> Shelf {
-  if number <= 0 or every earlier in 1..=number { not is_struck(steps, also, earlier) } {
+  require 0 <= number < steps.size
+
+  if number == 0 or every earlier in 1..=number { not is_struck(steps, also, earlier) } {
     return steps[number].shelf
   }
 
   previous = shelf_at(steps, also, number - 1)
   if is_struck(steps, also, number) or steps[number].event is :struck(_, _) { return previous }
+
+  // No sound history gets here: see `every_later_step_stands`.
+  if previous.refusal(steps[number].event) is some(:not_on_order) { return previous }
   previous.replayed(steps[number].event)
 }
 
@@ -30,6 +35,12 @@ pub fn standing(take steps: List<Step>, also: Int? = none) -> List<Step> {
   if also is some(number) { struck.add(number) }
   var is_replaying = false
   for number in 1..steps.size {
+    invariant is_replaying == any earlier in 1..number { is_struck(old steps, also, earlier) }
+    invariant steps.size == (old steps).size and every at, step in old steps {
+      steps[at]
+        == if at < number { Step { ..step, shelf: shelf_at(old steps, also, at) } } else { step }
+    }
+
     if struck.has(number) { is_replaying = true }
     if not is_replaying { continue }
     (previous, event) = (steps[number - 1].shelf, steps[number].event)
@@ -40,10 +51,17 @@ pub fn standing(take steps: List<Step>, also: Int? = none) -> List<Step> {
   steps
 }
 
+spec fn is_report(steps: [Step], number: Int) -> Bool {
+  0 <= number < steps.size and steps[number].event is :reported(_, _)
+}
+
+pub spec fn can_be_struck(steps: [Step], number: Int) -> Bool {
+  is_report(steps, number) and not is_struck(steps, none, number)
+}
+
 // Returns why this step can't be struck out, or none if it can.
 pub fn refusal(steps: [Step], number: Int) -> Literal? {
-  claim (result is none)
-    == (steps.get(number)?.event is some(:reported(_, _)) and not is_struck(steps, none, number))
+  claim (result is none) == can_be_struck(steps, number)
 
   if steps.get(number)?.event is not some(:reported(_, _)) {
     return "Only a report can be struck out."
@@ -59,4 +77,86 @@ pub fn refusal(steps: [Step], number: Int) -> Literal? {
 // The event that strikes out this report.
 pub fn strike_of(steps: [Step], number: Int) -> Event {
   :struck(number, standing(steps, also: number)[steps.size - 1].shelf.recount())
+}
+
+// ## What users rely on
+
+// Whether the step's order and spares are what its event makes of those before it.
+spec fn keeps_the_books(previous: Shelf, step: Step) -> Bool {
+  (step.shelf.spares, step.shelf.on_order) == match step.event {
+    :ordered(packs) => (previous.spares, previous.on_order + packs)
+    :canceled(packs) | :received(packs) => (previous.spares, previous.on_order - packs)
+    :spares_set(spares) => (spares, previous.on_order)
+    else => (previous.spares, previous.on_order)
+  }
+}
+
+spec fn has_right_books(steps: [Step]) -> Bool {
+  every number in 1..steps.size { keeps_the_books(steps[number - 1].shelf, steps[number]) }
+}
+
+spec fn leaves_out_only_reports(steps: [Step], also: Int?) -> Bool {
+  (if also is some(number) { is_report(steps, number) }) and every step in steps {
+    if step.event is :struck(number, _) { is_report(steps, number) }
+  }
+}
+
+// As in every other proof, a count that passes 64 bits is left out.
+pub spec fn never_overflows(steps: [Step], also: Int?) -> Bool {
+  every number in 1..steps.size {
+    (previous, event) = (shelf_at(steps, also, number - 1), steps[number].event)
+    previous.refusal(event) is some(:not_on_order) or previous.replayed(event) returns _
+  }
+}
+
+// Whichever reports are left out, every order, delivery and change of spares has its full effect.
+pub proof fn every_later_step_stands(steps: [Step], also: Int?, number: Int) {
+  require has_right_books(steps) and leaves_out_only_reports(steps, also)
+  require never_overflows(steps, also) and 0 <= number < steps.size
+
+  spec replayed = shelf_at(steps, also, number)
+  claim replayed.spares == steps[number].shelf.spares
+    and replayed.on_order == steps[number].shelf.on_order
+
+  if number > 0 { every_later_step_stands(steps, also, number - 1) }
+}
+
+// A new step only changes the past if it's a strike, and then just as its question said.
+pub proof fn only_a_strike_changes_the_past(steps: [Step], next: Step, number: Int) {
+  require 0 <= number < steps.size
+
+  claim shelf_at(steps + [next], none, number)
+    == shelf_at(steps, next.event.struck_number(), number)
+
+  if number > 0 { only_a_strike_changes_the_past(steps, next, number - 1) }
+}
+
+// Tiles and the list read the latest saved shelf. This says that it's the one that a replay gives.
+pub spec fn is_sound(steps: [Step]) -> Bool {
+  last = steps.size - 1
+  last >= 0
+    and has_right_books(steps)
+    and leaves_out_only_reports(steps, none)
+    and steps[last].shelf.recount() == shelf_at(steps, none, last).recount()
+}
+
+pub proof fn a_history_with_no_strike_is_sound(steps: [Step]) {
+  require steps.size > 0 and has_right_books(steps)
+  require every step in steps { step.event is not :struck(_, _) }
+
+  claim is_sound(steps)
+}
+
+// The conditions are those that `State.rules` puts on a new step.
+pub proof fn each_step_keeps_it_sound(steps: [Step], next: Step) {
+  require is_sound(steps) and next.follows(steps[steps.size - 1])
+  require never_overflows(steps + [next], none)
+  require if next.event is :struck(number, left) {
+    can_be_struck(steps, number) and left == shelf_at(steps, number, steps.size - 1).recount()
+  }
+
+  claim is_sound(steps + [next])
+
+  every_later_step_stands(steps + [next], none, steps.size - 1)
+  only_a_strike_changes_the_past(steps, next, steps.size - 1)
 }
