@@ -6,14 +6,15 @@ import ./history
 import ./replay { Verdict, Wait }
 import ./shelf { Spares }
 import ./state { State, Step }
-import ./strikes { shelf_at }
+import ./strikes
 import ./undo { Undoable }
+import ./waiting
 
 // `kept` is how many spares the supply keeps now.
 pub data Advice { supply_id: Text, kept: Int, advised: Int, verdict: Verdict }
 
 // What a buyer may rely on: the number comes from all of the supply's saved history and from no
-// other's, with its struck reports left out, and the verdict fits it.
+// other's, with only its struck reports' packs left out, and the verdict fits it.
 pub spec fn Advice.is_right_for(self, db: State, id: Str) -> Bool {
   opaque
 
@@ -31,7 +32,7 @@ spec fn Advice.fits(self, steps: [Step]) -> Bool {
   }
 }
 
-spec fn waiting_at(steps: [Step], number: Int) -> Int { shelf_at(steps, none, number).unreplaced }
+spec fn waiting_at(steps: [Step], number: Int) -> Int { waiting.count_at(steps, none, number) }
 
 spec fn is_most_ever(steps: [Step], packs: Int) -> Bool {
   (every number in 0..steps.size { waiting_at(steps, number) <= packs })

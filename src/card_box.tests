@@ -1,5 +1,5 @@
 // A model of one supply, run by hand from NOTES.md: a box has a card for each pack to buy, and
-// packs are handled one at a time. It shares no code with shelf.stet or replay.stet.
+// packs are handled one at a time. It shares no code with the server.
 import ./replay { Verdict }
 import ./shelf { Stock }
 
@@ -16,20 +16,22 @@ pub type Move =
   | follow_advice
   | correct(Counted)
 
-// A pack that a correction finds missing gets a new spare's card, since nobody opened it.
-pub type Card = opened | new_spare
+// An opened pack's card has its report's serial number. A pack that a correction finds missing gets
+// a new spare's card, since nobody opened it.
+pub type Card = opened(report: Int) | new_spare
 
 pub data CardBox {
   spares: Int,
-  cards: List<Card> = [],
+  cards: List<Card> = [],  // The oldest is first.
   extra_packs: Int = 0,
   // Cards for opened packs that a cut took out, which are kept until a pack moves.
-  set_aside: Int = 0,
+  set_aside: List<Card> = [],
   on_order: Int = 0,
   is_bare: Bool = false,
   was_opened_while_bare: Bool = false,
-  most: Int = 0,               // The most cards for opened packs that the box has held.
-  past_waits: List<Int> = [],  // How many it held, each time that some were taken out.
+  counts: List<Int> = [],  // How many packs were waiting after each step.
+  most: Int = 0,
+  past_waits: List<Int> = [],  // The count, each time that it was about to fall.
   has_replaced: Bool = false,
 }
 
@@ -43,79 +45,89 @@ pub fn CardBox.allows(self, move: Move) -> Bool {
   }
 }
 
-// `advised` is the advice that was followed at the time, if this move is being replayed.
-pub fn CardBox.make(edit self, move: Move, advised: Int? = none) {
-  were_waiting = @unreplaced()
-  if move is :open | :find_bare | :receive(_) { @set_aside = 0 }
+pub fn CardBox.make(edit self, move: Move) {
+  @move_cards(move, @counts.size, @most)
+  @write_down(@unreplaced(), move)
+}
+
+fn CardBox.move_cards(edit self, move: Move, serial: Int, advised: Int) {
+  if move is :open | :find_bare | :receive(_) { @set_aside = [] }
   match move {
     :open => {
-      @open_a_pack()
+      @open_a_pack(serial)
       @was_opened_while_bare = @is_bare
     }
     :find_bare => {
-      while @stock().spares_left > 0 { @open_a_pack() }
-      @open_a_pack()  // for the one that was in use
+      while @stock().spares_left > 0 { @open_a_pack(serial) }
+      @open_a_pack(serial)  // for the one that was in use
       @is_bare = true
     }
     :order(packs) => @on_order += packs
     :cancel(packs) => @on_order -= packs
     :receive(packs) => {
       @extra_packs += packs
-      _ = @use_extra_packs(:opened)
-      _ = @use_extra_packs(:new_spare)
+      _ = @use_extra_packs(card => card is :opened(_))
+      _ = @use_extra_packs(card => card is :new_spare)
       @on_order -= packs
       @is_bare = false
       @was_opened_while_bare = false
-      if were_waiting > 0 { @has_replaced = true }
     }
     :keep(spares) => @keep(spares)
-    :follow_advice => @keep(advised else @most)
+    :follow_advice => @keep(advised)
     :correct(found) => {
       while @spares + @extra_packs - @cards.size > found { @cards.push(:new_spare) }
       while @spares + @extra_packs - @cards.size < found { @extra_packs += 1 }
-      _ = @use_extra_packs(:new_spare)
+      _ = @use_extra_packs(card => card is :new_spare)
       @is_bare = false
       @was_opened_while_bare = false
     }
   }
 
   if @stock().to_order == 0 and @on_order == 0 {
-    replaced = @use_extra_packs(:opened)
+    replaced = @use_extra_packs(card => card is :opened(_))
     @set_aside += replaced
-    if move is :correct(_) { @set_aside = 0 }
+    if move is :correct(_) { @set_aside = [] }
+  }
+}
+
+fn CardBox.write_down(edit self, waiting: Int, move: Move?) {
+  were_waiting = @counts.last() else 0
+  if waiting < were_waiting {
+    @past_waits.push(were_waiting)
+    if move is some(:receive(_)) { @has_replaced = true }
   }
 
-  if @unreplaced() < were_waiting { @past_waits.push(were_waiting) }
-  @most = max(@most, @unreplaced())
+  @counts.push(waiting)
+  @most = max(@most, waiting)
 }
 
 fn CardBox.keep(edit self, spares: Int) {
-  for _ in 0..@set_aside { @cards.push(:opened) }
-  @extra_packs += @set_aside
-  @set_aside = 0
+  @cards += @set_aside
+  @extra_packs += @set_aside.size
+  @set_aside = []
 
   for _ in @spares..spares { @cards.push(:new_spare) }
   for _ in spares..@spares { @extra_packs += 1 }
-  _ = @use_extra_packs(:new_spare)
+  _ = @use_extra_packs(card => card is :new_spare)
   @spares = spares
 }
 
-fn CardBox.open_a_pack(edit self) {
-  if @extra_packs > 0 and @unreplaced() == 0 { @extra_packs -= 1 } else { @cards.push(:opened) }
+fn CardBox.open_a_pack(edit self, serial: Int) {
+  if @extra_packs > 0 and @unreplaced() == 0 { @extra_packs -= 1 } else { @cards.push(:opened(serial)) }
 }
 
-// Trades each extra pack for a card of this kind, and returns how many cards it took out.
-fn CardBox.use_extra_packs(edit self, kind: Card) -> Int {
-  cards_before = @cards.size
+// Trades each extra pack for the oldest card of a kind, and returns the cards that it took out.
+fn CardBox.use_extra_packs(edit self, is_of_kind: fn(Card) -> Bool) -> List<Card> {
+  var taken_out = List<Card>()
   while @extra_packs > 0 {
-    @cards.remove(@cards.find(kind) else break)
+    taken_out.push(@cards.remove(@cards.find_where(is_of_kind) else break))
     @extra_packs -= 1
   }
 
-  cards_before - @cards.size
+  taken_out
 }
 
-pub fn CardBox.unreplaced(self) -> Int { @cards.count(card => card is :opened) }
+pub fn CardBox.unreplaced(self) -> Int { @cards.count(card => card is :opened(_)) }
 
 pub fn CardBox.waits(self) -> List<Int> {
   if @unreplaced() > 0 { @past_waits + [@unreplaced()] } else { @past_waits }
@@ -138,4 +150,40 @@ pub fn CardBox.verdict(self) -> Verdict {
     (false, true, true) => :just_right
     (false, true, false) => :too_many
   }
+}
+
+// ## With reports struck out
+
+// Each press that's taken gets a serial number, which is never used again. A strike has no move,
+// and `struck` is its report's serial number. `advised` is the advice when it was pressed.
+pub data Taken { serial: Int, move: Move?, struck: Int? = none, advised: Int = 0 }
+
+pub fn is_struck(log: [Taken], serial: Int) -> Bool { log.any(it => it.struck == serial) }
+
+// Makes the move, unless the log has struck it out.
+fn CardBox.replay(edit self, taken: Taken, log: [Taken]) {
+  if taken.move is some(move) and not is_struck(log, taken.serial) {
+    @move_cards(move, taken.serial, taken.advised)
+  }
+}
+
+// The cards that were really in the box when this was the whole log.
+fn cards_after(spares: Int, log: [Taken]) -> List<Card> {
+  var box = CardBox { spares }
+  for taken in log { box.replay(taken, log) }
+  box.cards
+}
+
+// The box as it would be without the struck reports. But no step's count is below the number of
+// cards that the box really held then for reports that stand.
+pub fn box_after(spares: Int, log: [Taken]) -> CardBox {
+  var box = CardBox { spares }
+  for done, taken in log {
+    box.replay(taken, log)
+    held = cards_after(spares, log[..done + 1])
+    real = held.count(card => card is :opened(report) and not is_struck(log, report))
+    box.write_down(max(box.unreplaced(), real), taken.move)
+  }
+
+  box
 }

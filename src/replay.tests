@@ -1,4 +1,4 @@
-import ./card_box { CardBox, Few, Move }
+import ./card_box { CardBox, Few, Move, Taken }
 import ./shelf { Event, Shelf }
 import ./strikes
 
@@ -6,29 +6,30 @@ fn day(number: Int) -> Moment { Moment.epoch() + 24h * number }
 
 // Makes one move each day, and skips any that the shelf refuses.
 fn history_of(spares: Few, moves: [Move]) -> List<Step> {
-  var current = Shelf { spares }, steps = List<Step>()
-  for number, move in moves {
-    event: Event = match move {
-      :open => :reported(:opened, current.view)
-      :find_bare => :reported(:found_bare, current.view)
-      :order(packs) => :ordered(packs)
-      :cancel(packs) => :canceled(packs)
-      :receive(packs) => :received(packs)
-      :keep(count) => :spares_set(count)
-      :correct(found) => :corrected(found)
-      :follow_advice => {
-        replayed = run(steps)
-        if replayed.verdict(current.spares) is :just_right | :too_early { continue }
-        :spares_set(shelf.Spares.of(replayed.advised) else continue)
-      }
-    }
+  var steps = List<Step>()
+  for number, move in moves { make(edit steps, spares, move, day(number)) }
+  steps
+}
 
-    if current.refusal(event) is not none { continue }
-    current = current.after(event)
-    steps.push(Step { at: day(number), user_id: "ann", event, shelf: current })
+fn make(edit steps: List<Step>, spares: Few, move: Move, at: Moment) {
+  current = steps.last()?.shelf else Shelf { spares }
+  event: Event = match move {
+    :open => :reported(:opened, current.view)
+    :find_bare => :reported(:found_bare, current.view)
+    :order(packs) => :ordered(packs)
+    :cancel(packs) => :canceled(packs)
+    :receive(packs) => :received(packs)
+    :keep(count) => :spares_set(count)
+    :correct(found) => :corrected(found)
+    :follow_advice => {
+      replayed = run(strikes.standing(steps))
+      if replayed.verdict(current.spares) is :just_right | :too_early { return }
+      :spares_set(shelf.Spares.of(replayed.advised) else return)
+    }
   }
 
-  steps
+  if current.refusal(event) is not none { return }
+  steps.push(Step { at, user_id: "ann", event, shelf: current.after(event) })
 }
 
 test "packs that a delivery doesn't replace are carried into the next wait" {
@@ -131,65 +132,132 @@ fn expect_to_agree(spares: Few, moves: [Move]) {
 
 // ## With reports struck out
 
-test "with reports struck out, they agree with a box of cards that never had them" (
+// `replace` orders what's listed and receives it all, a few packs at a time.
+type Press = move(Move) | replace | strike(u8)
+
+fn history_with_strikes(spares: Few, presses: [Press]) -> List<Step> {
+  var steps = history_of(spares, [:keep(spares)])
+  for press in presses {
+    match press {
+      :move(move) => make(edit steps, spares, move, day(steps.size))
+      :replace => loop {
+        current = steps[steps.size - 1].shelf
+        if current.to_order() > 0 {
+          add(edit steps, :ordered(min(4, current.to_order())))
+        } else if current.on_order > 0 {
+          add(edit steps, :received(min(4, current.on_order)))
+        } else {
+          break
+        }
+      }
+      :strike(pick) => {
+        reports = standing_reports(steps)
+        if not reports.is_empty() {
+          steps = with_strike(steps, reports[Int(pick) % reports.size])
+        }
+      }
+    }
+  }
+
+  steps
+}
+
+fn standing_reports(steps: [Step]) -> List<Int> {
+  List.filled_by(steps.size, it => it).filter(it => strikes.refusal(steps, it) is none)
+}
+
+fn add(edit steps: List<Step>, event: Event) {
+  left = steps[steps.size - 1].shelf.after(event)
+  steps.push(Step { at: day(steps.size), user_id: "bea", event, shelf: left })
+}
+
+fn with_strike(take steps: List<Step>, number: Int) -> List<Step> {
+  add(edit steps, strikes.strike_of(steps, number))
+  steps
+}
+
+test "with reports struck out, they agree with a box of cards" (
   spares: Few,
-  moves: List<Move>,
+  presses: List<Press>,
   picks: (u8, u8, u8),
 ) {
-  var steps = history_of(spares, [Move.keep(spares)] + moves), struck = List<Int>()
+  var steps = history_with_strikes(spares, presses)
+  expect_to_agree_with_strikes(steps)
   for pick in [picks.0, picks.1, picks.2] {
-    reports = List.filled_by(steps.size, it => it).filter(it => strikes.refusal(steps, it) is none)
+    reports = standing_reports(steps)
     if reports.is_empty() { break }
-    number = reports[Int(pick) % reports.size]
-    struck.push(number)
-    steps = with_strike(steps, number)
-    expect_to_agree_without(struck, steps)
+    steps = with_strike(steps, reports[Int(pick) % reports.size])
+    expect_to_agree_with_strikes(steps)
   }
 }
 
 test "they also agree with any one report struck out of any short run of moves" {
+  set_time_limit(2m)
   choices: List<Move> = [
     :open, :find_bare, :order(3), :cancel(3), :receive(1), :keep(1), :keep(4), :correct(1),
   ]
   for run_number in 0..choices.size.pow(5) {
     moves = List.filled_by(5, place => choices[run_number / choices.size.pow(place) % choices.size])
     steps = history_of(2, [Move.keep(2)] + moves)
-    for number, step in steps {
-      if step.event is :reported(_, _) {
-        expect_to_agree_without([number], with_strike(steps, number))
-      }
+    for number in standing_reports(steps) {
+      expect_to_agree_with_strikes(with_strike(steps, number))
     }
   }
 }
 
-fn with_strike(steps: [Step], number: Int) -> List<Step> {
-  event = strikes.strike_of(steps, number)
-  left = steps[steps.size - 1].shelf.after(event)
-  steps + [Step { at: day(steps.size), user_id: "bea", event, shelf: left }]
+// One strike can change how many packs a Found none stands for, which the next has to allow for.
+test "they also agree with a strike on top of any short run that has strikes of its own" {
+  set_time_limit(2m)
+  choices: List<Press> = [:move(:open), :move(:find_bare), :replace, :strike(0), :strike(1)]
+  for run_number in 0..choices.size.pow(6) {
+    presses =
+      List.filled_by(6, place => choices[run_number / choices.size.pow(place) % choices.size])
+    steps = history_with_strikes(2, presses)
+    for number in standing_reports(steps) {
+      expect_to_agree_with_strikes(with_strike(steps, number))
+    }
+  }
 }
 
-fn expect_to_agree_without(struck: [Int], steps: [Step]) {
+// These are the harms, and they use neither the rule nor the cards.
+test "a strike never shrinks a later wait, nor any wait by more than the opening that it strikes" (
+  spares: Few,
+  moves: List<Move>,
+  presses: List<Press>,
+) {
+  unstruck = presses.filter(press => press is not :strike(_))
+  steps =
+    history_with_strikes(spares, moves.map(move => Press.move(move)) + [Press.replace] + unstruck)
+  for report in standing_reports(steps) {
+    advised = run(strikes.standing(with_strike(steps, report))).advised
+    if steps[report].event is :reported(:opened, _) { expect advised >= run(steps).advised - 1 }
+    settled =
+      steps[report..].find_where(it => it.shelf.unreplaced + it.shelf.let_off == 0) else continue
+    for step in steps[report + settled..] { expect advised >= step.shelf.unreplaced }
+  }
+}
+
+fn log_of(steps: [Step]) -> List<Taken> {
+  List.filled_by(steps.size, serial => match steps[serial].event {
+    :struck(report, _) => Taken { serial, move: none, struck: report }
+    :reported(:opened, _) => Taken { serial, move: :open }
+    :reported(:found_bare, _) => Taken { serial, move: :find_bare }
+    :ordered(packs) => Taken { serial, move: :order(packs) }
+    :canceled(packs) => Taken { serial, move: :cancel(packs) }
+    :received(packs) => Taken { serial, move: :receive(packs) }
+    :spares_set(count) => Taken { serial, move: :follow_advice, advised: count }
+    :corrected(found) => Taken { serial, move: :correct(found) }
+  })
+}
+
+fn expect_to_agree_with_strikes(steps: [Step]) {
+  box = card_box.box_after(steps[0].shelf.spares, log_of(steps))
   standing = strikes.standing(steps)
-  var box = CardBox { spares: steps[0].shelf.spares }
-  for number, step in standing {
-    match step.event {
-      :struck(_, _) => {}
-      :reported(_, _) if struck.has(number) => {}
-      :reported(:opened, _) => box.make(:open)
-      :reported(:found_bare, _) => box.make(:find_bare)
-      :ordered(packs) => box.make(:order(packs))
-      :canceled(packs) => box.make(:cancel(packs))
-      :received(packs) => box.make(:receive(packs))
-      :spares_set(count) => box.make(:follow_advice, advised: count)
-      :corrected(found) => box.make(:correct(found))
-    }
-
-    expect step.shelf.unreplaced == box.unreplaced()
-  }
+  expect standing.map(step => step.shelf.unreplaced) == box.counts
 
   (saved, replayed) = (steps[steps.size - 1].shelf, run(standing))
   expect (saved.stock(), saved.unreplaced, saved.let_off)
-    == (box.stock(), box.unreplaced(), box.set_aside)
+    == (box.stock(), box.unreplaced(), box.set_aside.size)
   expect (replayed.advised, replayed.verdict(saved.spares)) == (box.most, box.verdict())
   expect replayed.waits.map(wait => wait.packs) == box.waits()
 }

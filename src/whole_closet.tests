@@ -4,7 +4,7 @@ import calls { Edit, Seen }
 import server/scenarios { kill, start, wait }
 import ./advice { Advice }
 import ./amendments { Outcome }
-import ./card_box { CardBox, Few, Move }
+import ./card_box { CardBox, Few, Move, Taken }
 import ./closet { Tile }
 import ./history { Mark }
 import ./main { play }
@@ -23,13 +23,9 @@ type Actions = List<Action> where it.size <= 24
 
 // ## The model
 
-// Each press that's taken gets a serial number, which is never used again. A strike has no move,
-// and `struck` is its report's serial number. `advised` is the advice when it was pressed.
-data Taken { serial: Int, move: Move?, struck: Int? = none, advised: Int }
-
 // The same history, had its struck reports never been made.
 fn without_struck(log: [Taken]) -> List<Taken> {
-  log.filter(taken => not log.any(it => it.struck == taken.serial))
+  log.filter(taken => not card_box.is_struck(log, taken.serial))
 }
 
 fn report_to_strike(log: [Taken], back: Few) -> Int? {
@@ -37,11 +33,7 @@ fn report_to_strike(log: [Taken], back: Few) -> Int? {
   reports.get(reports.size - back)?.serial
 }
 
-fn box_after(log: [Taken]) -> CardBox {
-  var box = CardBox { spares: paper_details.spares }
-  for taken in without_struck(log) { box.make(taken.move else continue, taken.advised) }
-  box
-}
+fn box_after(log: [Taken]) -> CardBox { card_box.box_after(paper_details.spares, log) }
 
 // Whether someone making `move` has to have seen `other`, as NOTES.md has it.
 table must_have_seen(move: Move, other: Move) -> Bool {
@@ -156,6 +148,7 @@ fn expect_to_agree(here: Office, id: Str, log: [Taken]) {
   expect screen.story.entries.size == 1 + log.size
   expect screen.story.times_bare == without_struck(log).count(it => it.move is some(:find_bare))
   expect screen.story.entries[0].unreplaced == box.unreplaced()
+  expect screen.story.entries.reversed().map(it => it.unreplaced) == [0] + box.counts
   expect here.bea.send(Server.advice.findings()).count(it => it.advice == advice_of(id, box)) == 1
 
   may_have_come = box.was_opened_while_bare and box.on_order > 0
@@ -260,6 +253,14 @@ test "advice that a bare shelf's opening raised can be followed from an old scre
 test "advice that was followed stands when the report behind it is struck out" with scenarios {
   buttons: List<Button> = [:move(:find_bare), :move(:follow_advice), :strike(1), :move(:open)]
   play_both(buttons.map(button => Action.press(button)))
+}
+
+// Drawn actions seldom buy packs for a report, open more, and only then strike it out.
+test "the server agrees with the cards after a mistake whose packs have come" (later: Actions)
+    with scenarios {
+  set_time_limit(5m)
+  mistake: List<Move> = [:find_bare, :order(4), :receive(4), :open, :open]
+  play_both(mistake.map(move => Action.press(:move(move))) + [Action.press(:strike(3))] + later)
 }
 
 test "an old screen is judged rightly after a strike is undone and done again" (late: Button)
