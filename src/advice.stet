@@ -3,7 +3,7 @@ import calls { Seen }
 import server/backend { Staff, Tx }
 import ./access
 import ./history
-import ./replay { Verdict, Wait }
+import ./replay { Replay, Verdict, Wait }
 import ./shelf { Spares }
 import ./state { State, Step }
 import ./strikes
@@ -62,14 +62,14 @@ pub proof fn a_correction_keeps_the_advice(steps: [Step], next: Step, advised: I
   strikes.each_step_keeps_it_sound(steps, next)
 }
 
-// Returns the advice, and the waits that it comes from.
-pub fn for_supply(db: State, staff: Staff, id: Str) -> (Advice, List<Wait>) {
+// Returns the advice, and the replay that it comes from.
+pub fn for_supply(db: State, staff: Staff, id: Str) -> (Advice, Replay) {
   claim succeeds == access.is_buyer(staff)
   claim if succeeds { result.0.supply_id == id }
   claim if succeeds and db.is_valid() { result.0.is_right_for(db, id) }
 
   steps = access.steps(db, staff, id)
-  (replayed, kept) = (replay.run(strikes.standing(steps)), history.shelf_now(db, id).spares)
+  (replayed, kept) = (replay.run(steps), history.shelf_now(db, id).spares)
   advice = Advice {
     supply_id: id,
     kept,
@@ -77,7 +77,7 @@ pub fn for_supply(db: State, staff: Staff, id: Str) -> (Advice, List<Wait>) {
     verdict: replayed.verdict(kept),
   }
 
-  (advice, replayed.waits)
+  (advice, replayed)
 }
 
 pub data Finding { name: Text, advice: Advice, wait_count: Int, recent_waits: List<Wait> }
@@ -105,7 +105,8 @@ export query findings(staff: Staff, db: State) -> List<Finding> {
   supplies = access.supplies_to_buy(db, staff)
   var found = List<Finding>()
   for id, supply in supplies {
-    (advice, waits) = for_supply(db, staff, id)
+    (advice, replayed) = for_supply(db, staff, id)
+    waits = replayed.waits
     recent_waits = waits[max(0, waits.size - waits_in_a_finding)..]
     found.push(Finding { name: supply.name, advice, wait_count: waits.size, recent_waits })
   }

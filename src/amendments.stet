@@ -55,17 +55,17 @@ export query strike_question(staff: Staff, db: State, id: Text, shown: Mark) -> 
   if strikes.refusal(steps, shown.number) is some(reason) { fail calls.invalid(reason) }
   StrikeQuestion {
     latest: history.last_step(db, id),
-    before: outcome_of(strikes.standing(steps)),
-    after: outcome_of(strikes.standing(steps, also: shown.number)),
+    before: outcome_of(steps, none),
+    after: outcome_of(steps, shown.number),
   }
 }
 
-fn outcome_of(steps: [Step]) -> Outcome {
-  last = steps[steps.size - 1].shelf
+fn outcome_of(steps: [Step], also: Int?) -> Outcome {
+  last = strikes.standing(steps, also)[steps.size - 1].shelf
   Outcome {
     spares_left: last.spares_left(),
     to_order: last.to_order(),
-    advised: replay.run(steps).advised,
+    advised: replay.run(steps, also).advised,
   }
 }
 

@@ -113,7 +113,11 @@ fn CardBox.keep(edit self, spares: Int) {
 }
 
 fn CardBox.open_a_pack(edit self, serial: Int) {
-  if @extra_packs > 0 and @unreplaced() == 0 { @extra_packs -= 1 } else { @cards.push(:opened(serial)) }
+  if @extra_packs > 0 and @unreplaced() == 0 {
+    @extra_packs -= 1
+  } else {
+    @cards.push(:opened(serial))
+  }
 }
 
 // Trades each extra pack for the oldest card of a kind, and returns the cards that it took out.

@@ -6,7 +6,6 @@ import ./office {
   Office, add_tea, figures, order_packs, receive_packs, replace_all, report, set_up_office,
   story_of, strike_out, undo_latest,
 }
-import ./story
 
 with scenarios
 

@@ -1,32 +1,42 @@
 // Replays a supply's history, to see how many spares would have seen it through every wait.
 import ./state { Step }
+import ./strikes
+import ./waiting { count_at }
 
 // A time in which opened packs were waiting to be replaced. It ends when any of them are, and the
 // rest begin the next one. `packs` is how many were waiting by its end.
 pub data Wait { began: Moment, ended: Moment? = none, packs: Int = 0, ran_bare: Bool = false }
 
-// `waits` has the oldest first. `has_evidence` says that a delivery has ended one of them.
-pub data Replay { waits: List<Wait>, advised: Int, has_evidence: Bool }
+// `counts` says how many packs were waiting at each step, and `waits` has the oldest first.
+// `has_evidence` says that a delivery has ended one of them.
+pub data Replay { counts: List<Int>, waits: List<Wait>, advised: Int, has_evidence: Bool }
 
 // Whether the step is a delivery that replaced an opened pack.
-spec fn is_replacement(previous: Step, step: Step) -> Bool {
-  step.event is :received(_) and step.shelf.unreplaced < previous.shelf.unreplaced
+spec fn is_replacement(steps: [Step], counts: [Int], number: Int) -> Bool {
+  steps[number].event is :received(_) and counts[number] < counts[number - 1]
 }
 
-pub fn run(steps: [Step]) -> Replay {
+// Give it the steps as they were saved. `also` is a report that's about to be struck.
+pub fn run(take steps: List<Step>, also: Int? = none) -> Replay {
+  claim result.counts.size == (old steps).size and every number in 0..(old steps).size {
+    result.counts[number] == count_at(old steps, also, number)
+  }
+
   // The advised number of spares equals the most packs ever opened and not yet replaced at one
   // time.
-  claim every step in steps { step.shelf.unreplaced <= result.advised }
-  claim result.advised == 0 or any step in steps { step.shelf.unreplaced == result.advised }
-  claim result.has_evidence == any at in 1..steps.size { is_replacement(steps[at - 1], steps[at]) }
+  claim every count in result.counts { count <= result.advised }
+  claim result.advised == 0 or result.counts.has(result.advised)
+  claim result.has_evidence
+    == any at in 1..(old steps).size { is_replacement(old steps, result.counts, at) }
 
-  var waits = List<Wait>(), advised = 0, has_evidence = false
+  unstruck = waiting.unstruck_counts(steps, also)
+  var counts = List<Int>(), waits = List<Wait>(), advised = 0, has_evidence = false
   var current: Wait? = none
-  for done, step in steps {
-    invariant (current?.packs else 0)
-      == if done == 0 { 0 } else { steps[done - 1].shelf.unreplaced }
+  for done, step in strikes.standing(steps, also) {
+    invariant (current?.packs else 0) == if done == 0 { 0 } else { counts[done - 1] }
 
-    packs = step.shelf.unreplaced
+    packs = max(step.shelf.unreplaced, unstruck[done])
+    counts.push(packs)
     advised = max(advised, packs)
     if current is some(wait) and packs < wait.packs {
       waits.push(Wait { ..wait, ended: step.at })
@@ -41,7 +51,7 @@ pub fn run(steps: [Step]) -> Replay {
   }
 
   if current is some(wait) { waits.push(wait) }
-  Replay { waits, advised, has_evidence }
+  Replay { counts, waits, advised, has_evidence }
 }
 
 pub type Verdict = too_few | too_many | just_right | too_early

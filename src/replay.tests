@@ -22,7 +22,7 @@ fn make(edit steps: List<Step>, spares: Few, move: Move, at: Moment) {
     :keep(count) => :spares_set(count)
     :correct(found) => :corrected(found)
     :follow_advice => {
-      replayed = run(strikes.standing(steps))
+      replayed = run(steps)
       if replayed.verdict(current.spares) is :just_right | :too_early { return }
       :spares_set(shelf.Spares.of(replayed.advised) else return)
     }
@@ -51,7 +51,7 @@ test "using up the spares that were cut doesn't bring advice to keep more" {
   ])).advised == 1
 }
 
-expect run([]) == Replay { waits: [], advised: 0, has_evidence: false }
+expect run([]) == Replay { counts: [], waits: [], advised: 0, has_evidence: false }
 
 test "fewer spares are only advised once a delivery has ended a wait" {
   waiting = run(history_of(3, [:open, :open]))
@@ -229,7 +229,7 @@ test "a strike never shrinks a later wait, nor any wait by more than the opening
   steps =
     history_with_strikes(spares, moves.map(move => Press.move(move)) + [Press.replace] + unstruck)
   for report in standing_reports(steps) {
-    advised = run(strikes.standing(with_strike(steps, report))).advised
+    advised = run(with_strike(steps, report)).advised
     if steps[report].event is :reported(:opened, _) { expect advised >= run(steps).advised - 1 }
     settled =
       steps[report..].find_where(it => it.shelf.unreplaced + it.shelf.let_off == 0) else continue
@@ -252,10 +252,8 @@ fn log_of(steps: [Step]) -> List<Taken> {
 
 fn expect_to_agree_with_strikes(steps: [Step]) {
   box = card_box.box_after(steps[0].shelf.spares, log_of(steps))
-  standing = strikes.standing(steps)
-  expect standing.map(step => step.shelf.unreplaced) == box.counts
-
-  (saved, replayed) = (steps[steps.size - 1].shelf, run(standing))
+  (saved, replayed) = (steps[steps.size - 1].shelf, run(steps))
+  expect replayed.counts == box.counts
   expect (saved.stock(), saved.unreplaced, saved.let_off)
     == (box.stock(), box.unreplaced(), box.set_aside.size)
   expect (replayed.advised, replayed.verdict(saved.spares)) == (box.most, box.verdict())

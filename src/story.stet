@@ -7,7 +7,6 @@ import ./advice { Advice }
 import ./history { Mark }
 import ./replay { Wait }
 import ./state { State, Step }
-import ./strikes
 import ./supplies { Listing }
 import ./undo { Undoable }
 
@@ -40,19 +39,19 @@ export query of_supply(staff: Staff, db: State, now: Now, id: Text) -> Story {
   claim if succeeds and db.is_valid() { result.advice.is_right_for(db, id) }
 
   supply = supplies.listing(db, staff, id, access.supply_to_manage(db, staff, id))
-  (given, waits) = advice.for_supply(db, staff, id)
+  (given, replayed) = advice.for_supply(db, staff, id)
   steps = access.steps(db, staff, id)
-  entries = entries_of(db, steps)
+  entries = entries_of(db, steps, replayed.counts)
   times_bare =
     entries.count(it => it.struck is none and steps[it.number].event is :reported(:found_bare, _))
   undoable = if supply.is_retired { none } else { undo.offer(db, staff, id, now) }
   amendable = access.amendable(db, staff, id)
-  Story { supply, advice: given, waits, times_bare, entries, undoable, amendable }
+  Story { supply, advice: given, waits: replayed.waits, times_bare, entries, undoable, amendable }
 }
 
-fn entries_of(db: State, steps: [Step]) -> List<Entry> {
+fn entries_of(db: State, steps: [Step], counts: [Int]) -> List<Entry> {
   var entries = List<Entry>(), struck = Map<Int, Struck>()
-  for number, step in reverse strikes.standing(steps) {
+  for number, step in reverse steps {
     who = account.name_of(db, step.user_id)
     if step.event is :struck(report, _) { struck[report] = Struck { who, at: step.at } }
     entries.push(Entry {
@@ -60,7 +59,7 @@ fn entries_of(db: State, steps: [Step]) -> List<Entry> {
       at: step.at,
       who,
       what: describe(db, steps, number),
-      unreplaced: step.shelf.unreplaced,
+      unreplaced: counts[number],
       is_report: step.event is :reported(_, _),
       struck: struck.get(number),
     })

@@ -1,5 +1,6 @@
 // A supply's history as it would be, had its struck reports never been made. Saved steps are never
-// edited, so those from before a strike still count its report. Read their shelves through this.
+// edited, so those from before a strike still count its report. Read their shelves through this,
+// and their counts of waiting packs through waiting.stet.
 import ./shelf { Event, Shelf }
 import ./state { Step }
 
@@ -31,8 +32,7 @@ pub fn standing(take steps: List<Step>, also: Int? = none) -> List<Step> {
     result[number] == Step { ..step, shelf: shelf_at(old steps, also, number) }
   }
 
-  var struck = Set.of(steps.filter_map(step => step.event.struck_number()))
-  if also is some(number) { struck.add(number) }
+  struck = struck_flags(steps, also)
   var is_replaying = false
   for number in 1..steps.size {
     invariant is_replaying == any earlier in 1..number { is_struck(old steps, also, earlier) }
@@ -41,14 +41,30 @@ pub fn standing(take steps: List<Step>, also: Int? = none) -> List<Step> {
         == if at < number { Step { ..step, shelf: shelf_at(old steps, also, at) } } else { step }
     }
 
-    if struck.has(number) { is_replaying = true }
+    if struck[number] { is_replaying = true }
     if not is_replaying { continue }
-    (previous, event) = (steps[number - 1].shelf, steps[number].event)
-    is_skipped = struck.has(number) or event is :struck(_, _)
-    steps[number].shelf = if is_skipped { previous } else { previous.replayed(event) }
+    steps[number].shelf = replayed(steps[number - 1].shelf, steps[number].event, struck[number])
   }
 
   steps
+}
+
+// Says of each step whether it's a struck report.
+pub fn struck_flags(steps: [Step], also: Int?) -> List<Bool> {
+  claim result.size == steps.size
+    and every number in 0..steps.size { result[number] == is_struck(steps, also, number) }
+
+  var struck = List.filled(steps.size, false)
+  for step in steps {
+    if step.event is :struck(number, _) { struck[number] = true }
+  }
+
+  if also is some(number) { struck[number] = true }
+  struck
+}
+
+pub fn replayed(previous: Shelf, event: Event, is_left_out: Bool) -> Shelf {
+  if is_left_out or event is :struck(_, _) { previous } else { previous.replayed(event) }
 }
 
 spec fn is_report(steps: [Step], number: Int) -> Bool {
@@ -114,9 +130,8 @@ pub proof fn every_later_step_stands(steps: [Step], also: Int?, number: Int) {
   require has_right_books(steps) and leaves_out_only_reports(steps, also)
   require never_overflows(steps, also) and 0 <= number < steps.size
 
-  spec replayed = shelf_at(steps, also, number)
-  claim replayed.spares == steps[number].shelf.spares
-    and replayed.on_order == steps[number].shelf.on_order
+  spec left = shelf_at(steps, also, number)
+  claim left.spares == steps[number].shelf.spares and left.on_order == steps[number].shelf.on_order
 
   if number > 0 { every_later_step_stands(steps, also, number - 1) }
 }

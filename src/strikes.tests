@@ -1,4 +1,5 @@
 import ./shelf { Report }
+import ./waiting
 
 fn add(edit steps: List<Step>, event: Event) {
   previous = copy steps[steps.size - 1]
@@ -46,4 +47,29 @@ test "counts that an earlier release saved are kept, up to the first struck repo
   expect standing(steps) == steps
   expect counts(standing(steps, also: 5)) == [0, 1, 2, 3, 2, 2, 3]
   expect counts(standing(steps, also: 3)) == [0, 1, 2, 2, 2, 3, 4]
+}
+
+test "a Found none stands for the packs that an earlier release gave it" {
+  var steps = keeping(1)
+  add_reports(edit steps, :opened, times: 3)
+  add_reports(edit steps, :found_bare)
+
+  // Today it would add the pack in use.
+  steps[4].shelf = Shelf { ..steps[4].shelf, short_by: 3, unreplaced: 3 }
+  add(edit steps, :ordered(3))
+  add(edit steps, :received(2))
+  expect waiting.unstruck_counts(steps, 3) == [0, 1, 2, 2, 2, 2, 0]
+  expect waiting.unstruck_counts(steps, 4) == [0, 1, 2, 3, 3, 3, 1]
+}
+
+test "a Found none that took in a struck opening's pack takes it out again when it's struck" {
+  var steps = keeping(3)
+  add_reports(edit steps, :opened)
+  add(edit steps, :ordered(1))
+  add(edit steps, :received(1))
+  add_reports(edit steps, :opened)
+  add_reports(edit steps, :found_bare)
+  add(edit steps, strike_of(steps, 4))
+  expect waiting.unstruck_counts(steps, none) == [0, 1, 1, 0, 0, 3, 4]
+  expect waiting.unstruck_counts(steps, 5) == [0, 1, 1, 0, 0, 0, 0]
 }

@@ -67,11 +67,11 @@ def run_a_year(cookie, number):
 
 
 def amend(cookie, supply):
-    """Strikes out the year's first opening, so that no wait has two packs, and finds 999 spares."""
+    """Strikes out the year's first opening, which leaves the later waits, and finds 999 spares."""
     client = Client(cookie)
     first = client.call("story/of_supply", id=supply)["entries"][-2]
     question = client.call("amendments/strike_question", id=supply, shown=mark(first))
-    assert question["after"] == {"spares_left": 3, "to_order": 0, "advised": 1}, question
+    assert question["after"] == {"spares_left": 3, "to_order": 0, "advised": 2}, question
     step = client.call("amendments/strike", id=supply, latest=question["latest"], number=1)
     client.call("amendments/correct", id=supply, latest=mark(step), found=999)
 
@@ -101,7 +101,7 @@ try:
 
     assert [it["stock"]["spares_left"] for it in timed(cookie, "closet/tiles")] == [999] * SUPPLIES
     assert len(timed(cookie, "orders/board")["on_the_way"]) == SUPPLIES
-    assert [it["advice"]["advised"] for it in timed(cookie, "advice/findings")] == [1] * SUPPLIES
+    assert [it["advice"]["advised"] for it in timed(cookie, "advice/findings")] == [2] * SUPPLIES
 finally:
     server.terminate()
     server.wait()
