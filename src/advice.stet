@@ -8,7 +8,7 @@ import ./shelf { Spares }
 import ./state { State, Step }
 import ./strikes
 import ./undo { Undoable }
-import ./waiting
+import ./waiting { is_most_ever }
 
 // `kept` is how many spares the supply keeps now.
 pub data Advice { supply_id: Text, kept: Int, advised: Int, verdict: Verdict }
@@ -24,7 +24,7 @@ pub spec fn Advice.is_right_for(self, db: State, id: Str) -> Bool {
 }
 
 spec fn Advice.fits(self, steps: [Step]) -> Bool {
-  is_most_ever(steps, @advised) and match @verdict {
+  is_most_ever(steps, none, @advised) and match @verdict {
     :too_few => @advised > @kept
     :too_many => 1 <= @advised < @kept and has_had_a_replacement(steps)
     :just_right => @advised == @kept and has_had_a_replacement(steps)
@@ -34,11 +34,6 @@ spec fn Advice.fits(self, steps: [Step]) -> Bool {
 
 spec fn waiting_at(steps: [Step], number: Int) -> Int { waiting.count_at(steps, none, number) }
 
-spec fn is_most_ever(steps: [Step], packs: Int) -> Bool {
-  (every number in 0..steps.size { waiting_at(steps, number) <= packs })
-    and (packs == 0 or any number in 0..steps.size { waiting_at(steps, number) == packs })
-}
-
 spec fn has_had_a_replacement(steps: [Step]) -> Bool {
   any number in 1..steps.size {
     steps[number].event is :received(_)
@@ -47,16 +42,16 @@ spec fn has_had_a_replacement(steps: [Step]) -> Bool {
 }
 
 pub proof fn a_correction_keeps_the_advice(steps: [Step], next: Step, advised: Int) {
-  require strikes.is_sound(steps) and is_most_ever(steps, advised)
+  require strikes.is_sound(steps) and is_most_ever(steps, none, advised)
   require next.event is :corrected(_) and next.follows(steps[steps.size - 1])
   require strikes.never_overflows(steps + [next], none)
 
-  claim is_most_ever(steps + [next], advised)
+  claim is_most_ever(steps + [next], none, advised)
 
   prove every number in 0..steps.size {
     waiting_at(steps + [next], number) == waiting_at(steps, number)
   } by {
-    strikes.only_a_strike_changes_the_past(steps, next, number)
+    waiting.only_a_strike_changes_past_counts(steps, next, number)
   }
 
   strikes.each_step_keeps_it_sound(steps, next)

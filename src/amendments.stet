@@ -8,6 +8,7 @@ import ./shelf { SparesFound }
 import ./state { State, Step }
 import ./strikes
 import ./undo { Undoable }
+import ./waiting { is_most_ever }
 
 const look_again = "This shelf has changed meanwhile, so nothing was saved. Please look again."
 
@@ -48,6 +49,13 @@ pub data StrikeQuestion { latest: Mark, before: Outcome, after: Outcome }
 
 export query strike_question(staff: Staff, db: State, id: Text, shown: Mark) -> StrikeQuestion {
   claim if succeeds { may_amend(db, staff, id, result.latest) }
+  claim if succeeds and db.is_valid() {
+    any saved: List<Step> {
+      db.has_steps(id, saved)
+        and is_most_ever(saved, none, result.before.advised)
+        and is_most_ever(saved, shown.number, result.after.advised)
+    }
+  }
 
   _ = access.shelf_to_buy_for(db, staff, id)
   steps = access.steps(db, staff, id)

@@ -26,6 +26,12 @@ pub fn run(take steps: List<Step>, also: Int? = none) -> Replay {
   // time.
   claim every count in result.counts { count <= result.advised }
   claim result.advised == 0 or result.counts.has(result.advised)
+
+  // No strike takes it below the packs from other reports that were really counted as waiting.
+  claim every number in 0..(old steps).size {
+    result.advised >= waiting.unstruck_at(old steps, also, number)
+  }
+
   claim result.has_evidence
     == any at in 1..(old steps).size { is_replacement(old steps, result.counts, at) }
 

@@ -9,6 +9,7 @@ import ./replay { Wait }
 import ./state { State, Step }
 import ./supplies { Listing }
 import ./undo { Undoable }
+import ./waiting
 
 pub data Struck { who: Text, at: Moment }
 
@@ -38,10 +39,33 @@ export query of_supply(staff: Staff, db: State, now: Now, id: Text) -> Story {
   claim succeeds == (access.is_buyer(staff) and db.supplies.has(id))
   claim if succeeds and db.is_valid() { result.advice.is_right_for(db, id) }
 
+  // The advice equals the highest count in the history that's shown with it.
+  claim if succeeds and db.is_valid() {
+    advised = result.advice.advised
+    (every entry in result.entries { entry.unreplaced <= advised })
+      and any entry in result.entries { entry.unreplaced == advised }
+  }
+
+  claim if succeeds and db.is_valid() {
+    any saved: List<Step> {
+      db.has_steps(id, saved)
+        and result.entries.size == saved.size
+        and every at, entry in result.entries {
+          entry.number == saved.size - 1 - at
+            and entry.unreplaced == waiting.count_at(saved, none, entry.number)
+        }
+    }
+  }
+
   supply = supplies.listing(db, staff, id, access.supply_to_manage(db, staff, id))
   (given, replayed) = advice.for_supply(db, staff, id)
   steps = access.steps(db, staff, id)
   entries = entries_of(db, steps, replayed.counts)
+  prove if db.is_valid() { steps.size > 0 and replayed.counts.has(given.advised) }
+  prove every number, count in replayed.counts {
+    entries[steps.size - 1 - number].unreplaced == count
+  }
+
   times_bare =
     entries.count(it => it.struck is none and steps[it.number].event is :reported(:found_bare, _))
   undoable = if supply.is_retired { none } else { undo.offer(db, staff, id, now) }
@@ -50,6 +74,11 @@ export query of_supply(staff: Staff, db: State, now: Now, id: Text) -> Story {
 }
 
 fn entries_of(db: State, steps: [Step], counts: [Int]) -> List<Entry> {
+  require counts.size == steps.size
+  claim result.size == steps.size and every at, entry in result {
+    entry.number == steps.size - 1 - at and entry.unreplaced == counts[entry.number]
+  }
+
   var entries = List<Entry>(), struck = Map<Int, Struck>()
   for number, step in reverse steps {
     who = account.name_of(db, step.user_id)

@@ -146,6 +146,18 @@ pub proof fn only_a_strike_changes_the_past(steps: [Step], next: Step, number: I
   if number > 0 { only_a_strike_changes_the_past(steps, next, number - 1) }
 }
 
+// A step's shelf depends only on the steps up to it, and on which of those are struck.
+pub proof fn a_shelf_depends_on_no_later_step(steps: [Step], others: [Step], number: Int) {
+  require 0 <= number < min(steps.size, others.size) and every earlier in 0..=number {
+    steps[earlier] == others[earlier]
+      and is_struck(steps, none, earlier) == is_struck(others, none, earlier)
+  }
+
+  claim shelf_at(steps, none, number) == shelf_at(others, none, number)
+
+  if number > 0 { a_shelf_depends_on_no_later_step(steps, others, number - 1) }
+}
+
 // Tiles and the list read the latest saved shelf. This says that it's the one that a replay gives.
 pub spec fn is_sound(steps: [Step]) -> Bool {
   last = steps.size - 1
