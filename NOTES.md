@@ -1,14 +1,7 @@
 # Notes
 
 ## Open questions about the spec
-Each has the answer that the app gives today.
-
-- **Once an earlier report is struck out, which "number shown" does a correction's line give?** The
-  one that the buyer really saw. So keep 3, open 1, correct to 1 and strike the opening: the line still
-  says that 2 were shown, though without that report it would have been 3.
-- **If a cut has ended a wait, and a correction then lists packs, can that wait come back?** Yes, as a
-  correction is neither a report nor a delivery. So keep 6, open 2, cut to 4 and correct to 3: nothing
-  is waiting, but go back to 6 and the 2 are waiting again. After a correction to 4 they wouldn't be.
+None.
 
 ## Rules that must always hold
 
@@ -32,10 +25,13 @@ Each has the answer that the app gives today.
 - Two buyers who see the same list don't both order it, or both receive the same delivery.
 - No more packs are received than are on order.
 - The advised number of spares equals the most packs ever opened and not yet replaced at one time.
+  That's the highest count in the supply's history.
+- The advice is never below the most packs, from reports that aren't struck, that were ever counted as
+  waiting at one time.
 - While anything is listed or on order, a cut in spares hides no waiting pack until the next delivery
   of any size.
-- With a report struck out, the shelf, list and advice are exactly those of the same history without
-  that report.
+- With a report struck out, the shelf and list are exactly those of the same history without that
+  report.
 - A correction leaves the shelf at the number entered, with every pack that it lacks listed or on
   order, and doesn't change the advised number.
 - Neither a correction nor a strike changes what's on order or how many spares are kept, or erases who
@@ -106,10 +102,22 @@ Each has the answer that the app gives today.
   correction. That's for the latest delivery received on that screen, and goes if it's undone.
 - A correction is neither an opening nor a delivery. The count of waiting packs stays as it was, unless
   nothing is then listed or on order, which ends the wait for good.
+- A wait that a cut ended can come back after a correction that lists packs. So keep 6, open 2, cut to
+  4 and correct to 3: nothing is waiting, but go back to 6 and the 2 are waiting again.
+- A correction's line gives the number that the buyer really saw, whatever has been struck out since.
 - Any opening or "Found none" can be struck out, however old, once. No other step can. The page asks
   first, with the spares left, packs to order and advice, before and after.
 - A strike replays every step after the earliest struck report by today's rules, and they all stand.
-  So counts that an earlier release saved there can change too. Steps before it keep theirs.
+  So counts that an earlier release saved there can rise. Steps before it keep theirs.
+- Each step's count of waiting packs is the larger of its count in that replay, and how many of the
+  packs that the app counted as waiting then came from reports that aren't struck now. The history's
+  counts, waits, advice, verdict and the question before a strike all go by these counts.
+- The oldest packs are replaced first, so those waiting at a step were the latest reported. "Then" is
+  just after that step: a report that was already struck had no packs, and a "Found none" had as many
+  as the strikes until then gave it.
+- At the latest strike and after it, the count is the replay's, since the extra packs are then known
+  and get used up. So a strike can end a wait, though that isn't a delivery for the verdict. Nor is a
+  delivery that replaced only a struck report's packs.
 - A struck report stays in the history, crossed out, with who struck it and when. Its line has the
   count of the step before it. It isn't a tile's latest report, or a time found bare.
 - Both are steps in the buyer's name, and are undone like any other. Both are refused for a retired

@@ -6,7 +6,7 @@ Press Received as soon as packs arrive. A delivery that's marked late makes the 
 
 Buyers and admins can put mistakes right, though nobody ever has to count:
 - **Correct the shelf,** from its tile, its own screen or just after Received, by entering how many spares are really there. Missing packs are listed, but don't count as opened, since nobody knows when they went. So forgotten presses can leave the advice low.
-- **Strike out** a report of something that never happened, in the supply's history. The shelf, list and advice become what they'd be without it, and it stays there, crossed out.
+- **Strike out** a report of something that never happened, in the supply's history. The shelf and list become what they'd be without it, and it stays there, crossed out. Its packs leave the waits, but other packs that were waiting still count towards the advice.
 
 ## Starting it
     ADMIN_EMAIL=you@example.com ADMIN_PASSWORD=a-long-password stet run --watch
@@ -34,9 +34,10 @@ It's also proved that no mutation leaves a gap in a history, or a shelf that has
 - A correction leaves the number of spares that was entered, and lists just the lacking packs that aren't on order. Neither a correction nor a strike changes what's on order or how many spares are kept, and a report from an earlier view is refused after either.
 - Strikes apart, each event moves the count of packs opened and not yet replaced exactly as NOTES.md says, with or without extra packs. Of those events, only a delivery, or one that leaves nothing listed or on order, lowers that count. Once a pack is waiting, every further one that's opened adds to it. No report lowers the count, and none of the others takes it above where the last report or delivery left it. Two changes of spares in a row leave the shelf as the second alone would.
 
-**Proved for every history** (src/strikes.stet and src/advice.stet):
+**Proved for every history** (src/strikes.stet, src/waiting.stet and src/advice.stet):
 - A replay keeps the saved shelves up to the first struck report. From there it applies each step but the struck reports by today's rules, and every order, delivery and change of spares stands.
 - If each new step passes the store's rules, the latest saved shelf, which tiles and the list show, is the one that the replay gives. That takes it that earlier releases added up orders and spares as today's does.
+- Each step's count of waiting packs is the larger of the replay's, and the count that was saved then less the packs among those that came from reports that are struck now. The packs that were waiting are taken to be the latest reported. Up to the first struck report that's just the saved count, and so it is at the latest step.
 - Only a strike changes the counts of earlier steps, and a correction doesn't change the advised number.
 
 **Proved of the exports that the page calls:**
@@ -44,7 +45,7 @@ It's also proved that no mutation leaves a gap in a history, or a shelf that has
 - **Orders** (src/orders.stet). The buyers' list has a line for each supply in the closet that has packs to order or on order, with the right number. Ordering, receiving or canceling a line is taken exactly when a buyer sends it up to date, and doesn't receive or cancel too many. It saves the number that they gave. When "Ordered all" is taken, it orders each line in full. That it takes a good list is only tested.
 - **Corrections and strikes** (src/amendments.stet). Either is taken exactly when a buyer or an admin sends it, for a supply in the closet, naming its latest step. A strike also has to name a report that isn't struck yet. Each adds one step and changes nothing else. A correction saves the number given, and a strike the counts that a replay without its report gives.
 - **Only once** (src/only_once.stet). After a report is taken, the same report from the same view is refused. After a line is ordered, received or canceled, every button for that line is refused. Both hold whoever presses and whatever is done or undone in between, unless the first press is itself undone.
-- **Advice** (src/advice.stet and src/story.stet). Every supply in the closet gets advice. On both screens, the advised number is the highest count of unreplaced packs in that supply's whole history, as it's replayed without its struck reports. The verdict is "too few" exactly when that's more than it keeps now. Otherwise it's "too early" until a delivery has replaced an opened pack, and then "too many" or "just right" as the numbers say. Following advice sets the number that was shown, and only if it's still the advice.
+- **Advice** (src/advice.stet and src/story.stet). Every supply in the closet gets advice. On both screens, the advised number is the highest of those counts in that supply's whole history, so it's never below the packs from unstruck reports that were counted as waiting at one time. A supply's history has a line for each step, with that step's count. The question before a strike has the highest count with and without the report. The verdict is "too few" exactly when that's more than it keeps now. Otherwise it's "too early" until the count has fallen at a delivery, and then "too many" or "just right" as the numbers say. Following advice sets the number that was shown, and only if it's still the advice.
 - An undo that's taken removes the step that was shown, or every step of an "Ordered all", and no other. A supply can't be retired while it's on order.
 - Only buyers and admins get the list, advice, histories, supplies' details or the list of people, or can let in, turn away, invite or disable anyone. Only someone who is still waiting can be turned away. Only admins can set a role, or invite someone as anything but staff. A new export would need a claim of its own.
 
@@ -52,10 +53,10 @@ Suppliers and buying notes are private rows. Only one function can read them, an
 
 **Only checked at each save:** that nobody but a buyer or an admin sets someone else's name, that no other mutation saves a strike with wrong counts, and that a supply, its source and its history stay together.
 
-**Only tested:** everything on the page, including when it asks before a report, and when it says that a delivery may have come; that visitors and newcomers see nothing; that no other reply gives away an email address; accounts, including that someone who is let in becomes staff, and someone who is turned away is disabled; that each step has the time at which it was made, which the week for undoing goes by; that a fair undo, edit or retirement is taken, and that good advice can be followed; a history's waits, its lines and the times found bare; the figures in the question before a strike; that a tile's latest report isn't a struck one; that every supply has a tile, and the figures on it; and the dates and order of lines. src/whole_closet.tests compares the server with a box of cards, through drawn reports, bulk orders, cancellations, changes of spares, corrections, strikes, undos, old screens and restarts. Other tests cover races, lost replies, crashes, devices with wrong clocks and a year of 100 supplies. The app only knows what people report, so none of this shows that a real shelf matches.
+**Only tested:** everything on the page, including when it asks before a report, and when it says that a delivery may have come; that visitors and newcomers see nothing; that no other reply gives away an email address; accounts, including that someone who is let in becomes staff, and someone who is turned away is disabled; that each step has the time at which it was made, which the week for undoing goes by; that a fair undo, edit or retirement is taken, and that good advice can be followed; a history's waits, the rest of its lines and the times found bare; the spares left and packs to order in the question before a strike; that a strike never shrinks a wait that began after its report's was over; that a tile's latest report isn't a struck one; that every supply has a tile, and the figures on it; and the dates and order of lines. src/whole_closet.tests compares the server with a box of cards, through drawn reports, bulk orders, cancellations, changes of spares, corrections, strikes, undos, old screens and restarts. Other tests cover races, lost replies, crashes, devices with wrong clocks and a year of 100 supplies. The app only knows what people report, so none of this shows that a real shelf matches.
 
 ## Reading the code
-Start with src/shelf.stet, which is how a shelf changes, and src/state.stet, which is what's saved. src/access.stet says who may see and do what, src/strikes.stet replays a history without its struck reports, and src/replay.stet works out the advice. Most of the rest of src/ exports what the screens in site/src/ call.
+Start with src/shelf.stet, which is how a shelf changes, and src/state.stet, which is what's saved. src/access.stet says who may see and do what, src/strikes.stet replays a history without its struck reports, src/waiting.stet says how many packs were waiting at each step, and src/replay.stet works out the advice. Most of the rest of src/ exports what the screens in site/src/ call.
 
 The page uses Stet's look, data tables, dialogs, menus, tabs, toasts and combobox. Stet has no charts here, so the shelves and waits are drawn in CSS. The packs to order are a list and not a data table, since they come in short groups that each have their own buttons, in a fixed order. So are the three figures in the question before a strike. The notice after Received isn't a toast, since it has to last while the buyer counts, and the toast's one button is Undo.
 
