@@ -100,6 +100,15 @@ export query findings(staff: Staff, db: State) -> List<Finding> {
   supplies = access.supplies_to_buy(db, staff)
   var found = List<Finding>()
   for id, supply in supplies {
+    invariant every other, _ in supplies {
+      _rest.has(other) or any finding in found { finding.advice.supply_id == other }
+    }
+
+    invariant every finding in found {
+      supplies.get(finding.advice.supply_id)?.name == finding.name
+        and (not db.is_valid() or finding.advice.is_right_for(db, finding.advice.supply_id))
+    }
+
     (advice, replayed) = for_supply(db, staff, id)
     waits = replayed.waits
     recent_waits = waits[max(0, waits.size - waits_in_a_finding)..]
