@@ -1,7 +1,9 @@
 # Notes
 
 ## Open questions about the spec
-None.
+- Should staff be able to find a supply by its supplier? The ticket on searching names five details
+  and makes no exception, but only buyers and admins may see suppliers and notes, and a match alone
+  would give one away. So staff search only the name, pack and place, and "quill" finds them nothing.
 
 ## Rules that must always hold
 
@@ -12,6 +14,7 @@ None.
 - Only buyers and admins add or change supplies, order, receive, correct a shelf, strike out a report,
   and undo what others did. Only they see suppliers, buying notes, histories, advice and people's
   email addresses.
+- Nothing that staff find by searching depends on a supplier or a buying note.
 - Buyers let in, invite and disable staff. Only admins give other roles.
 - Nobody can do anything in someone else's name.
 
@@ -37,6 +40,10 @@ None.
 - Neither a correction nor a strike changes what's on order or how many spares are kept, or erases who
   did what and when.
 - A supply's history is never rewritten. Only its latest step can be undone, and only for a week.
+
+### Finding a supply
+- A search finds every supply whose name, followed by a space and its place, has all that was typed.
+- Adding a word to a search never brings in another supply.
 
 ## Other rules that a user would notice
 - A supply keeps 1 to 99 spares, and its shelf is taken to be full when it's added.
@@ -125,3 +132,12 @@ None.
   step that was made and undone meanwhile makes no difference.
 - A report is refused from a screen that was drawn before a correction or strike that stands, or that
   showed one that has since been undone. Its sender is asked to look again.
+
+### Searching the closet
+- What's typed is split into words at spaces of any kind, such as no-break ones. A supply is found if
+  each word is somewhere in its name, pack, place, supplier or note, in any order. Part of a word is
+  enough, and capitals and accents don't matter. For staff, only the first three count.
+- If a word is in none of a supply's name, pack and place, its tile also shows each other detail that
+  has that word: "Bought from" and the supplier, and then the whole note.
+- A search with no words shows every tile, with no supplier or note.
+- The results follow changes as they're saved. A retired supply is never found.
