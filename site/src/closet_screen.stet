@@ -1,13 +1,13 @@
 // The first screen, which has a tile for each supply.
 import icons { Icon }
 import locale
-import text_search
 import widgets/dialog
 import ../../src/account
 import ../../src/closet { Tile }
 import ../../src/sample
 import ./groups
 import ./layout { Shell }
+import ./supply_search
 import ./supply_tile { SupplyTile }
 
 view ClosetScreen(edit search: Text = "") at "/" in Shell {
@@ -48,7 +48,7 @@ view ClosetScreen(edit search: Text = "") at "/" in Shell {
 }
 
 fn matching(tiles: [Tile], search: Str) -> List<Tile> {
-  var found = tiles.filter(tile => text_search.contains("{tile.name} {tile.place}", search.trim()))
+  var found = tiles.filter(tile => supply_search.finds(search, tile))
   locale.sort_by(edit found, tile => tile.name)
   found
 }
