@@ -118,3 +118,9 @@ pub fn source(db: State, staff: Staff, id: Str) -> Source {
   stored = db.sources.get(id) else panic("a supply is saved with its source")
   stored.read(private_rows.read_as(buyers)) else panic("every source is the buyers'")
 }
+
+// For a screen that everyone has. Staff get a blank source, as if none had been entered.
+pub fn visible_source(db: State, staff: Staff, id: Str) -> Source {
+  if staff.role < Role.buyer.rank() { return Source { supplier: "", note: "" } }
+  source(db, staff, id)
+}

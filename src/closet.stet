@@ -4,7 +4,7 @@ import ./access
 import ./account
 import ./history { Mark }
 import ./shelf { Report, Stock, View }
-import ./state { State, Supply }
+import ./state { Source, State, Supply }
 import ./undo { Undoable }
 
 // Screens follow each other's reports, so the second of two people who saw one opening may have a
@@ -24,6 +24,8 @@ pub data Tile {
   name: Text,
   pack: Text,
   place: Text,
+  supplier: Text,  // This and the note are for the search, and are empty for staff.
+  note: Text,
   stock: Stock,
   view: View,
   marks: Marks,
@@ -40,11 +42,12 @@ export query tiles(staff: Staff, db: State, now: Now) -> List<Tile> {
 
 fn tile(db: State, staff: Staff, id: Str, supply: Supply, now: Moment) -> Tile {
   // So each button that a tile offers works from a screen that's up to date.
-  claim result.id == id and every report: Report {
+  claim succeeds and result.id == id and every report: Report {
     is_news(db, id, report, result.view, result.marks) == is_offered(report, result.stock)
   }
 
   Supply { name, pack, place, .. } = supply
+  Source { supplier, note } = access.visible_source(db, staff, id)
   current = history.shelf_now(db, id)
   delivery = history.latest_mark(db, id, :delivery)
 
@@ -61,6 +64,8 @@ fn tile(db: State, staff: Staff, id: Str, supply: Supply, now: Moment) -> Tile {
     name,
     pack,
     place,
+    supplier,
+    note,
     stock: current.stock(),
     view: current.view,
     marks: Marks { report: history.latest_mark(db, id, :report), delivery, amendment },

@@ -29,7 +29,8 @@ fn change(buyer: TestClient, name: Str, changed: fn(Details) -> Details) {
   _ = buyer.send(Server.supplies.update(id, Edit.of(details, changed(details))))
 }
 
-fn results(tab: BrowserTab) -> List<Text> { tab.texts(css(".tile h3")) }
+// Each tile's name, followed by any lines that say why it was found.
+fn results(tab: BrowserTab) -> List<Text> { tab.texts(css(".tile h3, .tile .reason")) }
 
 fn results_for(tab: BrowserTab, search: Str) -> List<Text> {
   tab.type("Find a supply", search)
@@ -45,6 +46,49 @@ test "words are found in a name, a pack and a place, in any order" {
   })
 }
 
+const quill = "Bought from Quill & Co"
+const grocer = "Bought from Corner Grocer"
+const toner_note = "Item TN-760, account 4471"
+
+test "supplies are found by their supplier, and say so" {
+  play(() => {
+    tab = set_up_sample().open_tab("/")
+    tab.type("Find a supply", "quill")
+    expect tab.texts(css(".place h2, .tile h3")) == [
+      "Copy room", "Printer paper", "Staples",
+      "Stationery shelf", "Ballpoint pens", "Sticky notes", "Whiteboard markers",
+    ]
+    expect tab.texts(css(".tile .reason")) == [quill; 5]
+    expect results_for(tab, "box quill") == ["Staples", quill, "Ballpoint pens", quill]
+  })
+}
+
+test "supplies are found by their note, also after a reload" {
+  play(() => {
+    tab = set_up_sample().open_tab("/")
+    searches: List<(Text, List<Text>)> = [
+      ("tn-760", ["Black toner", toner_note]),
+      ("inkworks 4471", ["Black toner", "Bought from Inkworks", toner_note]),
+      ("cafe", ["Coffee beans", "Café Noir, dark roast"]),
+    ]
+    for (search, expected) in searches {
+      expect results_for(tab, search) == expected
+      tab.reload()
+      expect results(tab) == expected and tab.value("Find a supply") == search
+    }
+  })
+}
+
+test "a tile adds nothing for a word that it already shows" {
+  play(() => {
+    expect results_for(set_up_sample().open_tab("/"), "co") == [
+      "Black toner", "Printer paper", "Staples",
+      "Black tea", grocer, "Coffee beans", "Paper towels", grocer,
+      "Ballpoint pens", quill, "Sticky notes", quill, "Whiteboard markers",
+    ]
+  })
+}
+
 test "a search has to match every word, and one with no words shows the whole closet" {
   play(() => {
     tab = set_up_sample().open_tab("/")
@@ -53,6 +97,62 @@ test "a search has to match every word, and one with no words shows the whole cl
     expect tab.is_visible("Nothing in the closet matches “quill kitchen”.")
     expect results_for(tab, "  ").size == 9
     expect tab.texts(css(".place")) == whole_closet
+  })
+}
+
+test "the results follow another buyer's changes" {
+  play(() => {
+    (tab, bea) = (set_up_sample().open_tab("/"), invited("bea", :buyer).0)
+    expect results_for(tab, "quill").has("Staples")
+    change(bea, "Staples", it => Details { ..it, supplier: "Inkworks" })
+    wait(3s)
+    expect not results(tab).has("Staples")
+    bea.send(Server.supplies.set_retired(named(bea, "Whiteboard markers").id, true))
+    wait(3s)
+    expect results(tab) == ["Printer paper", quill, "Ballpoint pens", quill, "Sticky notes", quill]
+  })
+}
+
+test "the longest supplier and note wrap inside their tile" {
+  play(() => {
+    admin = set_up_sample()
+    (supplier, note) = ("W".repeat(60), each("W".repeat(300), "WWWWW ".repeat(50)))
+    change(admin, "Staples", it => Details { ..it, supplier, note })
+    tab = admin.open_tab("/?search=ww")
+    expect results(tab) == ["Staples", "Bought from {supplier}", note.trim()]
+    for width in [320, 390, 1280] {
+      tab.resize(width, 800)
+      expect not tab.overflows_horizontally(css("html"))
+      expect not tab.overflows_horizontally(css(".tile"))
+    }
+  })
+}
+
+test "staff find nothing by a supplier or a note, and are sent neither" {
+  play(() => {
+    _ = set_up_sample()
+    tab = invited("ann").0.open_tab("/")
+    for search in ["quill", "tn-760", "toner 4471", "cafe"] {
+      expect results_for(tab, search) == []
+      expect tab.is_visible("Nothing in the closet matches “{search}”.")
+    }
+
+    expect results_for(tab, "co")
+      == ["Black toner", "Printer paper", "Staples", "Coffee beans", "Whiteboard markers"]
+    received = tab.received_text()
+    expect received.contains("Black toner")
+    expect not received.contains("Quill") and not received.contains("TN-760")
+  })
+}
+
+test "a buyer who is made staff loses the suppliers on their screen" {
+  play(() => {
+    (admin, (bea, bea_id)) = (set_up_sample(), invited("bea", :buyer))
+    tab = bea.open_tab("/")
+    expect results_for(tab, "inkworks") == ["Black toner", "Bought from Inkworks"]
+    admin.send(Server.people.set_role(bea_id, :staff))
+    wait(3s)
+    expect results(tab) == []
   })
 }
 

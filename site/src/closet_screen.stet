@@ -41,7 +41,9 @@ view ClosetScreen(edit search: Text = "") at "/" in Shell {
         <h2>"Elsewhere"</h2>
       }
       <ul class="tiles">
-        for tile in place.items { <SupplyTile tile={tile}/> }
+        for tile in place.items {
+          <SupplyTile tile={tile} reasons={supply_search.reasons(@search, tile)}/>
+        }
       </ul>
     </div>
   }

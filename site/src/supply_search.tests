@@ -14,12 +14,19 @@ table Piece      | text: Str {
 }
 
 type Pieces = List<Piece> where it.size <= 5
-data Entered { name: Pieces, pack: Pieces, place: Pieces }
+data Entered { name: Pieces, pack: Pieces, place: Pieces, supplier: Pieces, note: Pieces }
 
 fn spelled(pieces: [Piece]) -> Text { pieces.map(piece => piece.text).join("") }
 
 fn Entered.on(self, tile: Tile) -> Tile {
-  Tile { ..tile, name: spelled(@name), pack: spelled(@pack), place: spelled(@place) }
+  Tile {
+    ..tile,
+    name: spelled(@name),
+    pack: spelled(@pack),
+    place: spelled(@place),
+    supplier: spelled(@supplier),
+    note: spelled(@note),
+  }
 }
 
 test "any stretch of a supply's name and place finds it" (entered: Entered, blank: Tile) {
@@ -48,8 +55,36 @@ test "adding a word never brings in another supply" (
   expect finds("{one} {other}", tile) == (finds(one, tile) and finds(other, tile))
 }
 
+test "a found tile shows every word, and no detail that it doesn't need" (
+  entered: Entered,
+  blank: Tile,
+  typed: Pieces,
+) {
+  (tile, search) = (entered.on(blank), spelled(typed))
+  words = text_search.fold(search).words().list()
+  usual = text_search.fold("{tile.name} {tile.pack} {tile.place}")
+  added = reasons(search, tile).map(line => text_search.fold(line))
+  shown = "{usual} {added.join(" ")}"
+  expect finds(search, tile) == words.all(word => shown.contains(word))
+  expect added.all(line => words.any(word => line.contains(word) and not usual.contains(word)))
+}
+
+fn tea(blank: Tile) -> Tile {
+  Tile { ..blank, name: "Tea", pack: "Box", place: "Kitchen", supplier: "Acme", note: "Acme no. 7" }
+}
+
 test "a word can't run from one detail into the next" (blank: Tile) {
-  tile = Tile { ..blank, name: "Tea", pack: "Box", place: "Kitchen" }
-  expect finds("box\u{a0}tea\u{3000}kit", tile)
-  expect not finds(each("teabox", "boxkitchen", "teakitchen"), tile)
+  expect finds("box\u{a0}tea\u{3000}kit", tea(blank))
+  expect not finds(
+    each("teabox", "boxkitchen", "teakitchen", "kitchenacme", "acmeacme"),
+    tea(blank),
+  )
+}
+
+test "a word in both the supplier and the note shows both, once each" (blank: Tile) {
+  expect reasons(each("acme", "acme ACME 7"), tea(blank)) == ["Bought from Acme", "Acme no. 7"]
+}
+
+test "the words before a supplier aren't searched" (blank: Tile) {
+  expect not finds("bought", tea(blank))
 }

@@ -3,6 +3,7 @@
 
 hgroup { flex-grow: 1; margin-bottom: -0.5rem }
 h3 { font-size: 1.1rem }
+.reason { color: var(--foreground); font-size: 0.875rem }
 
 .counts { --gap: 0.35rem }
 .correct { font-size: 0.8125rem }

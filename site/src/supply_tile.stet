@@ -10,11 +10,13 @@ import ../../src/undo { Undoable }
 import ./correction_form { CorrectButton, Shown }
 import ./stock_views { ShelfPicture, StockBadges, delivery_hint, spares }
 
-pub view SupplyTile(tile: Tile) {
+// `reasons` are the other details that a search found it by.
+pub view SupplyTile(tile: Tile, reasons: List<Text>) {
   <li class="card tile" class.bare={tile.stock.is_bare}>
     <hgroup>
       <h3>{tile.name}</h3>
       <p>{tile.pack}</p>
+      for i, reason in reasons key i { <p class="reason">{reason}</p> }
     </hgroup>
     <ShelfPicture stock={tile.stock}/>
     <div class="row counts">
