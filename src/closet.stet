@@ -37,6 +37,11 @@ pub data Tile {
 }
 
 export query tiles(staff: Staff, db: State, now: Now) -> List<Tile> {
+  claim succeeds and every shown in result { db.is_in_closet(shown.id) }
+  claim if succeeds and not access.is_buyer(staff) {
+    every shown in result { shown.supplier == "" and shown.note == "" }
+  }
+
   access.closet(db, staff).map((id, supply) => tile(db, staff, id, supply, now))
 }
 

@@ -11,6 +11,12 @@ pub fn finds(search: Str, tile: Tile) -> Bool {
   })
 }
 
+pub proof fn more_words_find_no_more(shorter: Str, longer: Str, tile: Tile) {
+  require every word in words_of(shorter) { words_of(longer).has(word) }
+
+  claim if finds(longer, tile) { finds(shorter, tile) }
+}
+
 // The lines that a tile adds, to show why it was found.
 pub fn reasons(search: Str, tile: Tile) -> List<Text> {
   unexplained = words_of(search).filter(word => not always_shows(tile, word))
