@@ -9,6 +9,7 @@ from concurrent.futures import ThreadPoolExecutor
 
 SUPPLIES, WEEKS = 100, 52
 EMAIL, PASSWORD = "admin@example.com", "a-long-password"
+LONGEST = {"pack": "📦" * 60, "place": "🏢" * 60, "supplier": "🚚" * 60, "note": "📝" * 300}
 
 
 class Client:
@@ -44,7 +45,8 @@ def mark(step):
 def run_a_year(cookie, number):
     """One pack is opened each week, and its replacement arrives after the next one is opened."""
     client = Client(cookie)
-    supply = client.call("supplies/add", details={"name": f"Supply {number}", "spares": 3})
+    details = {"name": f"Supply {number}", "spares": 3, **LONGEST}
+    supply = client.call("supplies/add", details=details)
 
     def latest_step():
         return client.call("story/of_supply", id=supply)["entries"][0]
@@ -97,6 +99,7 @@ try:
     assert [it["advice"]["advised"] for it in timed(cookie, "advice/findings")] == [2] * SUPPLIES
 
     for tile in Client(cookie).call("closet/tiles"):
+        assert {detail: tile[detail] for detail in LONGEST} == LONGEST
         amend(cookie, tile["id"])
 
     assert [it["stock"]["spares_left"] for it in timed(cookie, "closet/tiles")] == [999] * SUPPLIES
