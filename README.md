@@ -53,11 +53,11 @@ It's also proved that no mutation leaves a gap in a history, or a shelf that has
 
 Suppliers and buying notes are private rows. Only one function can read them, and it's proved to refuse staff.
 
-**Proved of the search** (src/closet.stet and site/src/supply_search.stet): the tiles that it looks through never include a retired supply, and those that staff are sent have no supplier or note. A search that has all of another's words finds no tile that the other doesn't. Splitting what's typed into words, which supplies match, and what their tiles then show are only tested.
+**Proved of the search** (src/closet.stet and site/src/supply_search.stet): every supply in the closet has a tile to look through, and no retired one does. The tiles that staff are sent have no supplier or note. A search that has all of another's words finds no tile that the other doesn't. Splitting what's typed into words, which supplies match, and what their tiles then show are only tested.
 
 **Only checked at each save:** that nobody but a buyer or an admin sets someone else's name, that no other mutation saves a strike with wrong counts, and that a supply, its source and its history stay together.
 
-**Only tested:** everything else on the page, including when it asks before a report, and when it says that a delivery may have come; that visitors and newcomers see nothing; that no other reply gives away an email address; accounts, including that someone who is let in becomes staff, and someone who is turned away is disabled; that each step has the time at which it was made, which the week for undoing goes by; that a fair undo, edit or retirement is taken, and that good advice can be followed; a history's waits, the rest of its lines and the times found bare; the spares left and packs to order in the question before a strike; that a strike never shrinks a wait that began after its report's was over; that a tile's latest report isn't a struck one; that every supply has a tile, and the figures on it; and the dates and order of lines. src/whole_closet.tests compares the server with a box of cards, through drawn reports, bulk orders, cancellations, changes of spares, corrections, strikes, undos, old screens and restarts. Other tests cover races, lost replies, crashes, devices with wrong clocks and a year of 100 supplies. The app only knows what people report, so none of this shows that a real shelf matches.
+**Only tested:** everything else on the page, including when it asks before a report, and when it says that a delivery may have come; that visitors and newcomers see nothing; that no other reply gives away an email address; accounts, including that someone who is let in becomes staff, and someone who is turned away is disabled; that each step has the time at which it was made, which the week for undoing goes by; that a fair undo, edit or retirement is taken, and that good advice can be followed; a history's waits, the rest of its lines and the times found bare; the spares left and packs to order in the question before a strike; that a strike never shrinks a wait that began after its report's was over; that a tile's latest report isn't a struck one; the details and figures on a tile; and the dates and order of lines. src/whole_closet.tests compares the server with a box of cards, through drawn reports, bulk orders, cancellations, changes of spares, corrections, strikes, undos, old screens and restarts. Other tests cover races, lost replies, crashes, devices with wrong clocks and a year of 100 supplies. The app only knows what people report, so none of this shows that a real shelf matches.
 
 ## Reading the code
 Start with src/shelf.stet, which is how a shelf changes, and src/state.stet, which is what's saved. src/access.stet says who may see and do what, src/strikes.stet replays a history without its struck reports, src/waiting.stet says how many packs were waiting at each step, and src/replay.stet works out the advice. Most of the rest of src/ exports what the screens in site/src/ call.

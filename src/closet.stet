@@ -37,7 +37,7 @@ pub data Tile {
 }
 
 export query tiles(staff: Staff, db: State, now: Now) -> List<Tile> {
-  claim succeeds and every shown in result { db.is_in_closet(shown.id) }
+  claim succeeds and every id: Text { result.any(shown => shown.id == id) == db.is_in_closet(id) }
   claim if succeeds and not access.is_buyer(staff) {
     every shown in result { shown.supplier == "" and shown.note == "" }
   }
