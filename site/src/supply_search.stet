@@ -4,11 +4,10 @@ import unicode
 import ../../src/closet { Tile }
 
 pub fn finds(search: Str, tile: Tile) -> Bool {
-  words_of(search).all(word => {
-    always_shows(tile, word)
-      or text_search.contains(tile.supplier, word)
-      or text_search.contains(tile.note, word)
-  })
+  missing = words_not_shown(search, tile)
+  if missing.is_empty() { return true }
+  other_details = text_search.fold("{tile.supplier} {tile.note}")
+  missing.all(word => other_details.contains(word))
 }
 
 pub proof fn more_words_find_no_more(shorter: Str, longer: Str, tile: Tile) {
@@ -19,23 +18,25 @@ pub proof fn more_words_find_no_more(shorter: Str, longer: Str, tile: Tile) {
 
 // The lines that a tile adds, to show why it was found.
 pub fn reasons(search: Str, tile: Tile) -> List<Text> {
-  unexplained = words_of(search).filter(word => not always_shows(tile, word))
+  missing = words_not_shown(search, tile)
+  if missing.is_empty() { return [] }
   var lines = List<Text>()
-  if has_any(tile.supplier, unexplained) { lines.push("Bought from {tile.supplier}") }
-  if has_any(tile.note, unexplained) { lines.push(tile.note) }
+  if has_any(tile.supplier, missing) { lines.push("Bought from {tile.supplier}") }
+  if has_any(tile.note, missing) { lines.push(tile.note) }
   lines
 }
 
-// text_search takes a no-break space for a plain one, so it has to end a word too.
-fn words_of(search: Str) -> List<Str> { unicode.words(search) }
+// Words and details are folded, which takes away capitals and accents. Folding also makes a
+// no-break space a plain one, so that has to end a word too.
+fn words_of(search: Str) -> List<Text> { unicode.words(search).map(text_search.fold) }
 
-// The place is in the heading above the tile.
-fn always_shows(tile: Tile, word: Str) -> Bool {
-  text_search.contains(tile.name, word)
-    or text_search.contains(tile.pack, word)
-    or text_search.contains(tile.place, word)
+// A tile always shows its name and pack, and its place is in the heading above it.
+fn words_not_shown(search: Str, tile: Tile) -> List<Text> {
+  shown = text_search.fold("{tile.name} {tile.pack} {tile.place}")
+  words_of(search).filter(word => not shown.contains(word))
 }
 
-fn has_any(detail: Str, words: [Str]) -> Bool {
-  words.any(word => text_search.contains(detail, word))
+fn has_any(detail: Str, words: [Text]) -> Bool {
+  folded = text_search.fold(detail)
+  words.any(word => folded.contains(word))
 }

@@ -1,4 +1,5 @@
 import text_search
+import unicode
 
 // With so few pieces, a search often matches. They have capitals, accents and each kind of space.
 table Piece      | text: Str {
@@ -27,6 +28,17 @@ fn Entered.on(self, tile: Tile) -> Tile {
     supplier: spelled(@supplier),
     note: spelled(@note),
   }
+}
+
+test "a supply is found if each word is in one of its five details" (
+  entered: Entered,
+  blank: Tile,
+  typed: Pieces,
+) {
+  (tile, search) = (entered.on(blank), spelled(typed))
+  details: [Str] = [tile.name, tile.pack, tile.place, tile.supplier, tile.note]
+  expect finds(search, tile)
+    == unicode.words(search).all(word => details.any(it => text_search.contains(it, word)))
 }
 
 test "any stretch of a supply's name and place finds it" (entered: Entered, blank: Tile) {
