@@ -18,46 +18,60 @@ Open http://127.0.0.1:8081 and sign in as that admin, who is also a buyer. Add y
 To check a change, run `stet prove --thorough` and `stet test --thorough --scripts`. They need Node 22.15 or later, Chromium and Python 3. Run `stet accept` if you change a saved type.
 
 ## What's proved, and what's only tested
-The proofs trust Stet's store and sign-in, including that changes are made one at a time. They say nothing of a call that panics, as one would if a count overflowed 64 bits. They stop at the server's exports, so they don't cover the page, apart from one about its search.
+The proofs are about what the server does with the calls that it gets. Apart from one about the search, they don't cover the page: what it shows, what it sends, or whether it stops a press itself. They trust Stet's store and sign-in, including that changes are made one at a time. They say nothing of a call that panics, as one would if a count overflowed 64 bits.
 
-**Proved for every mutation** (src/state.stet), and checked again at each save:
-- Only a buyer or an admin can add or change a supply, order or receive. Staff can only make and undo their own reports, and someone who hasn't been let in can't report.
-- No step in a history is saved in someone else's name.
-- Each saved shelf is what src/shelf.stet makes of the one before, by an event that it allows. A strike's event carries the shelf's new counts, which are covered below. Steps that an earlier release saved keep the counts that it gave them.
+Below, "buyers" includes admins. A *step* is one line of a supply's history. A *view* is which of a supply's reports, deliveries, corrections and strikes a screen had been told of. A pack is *waiting* if it's been opened and not yet replaced, and NOTES.md says how those are counted.
+
+**Proved for every change to the closet** (src/state.stet), and checked again at each save:
+- Only buyers can add or change a supply, order or receive. Staff can only make and undo their own reports, and someone who hasn't been let in can't report.
+- No step is saved in someone else's name.
+- Each new step's shelf follows from the one before, by the rules of src/shelf.stet. A strike brings its own counts, which are covered below.
 - No step is ever edited. Only the latest can be removed, within a week.
 
-It's also proved that no mutation leaves a gap in a history, or a shelf that has forgotten an earlier report. A new release checks that of the rows that it starts with. The proofs about exports rest on it.
+It's also proved that no change leaves a gap in a history, or a shelf that has forgotten an earlier report. A new release checks that of the data that it starts with.
 
-**Proved for every shelf and event** (src/shelf.stet):
-- An opening lists one pack, and a bare shelf lists every pack that it was shown to have, with the one in use, unless extra ones cover them. A report never shortens the list. Every pack that a shelf lacks is listed or on order, and after it's found bare those are enough to refill it.
+**Proved for every shelf** (src/shelf.stet):
+- An opening lists one pack. "Found none" lists every pack that the shelf was thought to have, with the one in use. Raising the spares lists the new ones, and canceling an order lists its packs again. In each case, extra packs are used up first.
+- A report never shortens the list. Every pack that a shelf lacks is listed or on order, and after it's found bare those are enough to refill it.
 - A bare shelf stays bare until a delivery, a correction or a strike, and can't be found bare again meanwhile.
-- An order takes its packs off the list. A cancellation puts them back, and new spares are listed, apart from any that extra packs cover. Spares that are cut leave the list. None of these changes what's on the shelf.
+- An order takes its packs off the list, and so does a cut in spares. Ordering, canceling and changing the spares don't change what's on the shelf.
 - No more packs are received or canceled than are on order.
-- A correction leaves the number of spares that was entered, and lists just the lacking packs that aren't on order. Neither a correction nor a strike changes what's on order or how many spares are kept, and a report from an earlier view is refused after either.
-- Strikes apart, each event moves the count of packs opened and not yet replaced exactly as NOTES.md says, with or without extra packs. Of those events, only a delivery, or one that leaves nothing listed or on order, lowers that count. Once a pack is waiting, every further one that's opened adds to it. No report lowers the count, and none of the others takes it above where the last report or delivery left it. Two changes of spares in a row leave the shelf as the second alone would.
+- A correction leaves the number of spares that was entered, and lists just the lacking packs that aren't on order.
+- Neither a correction nor a strike changes what's on order or how many spares are kept. After either, a report from an earlier view is refused.
+- Strikes apart, each step moves the count of waiting packs exactly as NOTES.md says. Once a pack is waiting, every further one that's opened adds to the count. The count only falls at a delivery, or when nothing is left listed or on order. Nothing but a report takes it above where the last report or delivery left it.
+- Two changes of spares in a row act as the second alone.
 
 **Proved for every history** (src/strikes.stet, src/waiting.stet and src/advice.stet):
-- A replay keeps the saved shelves up to the first struck report. From there it applies each step but the struck reports by today's rules, and every order, delivery and change of spares stands.
-- If each new step passes the store's rules, the latest saved shelf, which tiles and the list show, is the one that the replay gives. That takes it that earlier releases added up orders and spares as today's does.
-- Each step's count of waiting packs is the larger of the replay's, and the count that was saved then less the packs among those that came from reports that are struck now. The packs that were waiting are taken to be the latest reported. Up to the first struck report that's just the saved count, and so it is at the latest step.
-- Only a strike changes the counts of earlier steps, and a correction doesn't change the advised number.
+- After a strike, the shelf is the one that a replay of the history gives, with the struck reports left out. Every order, delivery and change of spares still stands. The replay starts at the first struck report and goes by today's rules. This assumes that earlier releases added up orders and spares as today's does.
+- Each step's count of waiting packs is the larger of two numbers: its count in that replay, and the count that was saved then, less any of those packs whose reports are struck now. The packs that were waiting are taken to be the latest reported. Before the first struck report, and at the latest step, that's just the saved count.
+- A new step only changes earlier steps' counts if it's a strike. A correction doesn't change the advised number.
 
-**Proved of the exports that the page calls:**
-- **Reports** (src/closet.stet). A report on a supply in the closet is taken exactly when the view that was sent is up to date, and either the shelf isn't bare or it's an opening while packs are on order. That report is then all that's added to the closet. A tile that has just been drawn has an up-to-date view. An undo can bring a view's counts round again, so an opening also has to name the latest report, a bare shelf the latest delivery, and both the latest correction or strike.
-- **Orders** (src/orders.stet). The buyers' list has a line for each supply in the closet that has packs to order or on order, with the right number. Ordering, receiving or canceling a line is taken exactly when a buyer sends it up to date, and doesn't receive or cancel too many. It saves the number that they gave. When "Ordered all" is taken, it orders each line in full. That it takes a good list is only tested.
-- **Corrections and strikes** (src/amendments.stet). Either is taken exactly when a buyer or an admin sends it, for a supply in the closet, naming its latest step. A strike also has to name a report that isn't struck yet. Each adds one step and changes nothing else. A correction saves the number given, and a strike the counts that a replay without its report gives.
-- **Only once** (src/only_once.stet). After a report is taken, the same report from the same view is refused. After a line is ordered, received or canceled, every button for that line is refused. Both hold whoever presses and whatever is done or undone in between, unless the first press is itself undone.
-- **Advice** (src/advice.stet and src/story.stet). Every supply in the closet gets advice. On both screens, the advised number is the highest of those counts in that supply's whole history, so it's never below the packs from unstruck reports that were counted as waiting at one time. A supply's history has a line for each step, with that step's count. The question before a strike has the highest count with and without the report. The verdict is "too few" exactly when that's more than it keeps now. Otherwise it's "too early" until the count has fallen at a delivery, and then "too many" or "just right" as the numbers say. Following advice sets the number that was shown, and only if it's still the advice.
-- An undo that's taken removes the step that was shown, or every step of an "Ordered all", and no other. A supply can't be retired while it's on order.
-- Only buyers and admins get the list, advice, histories, supplies' details or the list of people, or can let in, turn away, invite or disable anyone. Only someone who is still waiting can be turned away. Only admins can set a role, or invite someone as anything but staff. A new export would need a claim of its own.
+**Proved of the calls that the page makes.** A new kind of call would need claims of its own.
+- **Reports** (src/closet.stet). A report is taken exactly when its supply is in the closet, its view is up to date, and the shelf isn't bare. A bare shelf also takes an opening while packs are on order. The report is then all that's added. For an opening, "up to date" means that the screen showed the latest report, and for "Found none", the latest delivery. Both also need the latest correction or strike. A step that has since been undone doesn't pass for the latest. A tile is proved to be made with an up-to-date view.
+- **Orders** (src/orders.stet). The buyers' list has a line for each supply in the closet that has packs to order or on order, with the right number. The server takes an order, a delivery or a cancellation exactly when a buyer sends an up-to-date line, and doesn't receive or cancel too many. It saves the number that they gave. The page can still stop a good press, as REVIEWS.md describes.
+- **"Ordered all",** when it's taken, orders each line that was sent, in full. It's only tested that it takes a good list, refuses one whose numbers have changed, and orders nothing more.
+- **Corrections and strikes** (src/amendments.stet). Either is taken exactly when a buyer sends it, the supply is in the closet, and its latest step is the one that they saw. A strike also has to name a report that isn't struck yet. Each adds one step and changes nothing else. A correction saves the number given, and a strike saves the counts that the replay gives.
+- **Only once** (src/only_once.stet). After a report is taken, the same report from the same view is refused. After a line is ordered, received or canceled, any press from a screen that still shows the old line is refused. Both hold whoever presses and whatever happens in between, unless the first press is undone. But screens catch up within seconds, and the server takes a press from one that has. Then only the page's warning keeps one opening or delivery from being counted twice, and that's only tested.
+- **Advice** (src/advice.stet and src/story.stet). Every supply in the closet gets advice. The advised number is the highest count of waiting packs in its whole history, so it's never below the packs from unstruck reports that were counted as waiting at one time. The history has a line for each step, with that step's count. The question before a strike gives the advised number with and without the report.
+- **Verdicts.** A supply needs more exactly when the advised number is more than it keeps. Otherwise it's too early to say until a delivery has lowered the count, and after that it has too many or is just right, as the numbers say. Following advice sets the number that was sent, and only if it's still the advice.
+- **Undoing and retiring** (src/undo.stet and src/supplies.stet). An undo that's taken removes the steps that it names, and no others. That an Undo button names the right ones, such as every line of an "Ordered all", is only tested. A supply can't be retired while it's on order.
+- **Who sees what.** Only buyers get the list to order, advice, histories, the table of supplies or the list of people. Suppliers and buying notes can be read by just one function, which refuses staff.
+- **People** (src/people.stet). Only buyers can let in, turn away, invite or disable anyone, and only someone who is still waiting can be turned away. Only admins can choose someone's role, or invite them as anything but staff. Which role the person then has is only tested.
 
-Suppliers and buying notes are private rows. Only one function can read them, and it's proved to refuse staff.
+**Proved of the search** (src/closet.stet and site/src/supply_search.stet): every supply in the closet has a tile to look through, and no retired one does. The tiles that staff are sent have no supplier or note. Adding words to a search never makes another tile match. Splitting what's typed into words, which supplies match, and what their tiles then show are only tested.
 
-**Proved of the search** (src/closet.stet and site/src/supply_search.stet): every supply in the closet has a tile to look through, and no retired one does. The tiles that staff are sent have no supplier or note. A search that has all of another's words finds no tile that the other doesn't. Splitting what's typed into words, which supplies match, and what their tiles then show are only tested.
+**Only checked at each save:** that only buyers set someone else's name, that a strike has the right counts whichever call saves it, and that a supply, its supplier and note, and its history stay together.
 
-**Only checked at each save:** that nobody but a buyer or an admin sets someone else's name, that no other mutation saves a strike with wrong counts, and that a supply, its source and its history stay together.
+**Only tested,** besides what's named above:
+- Everything else on the page, including when it asks before a report, and when it says that a delivery may have come.
+- Accounts, including that visitors and newcomers see nothing, that someone who is turned away is disabled, and that only the list of people gives away email addresses.
+- That each step has the time at which it was made, which the week for undoing goes by.
+- That a fair undo, edit or retirement is taken, and that good advice can be followed.
+- A tile's details and figures, and that its latest report isn't a struck one.
+- A history's waits, the rest of its lines and the times found bare, and the dates and order of the lines to order.
+- The spares left and packs to order in the question before a strike, and that a strike never shrinks a wait that began after its report's was over.
 
-**Only tested:** everything else on the page, including when it asks before a report, and when it says that a delivery may have come; that visitors and newcomers see nothing; that no other reply gives away an email address; accounts, including that someone who is let in becomes staff, and someone who is turned away is disabled; that each step has the time at which it was made, which the week for undoing goes by; that a fair undo, edit or retirement is taken, and that good advice can be followed; a history's waits, the rest of its lines and the times found bare; the spares left and packs to order in the question before a strike; that a strike never shrinks a wait that began after its report's was over; that a tile's latest report isn't a struck one; the details and figures on a tile; and the dates and order of lines. src/whole_closet.tests compares the server with a box of cards, through drawn reports, bulk orders, cancellations, changes of spares, corrections, strikes, undos, old screens and restarts. Other tests cover races, lost replies, crashes, devices with wrong clocks and a year of 100 supplies. The app only knows what people report, so none of this shows that a real shelf matches.
+src/whole_closet.tests compares the server with a box of cards, through random reports, bulk orders, cancellations, changes of spares, corrections, strikes, undos, old screens and restarts. Other tests cover races, lost replies, crashes, devices with wrong clocks and a year of 100 supplies. The app only knows what people report, so none of this shows that a real shelf matches.
 
 ## Reading the code
 Start with src/shelf.stet, which is how a shelf changes, and src/state.stet, which is what's saved. src/access.stet says who may see and do what, src/strikes.stet replays a history without its struck reports, src/waiting.stet says how many packs were waiting at each step, and src/replay.stet works out the advice. Most of the rest of src/ exports what the screens in site/src/ call.
