@@ -1,5 +1,49 @@
 # Reviews
 
+## 2027-01-08, a second review, at 7fb5b38
+
+Three more bugs were found, all on the page, and each was seen in Chromium against the built server. The first saves a wrong answer with no warning. The earlier review's bug, below, is still there. Bea and Cy are buyers, and Ann is staff.
+
+### Bug 1: two buyers both receive one delivery, and an order that hasn't come is marked received
+**Input.** Tape keeps 2 spares. Ann opens one, Bea orders it, and Ann opens another, so 1 is on the way and 1 is listed. Bea and Cy both have Orders showing, and the pack arrives. Cy presses its "Received", and a few seconds later "Ordered" for the listed one, twice because of the earlier bug. Then Bea presses "Received" for the pack that arrived.
+
+**Right answer.** Bea is stopped and asked to check, and Tape has 1 spare left and 1 on the way. NOTES.md says that two buyers who see the same list don't both receive the same delivery, and that such a press is refused "even if the numbers look the same again". README.md says that once a screen has caught up, the page's warning keeps a delivery from being counted twice.
+
+**What it did.** There was no warning. Bea's line said "1 × Tape" before Cy's presses and after them, with only its badge and date changed, and her press saved a second "Received 1". Tape then had 2 spares left, with nothing listed or on the way, though only one pack had come. So the shelf shows a spare that isn't there, and nobody will notice if Cy's order never comes. The sample's Printer paper does the same: Cy receives 3 and orders 1, and Bea's press receives that 1.
+
+Two other presses are taken in the same way, with no warning:
+- **A cancellation.** In the sample, Cy cancels the 3 Coffee beans and orders them again. Bea's "The order was canceled" then cancels the new order, and lists 3 packs that are really on their way.
+- **A tile's Undo.** Bea reports Staples, Cy orders that pack, and Ann reports another. Bea's Undo then removes Ann's real report, with no question and no trace.
+
+She is rightly stopped if her tab was hidden during Cy's presses, if Cy received only part of the order, or if Ann's report came straight after hers.
+
+### Bug 2: the page says that a saved change may not have been saved
+**Input.** In the sample, press "Received" for Coffee beans, and see "Received 3 packs of Coffee beans". Three seconds later, reload the page, or close the tab and open the app again.
+
+**Right answer.** The page reloads or closes with no warning, since it has just said that the delivery is saved.
+
+**What it did.** The browser asked whether to leave the site. The next page said "Your last change may not have been saved before you left. Please check.", and that stayed, even through another reload. The delivery had been saved. This happens in the ten seconds for which Undo is offered, and was also seen after "Ordered", "Keep 5", a correction and a strike. So a buyer who makes their last press and closes the tab is told, on their next visit, to doubt it. Signing out in those seconds is also held up, by "Please keep this page open while your changes are sent". A report, or a reload after 12 seconds, gives no warning.
+
+### Bug 3: a buyer's Undo of their own report is refused
+**Input.** Bea has the sample closet showing, where Ballpoint pens has a report that can be undone. Ann opens a spare of it. Bea then presses its "Opened a spare", confirms that it's another pack, and presses the Undo beside "You opened a spare".
+
+**Right answer.** Her report is undone. It's the latest step, her screen shows it, and nothing has happened since.
+
+**What it did.** It said "That wasn't saved, because this has changed since you opened it", and the pack stayed listed until a second press. In a scene it was the same with 20 minutes between the others' reports and hers. It's like the earlier review's bug, but on the closet screen and after someone else's change.
+
+### For the owner to decide
+Each of these was seen, and none breaks a written rule.
+1. **A shelf that ran bare can be told to keep fewer spares.** Keep 3, correct to 0 for forgotten presses, find none, and replace those 4. The supply's screen says "Times found bare: 1" beside "has never needed more than 1", and offers "Keep 1". This is a worse case of the earlier review's fourth point.
+2. **An opening that a correction has just counted is listed again, with no question.** Keep 3. Ann opens one, Bea corrects the shelf to 2, and Ann presses a few seconds later. The tile has 1 spare left and 2 to order. The page asks after a recent opening or delivery, but not after a correction.
+3. **Places aren't sorted as tiles are.** "Bin 9" comes before "Bin 10", but "Floor 10" comes before "Floor 2", and "Étage" after "Zone".
+
+### What else was tried, with nothing found
+- **In Chromium:** double clicks, double taps and Enter twice, as the next line slides under the pointer; the suggestions for a place or supplier, by mouse and keys; two buyers editing one supply; nine tabs at once; signing out in another tab; a session that ends while a question is open; and 200 random steps from each of five screens.
+- **Search:** Korean, half-width Japanese, Turkish, ß, ligatures and emoji.
+- **In scenes:** an Undo that's lost or sent offline while another line is pressed; one line and then "Ordered all"; following advice after an edit or an undo; and the history and waits in another time zone.
+- **People:** two admins demoting each other at once, 40 times; a disabled person's cookie and reset link; a withdrawn invitation's link; inviting or withdrawing a member; and restarts with ADMIN_EMAIL naming a disabled admin, a buyer or someone new.
+- **Size and crashes:** with 1,000 supplies, the closet, orders, advice and supplies were each drawn within 2.5 seconds. The server was killed during a run of reports, and all 581 that it had answered were there afterwards.
+
 ## 2027-01-08, at 486c2d9
 
 One bug was found. It loses nothing that's been saved, and the page does say that the press failed.
