@@ -24,11 +24,22 @@ pub spec fn Advice.is_right_for(self, db: State, id: Str) -> Bool {
 }
 
 spec fn Advice.fits(self, steps: [Step]) -> Bool {
+  has_spares_to_cut = 1 <= @advised < @kept and has_had_a_replacement(steps)
   is_most_ever(steps, none, @advised) and match @verdict {
     :too_few => @advised > @kept
-    :too_many => 1 <= @advised < @kept and has_had_a_replacement(steps)
+    :too_many => has_spares_to_cut and not has_run_bare_with(steps, @advised)
     :just_right => @advised == @kept and has_had_a_replacement(steps)
-    :too_early => @advised <= @kept and not has_had_a_replacement(steps)
+    :too_early => (@advised <= @kept and not has_had_a_replacement(steps))
+      or (has_spares_to_cut and has_run_bare_with(steps, @advised))
+  }
+}
+
+// Whether a report that isn't struck found the shelf bare while it kept at least this many.
+spec fn has_run_bare_with(steps: [Step], spares: Int) -> Bool {
+  any number, step in steps {
+    step.event is :reported(:found_bare, _)
+      and not strikes.is_struck(steps, none, number)
+      and step.shelf.spares >= spares
   }
 }
 
@@ -125,6 +136,13 @@ export mutation follow(staff: Staff, edit db: State, edit tx: Tx, seen: Seen<Adv
   claim if succeeds {
     Spares.of(shown.advised) is some(count)
       and history.has_recorded(db, old db, shown.supply_id, :spares_set(count))
+  }
+
+  // It's never cut to a number that has been too few.
+  claim if succeeds and (old db).is_valid() and shown.advised < shown.kept {
+    any steps: List<Step> {
+      (old db).has_steps(shown.supply_id, steps) and not has_run_bare_with(steps, shown.advised)
+    }
   }
 
   id = seen.value.supply_id

@@ -33,6 +33,7 @@ pub data CardBox {
   most: Int = 0,
   past_waits: List<Int> = [],  // The count, each time that it was about to fall.
   has_replaced: Bool = false,
+  kept_when_bare: List<Int> = [],  // How many spares it kept, each time that it was found bare.
 }
 
 pub fn CardBox.allows(self, move: Move) -> Bool {
@@ -61,6 +62,7 @@ fn CardBox.move_cards(edit self, move: Move, serial: Int, advised: Int) {
       while @stock().spares_left > 0 { @open_a_pack(serial) }
       @open_a_pack(serial)  // for the one that was in use
       @is_bare = true
+      @kept_when_bare.push(@spares)
     }
     :order(packs) => @on_order += packs
     :cancel(packs) => @on_order -= packs
@@ -152,6 +154,7 @@ pub fn CardBox.verdict(self) -> Verdict {
     (true, _, _) => :too_few
     (false, false, _) => :too_early
     (false, true, true) => :just_right
+    (false, true, false) if @kept_when_bare.any(kept => kept >= @most) => :too_early
     (false, true, false) => :too_many
   }
 }

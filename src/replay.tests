@@ -205,6 +205,19 @@ test "they also agree with any one report struck out of any short run of moves" 
   }
 }
 
+// Drawn moves seldom lose packs unseen, run bare and then replace them all.
+test "they also agree once a shelf has run bare after a correction" (
+  spares: Few,
+  found: Few,
+  earlier: List<Press>,
+  later: List<Press>,
+) {
+  unseen: List<Press> = [:replace, :move(:correct(found - 1)), :move(:find_bare), :replace]
+  for count in 0..=later.size {
+    expect_to_agree_with_strikes(history_with_strikes(spares, earlier + unseen + later[..count]))
+  }
+}
+
 // One strike can change how many packs a Found none stands for, which the next has to allow for.
 test "they also agree with a strike on top of any short run that has strikes of its own" {
   set_time_limit(2m)
