@@ -31,6 +31,8 @@
   That's the highest count in the supply's history.
 - The advice is never below the most packs, from reports that aren't struck, that were ever counted as
   waiting at one time.
+- A buyer is never offered a cut to a number of spares that the supply was found bare with, or to
+  fewer, unless that report is struck.
 - While anything is listed or on order, a cut in spares hides no waiting pack until the next delivery
   of any size.
 - With a report struck out, the shelf and list are exactly those of the same history without that
@@ -94,6 +96,9 @@
   a repeat that was refused because of it isn't brought back.
 - Advice above 99 shows the true number with no button, and says that a supply keeps 99 at most.
 - A supply is said to have too many spares only once a delivery has replaced an opened pack.
+- If it would have too many, but a report that isn't struck found it bare while it kept at least the
+  advised number, it's too early to say. It has no button, and following its advice is refused. Its
+  words give the most that it kept at any such report, even if some of those hadn't yet been bought.
 - No two supplies in the closet have the same name, whatever their capitals.
 - A supply can be retired once nothing is on order. It keeps its history, and can be brought back.
 - A buyer can load a sample, but only into an empty closet. Its supplies are retired like any others.

@@ -7,7 +7,7 @@ A supply closet's reorder list that needs no counting. Staff press one button wh
 Press Received as soon as packs arrive. A delivery that's marked late makes the wait look longer, and so can raise the advice.
 
 Buyers and admins can put mistakes right, though nobody ever has to count:
-- **Correct the shelf,** from its tile, its own screen or just after Received, by entering how many spares are really there. Missing packs are listed, but don't count as opened, since nobody knows when they went. So forgotten presses can leave the advice low.
+- **Correct the shelf,** from its tile, its own screen or just after Received, by entering how many spares are really there. Missing packs are listed, but don't count as opened, since nobody knows when they went. So forgotten presses can leave the advice low. For that reason no cut is advised if the supply was ever found bare while it kept at least the advised number, unless that report is struck out. It goes under "Too early to say" instead. A shelf that only ran low holds back no cut.
 - **Strike out** a report of something that never happened, in the supply's history. The shelf and list become what they'd be without it, and it stays there, crossed out. Its packs leave the waits, but other packs that were waiting still count towards the advice.
 
 ## Starting it
@@ -53,7 +53,7 @@ It's also proved that no change leaves a gap in a history, or a shelf that has f
 - **Corrections and strikes** (src/amendments.stet). Either is taken exactly when a buyer sends it, the supply is in the closet, and its latest step is the one that they saw. A strike also has to name a report that isn't struck yet. Each adds one step and changes nothing else. A correction saves the number given, and a strike saves the counts that the replay gives.
 - **Only once** (src/only_once.stet). After a report is taken, the same report from the same view is refused. After a line is ordered, received or canceled, any press from a screen that still shows the old line is refused. Both hold whoever presses and whatever happens in between, unless the first press is undone. But screens catch up within seconds, and the server takes a press from one that has. Then only the page's warning keeps one opening or delivery from being counted twice, and that's only tested.
 - **Advice** (src/advice.stet and src/story.stet). Every supply in the closet gets advice. The advised number is the highest count of waiting packs in its whole history, so it's never below the packs from unstruck reports that were counted as waiting at one time. The history has a line for each step, with that step's count. The question before a strike gives the advised number with and without the report.
-- **Verdicts.** A supply needs more exactly when the advised number is more than it keeps. Otherwise it's too early to say until a delivery has lowered the count, and after that it has too many or is just right, as the numbers say. Following advice sets the number that was sent, and only if it's still the advice.
+- **Verdicts.** A supply needs more exactly when the advised number is more than it keeps. Otherwise it's too early to say until a delivery has lowered the count, and after that it has too many or is just right, as the numbers say. But it never has too many if a report that isn't struck found it bare while it kept at least the advised number. It's then too early to say, and the advice gives the most that it kept at such a report. Following advice sets the number that was sent, only if it's still the advice, and never cuts to a number that was found bare, or to fewer.
 - **Undoing and retiring** (src/undo.stet and src/supplies.stet). An undo that's taken removes the steps that it names, and no others. That an Undo button names the right ones, such as every line of an "Ordered all", is only tested. A supply can't be retired while it's on order.
 - **Who sees what.** Only buyers get the list to order, advice, histories, the table of supplies or the list of people. Suppliers and buying notes can be read by just one function, which refuses staff.
 - **People** (src/people.stet). Only buyers can let in, turn away, invite or disable anyone, and only someone who is still waiting can be turned away. Only admins can choose someone's role, or invite them as anything but staff. Which role the person then has is only tested.

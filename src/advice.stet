@@ -3,15 +3,22 @@ import calls { Seen }
 import server/backend { Staff, Tx }
 import ./access
 import ./history
-import ./replay { Replay, Verdict, Wait }
+import ./replay { Replay, Verdict, Wait, has_run_bare_with }
 import ./shelf { Spares }
 import ./state { State, Step }
 import ./strikes
 import ./undo { Undoable }
 import ./waiting { is_most_ever }
 
-// `kept` is how many spares the supply keeps now.
-pub data Advice { supply_id: Text, kept: Int, advised: Int, verdict: Verdict }
+// `kept` is how many spares the supply keeps now. `bare_with` is only given if a bare shelf is why
+// no cut is advised, and is the most that it kept when it was found so.
+pub data Advice {
+  supply_id: Text,
+  kept: Int,
+  advised: Int,
+  verdict: Verdict,
+  bare_with: Int? = none,
+}
 
 // What a buyer may rely on: the number comes from all of the supply's saved history and from no
 // other's, with only its struck reports' packs left out, and the verdict fits it.
@@ -25,21 +32,15 @@ pub spec fn Advice.is_right_for(self, db: State, id: Str) -> Bool {
 
 spec fn Advice.fits(self, steps: [Step]) -> Bool {
   has_spares_to_cut = 1 <= @advised < @kept and has_had_a_replacement(steps)
-  is_most_ever(steps, none, @advised) and match @verdict {
-    :too_few => @advised > @kept
-    :too_many => has_spares_to_cut and not has_run_bare_with(steps, @advised)
-    :just_right => @advised == @kept and has_had_a_replacement(steps)
-    :too_early => (@advised <= @kept and not has_had_a_replacement(steps))
-      or (has_spares_to_cut and has_run_bare_with(steps, @advised))
-  }
-}
-
-// Whether a report that isn't struck found the shelf bare while it kept at least this many.
-spec fn has_run_bare_with(steps: [Step], spares: Int) -> Bool {
-  any number, step in steps {
-    step.event is :reported(:found_bare, _)
-      and not strikes.is_struck(steps, none, number)
-      and step.shelf.spares >= spares
+  is_most_ever(steps, none, @advised) and match (@verdict, @bare_with) {
+    (:too_few, none) => @advised > @kept
+    (:too_many, none) => has_spares_to_cut and not has_run_bare_with(steps, none, @advised)
+    (:just_right, none) => @advised == @kept and has_had_a_replacement(steps)
+    (:too_early, none) => @advised <= @kept and not has_had_a_replacement(steps)
+    (:too_early, some(spares)) => has_spares_to_cut
+      and spares >= @advised
+      and replay.is_most_kept_when_bare(steps, none, spares)
+    else => false
   }
 }
 
@@ -81,6 +82,7 @@ pub fn for_supply(db: State, staff: Staff, id: Str) -> (Advice, Replay) {
     kept,
     advised: replayed.advised,
     verdict: replayed.verdict(kept),
+    bare_with: if replayed.holds_back_a_cut(kept) { replayed.bare_with } else { none },
   }
 
   (advice, replayed)
@@ -141,7 +143,8 @@ export mutation follow(staff: Staff, edit db: State, edit tx: Tx, seen: Seen<Adv
   // It's never cut to a number that has been too few.
   claim if succeeds and (old db).is_valid() and shown.advised < shown.kept {
     any steps: List<Step> {
-      (old db).has_steps(shown.supply_id, steps) and not has_run_bare_with(steps, shown.advised)
+      (old db).has_steps(shown.supply_id, steps)
+        and not has_run_bare_with(steps, none, shown.advised)
     }
   }
 

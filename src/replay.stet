@@ -8,8 +8,15 @@ import ./waiting { count_at }
 pub data Wait { began: Moment, ended: Moment? = none, packs: Int = 0, ran_bare: Bool = false }
 
 // `counts` says how many packs were waiting at each step, and `waits` has the oldest first.
-// `has_evidence` says that a delivery has ended one of them.
-pub data Replay { counts: List<Int>, waits: List<Wait>, advised: Int, has_evidence: Bool }
+// `has_evidence` says that a delivery has ended one of them. `bare_with` is the most spares that it
+// kept at any "Found none" that stands, or 0 if there's none.
+pub data Replay {
+  counts: List<Int>,
+  waits: List<Wait>,
+  advised: Int,
+  has_evidence: Bool,
+  bare_with: Int = 0,
+}
 
 // Whether the step is a delivery that replaced an opened pack.
 spec fn is_replacement(steps: [Step], counts: [Int], number: Int) -> Bool {
@@ -35,6 +42,9 @@ pub fn run(take steps: List<Step>, also: Int? = none) -> Replay {
   claim result.has_evidence
     == any at in 1..(old steps).size { is_replacement(old steps, result.counts, at) }
 
+  claim is_most_kept_when_bare(old steps, also, result.bare_with)
+
+  bare_with = most_kept_when_bare(steps, also)
   unstruck = waiting.unstruck_counts(steps, also)
   var counts = List<Int>(), waits = List<Wait>(), advised = 0, has_evidence = false
   var current: Wait? = none
@@ -57,7 +67,35 @@ pub fn run(take steps: List<Step>, also: Int? = none) -> Replay {
   }
 
   if current is some(wait) { waits.push(wait) }
-  Replay { counts, waits, advised, has_evidence }
+  Replay { counts, waits, advised, has_evidence, bare_with }
+}
+
+// Whether a report that isn't struck found the shelf bare while it kept at least this many.
+pub spec fn has_run_bare_with(steps: [Step], also: Int?, spares: Int) -> Bool {
+  any number, step in steps {
+    step.event is :reported(:found_bare, _)
+      and not strikes.is_struck(steps, also, number)
+      and step.shelf.spares >= spares
+  }
+}
+
+pub spec fn is_most_kept_when_bare(steps: [Step], also: Int?, spares: Int) -> Bool {
+  (spares == 0 or has_run_bare_with(steps, also, spares))
+    and not has_run_bare_with(steps, also, spares + 1)
+}
+
+fn most_kept_when_bare(steps: [Step], also: Int?) -> Int {
+  claim is_most_kept_when_bare(steps, also, result)
+
+  struck = strikes.struck_flags(steps, also)
+  var most = 0
+  for number, step in steps {
+    if step.event is :reported(:found_bare, _) and not struck[number] {
+      most = max(most, step.shelf.spares)
+    }
+  }
+
+  most
 }
 
 pub type Verdict = too_few | too_many | just_right | too_early
@@ -65,6 +103,11 @@ pub type Verdict = too_few | too_many | just_right | too_early
 // Until a whole wait has been seen, a low count may only mean that the supply is new.
 pub fn Replay.verdict(self, spares: Int) -> Verdict {
   if @advised > spares { return :too_few }
-  if not @has_evidence { return :too_early }
+  if not @has_evidence or @holds_back_a_cut(spares) { return :too_early }
   if @advised < spares { :too_many } else { :just_right }
+}
+
+// Packs that a correction finds missing aren't counted, so a shelf can run bare with a low count.
+pub fn Replay.holds_back_a_cut(self, spares: Int) -> Bool {
+  @has_evidence and @advised < spares and @advised <= @bare_with
 }

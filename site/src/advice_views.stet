@@ -46,6 +46,8 @@ fn explain(shown: Advice) -> Text {
     :too_few => "Keeps {kept}, but has needed {shown.advised}."
     :too_many => "Keeps {kept}, but has never needed more than {shown.advised}."
     :just_right => "Keeps {kept}, and has needed just that."
+    :too_early if shown.bare_with is some(then) =>
+      "Keeps {kept}, and was found bare while keeping {then}, so no cut is advised."
     :too_early =>
       "Keeps {kept}, and has needed {shown.advised} so far. No replacement has come yet."
   }
