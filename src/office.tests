@@ -11,6 +11,7 @@ import ./shelf { Report }
 import ./story { Story }
 import ./supplies { Details }
 import ./undo
+import ./sample
 
 pub const paper_details = Details {
   name: "Paper",
@@ -139,4 +140,18 @@ pub fn race(count: Int, delays: Delays, press: concurrent fn(Int) -> Reply) -> L
     if delay > 0 { wait(1ms * delay) }
     Int(press(racer).status())
   })
+}
+
+// The sample closet, for two buyers and Ann, who is staff.
+pub data SampleOffice { bea: TestClient, cy: TestClient, ann: TestClient }
+
+pub fn set_up_sample() -> SampleOffice {
+  bea = invited("bea", :buyer).0
+  bea.send(Server.sample.load())
+  SampleOffice { bea, cy: invited("cy", :buyer).0, ann: invited("ann").0 }
+}
+
+pub fn id_of(person: TestClient, name: Str) -> Text {
+  person.send(Server.closet.tiles()).first_where(tile => tile.name == name)?.id
+    else panic("not in the closet")
 }
