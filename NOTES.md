@@ -94,6 +94,8 @@
   step is undone or a report is struck out. The buyer sees every wait, and may keep another number.
 - An undo leaves no trace, and a buyer can undo a whole week, a step at a time. If a report is undone,
   a repeat that was refused because of it isn't brought back.
+- A buyer's latest press is offered for undoing for ten seconds. Once it's confirmed, they can reload,
+  close the tab or sign out with no question or warning. A press that's still unsent gets both.
 - Advice above 99 shows the true number with no button, and says that a supply keeps 99 at most.
 - A supply is said to have too many spares only once a delivery has replaced an opened pack.
 - If it would have too many, but a report that isn't struck found it bare while it kept at least the

@@ -34,11 +34,12 @@ test "signing out just after Received isn't held up" with test_tabs {
   })
 }
 
-test "an order that really is unsent still gets its warning" with test_tabs {
+test "an order or an Undo that really is unsent still gets its warning" with test_tabs {
   play(() => {
     tab = set_up_sample().bea.open_tab("/orders")
+    tab.click("Received: Coffee beans")
     tab.set_network(:offline)
-    tab.click("Ordered: Printer paper")
+    tab.click(each("Ordered: Printer paper", "Undo"))
     wait(3s)
     tab.reload()
     tab.set_network(:ok)

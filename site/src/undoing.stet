@@ -3,12 +3,24 @@ import calls { Seen }
 import widgets/toasts
 import ../../src/undo { Undoable }
 
-// This belongs to no view, so the toast outlasts the row that was pressed.
-pub action offer(message: Text, steps: List<Undoable>) {
-  restart if running
+data Offer { message: Text, steps: List<Undoable> }
 
-  if await toasts.show_with_button(message, "Undo", kind: :success) {
-    // allow(unchecked-edit): these came in the reply to a save, so no refresh can change them.
-    await Server.undo.take_back_all(Seen.of(steps))
-  }
+// This belongs to no view, so the toast outlasts the row that was pressed.
+var offered: Offer? = none
+
+pub fn offer(message: Text, steps: List<Undoable>) { @offered = Offer { message, steps } }
+
+// The page takes an action that waits before a save for unsent work, so this has to be a task.
+task show_offer {
+  run while @offered is some(shown)
+
+  if await toasts.show_with_button(shown.message, "Undo", kind: :success) { take_back(shown.steps) }
+  @offered = none
+}
+
+action take_back(steps: List<Undoable>) {
+  overlap if running
+
+  // allow(unchecked-edit): these came in the reply to a save, so no refresh can change them.
+  await Server.undo.take_back_all(Seen.of(steps))
 }
