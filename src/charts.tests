@@ -1,10 +1,11 @@
 // Every wait has a bar that's plain to see. These tests run in Chromium, which has the real sizes.
 import test_tabs { BrowserTab, css }
-import server/scenarios
+import server/scenarios { TestClient }
 import ./main { play }
-import ./office { add_tea, replace_all, report }
+import ./office { add_tea, correct, listed, order_packs, receive_packs, replace_all, report }
 import ./people { invited }
 import ./shelf { Report }
+import ./supplies { Details }
 
 with scenarios
 
@@ -20,22 +21,35 @@ fn color_in_a_band(tab: BrowserTab, bar: Str) -> F64 {
   tab.bounding_box(bar).height * (band.to_float() else panic("not a percentage")) / 100.0 - seam
 }
 
-// Goes through both screens that have the chart, on a desk and on a phone.
-fn expect_plain_bars(tab: BrowserTab, id: Str, counts: [Int], kept: Int) {
-  for address in ["/advice", "/supplies/{id}"] {
-    tab.visit(address)
+// A supply, how many spares it keeps, and how many packs each of its waits had.
+data Charted { id: Text, kept: Int, counts: List<Int> }
+
+fn Charted.expect_plain_bars(self, tab: BrowserTab, card: Str) {
+  expect tab.texts(css("{card} .wait .count")) == @counts.map(it => "{it}")
+  expect tab.texts(css("{card} .over .count")) == @counts.filter(it => it > @kept).map(it => "{it}")
+  line = tab.bounding_box(css("{card} .kept")).height
+  for i, box in tab.bounding_boxes(css("{card} .wait")) {
+    expect color_in_a_band(tab, css("{card} .wait:nth-child({i + 1})")) >= plain_to_see
+    expect box.width >= plain_to_see
+    expect if @counts[i] > @kept { box.height >= line } else { box.height <= line }
+  }
+}
+
+// Goes through both screens that have charts, on a desk and on a phone.
+fn expect_plain_charts(tab: BrowserTab, supplies: [Charted]) {
+  tab.visit("/advice")
+  for width in [1280, 390] {
+    tab.resize(width, 800)
+    for it in supplies {
+      it.expect_plain_bars(tab, ".finding:has(a[href*='{it.id}'])")
+    }
+  }
+
+  for it in supplies {
+    tab.visit("/supplies/{it.id}")
     for width in [1280, 390] {
       tab.resize(width, 800)
-      expect tab.texts(css(".wait")) == counts.map(count => "{count}")
-      expect tab.texts(css(".wait.over")) == counts.filter(it => it > kept).map(it => "{it}")
-      line = tab.bounding_box(css(".kept")).height
-      for i, count in counts {
-        bar = css(".wait:nth-child({i + 1})")
-        expect color_in_a_band(tab, bar) >= plain_to_see
-        box = tab.bounding_box(bar)
-        expect box.width >= plain_to_see
-        expect if count > kept { box.height >= line } else { box.height <= line }
-      }
+      it.expect_plain_bars(tab, "main")
     }
   }
 }
@@ -51,8 +65,36 @@ test "a wait of 49 or 100 has a tall red bar, beside a short one for a wait of 1
     }
 
     tab = bea.open_tab("/")
-    expect_plain_bars(tab, tea, [1, kept + 1], kept)
+    expect_plain_charts(tab, [Charted { id: tea, kept, counts: [1, kept + 1] }])
     bars = tab.bounding_boxes(css(".wait"))
     expect bars[1].height > 10.0 * bars[0].height
+  })
+}
+
+// Its last wait is still going on.
+fn add_with_waits(bea: TestClient, kept: Int, most: Int) -> Charted {
+  id = bea.send(Server.supplies.add(Details { name: "{most} of {kept}", spares: kept }))
+
+  // A wait goes on through a correction, so all the packs that it finds are added to this one.
+  report(bea, id, :opened)
+  order_packs(bea, id, 1)
+  correct(bea, id, most - 2)
+  report(bea, id, :found_bare)
+  order_packs(bea, id, kept)
+  receive_packs(bea, id, kept + 1)
+
+  report(bea, id, :opened, times: 2)
+  replace_all(bea, id)
+  report(bea, id, :opened)
+  Charted { id, kept, counts: [most, 2, 1] }
+}
+
+test "every wait has a plain bar, whatever is kept and however large the largest" with test_tabs {
+  set_time_limit(5m)
+  play(() => {
+    bea = invited("bea", :buyer).0
+    sizes = [(1, 2), (2, 12), (12, 13), (1, 30), (40, 44), (99, 2), (1, 100), (99, 1001)]
+    supplies = sizes.map(((kept, most)) => add_with_waits(bea, kept, most))
+    expect_plain_charts(bea.open_tab("/"), supplies)
   })
 }
