@@ -96,6 +96,8 @@
   a repeat that was refused because of it isn't brought back.
 - A buyer's latest press is offered for undoing for ten seconds. Once it's confirmed, they can reload,
   close the tab or sign out with no question or warning. A press that's still unsent gets both.
+- Every wait in a chart has a bar that's plain to see, so the shortest may be taller than its scale
+  gives. A chart that's over 12 packs high has no seams between packs.
 - Advice above 99 shows the true number with no button, and says that a supply keeps 99 at most.
 - A supply is said to have too many spares only once a delivery has replaced an opened pack.
 - If it would have too many, but a report that isn't struck found it bare while it kept at least the

@@ -7,9 +7,12 @@ ol { position: relative; display: flex; align-items: end; gap: min(1.5%, 0.75rem
 .wait.over, i.over { --fill: light-dark(#d2583f, #d96a52) }
 .wait.ongoing, i.ongoing { border: 1.5px dashed var(--fill); background-color: color-mix(in oklab, var(--fill) 35%, var(--card)) }
 
-/* The background repeats once for each pack, which draws the seams between them. */
+/* The background repeats once for each piece, which draws the seams between them. */
 .wait { position: relative; flex: 0 1 1.75rem; margin: 0; background-image: linear-gradient(var(--card) 2px, transparent 0) }
 .dated .wait { flex-basis: 3.25rem }
+
+/* The line has the same least height as a bar, so that only a red one can rise above it. */
+.wait, .kept { min-height: 0.5rem }
 
 .count, .date { position: absolute; left: 50%; translate: -50%; white-space: nowrap; color: var(--muted-foreground) }
 .count { bottom: 100% }

@@ -7,9 +7,14 @@ import ./stock_views { packs }
 // With fewer, one pack would be drawn as tall as the chart.
 const fewest_rows = 4
 
+// With more, the seams between packs would hide their color, so each bar is drawn in one piece.
+const most_rows_with_seams = 12
+
 pub view WaitChart(waits: [Wait], advice: Advice, has_dates: Bool = false) {
+  live rows = max(fewest_rows, max(advice.kept, advice.advised))
+
   // The height of one pack, as a percentage of the chart's.
-  live unit = 100.0 / F64(max(fewest_rows, max(advice.kept, advice.advised)))
+  live unit = 100.0 / F64(@rows)
 
   <div class="chart" class.dated={has_dates}>
     <div class="kept" style.height="{@unit * F64(advice.kept)}%">
@@ -17,12 +22,13 @@ pub view WaitChart(waits: [Wait], advice: Advice, has_dates: Bool = false) {
     </div>
     <ol aria-label="Packs opened and not yet replaced, in each wait">
       for i, wait in waits key i {
+        pieces = if @rows <= most_rows_with_seams { wait.packs } else { 1 }
         <li
           class="wait"
           class.over={wait.packs > advice.kept}
           class.ongoing={wait.ended is none}
           style.height="{@unit * F64(wait.packs)}%"
-          style.background-size="100% {100.0 / F64(wait.packs)}%"
+          style.background-size="100% {100.0 / F64(pieces)}%"
           aria-label="{packs(wait.packs)}, from {locale.moment_date(wait.began)}"
         >
           <span class="count">"{wait.packs}"</span>
