@@ -39,8 +39,7 @@ test "a delivery that another buyer has received isn't taken for their next orde
     report(ann, tea, :opened)
     (name, left) = each(("Printer paper", 3), ("Tea", 1))
     (hers, his) = (bea.open_tab("/orders"), cy.open_tab("/orders"))
-    expect press(his, ["Received: {name}"]) is :taken
-    order_packs(cy, id_of(cy, name), 1)
+    expect press(his, ["Received: {name}"]) is :taken and press(his, ["Ordered: {name}"]) is :taken
 
     expect press(hers, ["Received: {name}"]) is :stopped and packs_of(bea, name) == (left, 0, 1)
     expect press(hers, ["Received: {name}"]) is :taken and packs_of(bea, name) == (left + 1, 0, 0)
@@ -66,5 +65,58 @@ test "a tile's Undo isn't taken for the report that took the place of hers" with
     report(ann, staples, :opened)
     expect press(tab, ["Undo the report for Staples"]) is :stopped
     expect packs_of(bea, "Staples") == (3, 1, 1)
+  })
+}
+
+// ## Good presses
+
+const paper = "Printer paper"
+
+test "a buyer's own press doesn't stop their next one" with test_tabs {
+  play(() => {
+    bea = set_up_sample().bea
+    tab = bea.open_tab("/orders")
+    match each("ordered", "received", "canceled", "corrected") {
+      "ordered" => {
+        expect press(tab, ["Ordered: {paper}"]) is :taken
+        expect press(tab, ["Received: {paper}"]) is :taken and packs_of(bea, paper) == (4, 0, 0)
+      }
+      "received" => {
+        expect press(tab, ["Received: {paper}"]) is :taken
+        expect press(tab, ["Ordered: {paper}"]) is :taken and packs_of(bea, paper) == (3, 0, 1)
+      }
+      "canceled" => {
+        expect cancel(tab, paper) is :taken
+        expect press(tab, ["Ordered: {paper}"]) is :taken and packs_of(bea, paper) == (0, 0, 4)
+      }
+      else => {
+        expect press(tab, ["Received: {paper}", "Correct the shelf: {paper}"]) is :taken
+        tab.type("Spares found", "2")
+        expect press(tab, ["Save"]) is :taken
+        expect press(tab, ["Ordered: {paper}"]) is :taken and packs_of(bea, paper) == (2, 0, 2)
+      }
+    }
+  })
+}
+
+test "nor does a delivery that's been undone, whoever received it" with test_tabs {
+  play(() => {
+    SampleOffice { bea, cy, .. } = set_up_sample()
+    tabs = [bea.open_tab("/orders"), cy.open_tab("/orders")]
+    first = tabs[each(0, 1)]
+    expect press(first, ["Received: {paper}"]) is :taken and press(first, ["Undo"]) is :taken
+    expect press(tabs[0], ["Ordered: {paper}"]) is :taken and packs_of(bea, paper) == (0, 0, 4)
+  })
+}
+
+test "a buyer's Undo of her own report is taken, just after someone else's" with test_tabs {
+  play(() => {
+    SampleOffice { bea, ann, .. } = set_up_sample()
+    tab = bea.open_tab("/")
+    report(ann, id_of(ann, "Ballpoint pens"), :opened)
+    expect press(tab, ["Opened a spare: Ballpoint pens", "It's another pack"]) is :taken
+    expect press(tab, ["Undo the report for Ballpoint pens"]) is :taken
+    tile = tile_of(bea, id_of(bea, "Ballpoint pens"))
+    expect tile.stock.to_order == 2 and tile.last_report?.reporter == "ann"
   })
 }
