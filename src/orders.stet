@@ -49,7 +49,13 @@ fn coming_batch(db: State, id: Str, current: Shelf) -> Batch {
 
 // `since` is when the supply came on the list, or when the oldest of its packs was ordered.
 pub data Line { supply: Listing, batch: Batch, since: Moment, may_have_come: Bool = false }
-pub data Board { to_order: List<Line> = [], on_the_way: List<Line> = [] }
+
+// `latest` has every supply's latest step, by which a page tells its own changes from others'.
+pub data Board {
+  to_order: List<Line> = [],
+  on_the_way: List<Line> = [],
+  latest: Map<Text, Mark> = Map(),
+}
 
 spec fn Board.is_up_to_date(self, db: State) -> Bool {
   (every line in @to_order {
@@ -86,6 +92,7 @@ export query board(staff: Staff, db: State) -> Board {
     }
 
     (supply, current) = (supplies.listing(db, staff, id, saved), history.shelf_now(db, id))
+    lines.latest[id] = history.last_step(db, id)
     if current.to_order() > 0 {
       lines.to_order.push(Line {
         supply,

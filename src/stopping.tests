@@ -1,16 +1,21 @@
 // When a press is stopped, on screens that stay showing and so catch up with each other.
-import test_tabs { BrowserTab, css }
+import test_tabs { BrowserTab, becomes_true, css }
 import server/scenarios { TestClient, wait }
 import ./main { play }
-import ./office { SampleOffice, add_tea, id_of, order_packs, report, set_up_sample, tile_of }
+import ./office {
+  SampleOffice, add_tea, id_of, order_packs, receive_packs, report, set_up_sample, tile_of,
+  undo_latest,
+}
 
 with scenarios
+
+const paper = "Printer paper"
 
 pub type Outcome = taken | stopped
 
 // Presses the controls in turn, and then lets every screen catch up.
 pub fn press(tab: BrowserTab, controls: [Str]) -> Outcome {
-  wait(1s)
+  wait(2s)
   for control in controls { tab.click(control) }
   wait(2s)
   if tab.has_text(css("body"), "this has changed since you opened it") { return :stopped }
@@ -68,9 +73,136 @@ test "a tile's Undo isn't taken for the report that took the place of hers" with
   })
 }
 
-// ## Good presses
+test "an opening stops Ordered once, whatever she has pressed on the other line" with test_tabs {
+  play(() => {
+    SampleOffice { bea, ann, .. } = set_up_sample()
+    tab = bea.open_tab("/orders")
+    report(ann, id_of(ann, paper), :opened)
 
-const paper = "Printer paper"
+    // With no wait, the opening reaches her screen in the answer to her own press.
+    wait(each(0s, 3s))
+    tab.click("Received: {paper}")
+    expect press(tab, ["Ordered: {paper}"]) is :stopped and packs_of(bea, paper) == (2, 2, 0)
+    expect press(tab, ["Ordered: {paper}"]) is :taken and packs_of(bea, paper) == (2, 0, 2)
+  })
+}
+
+test "a delivery that's received while her own press is on its way stops her next" with test_tabs {
+  play(() => {
+    SampleOffice { bea, cy, .. } = set_up_sample()
+    (id, tab) = (id_of(bea, paper), bea.open_tab("/orders"))
+    tab.set_network(:late_reply(1s))
+    tab.click("Ordered: {paper}")
+    expect becomes_true(900ms, () => packs_of(cy, paper) == (0, 0, 4))
+    receive_packs(cy, id, 3)
+    wait(3s)
+    expect press(tab, ["Received: {paper}"]) is :stopped and packs_of(bea, paper) == (3, 0, 1)
+  })
+}
+
+test "her own presses on another screen stop her too, even if this one was hidden" with test_tabs {
+  play(() => {
+    bea = set_up_sample().bea
+    (here, there) = (bea.open_tab("/orders"), bea.open_tab("/orders"))
+    if each(false, true) { here.hide() }
+    expect press(there, ["Received: {paper}"]) is :taken
+    expect press(there, ["Ordered: {paper}"]) is :taken
+    here.show()
+    expect press(here, ["Received: {paper}"]) is :stopped and packs_of(bea, paper) == (3, 0, 1)
+  })
+}
+
+test "the second half of a double press isn't taken for having checked" with test_tabs {
+  play(() => {
+    SampleOffice { bea, ann, .. } = set_up_sample()
+    (button, tab) = (each("Ordered: {paper}", "Ordered all: Quill & Co"), bea.open_tab("/orders"))
+    report(ann, id_of(ann, paper), :opened)
+    wait(3s)
+    if each(true, false) {
+      tab.double_click(button)
+      expect press(tab, []) is :stopped
+    } else {
+      tab.press_in(button, "enter")
+      tab.press("enter")
+    }
+
+    wait(2s)
+    expect packs_of(bea, paper) == (0, 2, 3)
+  })
+}
+
+test "a number that's typed is stopped too, and stays in its form" with test_tabs {
+  play(() => {
+    SampleOffice { bea, cy, .. } = set_up_sample()
+    tab = bea.open_tab("/orders")
+    expect press(tab, ["Problems with the order of {paper}", "Only some arrived…"]) is :taken
+    tab.type("Packs", "1")
+    receive_packs(cy, id_of(cy, paper), 1)
+    wait(3s)
+    expect press(tab, ["Save"]) is :stopped and packs_of(bea, paper) == (1, 1, 2)
+    expect press(tab, ["Save"]) is :taken and packs_of(bea, paper) == (2, 1, 1)
+  })
+}
+
+test "Ordered all is stopped once if its list has gained a line or lost one" with test_tabs {
+  play(() => {
+    SampleOffice { bea, cy, ann } = set_up_sample()
+    report(ann, id_of(ann, "Staples"), :opened)
+    tab = bea.open_tab("/orders")
+    if each(true, false) {
+      report(ann, id_of(ann, "Sticky notes"), :opened)
+    } else {
+      order_packs(cy, id_of(cy, "Staples"), 1)
+    }
+
+    wait(2s)
+    expect press(tab, ["Ordered all: Quill & Co"]) is :stopped and packs_of(bea, paper) == (0, 1, 3)
+    expect press(tab, ["Ordered all: Quill & Co"]) is :taken and packs_of(bea, paper) == (0, 0, 4)
+  })
+}
+
+test "a screen that's behind is stopped by the server, and not again by the page" with test_tabs {
+  play(() => {
+    SampleOffice { bea, ann, .. } = set_up_sample()
+    tab = bea.open_tab("/orders")
+    report(ann, id_of(ann, paper), :opened)
+    tab.click("Ordered: {paper}")
+    expect tab.has_text(css("body"), "The list has changed since you saw it.")
+    expect press(tab, ["Ordered: {paper}"]) is :taken and packs_of(bea, paper) == (0, 0, 5)
+  })
+}
+
+test "a change stops counting at a press on another line, ten minutes or more after it was shown"
+    with test_tabs {
+  set_time_limit(2m)
+  play(() => {
+    SampleOffice { bea, cy, .. } = set_up_sample()
+    (id, tab) = (id_of(cy, paper), bea.open_tab("/orders"))
+    receive_packs(cy, id, 3)
+    wait(3s)
+    order_packs(cy, id, 1)
+    (delay, presses_another) = (each(590s, 605s), each(true, false))
+    wait(delay)
+    if presses_another { expect press(tab, ["Received: Black tea"]) is :taken }
+    wait(1m)
+    expect (press(tab, ["Received: {paper}"]) is :taken) == (presses_another and delay > 10m)
+  })
+}
+
+test "the undoing of a step that she saw stops her only if her line's number changes"
+    with test_tabs {
+  play(() => {
+    SampleOffice { bea, cy, ann } = set_up_sample()
+    (id, is_opening) = (id_of(cy, paper), each(true, false))
+    if is_opening { report(ann, id, :opened) } else { receive_packs(cy, id, 3) }
+    tab = bea.open_tab("/orders")
+    undo_latest(cy, id)
+    wait(2s)
+    expect (press(tab, ["Ordered: {paper}"]) is :stopped) == is_opening
+  })
+}
+
+// ## Good presses
 
 test "a buyer's own press doesn't stop their next one" with test_tabs {
   play(() => {
@@ -106,6 +238,23 @@ test "nor does a delivery that's been undone, whoever received it" with test_tab
     first = tabs[each(0, 1)]
     expect press(first, ["Received: {paper}"]) is :taken and press(first, ["Undo"]) is :taken
     expect press(tabs[0], ["Ordered: {paper}"]) is :taken and packs_of(bea, paper) == (0, 0, 4)
+  })
+}
+
+test "nor does her press that another buyer undoes, or her Undo of one from another screen"
+    with test_tabs {
+  play(() => {
+    SampleOffice { bea, cy, .. } = set_up_sample()
+    tab = bea.open_tab("/orders")
+    expect cancel(tab, paper) is :taken
+    if each(true, false) {
+      undo_latest(cy, id_of(cy, paper))
+      wait(2s)
+    } else {
+      expect press(tab, ["Advice", css("a[href='/orders']"), "Undo"]) is :taken
+    }
+
+    expect press(tab, ["Ordered: {paper}"]) is :taken and packs_of(bea, paper) == (0, 0, 4)
   })
 }
 

@@ -1,5 +1,4 @@
 // The rows of the buyers' list. Each has one button for the usual case, and a menu for the rest.
-import calls
 import icons { Icon }
 import widgets/dialog
 import widgets/menus
@@ -9,17 +8,17 @@ import ../../src/orders { Line }
 import ../../src/shelf { Packs }
 import ../../src/undo { Undoable }
 import ./layout { Field }
+import ./order_presses { order_presses }
 import ./stock_views { SparesBadge, delivery_hint, dotted, packs }
 import ./undoing
 
-pub view NeededRow(line: Line) {
+pub view NeededRow(line: Line, presses: order_presses) {
   live name = line.supply.details.name
-  live decision = calls.deciding_on(line.batch)
   var is_asking = false
 
   fn order(count: Packs) {
     message = "Ordered {packs(count)} of {@name}."
-    undoing.offer(message, [await Server.orders.order(@decision.seen, count)])
+    undoing.offer(message, [await presses.order(line.batch, count)])
   }
 
   <li>
@@ -42,9 +41,8 @@ pub view NeededRow(line: Line) {
   </li>
 }
 
-pub view ComingRow(line: Line, on.received: Undoable) {
+pub view ComingRow(line: Line, presses: order_presses, on.received: Undoable) {
   live name = line.supply.details.name
-  live decision = calls.deciding_on(line.batch)
 
   // Several orders can add up to more than one press takes. The rest then stay in the row.
   live at_once = min(line.batch.packs, most_packs)
@@ -53,14 +51,14 @@ pub view ComingRow(line: Line, on.received: Undoable) {
   fn receive(count: Packs) {
     hint = if line.supply.stock.is_bare { " Put one straight into use." } else { "" }
     message = "Received {packs(count)} of {@name}.{hint}"
-    step = await Server.orders.receive(@decision.seen, count)
+    step = await presses.receive(line.batch, count)
     undoing.offer(message, [step])
     await on.received(step)
   }
 
   fn cancel(count: Packs) {
     message = "Canceled {packs(count)} of {@name}."
-    undoing.offer(message, [await Server.orders.cancel(@decision.seen, count)])
+    undoing.offer(message, [await presses.cancel(line.batch, count)])
   }
 
   <li>

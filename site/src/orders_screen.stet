@@ -1,5 +1,4 @@
 // The buyers' list: what to order from each supplier, and what's on its way.
-import calls
 import icons { Icon }
 import widgets/toasts
 import ../../share/batches { most_packs }
@@ -8,6 +7,7 @@ import ../../src/undo { Undoable }
 import ./groups
 import ./just_received { JustReceived }
 import ./layout { Shell }
+import ./order_presses { order_presses }
 import ./order_rows { ComingRow, NeededRow }
 import ./stock_views { packs }
 import ./undoing
@@ -15,6 +15,7 @@ import ./undoing
 view OrdersScreen() at "/orders" in Shell {
   live board = await Server.orders.board()
   live suppliers = groups.by_label(@board.to_order, line => line.supply.details.supplier)
+  live presses = order_presses(@board)
   var received: Undoable? = none
 
   <title>"Orders"</title>
@@ -31,7 +32,7 @@ view OrdersScreen() at "/orders" in Shell {
         <p class="empty">"Nothing to order. Packs show up here as people open them."</p>
       }
       for supplier in @suppliers {
-        <SupplierCard supplier={supplier.title} lines={supplier.items}/>
+        <SupplierCard supplier={supplier.title} lines={supplier.items} presses={@presses}/>
       }
     </div>
     <div class="stack on-the-way">
@@ -43,7 +44,7 @@ view OrdersScreen() at "/orders" in Shell {
         <div class="card">
           <ul class="list">
             for line in @board.on_the_way key line.supply.id {
-              <ComingRow line={line} on.received={@received = value}/>
+              <ComingRow line={line} presses={@presses} on.received={@received = value}/>
             }
           </ul>
         </div>
@@ -54,9 +55,8 @@ view OrdersScreen() at "/orders" in Shell {
 
 fn total(lines: [Line]) -> Int { lines.sum(line => line.batch.packs) }
 
-view SupplierCard(supplier: Str, lines: List<Line>) {
+view SupplierCard(supplier: Str, lines: List<Line>, presses: order_presses) {
   live title = Text(if supplier.is_empty() { "Any supplier" } else { supplier })
-  live decision = calls.deciding_on(lines.map(line => line.batch))
 
   <div class="card">
     <header class="row">
@@ -74,7 +74,7 @@ view SupplierCard(supplier: Str, lines: List<Line>) {
           aria-label="Ordered all: {@title}"
           on.click={
             message = "Ordered {packs(total(lines))}."
-            undoing.offer(message, await Server.orders.order_all(@decision.seen))
+            undoing.offer(message, await presses.order_all(supplier, lines.map(line => line.batch)))
           }
         >
           "Ordered all"
@@ -82,7 +82,7 @@ view SupplierCard(supplier: Str, lines: List<Line>) {
       }
     </header>
     <ul class="list">
-      for line in lines key line.supply.id { <NeededRow line={line}/> }
+      for line in lines key line.supply.id { <NeededRow line={line} presses={presses}/> }
     </ul>
   </div>
 }

@@ -2,13 +2,17 @@
 import calls { Seen }
 import widgets/toasts
 import ../../src/undo { Undoable }
+import ./own_steps
 
 data Offer { message: Text, steps: List<Undoable> }
 
 // This belongs to no view, so the toast outlasts the row that was pressed.
 var offered: Offer? = none
 
-pub fn offer(message: Text, steps: List<Undoable>) { @offered = Offer { message, steps } }
+pub fn offer(message: Text, steps: List<Undoable>) {
+  own_steps.note_made(steps)
+  @offered = Offer { message, steps }
+}
 
 // The page takes an action that waits before a save for unsent work, so this has to be a task.
 task show_offer {
@@ -23,4 +27,5 @@ action take_back(steps: List<Undoable>) {
 
   // allow(unchecked-edit): these came in the reply to a save, so no refresh can change them.
   await Server.undo.take_back_all(Seen.of(steps))
+  own_steps.note_undone(steps)
 }
