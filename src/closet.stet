@@ -117,7 +117,7 @@ export mutation send_report(
   report: Report,
   seen: View,
   marks: Marks,
-) {
+) -> Undoable {
   claim succeeds == ((old db).is_in_closet(id) and is_news(old db, id, report, seen, marks))
   claim if succeeds {
     history.has_recorded(db, old db, id, :reported(report, seen))
@@ -132,4 +132,5 @@ export mutation send_report(
   }
 
   history.record(edit db, id, :reported(report, seen), tx.user_id, tx.now)
+  undo.latest(db, id)
 }

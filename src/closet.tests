@@ -245,7 +245,7 @@ test "an opening is saved once, even if the server crashes or its disk fails" {
     same_call = ann.with_header("idempotency-key", "first-opening")
     opening = Server.closet.send_report(paper, :opened, View {}, Marks {})
     _ = simulate(() => same_call.post_call(opening))
-    same_call.send(opening)
+    _ = same_call.send(opening)
     expect listed(ann, paper) == 1
   })
 }

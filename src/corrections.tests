@@ -124,7 +124,7 @@ test "an undo makes earlier screens good again, but not one that showed the corr
     correct(bea, paper, 5)
     expect_out_of_date(ann, during)
     undo_latest(bea, paper)
-    ann.send(Server.closet.send_report(paper, :opened, before.view, before.marks))
+    _ = ann.send(Server.closet.send_report(paper, :opened, before.view, before.marks))
     expect figures(bea, paper) == (2, 1, 1, 1)
   })
 }

@@ -57,7 +57,7 @@ pub fn listed(person: TestClient, id: Str) -> Int { tile_of(person, id).stock.to
 pub fn report(person: TestClient, id: Str, kind: Report, times: Int = 1) {
   for _ in 0..times {
     tile = tile_of(person, id)
-    person.send(Server.closet.send_report(id, kind, tile.view, tile.marks))
+    _ = person.send(Server.closet.send_report(id, kind, tile.view, tile.marks))
   }
 }
 

@@ -45,7 +45,7 @@ pub fn a_report_is_taken_once(
   }
 
   spec number = db.last_number(id) + 1
-  closet.send_report(ann, edit db, edit tx, id, report, seen, first) catch _ {
+  _ = closet.send_report(ann, edit db, edit tx, id, report, seen, first) catch _ {
     return proof_only(true)
   }
 
@@ -54,7 +54,7 @@ pub fn a_report_is_taken_once(
     state.earlier_steps_stand(later, id, number, later.last_number(id))
   }
 
-  closet.send_report(bo, edit later, edit later_tx, id, report, seen_again, second) catch _ {
+  _ = closet.send_report(bo, edit later, edit later_tx, id, report, seen_again, second) catch _ {
     return proof_only(true)
   }
 

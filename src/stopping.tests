@@ -73,6 +73,24 @@ test "a tile's Undo isn't taken for the report that took the place of hers" with
   })
 }
 
+test "nor for one that came while hers was on its way, or while a search hid the tile"
+    with test_tabs {
+  play(() => {
+    SampleOffice { bea, ann, .. } = set_up_sample()
+    (staples, tab) = (id_of(bea, "Staples"), bea.open_tab("/"))
+    is_late = each(true, false)
+    if is_late { tab.set_network(:late_reply(1s)) }
+    tab.click("Opened a spare: Staples")
+    expect becomes_true(900ms, () => packs_of(ann, "Staples") == (4, 1, 0))
+    if not is_late { tab.type("Find a supply", "tea") }
+    report(ann, staples, :opened)
+    wait(3s)
+    tab.type("Find a supply", "")
+    expect press(tab, ["Undo the report for Staples"]) is :stopped
+    expect packs_of(bea, "Staples") == (3, 2, 0)
+  })
+}
+
 test "an opening stops Ordered once, whatever she has pressed on the other line" with test_tabs {
   play(() => {
     SampleOffice { bea, ann, .. } = set_up_sample()

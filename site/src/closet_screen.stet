@@ -8,12 +8,15 @@ import ../../src/sample
 import ./groups
 import ./layout { Shell }
 import ./supply_search
-import ./supply_tile { SupplyTile }
+import ./supply_tile { SupplyTile, undos_by_tile }
+import ./watching { watching }
 
 view ClosetScreen(edit search: Text = "") at "/" in Shell {
   live me = await Server.account.me()
   live tiles = await Server.closet.tiles()
-  live places = groups.by_label(matching(@tiles, @search), tile => tile.place)
+  live found = matching(@tiles, @search)
+  live places = groups.by_label(@found, tile => tile.place)
+  live watch = watching(undos_by_tile(@found), Map())
 
   <header>
     <hgroup>
@@ -42,7 +45,7 @@ view ClosetScreen(edit search: Text = "") at "/" in Shell {
       }
       <ul class="tiles">
         for tile in place.items {
-          <SupplyTile tile={tile} reasons={supply_search.reasons(@search, tile)}/>
+          <SupplyTile tile={tile} reasons={supply_search.reasons(@search, tile)} watch={@watch}/>
         }
       </ul>
     </div>

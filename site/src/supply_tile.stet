@@ -1,5 +1,5 @@
 // One supply in the closet, with its two buttons.
-import calls
+import calls { Seen }
 import icons { Icon }
 import widgets/dialog
 import widgets/relative_time { RelativeTime }
@@ -9,9 +9,24 @@ import ../../src/shelf { Report }
 import ../../src/undo { Undoable }
 import ./correction_form { CorrectButton, Shown }
 import ./stock_views { ShelfPicture, StockBadges, delivery_hint, spares }
+import ./trails { Choice }
+import ./watching { watching }
+
+// What a tile's Undo decides on. No report can stand for another, whoever made or undid it, so the
+// screen doesn't follow supplies' steps.
+pub type Undo { step: Undoable }
+
+pub Undo is Choice {
+  fn supply_ids(self) -> List<Text> { [] }
+  fn covers(self, _later: Undo) -> Bool { false }
+}
+
+pub fn undos_by_tile(tiles: [Tile]) -> Map<Text, Undo> {
+  Map.of(tiles.filter_map(tile => tile.undoable), step => (step.supply_id, Undo { step }))
+}
 
 // `reasons` are the other details that a search found it by.
-pub view SupplyTile(tile: Tile, reasons: List<Text>) {
+pub view SupplyTile(tile: Tile, reasons: List<Text>, watch: watching<Undo>) {
   <li class="card tile" class.bare={tile.stock.is_bare}>
     <hgroup>
       <h3>{tile.name}</h3>
@@ -38,12 +53,12 @@ pub view SupplyTile(tile: Tile, reasons: List<Text>) {
         <button
           class="opened"
           aria-label="Opened a spare: {tile.name}"
-          on.click={await send(tile, :opened)}
+          on.click={await send(tile, :opened, watch)}
         >
           <Icon name={icons.package_open}/>"Opened a spare"
         </button>
         if not tile.stock.is_bare {
-          <button aria-label="Found none: {tile.name}" on.click={await send(tile, :found_bare)}>
+          <button aria-label="Found none: {tile.name}" on.click={await send(tile, :found_bare, watch)}>
             "Found none"
           </button>
         }
@@ -55,19 +70,21 @@ pub view SupplyTile(tile: Tile, reasons: List<Text>) {
       } else {
         <p>"Nothing reported yet"</p>
       }
-      if tile.undoable is some(step) { <UndoButton name={tile.name} step={step}/> }
+      if tile.undoable is some(step) { <UndoButton name={tile.name} step={step} watch={watch}/> }
     </div>
   </li>
 }
 
-view UndoButton(name: Str, step: Undoable) {
-  live decision = calls.deciding_on(step)
+view UndoButton(name: Str, step: Undoable, watch: watching<Undo>) {
+  fn take_back() {
+    keys: List<Text> = [step.supply_id]
 
-  <button
-    class="link"
-    aria-label="Undo the report for {name}"
-    on.click={await Server.undo.take_back(@decision.seen)}
-  >
+    // allow(unchecked-edit): this comes from `decide`.
+    await watch.decide(keys, Undo { step }, seen => await Server.undo.take_back(Seen.of(seen.value.step)))
+    await watch.catch_up(keys)
+  }
+
+  <button class="link" aria-label="Undo the report for {name}" on.click={await take_back()}>
     "Undo"
   </button>
 }
@@ -81,14 +98,15 @@ fn describe(last: LastReport) -> Text {
 }
 
 // The report goes with the tile as it was when they pressed, however long they take to answer.
-fn send(take tile: Tile, report: Report) {
+fn send(take tile: Tile, report: Report, watch: watching<Undo>) {
   if report is :opened and not await is_another_pack(tile) { return }
   if report is :found_bare and not await is_really_bare(tile) { return }
-  await Server.closet.send_report(tile.id, report, tile.view, tile.marks) catch refusal {
+  step = await Server.closet.send_report(tile.id, report, tile.view, tile.marks) catch refusal {
     if refusal.kind is not :invalid { fail refusal }
     return toasts.show(refusal.message, kind: :warning, duration: 15s)
   }
 
+  watch.mean(tile.id, Undo { step })
   toasts.show("Thanks. That's noted for {tile.name}.", kind: :success)
 }
 
