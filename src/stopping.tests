@@ -287,3 +287,65 @@ test "a buyer's Undo of her own report is taken, just after someone else's" with
     expect tile.stock.to_order == 2 and tile.last_report?.reporter == "ann"
   })
 }
+
+// ## The other buttons that decide on what's drawn
+
+// Staples keeps 5 and has needed 1, with nothing waiting.
+test "Keep is stopped once by reports that change its number, unless they're undone"
+    with test_tabs {
+  play(() => {
+    SampleOffice { bea, cy, ann } = set_up_sample()
+    id = id_of(bea, "Staples")
+    tab = bea.open_tab(if each(true, false) { "/advice" } else { "/supplies/{id}" })
+    report(ann, id, :opened, times: 2)
+    wait(3s)
+    kept = each(1, 2)
+    if kept == 1 { undo_latest(cy, id) } else { expect press(tab, ["Keep 2: Staples"]) is :stopped }
+    expect press(tab, ["Keep {kept}: Staples"]) is :taken and tile_of(bea, id).stock.spares == kept
+  })
+}
+
+test "Keep isn't stopped by what she has saved on the supply's screen" with test_tabs {
+  play(() => {
+    SampleOffice { bea, ann, .. } = set_up_sample()
+    id = id_of(bea, "Staples")
+    report(ann, id, :opened, times: 2)
+    tab = bea.open_tab("/supplies/{id}")
+    strike = css("tbody tr:first-child button", text: "Strike out")
+    (controls, kept): (List<Text>, Int) = each(
+      (["Edit"], 2),
+      (["Undo the latest step", "Undo it"], 1),
+      ([copy strike, "Strike it out"], 1),
+      ([copy strike, "Strike it out", css(".toasts button", text: "Undo")], 2),
+      (["Keep 2: Staples", "Undo the latest step", "Undo it"], 2),
+    )
+    for control in controls { expect press(tab, [control]) is :taken }
+    if controls == ["Edit"] {
+      tab.type("Spares to keep", "7")
+      tab.click("Save")
+    }
+
+    expect press(tab, ["Keep {kept}: Staples"]) is :taken and tile_of(bea, id).stock.spares == kept
+  })
+}
+
+test "a history's Undo always asks first, and names the step that it would remove" with test_tabs {
+  play(() => {
+    SampleOffice { bea, cy, ann } = set_up_sample()
+    id = id_of(bea, "Staples")
+    report(bea, id, :opened)
+    tab = bea.open_tab("/supplies/{id}")
+    tab.click("Undo the latest step")
+    report(ann, id, :opened)
+    wait(3s)
+    expect not tab.is_visible("Undo it") and tab.has_text(css("body"), "before you could answer")
+    tab.click("Dismiss")
+
+    is_undone = each(true, false)
+    if is_undone { undo_latest(cy, id) }
+    expect press(tab, ["Undo the latest step"]) is :taken
+    expect tab.has_text(css("body"), "as if {if is_undone { "bea" } else { "ann" }} had never")
+    expect press(tab, ["Undo it"]) is :taken
+    expect packs_of(bea, "Staples") == if is_undone { (5, 0, 0) } else { (4, 1, 0) }
+  })
+}
