@@ -2,7 +2,7 @@
 import calls { Seen }
 import server/backend { Staff, Tx }
 import ./access
-import ./history
+import ./history { Mark }
 import ./replay { Replay, Verdict, Wait, has_run_bare_with }
 import ./shelf { Spares }
 import ./state { State, Step }
@@ -88,7 +88,13 @@ pub fn for_supply(db: State, staff: Staff, id: Str) -> (Advice, Replay) {
   (advice, replayed)
 }
 
-pub data Finding { name: Text, advice: Advice, wait_count: Int, recent_waits: List<Wait> }
+pub data Finding {
+  name: Text,
+  advice: Advice,
+  wait_count: Int,
+  recent_waits: List<Wait>,
+  latest: Mark,  // The supply's latest step.
+}
 
 const waits_in_a_finding = 12
 
@@ -125,7 +131,8 @@ export query findings(staff: Staff, db: State) -> List<Finding> {
     (advice, replayed) = for_supply(db, staff, id)
     waits = replayed.waits
     recent_waits = waits[max(0, waits.size - waits_in_a_finding)..]
-    found.push(Finding { name: supply.name, advice, wait_count: waits.size, recent_waits })
+    latest = history.last_step(db, id)
+    found.push(Finding { name: supply.name, advice, wait_count: waits.size, recent_waits, latest })
   }
 
   found.sorted_by(it => -(it.advice.advised - it.advice.kept).abs())

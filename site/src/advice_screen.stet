@@ -1,12 +1,15 @@
 // Every supply's advice, with those that need a change first.
 import ../../src/advice { Finding }
 import ../../src/replay { Verdict }
-import ./advice_views { AdviceLine, heading, tone }
+import ./advice_views { AdviceLine, Keep, heading, keeps_by_supply, tone }
 import ./layout { Shell }
 import ./wait_chart { ChartKey, WaitChart }
+import ./watching { watching }
 
 view AdviceScreen() at "/advice" in Shell {
   live findings = await Server.advice.findings()
+  live latest = Map.of(@findings, it => (it.advice.supply_id, it.latest))
+  live watch = watching(keeps_by_supply(@findings.map(it => it.advice)), @latest)
 
   <title>"Advice"</title>
   <header>
@@ -34,13 +37,15 @@ view AdviceScreen() at "/advice" in Shell {
     <div class="stack verdict">
       <h2>{heading(verdict)}</h2>
       <ul class="tiles">
-        for finding in alike key finding.advice.supply_id { <FindingCard finding={finding}/> }
+        for finding in alike key finding.advice.supply_id {
+          <FindingCard finding={finding} watch={@watch}/>
+        }
       </ul>
     </div>
   }
 }
 
-view FindingCard(finding: Finding) {
+view FindingCard(finding: Finding, watch: watching<Keep>) {
   <li class="card stack finding">
     <div class="row">
       <h3><a href="/supplies/{finding.advice.supply_id}?section=waits">{finding.name}</a></h3>
@@ -50,6 +55,6 @@ view FindingCard(finding: Finding) {
       </small>
     </div>
     <WaitChart waits={finding.recent_waits} advice={finding.advice}/>
-    <AdviceLine name={finding.name} advice={finding.advice}/>
+    <AdviceLine name={finding.name} advice={finding.advice} watch={watch}/>
   </li>
 }

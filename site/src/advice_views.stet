@@ -1,10 +1,12 @@
 // How advice is worded, and the button that follows it.
-import calls
+import calls { Seen }
 import ../../share/shelves { most_spares }
 import ../../src/advice { Advice }
 import ../../src/replay { Verdict }
 import ./stock_views { spares }
+import ./trails { Choice }
 import ./undoing
+import ./watching { watching }
 
 pub table heading(verdict: Verdict) -> Str {
   :too_few    => "Need more"
@@ -20,18 +22,40 @@ pub table tone(verdict: Verdict) -> Literal {
   :too_early  => "muted"
 }
 
-pub view AdviceLine(name: Str, advice: Advice) {
-  live decision = calls.deciding_on(advice)
+// What a Keep button decides on.
+pub type Keep { advice: Advice }
 
-  fn follow() {
-    message = "{name} now keeps {spares(advice.advised)}."
-    undoing.offer(message, [await Server.advice.follow(@decision.seen)])
+pub Keep is Choice {
+  fn supply_ids(self) -> List<Text> { [@advice.supply_id] }
+  fn covers(self, _later: Keep) -> Bool { false }
+}
+
+pub fn keeps_by_supply(shown: [Advice]) -> Map<Text, Keep> {
+  Map.of(shown.filter(can_be_followed), advice => (advice.supply_id, Keep { advice }))
+}
+
+fn can_be_followed(advice: Advice) -> Bool {
+  advice.verdict is :too_few | :too_many and advice.advised <= most_spares
+}
+
+pub view AdviceLine(name: Str, advice: Advice, watch: watching<Keep>) {
+  fn follow(seen: Seen<Keep>) {
+    message = "{name} now keeps {spares(seen.value.advice.advised)}."
+
+    // allow(unchecked-edit): this comes from `decide`.
+    undoing.offer(message, [await Server.advice.follow(Seen.of(seen.value.advice))])
   }
 
   <div class="row advice">
     <p>{explain(advice)}</p>
-    if advice.verdict is :too_few | :too_many and advice.advised <= most_spares {
-      <button class="end" aria-label="Keep {advice.advised}: {name}" on.click={await follow()}>
+    if can_be_followed(advice) {
+      <button
+        class="end"
+        aria-label="Keep {advice.advised}: {name}"
+        on.click={
+          await watch.decide([advice.supply_id], Keep { advice }, seen => await follow(seen))
+        }
+      >
         "Keep {advice.advised}"
       </button>
     }

@@ -9,6 +9,7 @@ import ../../src/history { Mark }
 import ../../src/replay { Wait }
 import ../../src/story { Entry, Story }
 import ../../src/undo { Undoable }
+import ./own_steps
 import ./strike_question { StrikeDialog }
 
 pub view HistoryTable(shown: Story) {
@@ -79,6 +80,7 @@ view UndoButton(entry: Entry, step: Undoable) {
       is_destructive: true,
     ) {
       await Server.undo.take_back(@decision.seen)
+      own_steps.note_undone([step])
     }
   }
 

@@ -33,7 +33,7 @@ pub view NewSupplyDialog(on.close) {
   </dialog.Dialog>
 }
 
-pub view EditSupplyDialog(supply: Listing, on.close) {
+pub view EditSupplyDialog(supply: Listing, on.save, on.close) {
   var draft = Draft.of(supply.details)
 
   <dialog.Dialog aria-label="Edit the supply" class="supply-form" on.close={on.close()}>
@@ -42,6 +42,7 @@ pub view EditSupplyDialog(supply: Listing, on.close) {
       key={supply.id}
       on.submit={
         await Server.supplies.update(supply.id, form)
+        on.save()
         on.close()
       }
     >

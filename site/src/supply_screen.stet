@@ -2,15 +2,18 @@
 import icons { Icon }
 import widgets/dialog
 import widgets/tabs
+import ../../src/history { Mark }
 import ../../src/story { Story }
 import ../../src/supplies { Listing }
-import ./advice_views { AdviceLine }
+import ./advice_views { AdviceLine, keeps_by_supply }
 import ./correction_form { CorrectButton, Shown }
 import ./layout { Shell }
+import ./own_steps
 import ./stock_views { ShelfPicture, StockBadges, dotted }
 import ./story_tables { HistoryTable, WaitTable }
 import ./supply_form { EditSupplyDialog }
 import ./wait_chart { ChartKey, WaitChart }
+import ./watching { watching }
 
 table Section | title: Str {
   history     | "History"
@@ -21,6 +24,13 @@ view SupplyScreen(id: Text, edit section: Section = :history) at "/supplies/{id}
   live shown = await Server.story.of_supply(id)
   live details = @shown.supply.details
   var is_editing = false
+
+  // An edit's answer is its details, so its step has to be read from the history.
+  fn note_edit() {
+    if @shown.undoable is some(step) and step.event is :spares_set(_) {
+      own_steps.note_made([step])
+    }
+  }
 
   <title>{@details.name}</title>
   <header>
@@ -54,7 +64,7 @@ view SupplyScreen(id: Text, edit section: Section = :history) at "/supplies/{id}
     }
   </tabs.Panel>
   if @is_editing {
-    <EditSupplyDialog supply={@shown.supply} on.close={@is_editing = false}/>
+    <EditSupplyDialog supply={@shown.supply} on.save={note_edit()} on.close={@is_editing = false}/>
   }
 }
 
@@ -95,13 +105,16 @@ const most_waits_drawn = 12
 
 view AdviceCard(shown: Story) {
   live recent = shown.waits[max(0, shown.waits.size - most_waits_drawn)..]
+  live latest = Mark { number: shown.entries[0].number, at: shown.entries[0].at }
+  live watch =
+    watching(keeps_by_supply([shown.advice]), Map.of([shown.supply.id], id => (id, @latest)))
 
   <div class="card stack wide">
     <h2>"Recent waits for a delivery"</h2>
     <WaitChart waits={@recent} advice={shown.advice} has_dates={true}/>
     <ChartKey/>
     if not shown.supply.is_retired {
-      <AdviceLine name={shown.supply.details.name} advice={shown.advice}/>
+      <AdviceLine name={shown.supply.details.name} advice={shown.advice} watch={@watch}/>
     }
   </div>
 }

@@ -58,7 +58,10 @@ pub view SupplyTile(tile: Tile, reasons: List<Text>, watch: watching<Undo>) {
           <Icon name={icons.package_open}/>"Opened a spare"
         </button>
         if not tile.stock.is_bare {
-          <button aria-label="Found none: {tile.name}" on.click={await send(tile, :found_bare, watch)}>
+          <button
+            aria-label="Found none: {tile.name}"
+            on.click={await send(tile, :found_bare, watch)}
+          >
             "Found none"
           </button>
         }
@@ -70,7 +73,9 @@ pub view SupplyTile(tile: Tile, reasons: List<Text>, watch: watching<Undo>) {
       } else {
         <p>"Nothing reported yet"</p>
       }
-      if tile.undoable is some(step) { <UndoButton name={tile.name} step={step} watch={watch}/> }
+      if tile.undoable is some(step) {
+        <UndoButton name={tile.name} step={step} watch={watch}/>
+      }
     </div>
   </li>
 }
@@ -80,7 +85,11 @@ view UndoButton(name: Str, step: Undoable, watch: watching<Undo>) {
     keys: List<Text> = [step.supply_id]
 
     // allow(unchecked-edit): this comes from `decide`.
-    await watch.decide(keys, Undo { step }, seen => await Server.undo.take_back(Seen.of(seen.value.step)))
+    await watch.decide(
+      keys,
+      Undo { step },
+      seen => await Server.undo.take_back(Seen.of(seen.value.step)),
+    )
     await watch.catch_up(keys)
   }
 

@@ -77,7 +77,9 @@ pub helper watching<T: Choice + Copy + Owned + Equal>(
   // Says what they mean the button for, though something else may already have taken its place.
   pub fn mean(key: Str, value: T) {
     (drawn, since) = (@trails.get(key)?.latest().value, Clock.monotonic())
-    @trails[key] = Trail { sightings: [Sighting { value, since }, Sighting { value: drawn, since }] }
+    @trails[key] = Trail {
+      sightings: [Sighting { value, since }, Sighting { value: drawn, since }],
+    }
   }
 
   // Takes these as known, with whatever came in the answer to the last save.
