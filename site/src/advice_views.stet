@@ -39,11 +39,11 @@ fn can_be_followed(advice: Advice) -> Bool {
 }
 
 pub view AdviceLine(name: Str, advice: Advice, watch: watching<Keep>) {
-  fn follow(seen: Seen<Keep>) {
-    message = "{name} now keeps {spares(seen.value.advice.advised)}."
+  fn follow(seen: Keep) {
+    message = "{name} now keeps {spares(seen.advice.advised)}."
 
     // allow(unchecked-edit): this comes from `decide`.
-    undoing.offer(message, [await Server.advice.follow(Seen.of(seen.value.advice))])
+    undoing.offer(message, [await Server.advice.follow(Seen.of(seen.advice))])
   }
 
   <div class="row advice">

@@ -12,27 +12,18 @@ pub helper order_presses(board: Board) {
   live watch = watching(lines_by_button(board), board.latest)
 
   pub fn order(batch: Batch, count: Packs) -> Undoable {
-    await @watch.decide(
-      [listed_key(batch)],
-      Lines([batch]),
-      seen => await Server.orders.order(only(seen), count),
-    )
+    (keys, drawn) = ([listed_key(batch)], Lines([batch]))
+    await @watch.decide(keys, drawn, seen => await Server.orders.order(only(seen), count))
   }
 
   pub fn receive(batch: Batch, count: Packs) -> Undoable {
-    await @watch.decide(
-      [coming_key(batch)],
-      Lines([batch]),
-      seen => await Server.orders.receive(only(seen), count),
-    )
+    (keys, drawn) = ([coming_key(batch)], Lines([batch]))
+    await @watch.decide(keys, drawn, seen => await Server.orders.receive(only(seen), count))
   }
 
   pub fn cancel(batch: Batch, count: Packs) -> Undoable {
-    await @watch.decide(
-      [coming_key(batch)],
-      Lines([batch]),
-      seen => await Server.orders.cancel(only(seen), count),
-    )
+    (keys, drawn) = ([coming_key(batch)], Lines([batch]))
+    await @watch.decide(keys, drawn, seen => await Server.orders.cancel(only(seen), count))
   }
 
   pub fn order_all(supplier: Str, batches: List<Batch>) -> List<Undoable> {
@@ -79,15 +70,15 @@ fn lines_by_button(board: Board) -> Map<Text, Lines> {
   shown
 }
 
-fn only(seen: Seen<Lines>) -> Seen<Batch> {
+fn only(seen: Lines) -> Seen<Batch> {
   // allow(unchecked-edit): this comes from `decide`.
-  Seen.of(seen.value.batches[0])
+  Seen.of(seen.batches[0])
 }
 
 // The server would take an old list that only lacks a new line, so that's sent as having no packs.
-fn whole(seen: Seen<Lines>, drawn: Lines) -> Seen<List<Batch>> {
+fn whole(seen: Lines, drawn: Lines) -> Seen<List<Batch>> {
   batches = drawn.batches
 
   // allow(unchecked-edit): this comes from `decide`, or else can't be ordered.
-  Seen.of(if seen.value == drawn { batches } else { batches.map(it => Batch { ..it, packs: 0 }) })
+  Seen.of(if seen == drawn { batches } else { batches.map(it => Batch { ..it, packs: 0 }) })
 }

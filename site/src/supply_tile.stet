@@ -85,11 +85,7 @@ view UndoButton(name: Str, step: Undoable, watch: watching<Undo>) {
     keys: List<Text> = [step.supply_id]
 
     // allow(unchecked-edit): this comes from `decide`.
-    await watch.decide(
-      keys,
-      Undo { step },
-      seen => await Server.undo.take_back(Seen.of(seen.value.step)),
-    )
+    await watch.decide(keys, Undo { step }, seen => await Server.undo.take_back(Seen.of(seen.step)))
     await watch.catch_up(keys)
   }
 

@@ -2,7 +2,7 @@
 // seconds, and a page can't tell what has been read. `calls.deciding_on` won't do here: it forgets
 // a row that goes and comes back, and counts an undone step, or one's own on another row, as a
 // change.
-import calls { CallError, Seen }
+import calls { CallError }
 import ../../src/history { Mark }
 import ./own_steps
 import ./trails { Choice, Move, Sighting, Trail }
@@ -58,16 +58,14 @@ pub helper watching<T: Choice + Copy + Owned + Equal>(
   // Makes a press that decides on `value`, which is drawn under these keys. If that's news, `send`
   // gets what they last knew, and the server refuses it. Refusing it here would let the second half
   // of a double click through, since the page only drops that after a mutation.
-  pub fn decide<R: Owned>(keys: [Text], value: T, send: fn(Seen<T>) -> R fails CallError) -> R {
+  pub fn decide<R: Owned>(keys: [Text], value: T, send: fn(T) -> R fails CallError) -> R {
     long_ago = Clock.monotonic() - time_to_notice
     for key in @trails.keys() {
       if not keys.has(key) { @trails[key].catch_up_to(long_ago) }
     }
 
     outdated = keys.filter_map(key => @trails.get(key)?.outdated(own_steps.so_far)).first()
-
-    // allow(unchecked-edit): it's only what's drawn now if no refresh has brought news of it.
-    await send(Seen.of(outdated else value)) catch refusal {
+    await send(outdated else value) catch refusal {
       is_stopped = outdated is not none and refusal.kind is :invalid
       if is_stopped or refusal.code == "changed_elsewhere" { await catch_up(keys) }
       fail if is_stopped { CallError { ..refusal, message: please_check } } else { refusal }
@@ -82,7 +80,8 @@ pub helper watching<T: Choice + Copy + Owned + Equal>(
     }
   }
 
-  // Takes these as known, with whatever came in the answer to the last save.
+  // Takes what's drawn under these keys as known, with whatever came in the answer to the last
+  // save.
   pub fn catch_up(keys: [Text]) {
     await next_draw()
     now = Clock.monotonic()
