@@ -1,9 +1,10 @@
 # Notes
 
 ## Open questions about the spec
-- Should staff be able to find a supply by its supplier? The ticket on searching names five details
-  and makes no exception, but only buyers and admins may see suppliers and notes, and a match alone
-  would give one away. So staff search only the name, pack and place, and "quill" finds them nothing.
+- Should undoing a step that was there before a screen opened stop a press on it? The ticket says that
+  an undone step shouldn't. But if Orders opens with 2 packs listed and one report is then undone,
+  "Ordered" would save 1 where the buyer may have bought 2. So that's stopped once, as long as the
+  line's number has changed. So is a tile's Undo that would now remove an older report.
 
 ## Rules that must always hold
 
@@ -25,7 +26,8 @@
   reports.
 - A report never takes a pack off the buyer's list.
 - Every pack that a shelf is short of is either on the list or on order.
-- Two buyers who see the same list don't both order it, or both receive the same delivery.
+- Two buyers who see the same list don't both order it, or both receive the same delivery, without a
+  warning. That's within the limit of ten minutes that README.md gives.
 - No more packs are received than are on order.
 - The advised number of spares equals the most packs ever opened and not yet replaced at one time.
   That's the highest count in the supply's history.
@@ -74,9 +76,6 @@
 - The buyer may order more or fewer packs than are listed, up to 999 at a time, and may receive part
   of an order. Canceled packs go back on the list. If over 999 are on order, a press receives or
   cancels 999 of them.
-- An order, a delivery or a cancellation is refused if any of the three has been saved for that
-  supply since the buyer's screen was drawn, even if the numbers look the same again. One that has
-  been undone doesn't count, so the press is then taken.
 - "Ordered all" orders every line or none, and its Undo takes back every line or none. It isn't
   offered if a line has over 999 packs.
 - Any pack that arrives replaces an opened one, if one is waiting.
@@ -109,6 +108,24 @@
 - Two people may have the same name, even "Admin". Tiles and histories show only names.
 - "Turn away" disables only someone who is still waiting. If they've been let in, it says so and
   changes nothing.
+
+### When a press is stopped
+- An order, a delivery or a cancellation is stopped if someone else has saved any of the three for
+  that supply since its line was first shown on that screen, or has changed the line's number. That's
+  so even if the screen has caught up, the line went and came back, and the numbers look the same.
+- A stopped press saves nothing and asks them to check. The next press there is taken, unless there's
+  been another change. Each line has its own warning.
+- "Ordered all" is stopped if any of its lines would be, or if someone else has changed which lines it
+  has. Its warning counts for those lines too.
+- A tile's Undo is for the presser's own latest report, or else the first that it offered on that
+  screen. It's stopped if another has taken that one's place, and after a press it's for whichever is
+  then shown. "Keep" is stopped if someone else has changed its advice.
+- A button that someone else's change has just brought is only stopped by later changes.
+- A screen's own saved presses don't stop its next one, and nor does a step that's been made and
+  undone while it was showing. The same account on another screen counts as someone else.
+- A screen's own press does stop the next on that supply if its answer hasn't come yet, or if someone
+  else's step for the supply comes in the same answer.
+- A reload, or a link to another screen, starts afresh.
 
 ### Corrections and strikes
 - A correction says how many spares are behind the pack in use, from 0 to 999. It's saved even if

@@ -1,5 +1,7 @@
 # Reviews
 
+The four bugs below have been fixed. The owner has settled the other points: the second review's first has a new rule in NOTES.md, and the rest stay as built.
+
 ## 2027-01-08, a second review, at 7fb5b38
 
 Three more bugs were found, all on the page, and each was seen in Chromium against the built server. The first saves a wrong answer with no warning. The earlier review's bug, below, is still there. Bea and Cy are buyers, and Ann is staff.
