@@ -62,7 +62,7 @@ It's also proved that no change leaves a gap in a history, or a shelf that has f
 
 **Proved of the search** (src/closet.stet and site/src/supply_search.stet): every supply in the closet has a tile to look through, and no retired one does. The tiles that staff are sent have no supplier or note. Adding words to a search never makes another tile match. Splitting what's typed into words, which supplies match, and what their tiles then show are only tested.
 
-**Proved of the page's warning** (site/src/trails.stet): if only other people have changed what a button is for, and each change is news, the press goes with what was first shown, unless that's what is shown again. What counts as news, keeping track of what was shown, telling a screen's own saves from others', the ten minutes and sending the press are only tested.
+**Proved of the page's warning** (site/src/trails.stet): if only other people have changed what a button is for, and each change is news, the button counts as out of date exactly when it no longer shows what the person last knew, even if it went and came back. The rest is only tested: what counts as news, keeping track of what was shown, telling a screen's own saves from others', the ten minutes, and that a press on such a button is then stopped.
 
 **Only checked at each save:** that only buyers set someone else's name, that a strike has the right counts whichever call saves it, and that a supply, its supplier and note, and its history stay together.
 
