@@ -3,8 +3,8 @@ import test_tabs { css }
 import server/scenarios
 import ./main { play }
 import ./office {
-  Office, add_tea, advised, listed, order_packs, paper_details, receive_packs, replace_all, report,
-  set_spares, set_up_office,
+  Office, add_tea, advised, listed, open_and_replace, order_packs, paper_details, receive_packs,
+  replace_all, report, set_spares, set_up_office,
 }
 import ./supplies { Details }
 
@@ -15,10 +15,7 @@ test "each supply is judged by its busiest wait" with test_tabs {
     Office { bea, ann, .. } = set_up_office()
     for (name, spares) in [("Tea", 2), ("Tape", 3), ("Pens", 4)] {
       id = bea.send(Server.supplies.add(Details { name, spares }))
-      for opened in [1, 3, 2] {
-        report(ann, id, :opened, times: opened)
-        replace_all(bea, id)
-      }
+      for opened in [1, 3, 2] { open_and_replace(ann, bea, id, opened) }
     }
 
     tab = bea.open_tab("/advice")
@@ -162,8 +159,7 @@ test "charts draw the latest twelve waits, but an older one still sets the advic
   play(() => {
     Office { bea, ann, paper, .. } = set_up_office()
     for opened in [3, 1, 1, 1, 1, 1, 1, 1, 1, 1, 1, 1, 2] {
-      report(ann, paper, :opened, times: opened)
-      replace_all(bea, paper)
+      open_and_replace(ann, bea, paper, opened)
     }
 
     tab = bea.open_tab("/advice")

@@ -3,7 +3,7 @@ import calls { Seen }
 import test_tabs { BrowserTab, css }
 import server/scenarios { TestClient }
 import ./main { play }
-import ./office { add_tea, correct, replace_all, report, set_spares, strike_out }
+import ./office { add_tea, correct, open_and_replace, replace_all, report, set_spares, strike_out }
 import ./people { invited }
 import ./advice
 
@@ -31,11 +31,6 @@ fn cut(kept: Int, advised: Int) -> List<Text> {
     "Keeps {kept} spares, but has never needed more than {advised}.",
     "Keep {advised}",
   ]
-}
-
-fn open_and_replace(bea: TestClient, id: Str, packs: Int) {
-  report(bea, id, :opened, times: packs)
-  replace_all(bea, id)
 }
 
 fn run_bare_unseen(bea: TestClient, id: Str) {
@@ -69,9 +64,9 @@ test "a cut is advised again once it's to more than the shelf ran bare with" wit
     expect advice_shown(tab, tea) == no_cut(3, 3) and office.advised(bea, tea) == 1
     set_spares(bea, tea, 5)
     replace_all(bea, tea)
-    open_and_replace(bea, tea, 3)
+    open_and_replace(bea, bea, tea, 3)
     expect advice_shown(tab, tea) == no_cut(5, 3) and office.advised(bea, tea) == 3
-    open_and_replace(bea, tea, 4)
+    open_and_replace(bea, bea, tea, 4)
     expect advice_shown(tab, tea) == cut(5, 4)
   })
 }
@@ -93,7 +88,7 @@ test "a Found none that's struck out holds back no cut" with test_tabs {
   play(() => {
     bea = invited("bea", :buyer).0
     (tea, tab) = (add_tea(bea, 3), bea.open_tab("/"))
-    open_and_replace(bea, tea, 1)
+    open_and_replace(bea, bea, tea, 1)
     run_bare_unseen(bea, tea)
     expect advice_shown(tab, tea) == no_cut(3, 3)
     strike_out(bea, tea, 5)

@@ -2,7 +2,7 @@
 import test_tabs { BrowserTab, css }
 import server/scenarios { wait }
 import ./main { play }
-import ./office { id_of, set_up_sample, tile_of }
+import ./office { id_of_supply, set_up_sample, tile_of }
 import ./closet
 
 with scenarios
@@ -18,7 +18,7 @@ test "a reload just after Received asks nothing, and the delivery is there" with
     wait(3s)
     tab.reload()
     expect tab.browser_messages() == [] and not is_in_doubt(tab)
-    expect tile_of(bea, id_of(bea, "Coffee beans")).stock.on_order == 0
+    expect tile_of(bea, id_of_supply(bea, "Coffee beans")).stock.on_order == 0
   })
 }
 
@@ -63,8 +63,9 @@ test "Undo is offered for ten seconds, on any screen, and only for the latest pr
     if is_undone { tab.click("Undo") }
     wait(2s)
     expect not tab.is_visible("Undo")
-    expect ["Printer paper", "Coffee beans"].map(it => tile_of(bea, id_of(bea, it)).stock.on_order)
-      == [0, if is_undone { 3 } else { 0 }]
+    expect ["Printer paper", "Coffee beans"].map(
+      it => tile_of(bea, id_of_supply(bea, it)).stock.on_order
+    ) == [0, if is_undone { 3 } else { 0 }]
   })
 }
 
@@ -119,7 +120,7 @@ test "whatever has been saved, the page can be left at once with no question" wi
   play(() => {
     bea = set_up_sample().bea
     save = Save.all[each(0..Save.all.size)]
-    (address, controls) = way_to(save, id_of(bea, "Ballpoint pens"))
+    (address, controls) = way_to(save, id_of_supply(bea, "Ballpoint pens"))
     (before, tab) = (bea.send(Server.closet.tiles()), bea.open_tab(address))
     var typing: Text? = none
     for control in controls {

@@ -36,9 +36,13 @@ pub fn add_tea(buyer: TestClient, spares: Int) -> Text {
   buyer.send(Server.supplies.add(Details { name: "Tea", spares }))
 }
 
+pub fn edit_supply(buyer: TestClient, id: Str, changed: fn(Details) -> Details) {
+  details = story_of(buyer, id).supply.details
+  _ = buyer.send(Server.supplies.update(id, Edit.of(details, changed(details))))
+}
+
 pub fn set_spares(buyer: TestClient, id: Str, spares: Int) {
-  details = buyer.send(Server.story.of_supply(id)).supply.details
-  _ = buyer.send(Server.supplies.update(id, Edit.of(details, Details { ..details, spares })))
+  edit_supply(buyer, id, details => Details { ..details, spares })
 }
 
 pub fn advised(buyer: TestClient, id: Str) -> Int {
@@ -71,15 +75,15 @@ pub fn expect_out_of_date(person: TestClient, tile: Tile) {
 
 // The supply's listed packs, and those on order, as the buyer's screen would show them now.
 pub fn needed(buyer: TestClient, id: Str) -> Seen<Batch> {
-  batch_in(buyer.send(Server.orders.board()).to_order, id)
+  Seen.of(batch_in(buyer.send(Server.orders.board()).to_order, id) else panic("none is listed"))
 }
 
 pub fn coming(buyer: TestClient, id: Str) -> Seen<Batch> {
-  batch_in(buyer.send(Server.orders.board()).on_the_way, id)
+  Seen.of(batch_in(buyer.send(Server.orders.board()).on_the_way, id) else panic("none is coming"))
 }
 
-fn batch_in(lines: [Line], id: Str) -> Seen<Batch> {
-  Seen.of((lines.first_where(line => line.supply.id == id) else panic("it has no line")).batch)
+pub fn batch_in(lines: [Line], id: Str) -> Batch? {
+  lines.first_where(line => line.supply.id == id)?.batch
 }
 
 pub fn order_packs(buyer: TestClient, id: Str, packs: Int) {
@@ -95,6 +99,11 @@ pub fn replace_all(buyer: TestClient, id: Str) {
   packs = listed(buyer, id)
   order_packs(buyer, id, packs)
   receive_packs(buyer, id, packs)
+}
+
+pub fn open_and_replace(reporter: TestClient, buyer: TestClient, id: Str, packs: Int) {
+  report(reporter, id, :opened, times: packs)
+  replace_all(buyer, id)
 }
 
 pub fn story_of(buyer: TestClient, id: Str) -> Story { buyer.send(Server.story.of_supply(id)) }
@@ -151,7 +160,7 @@ pub fn set_up_sample() -> SampleOffice {
   SampleOffice { bea, cy: invited("cy", :buyer).0, ann: invited("ann").0 }
 }
 
-pub fn id_of(person: TestClient, name: Str) -> Text {
+pub fn id_of_supply(person: TestClient, name: Str) -> Text {
   person.send(Server.closet.tiles()).first_where(tile => tile.name == name)?.id
     else panic("not in the closet")
 }

@@ -12,11 +12,11 @@ pub fn invited(name: Str, role: Role = :staff) -> (TestClient, Text) {
   (admin, since) = (signed_in("admin"), checkpoint())
   admin.send(Server.people.invite(name, "{name}@example.com", role))
   anonymous().send(Server.reset.set_password(mailed_code(name, since), "a-password"))
-  (signed_in(name), id_of(admin, name))
+  (signed_in(name), id_of_account(admin, name))
 }
 
-fn id_of(staff: TestClient, name: Str) -> Text {
-  everyone = staff.send(Server.people.list())
+pub fn id_of_account(buyer: TestClient, name: Str) -> Text {
+  everyone = buyer.send(Server.people.list())
   copy (everyone.first_where(it => it.email == "{name}@example.com") else panic("not listed")).id
 }
 
@@ -57,7 +57,7 @@ test "a buyer can't give a role, or change their equals or an admin" with scenar
 test "an admin can disable another, even the first, but not themselves" with scenarios {
   play(() => {
     ((ann, ann_id), first) = (invited("ann", :admin), signed_in("admin"))
-    ann.send(Server.people.set_disabled(id_of(ann, "admin"), true))
+    ann.send(Server.people.set_disabled(id_of_account(ann, "admin"), true))
     expect first.send(Server.people.list()) fails e and e.kind is :signed_out
     expect ann.send(Server.people.set_disabled(ann_id, true)) fails e and e.kind is :forbidden
   })
@@ -79,10 +79,10 @@ test "a newcomer's page opens on the closet once a buyer lets them in" with scen
 test "only a buyer lets people in, and doing that late demotes nobody" with scenarios {
   play(() => {
     (cy, ann, admin) = (joined("cy"), invited("ann").0, signed_in("admin"))
-    letting_in = Server.people.let_in(id_of(admin, "cy"))
+    letting_in = Server.people.let_in(id_of_account(admin, "cy"))
     expect cy.send(letting_in) fails e and e.kind is :forbidden
     expect ann.send(letting_in) fails e and e.kind is :forbidden
-    admin.send(Server.people.set_role(id_of(admin, "cy"), :buyer))
+    admin.send(Server.people.set_role(id_of_account(admin, "cy"), :buyer))
     admin.send(letting_in)
     expect cy.send(Server.account.me()).is_buyer
   })
@@ -110,7 +110,9 @@ test "no late answer to a newcomer changes someone who is in, in any role"
     button = each("Let in", "Turn away")
     tab.set_network(:late_request(5s))
     tab.click("{button} cy@example.com")
-    admin.send(Server.people.set_role(id_of(admin, "cy"), each(Role.staff, Role.buyer, Role.admin)))
+    admin.send(
+      Server.people.set_role(id_of_account(admin, "cy"), each(Role.staff, Role.buyer, Role.admin))
+    )
     everyone = admin.send(Server.people.list())
     wait(7s)
     expect admin.send(Server.people.list()) == everyone

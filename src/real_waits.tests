@@ -3,8 +3,8 @@ import test_tabs { css }
 import server/scenarios { TestClient, kill, start }
 import ./main { play }
 import ./office {
-  Office, add_tea, figures, order_packs, receive_packs, replace_all, report, set_up_office,
-  story_of, strike_out, undo_latest,
+  Office, add_tea, figures, open_and_replace, order_packs, receive_packs, replace_all, report,
+  set_up_office, story_of, strike_out, undo_latest,
 }
 
 with scenarios
@@ -18,11 +18,6 @@ fn counts(buyer: TestClient, id: Str) -> List<Int> {
   story_of(buyer, id).entries.reversed().map(it => it.unreplaced)
 }
 
-fn open_and_replace(here: Office, id: Str, packs: Int) {
-  report(here.ann, id, :opened, times: packs)
-  replace_all(here.bea, id)
-}
-
 fn find_none_and_replace(here: Office, id: Str) {
   report(here.ann, id, :found_bare)
   replace_all(here.bea, id)
@@ -31,9 +26,9 @@ fn find_none_and_replace(here: Office, id: Str) {
 // Tea keeps five spares. Step 4 is a mistaken "Found none", and four real waits follow it.
 fn busy_tea(here: Office) -> Text {
   tea = add_tea(here.bea, 5)
-  open_and_replace(here, tea, 1)
+  open_and_replace(here.ann, here.bea, tea, 1)
   find_none_and_replace(here, tea)
-  for _ in 0..4 { open_and_replace(here, tea, 4) }
+  for _ in 0..4 { open_and_replace(here.ann, here.bea, tea, 4) }
   tea
 }
 
@@ -78,7 +73,7 @@ test "the waits after a struck opening keep their size" {
   play(() => {
     here = set_up_office()
     Office { bea, paper, .. } = here
-    for packs in [1, 3, 2] { open_and_replace(here, paper, packs) }
+    for packs in [1, 3, 2] { open_and_replace(here.ann, here.bea, paper, packs) }
     strike_out(bea, paper, 1)
     expect figures(bea, paper) == (4, 0, 0, 3) and waits(bea, paper) == [3, 2]
     expect story_of(bea, paper).advice.verdict is :just_right
@@ -105,7 +100,7 @@ test "two strikes leave the rest of a wait, in either order" {
     here = set_up_office()
     tea = add_tea(here.bea, 5)
     find_none_and_replace(here, tea)
-    open_and_replace(here, tea, 4)
+    open_and_replace(here.ann, here.bea, tea, 4)
     for number in each([1, 4], [4, 1]) { strike_out(here.bea, tea, number) }
     expect figures(here.bea, tea) == (12, 0, 0, 3)
   })

@@ -1,8 +1,7 @@
 import ./card_box { CardBox, Few, Move, Taken }
+import ./diary { add, day }
 import ./shelf { Event, Shelf }
 import ./strikes
-
-fn day(number: Int) -> Moment { Moment.epoch() + 24h * number }
 
 // Makes one move each day, and skips any that the shelf refuses.
 fn history_of(spares: Few, moves: [Move]) -> List<Step> {
@@ -164,11 +163,6 @@ fn history_with_strikes(spares: Few, presses: [Press]) -> List<Step> {
 
 fn standing_reports(steps: [Step]) -> List<Int> {
   List.filled_by(steps.size, it => it).filter(it => strikes.refusal(steps, it) is none)
-}
-
-fn add(edit steps: List<Step>, event: Event) {
-  left = steps[steps.size - 1].shelf.after(event)
-  steps.push(Step { at: day(steps.size), user_id: "bea", event, shelf: left })
 }
 
 fn with_strike(take steps: List<Step>, number: Int) -> List<Step> {

@@ -1,32 +1,24 @@
 // "Find a supply", on the closet screen.
-import calls { Edit }
 import test_tabs { BrowserTab, css }
 import server/scenarios { TestClient, wait }
 import ./account { signed_in }
 import ./main { play }
-import ./people { invited }
-import ./sample
-import ./supplies { Details, Listing }
+import ./office { edit_supply, id_of_supply, set_up_sample }
+import ./people { id_of_account }
+import ./supplies { Details }
 
 with scenarios, test_tabs
 
-// Loads the sample closet, gives it two notes, and returns the admin.
-fn set_up_sample() -> TestClient {
-  admin = signed_in("admin")
-  admin.send(Server.sample.load())
-  change(admin, "Black toner", it => Details { ..it, note: "Item TN-760, account 4471" })
-  change(admin, "Coffee beans", it => Details { ..it, note: "Café Noir, dark roast" })
-  admin
-}
-
-fn named(buyer: TestClient, name: Str) -> Listing {
-  buyer.send(Server.supplies.list()).first_where(it => it.details.name == name)
-    else panic("there's no such supply")
+// Returns the admin of the office's sample closet, in which two supplies now have notes.
+fn sample_with_notes() -> TestClient {
+  bea = set_up_sample().bea
+  change(bea, "Black toner", it => Details { ..it, note: "Item TN-760, account 4471" })
+  change(bea, "Coffee beans", it => Details { ..it, note: "Café Noir, dark roast" })
+  signed_in("admin")
 }
 
 fn change(buyer: TestClient, name: Str, changed: fn(Details) -> Details) {
-  Listing { id, details, .. } = named(buyer, name)
-  _ = buyer.send(Server.supplies.update(id, Edit.of(details, changed(details))))
+  edit_supply(buyer, id_of_supply(buyer, name), changed)
 }
 
 // Each tile's name, followed by any lines that say why it was found.
@@ -39,7 +31,7 @@ fn results_for(tab: BrowserTab, search: Str) -> List<Text> {
 
 test "words are found in a name, a pack and a place, in any order" {
   play(() => {
-    tab = set_up_sample().open_tab("/")
+    tab = sample_with_notes().open_tab("/")
     expect results_for(tab, "ream") == ["Printer paper"]
     expect results_for(tab, "kitchen paper") == ["Paper towels"]
     expect results_for(tab, "PAPER  kitchen") == ["Paper towels"]
@@ -52,7 +44,7 @@ const toner_note = "Item TN-760, account 4471"
 
 test "supplies are found by their supplier, and say so" {
   play(() => {
-    tab = set_up_sample().open_tab("/")
+    tab = sample_with_notes().open_tab("/")
     tab.type("Find a supply", "quill")
     expect tab.texts(css(".place h2, .tile h3")) == [
       "Copy room", "Printer paper", "Staples",
@@ -65,7 +57,7 @@ test "supplies are found by their supplier, and say so" {
 
 test "supplies are found by their note, also after a reload" {
   play(() => {
-    tab = set_up_sample().open_tab("/")
+    tab = sample_with_notes().open_tab("/")
     searches: List<(Text, List<Text>)> = [
       ("tn-760", ["Black toner", toner_note]),
       ("inkworks 4471", ["Black toner", "Bought from Inkworks", toner_note]),
@@ -81,7 +73,7 @@ test "supplies are found by their note, also after a reload" {
 
 test "a tile adds nothing for a word that it already shows" {
   play(() => {
-    expect results_for(set_up_sample().open_tab("/"), "co") == [
+    expect results_for(sample_with_notes().open_tab("/"), "co") == [
       "Black toner", "Printer paper", "Staples",
       "Black tea", grocer, "Coffee beans", "Paper towels", grocer,
       "Ballpoint pens", quill, "Sticky notes", quill, "Whiteboard markers",
@@ -91,7 +83,7 @@ test "a tile adds nothing for a word that it already shows" {
 
 test "a search has to match every word, and one with no words shows the whole closet" {
   play(() => {
-    tab = set_up_sample().open_tab("/")
+    tab = sample_with_notes().open_tab("/")
     whole_closet = tab.texts(css(".place"))
     expect results_for(tab, "quill kitchen") == []
     expect tab.is_visible("Nothing in the closet matches “quill kitchen”.")
@@ -102,12 +94,12 @@ test "a search has to match every word, and one with no words shows the whole cl
 
 test "the results follow another buyer's changes" {
   play(() => {
-    (tab, bea) = (set_up_sample().open_tab("/"), invited("bea", :buyer).0)
+    (tab, bea) = (sample_with_notes().open_tab("/"), signed_in("bea"))
     expect results_for(tab, "quill").has("Staples")
     change(bea, "Staples", it => Details { ..it, supplier: "Inkworks" })
     wait(3s)
     expect not results(tab).has("Staples")
-    bea.send(Server.supplies.set_retired(named(bea, "Whiteboard markers").id, true))
+    bea.send(Server.supplies.set_retired(id_of_supply(bea, "Whiteboard markers"), true))
     wait(3s)
     expect results(tab) == ["Printer paper", quill, "Ballpoint pens", quill, "Sticky notes", quill]
   })
@@ -115,7 +107,7 @@ test "the results follow another buyer's changes" {
 
 test "the longest supplier and note wrap inside their tile" {
   play(() => {
-    admin = set_up_sample()
+    admin = sample_with_notes()
     (supplier, note) = ("W".repeat(60), each("W".repeat(300), "WWWWW ".repeat(50)))
     change(admin, "Staples", it => Details { ..it, supplier, note })
     tab = admin.open_tab("/?search=ww")
@@ -130,8 +122,8 @@ test "the longest supplier and note wrap inside their tile" {
 
 test "staff find nothing by a supplier or a note, and are sent neither" {
   play(() => {
-    _ = set_up_sample()
-    tab = invited("ann").0.open_tab("/")
+    _ = sample_with_notes()
+    tab = signed_in("ann").open_tab("/")
     for search in ["quill", "tn-760", "toner 4471", "cafe"] {
       expect results_for(tab, search) == []
       expect tab.is_visible("Nothing in the closet matches “{search}”.")
@@ -147,10 +139,10 @@ test "staff find nothing by a supplier or a note, and are sent neither" {
 
 test "a buyer who is made staff loses the suppliers on their screen" {
   play(() => {
-    (admin, (bea, bea_id)) = (set_up_sample(), invited("bea", :buyer))
+    (admin, bea) = (sample_with_notes(), signed_in("bea"))
     tab = bea.open_tab("/")
     expect results_for(tab, "inkworks") == ["Black toner", "Bought from Inkworks"]
-    admin.send(Server.people.set_role(bea_id, :staff))
+    admin.send(Server.people.set_role(id_of_account(admin, "bea"), :staff))
     wait(3s)
     expect results(tab) == []
   })
@@ -158,8 +150,8 @@ test "a buyer who is made staff loses the suppliers on their screen" {
 
 test "staff report from a search, and it stays" {
   play(() => {
-    _ = set_up_sample()
-    tab = invited("ann").0.open_tab("/")
+    _ = sample_with_notes()
+    tab = signed_in("ann").open_tab("/")
     expect results_for(tab, "kitchen box") == ["Black tea"]
     expect tab.texts(css(".tile .badge")) == ["1 spare left", "1 on the way"]
     tab.click("Opened a spare: Black tea")

@@ -1,35 +1,20 @@
 // When a press is stopped, on screens that stay showing and so catch up with each other.
-import test_tabs { BrowserTab, becomes_true, css }
+import test_tabs { becomes_true, css }
 import server/scenarios { TestClient, wait }
 import ./main { play }
 import ./office {
-  SampleOffice, add_tea, id_of, order_packs, receive_packs, report, set_up_sample, tile_of,
+  SampleOffice, add_tea, id_of_supply, order_packs, receive_packs, report, set_up_sample, tile_of,
   undo_latest,
 }
+import ./pressing { cancel, press }
 
 with scenarios
 
 const paper = "Printer paper"
 
-pub type Outcome = taken | stopped
-
-// Presses the controls in turn, and then lets every screen catch up.
-pub fn press(tab: BrowserTab, controls: [Str]) -> Outcome {
-  wait(2s)
-  for control in controls { tab.click(control) }
-  wait(2s)
-  if tab.has_text(css("body"), "this has changed since you opened it") { return :stopped }
-  expect tab.texts(css("[role=alert]")).join("") == ""
-  :taken
-}
-
-pub fn cancel(tab: BrowserTab, name: Str) -> Outcome {
-  press(tab, ["Problems with the order of {name}", "The order was canceled"])
-}
-
 // The spares left, the packs that are listed, and those on the way.
-pub fn packs_of(person: TestClient, name: Str) -> (Int, Int, Int) {
-  stock = tile_of(person, id_of(person, name)).stock
+fn packs_of(person: TestClient, name: Str) -> (Int, Int, Int) {
+  stock = tile_of(person, id_of_supply(person, name)).stock
   (stock.spares_left, stock.to_order, stock.on_order)
 }
 
@@ -63,7 +48,7 @@ test "a cancellation isn't taken for the order that replaced it" with test_tabs 
 test "a tile's Undo isn't taken for the report that took the place of hers" with test_tabs {
   play(() => {
     SampleOffice { bea, cy, ann } = set_up_sample()
-    (staples, tab) = (id_of(bea, "Staples"), bea.open_tab("/"))
+    (staples, tab) = (id_of_supply(bea, "Staples"), bea.open_tab("/"))
     expect press(tab, ["Opened a spare: Staples"]) is :taken
     order_packs(cy, staples, 1)
     wait(3s)
@@ -77,7 +62,7 @@ test "nor for one that came while hers was on its way, or while a search hid the
     with test_tabs {
   play(() => {
     SampleOffice { bea, ann, .. } = set_up_sample()
-    (staples, tab) = (id_of(bea, "Staples"), bea.open_tab("/"))
+    (staples, tab) = (id_of_supply(bea, "Staples"), bea.open_tab("/"))
     is_late = each(true, false)
     if is_late { tab.set_network(:late_reply(1s)) }
     tab.click("Opened a spare: Staples")
@@ -95,7 +80,7 @@ test "an opening stops Ordered once, whatever she has pressed on the other line"
   play(() => {
     SampleOffice { bea, ann, .. } = set_up_sample()
     tab = bea.open_tab("/orders")
-    report(ann, id_of(ann, paper), :opened)
+    report(ann, id_of_supply(ann, paper), :opened)
 
     // With no wait, the opening reaches her screen in the answer to her own press.
     wait(each(0s, 3s))
@@ -108,7 +93,7 @@ test "an opening stops Ordered once, whatever she has pressed on the other line"
 test "a delivery that's received while her own press is on its way stops her next" with test_tabs {
   play(() => {
     SampleOffice { bea, cy, .. } = set_up_sample()
-    (id, tab) = (id_of(bea, paper), bea.open_tab("/orders"))
+    (id, tab) = (id_of_supply(bea, paper), bea.open_tab("/orders"))
     tab.set_network(:late_reply(1s))
     tab.click("Ordered: {paper}")
     expect becomes_true(900ms, () => packs_of(cy, paper) == (0, 0, 4))
@@ -134,7 +119,7 @@ test "the second half of a double press isn't taken for having checked" with tes
   play(() => {
     SampleOffice { bea, ann, .. } = set_up_sample()
     (button, tab) = (each("Ordered: {paper}", "Ordered all: Quill & Co"), bea.open_tab("/orders"))
-    report(ann, id_of(ann, paper), :opened)
+    report(ann, id_of_supply(ann, paper), :opened)
     wait(3s)
     if each(true, false) {
       tab.double_click(button)
@@ -155,7 +140,7 @@ test "a number that's typed is stopped too, and stays in its form" with test_tab
     tab = bea.open_tab("/orders")
     expect press(tab, ["Problems with the order of {paper}", "Only some arrived…"]) is :taken
     tab.type("Packs", "1")
-    receive_packs(cy, id_of(cy, paper), 1)
+    receive_packs(cy, id_of_supply(cy, paper), 1)
     wait(3s)
     expect press(tab, ["Save"]) is :stopped and packs_of(bea, paper) == (1, 1, 2)
     expect press(tab, ["Save"]) is :taken and packs_of(bea, paper) == (2, 1, 1)
@@ -165,12 +150,12 @@ test "a number that's typed is stopped too, and stays in its form" with test_tab
 test "Ordered all is stopped once if its list has gained a line or lost one" with test_tabs {
   play(() => {
     SampleOffice { bea, cy, ann } = set_up_sample()
-    report(ann, id_of(ann, "Staples"), :opened)
+    report(ann, id_of_supply(ann, "Staples"), :opened)
     tab = bea.open_tab("/orders")
     if each(true, false) {
-      report(ann, id_of(ann, "Sticky notes"), :opened)
+      report(ann, id_of_supply(ann, "Sticky notes"), :opened)
     } else {
-      order_packs(cy, id_of(cy, "Staples"), 1)
+      order_packs(cy, id_of_supply(cy, "Staples"), 1)
     }
 
     wait(2s)
@@ -183,7 +168,7 @@ test "a screen that's behind is stopped by the server, and not again by the page
   play(() => {
     SampleOffice { bea, ann, .. } = set_up_sample()
     tab = bea.open_tab("/orders")
-    report(ann, id_of(ann, paper), :opened)
+    report(ann, id_of_supply(ann, paper), :opened)
     tab.click("Ordered: {paper}")
     expect tab.has_text(css("body"), "The list has changed since you saw it.")
     expect press(tab, ["Ordered: {paper}"]) is :taken and packs_of(bea, paper) == (0, 0, 5)
@@ -195,7 +180,7 @@ test "a change stops counting at a press on another line, ten minutes or more af
   set_time_limit(2m)
   play(() => {
     SampleOffice { bea, cy, .. } = set_up_sample()
-    (id, tab) = (id_of(cy, paper), bea.open_tab("/orders"))
+    (id, tab) = (id_of_supply(cy, paper), bea.open_tab("/orders"))
     receive_packs(cy, id, 3)
     wait(3s)
     order_packs(cy, id, 1)
@@ -211,7 +196,7 @@ test "the undoing of a step that she saw stops her only if her line's number cha
     with test_tabs {
   play(() => {
     SampleOffice { bea, cy, ann } = set_up_sample()
-    (id, is_opening) = (id_of(cy, paper), each(true, false))
+    (id, is_opening) = (id_of_supply(cy, paper), each(true, false))
     if is_opening { report(ann, id, :opened) } else { receive_packs(cy, id, 3) }
     tab = bea.open_tab("/orders")
     undo_latest(cy, id)
@@ -266,7 +251,7 @@ test "nor does her press that another buyer undoes, or her Undo of one from anot
     tab = bea.open_tab("/orders")
     expect cancel(tab, paper) is :taken
     if each(true, false) {
-      undo_latest(cy, id_of(cy, paper))
+      undo_latest(cy, id_of_supply(cy, paper))
       wait(2s)
     } else {
       expect press(tab, ["Advice", css("a[href='/orders']"), "Undo"]) is :taken
@@ -280,10 +265,10 @@ test "a buyer's Undo of her own report is taken, just after someone else's" with
   play(() => {
     SampleOffice { bea, ann, .. } = set_up_sample()
     tab = bea.open_tab("/")
-    report(ann, id_of(ann, "Ballpoint pens"), :opened)
+    report(ann, id_of_supply(ann, "Ballpoint pens"), :opened)
     expect press(tab, ["Opened a spare: Ballpoint pens", "It's another pack"]) is :taken
     expect press(tab, ["Undo the report for Ballpoint pens"]) is :taken
-    tile = tile_of(bea, id_of(bea, "Ballpoint pens"))
+    tile = tile_of(bea, id_of_supply(bea, "Ballpoint pens"))
     expect tile.stock.to_order == 2 and tile.last_report?.reporter == "ann"
   })
 }
@@ -295,7 +280,7 @@ test "Keep is stopped once by reports that change its number, unless they're und
     with test_tabs {
   play(() => {
     SampleOffice { bea, cy, ann } = set_up_sample()
-    id = id_of(bea, "Staples")
+    id = id_of_supply(bea, "Staples")
     tab = bea.open_tab(if each(true, false) { "/advice" } else { "/supplies/{id}" })
     report(ann, id, :opened, times: 2)
     wait(3s)
@@ -308,7 +293,7 @@ test "Keep is stopped once by reports that change its number, unless they're und
 test "Keep isn't stopped by what she has saved on the supply's screen" with test_tabs {
   play(() => {
     SampleOffice { bea, ann, .. } = set_up_sample()
-    id = id_of(bea, "Staples")
+    id = id_of_supply(bea, "Staples")
     report(ann, id, :opened, times: 2)
     tab = bea.open_tab("/supplies/{id}")
     strike = css("tbody tr:first-child button", text: "Strike out")
@@ -332,7 +317,7 @@ test "Keep isn't stopped by what she has saved on the supply's screen" with test
 test "a history's Undo always asks first, and names the step that it would remove" with test_tabs {
   play(() => {
     SampleOffice { bea, cy, ann } = set_up_sample()
-    id = id_of(bea, "Staples")
+    id = id_of_supply(bea, "Staples")
     report(bea, id, :opened)
     tab = bea.open_tab("/supplies/{id}")
     tab.click("Undo the latest step")

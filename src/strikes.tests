@@ -1,20 +1,5 @@
-import ./shelf { Report }
+import ./diary { add, add_reports, keeping }
 import ./waiting
-
-fn add(edit steps: List<Step>, event: Event) {
-  previous = copy steps[steps.size - 1]
-  steps.push(Step { ..previous, event, shelf: previous.shelf.after(event) })
-}
-
-fn add_reports(edit steps: List<Step>, report: Report, times: Int = 1) {
-  for _ in 0..times {
-    add(edit steps, :reported(report, steps[steps.size - 1].shelf.view))
-  }
-}
-
-fn keeping(spares: Int) -> List<Step> {
-  [Step { at: Moment.epoch(), user_id: "bea", event: :spares_set(spares), shelf: Shelf { spares } }]
-}
 
 fn counts(steps: [Step]) -> List<Int> { steps.map(step => step.shelf.unreplaced) }
 

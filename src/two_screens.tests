@@ -5,7 +5,7 @@ import server/scenarios { wait }
 import ./main { play }
 import ./office { Office, add_tea, order_packs, report, set_up_office, tile_of, undo_latest }
 import ./people { invited }
-import ./stopping { Outcome, cancel, press }
+import ./pressing { Outcome, cancel, press }
 import ./supplies { Details }
 
 with scenarios

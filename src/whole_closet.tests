@@ -8,8 +8,8 @@ import ./card_box { CardBox, Few, Move, Taken }
 import ./closet { Tile }
 import ./history { Mark }
 import ./main { play }
-import ./office { Office, paper_details, set_up_office, tile_of }
-import ./orders { Batch, Line }
+import ./office { Office, batch_in, paper_details, set_up_office, tile_of }
+import ./orders { Batch }
 import ./story { Story }
 import ./supplies { Details }
 import ./undo
@@ -105,10 +105,6 @@ fn draw(here: Office, id: Str) -> Screen {
     coming: batch_in(lines.on_the_way, id),
     may_have_come: lines.on_the_way.any(line => line.supply.id == id and line.may_have_come),
   }
-}
-
-fn batch_in(lines: [Line], id: Str) -> Batch? {
-  lines.first_where(line => line.supply.id == id)?.batch
 }
 
 fn Screen.report_mark(self, back: Few) -> Mark? {
