@@ -5,8 +5,9 @@ import server/scenarios { kill, start, wait }
 import ./account { signed_in }
 import ./main { play }
 import ./office {
-  Delays, Office, add_tea, ask_to_strike, coming, correct, expect_out_of_date, figures, latest_step,
-  order_packs, race, replace_all, report, set_up_office, story_of, strike_out, tile_of, undo_latest,
+  Delays, Figures, Office, add_tea, ask_to_strike, coming, correct, expect_out_of_date, figures,
+  latest_step, order_packs, race, replace_all, report, set_up_office, story_of, strike_out, tile_of,
+  undo_latest,
 }
 import ./orders
 import ./supplies
@@ -14,7 +15,6 @@ import ./supplies
 with scenarios
 
 // ## Without the page
-// `figures` gives the spares left, the packs that are listed and waiting, and the advice.
 
 // Tea keeps five spares. Step 4 is a mistaken "Found none", whose packs came a month ago.
 fn spoiled_tea(here: Office) -> Text {
@@ -31,13 +31,14 @@ test "an old report can be struck out, which survives a restart and can be undon
   play(() => {
     tea = spoiled_tea(set_up_office())
     bea = signed_in("bea")
-    expect figures(bea, tea) == (5, 0, 0, 6)
+    expect figures(bea, tea) == Figures { left: 5, listed: 0, waiting: 0, advised: 6 }
     before = (tile_of(bea, tea), story_of(bea, tea))
     strike_out(bea, tea, 4)
     kill()
     start([])
     shown = story_of(bea, tea)
-    expect figures(bea, tea) == (11, 0, 0, 1) and shown.times_bare == 0
+    expect figures(bea, tea) == Figures { left: 11, listed: 0, waiting: 0, advised: 1 }
+    expect shown.times_bare == 0
     expect shown.waits.map(it => (it.packs, it.ran_bare)) == [(1, false)]
     expect shown.entries.map(it => it.unreplaced) == [0, 0, 0, 0, 0, 1, 1, 0]
     expect shown.entries.filter_map(it => it.struck.map(by => (it.number, it.who, by.who, by.at)))
@@ -56,14 +57,14 @@ test "an order and an opening stand when the Found none before them is struck ou
     report(ann, tea, :opened)
     strike_out(bea, tea, 1)
     tile = tile_of(ann, tea)
-    expect figures(bea, tea) == (4, 0, 1, 1)
-      and (tile.stock.is_bare, tile.stock.on_order) == (false, 6)
+    expect figures(bea, tea) == Figures { left: 4, listed: 0, waiting: 1, advised: 1 }
+    expect (tile.stock.is_bare, tile.stock.on_order) == (false, 6)
     expect not tile.delivery_may_have_come
       and not bea.send(Server.orders.board()).on_the_way[0].may_have_come
     _ = bea.send(Server.orders.cancel(coming(bea, tea), 6))
-    expect figures(bea, tea) == (4, 1, 1, 1)
+    expect figures(bea, tea) == Figures { left: 4, listed: 1, waiting: 1, advised: 1 }
     report(ann, tea, :found_bare)
-    expect figures(bea, tea) == (0, 6, 6, 6)
+    expect figures(bea, tea) == Figures { left: 0, listed: 6, waiting: 6, advised: 6 }
   })
 }
 
@@ -74,7 +75,8 @@ test "a shelf stays bare when an opening on it is struck out, with no sign of it
     order_packs(bea, paper, 4)
     report(bo, paper, :opened)
     strike_out(bea, paper, 3)
-    expect figures(bea, paper) == (0, 0, 4, 4) and not tile_of(bo, paper).delivery_may_have_come
+    expect figures(bea, paper) == Figures { left: 0, listed: 0, waiting: 4, advised: 4 }
+    expect not tile_of(bo, paper).delivery_may_have_come
     expect report(bo, paper, :found_bare) fails e and e.message.contains("ann has already found")
   })
 }
@@ -85,9 +87,9 @@ test "a later correction still says what was on the shelf" {
     report(ann, paper, :opened, times: 3)
     replace_all(bea, paper)
     correct(bea, paper, 2)
-    expect figures(bea, paper) == (2, 1, 0, 3)
+    expect figures(bea, paper) == Figures { left: 2, listed: 1, waiting: 0, advised: 3 }
     strike_out(bea, paper, 2)
-    expect figures(bea, paper) == (2, 1, 0, 2)
+    expect figures(bea, paper) == Figures { left: 2, listed: 1, waiting: 0, advised: 2 }
     expect story_of(bea, paper).entries[1].what == "Corrected the shelf: 3 shown, 2 found"
   })
 }
@@ -100,10 +102,11 @@ test "a struck report isn't the tile's latest, and can't be sent again from an o
     report(bo, paper, :opened)
     just_before = tile_of(bo, paper)
     strike_out(bea, paper, 2)
-    expect figures(bea, paper) == (2, 1, 1, 1) and tile_of(bo, paper).last_report?.reporter == "ann"
+    expect figures(bea, paper) == Figures { left: 2, listed: 1, waiting: 1, advised: 1 }
+    expect tile_of(bo, paper).last_report?.reporter == "ann"
     for tile in [sent_from, just_before] { expect_out_of_date(bo, tile) }
     report(bo, paper, :opened)
-    expect figures(bea, paper) == (1, 2, 2, 2)
+    expect figures(bea, paper) == Figures { left: 1, listed: 2, waiting: 2, advised: 2 }
   })
 }
 
@@ -130,7 +133,7 @@ test "of two buyers who strike out one report, one is taken" (delays: Delays) {
       expect race(2, delays, i => buyers[i].post_call(call)).sorted() == [200, 400]
     })
 
-    expect figures(bea, paper) == (2, 1, 1, 1)
+    expect figures(bea, paper) == Figures { left: 2, listed: 1, waiting: 1, advised: 1 }
   })
 }
 
@@ -189,7 +192,8 @@ test "staff can't strike out even their own report or undo that, and nobody can 
     bea.send(Server.supplies.set_retired(paper, true))
     expect bea.send(question) fails e and e.kind is :not_found
     expect bea.send(another) fails e and e.kind is :not_found
-    expect figures(bea, paper) == (2, 1, 1, 1) and story_of(bea, paper).entries.size == 4
+    expect figures(bea, paper) == Figures { left: 2, listed: 1, waiting: 1, advised: 1 }
+    expect story_of(bea, paper).entries.size == 4
   })
 }
 
@@ -238,7 +242,8 @@ test "a strike is refused if a step has been made since its question was asked" 
     order_packs(bea, paper, 1)
     wait(5s)
     tab.click("Strike it out")
-    expect tab.has_text(css("body"), "Please look again") and figures(bea, paper) == (2, 0, 1, 1)
+    expect tab.has_text(css("body"), "Please look again")
+    expect figures(bea, paper) == Figures { left: 2, listed: 0, waiting: 1, advised: 1 }
   })
 }
 

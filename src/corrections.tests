@@ -9,8 +9,8 @@ import ./amendments
 import ./closet { Tile }
 import ./main { play }
 import ./office {
-  Delays, Office, add_tea, correct, expect_out_of_date, figures, latest_step, order_packs, race,
-  replace_all, report, set_spares, set_up_office, story_of, tile_of, undo_latest,
+  Delays, Figures, Office, add_tea, correct, expect_out_of_date, figures, latest_step, order_packs,
+  race, replace_all, report, set_spares, set_up_office, story_of, tile_of, undo_latest,
 }
 import ./undo
 import ./supplies
@@ -18,7 +18,6 @@ import ./supplies
 with scenarios
 
 // ## Without the page
-// `figures` gives the spares left, the packs that are listed and waiting, and the advice.
 
 test "missing packs are listed, but don't count as opened" {
   play(() => {
@@ -27,11 +26,11 @@ test "missing packs are listed, but don't count as opened" {
     report(ann, tea, :opened, times: 2)
     replace_all(bea, tea)
     correct(bea, tea, 4)
-    expect figures(bea, tea) == (4, 2, 0, 2)
+    expect figures(bea, tea) == Figures { left: 4, listed: 2, waiting: 0, advised: 2 }
     line = copy story_of(bea, tea).entries[0]
     expect (line.who, line.what) == ("bea", "Corrected the shelf: 6 shown, 4 found")
     report(ann, tea, :opened)
-    expect figures(bea, tea) == (3, 3, 1, 2)
+    expect figures(bea, tea) == Figures { left: 3, listed: 3, waiting: 1, advised: 2 }
   })
 }
 
@@ -41,17 +40,18 @@ test "a wait goes on through a correction, unless nothing is then listed or on o
     tea = add_tea(bea, 4)
     report(ann, tea, :opened, times: 3)
     correct(bea, tea, 3)
-    expect figures(bea, tea) == (3, 1, 3, 3)
+    expect figures(bea, tea) == Figures { left: 3, listed: 1, waiting: 3, advised: 3 }
     report(ann, tea, :opened)
-    expect figures(bea, tea) == (2, 2, 4, 4)
+    expect figures(bea, tea) == Figures { left: 2, listed: 2, waiting: 4, advised: 4 }
     correct(bea, tea, 4)
-    expect figures(bea, tea) == (4, 0, 0, 4) and story_of(bea, tea).advice.verdict is :too_early
+    expect figures(bea, tea) == Figures { left: 4, listed: 0, waiting: 0, advised: 4 }
+    expect story_of(bea, tea).advice.verdict is :too_early
     if each(true, false) {
       report(ann, tea, :opened)
-      expect figures(bea, tea) == (3, 1, 1, 4)
+      expect figures(bea, tea) == Figures { left: 3, listed: 1, waiting: 1, advised: 4 }
     } else {
       set_spares(bea, tea, 9)
-      expect figures(bea, tea) == (4, 5, 0, 4)
+      expect figures(bea, tea) == Figures { left: 4, listed: 5, waiting: 0, advised: 4 }
     }
   })
 }
@@ -62,10 +62,11 @@ test "spares that the app didn't know of can be counted, and then kept" {
     tea = add_tea(bea, 2)
     report(ann, tea, :opened, times: 5)
     replace_all(bea, tea)
-    expect figures(bea, tea) == (2, 0, 0, 5)
+    expect figures(bea, tea) == Figures { left: 2, listed: 0, waiting: 0, advised: 5 }
     correct(bea, tea, 5)
     _ = bea.send(Server.advice.follow(Seen.of(story_of(bea, tea).advice)))
-    expect figures(bea, tea) == (5, 0, 0, 5) and tile_of(ann, tea).stock.spares == 5
+    expect figures(bea, tea) == Figures { left: 5, listed: 0, waiting: 0, advised: 5 }
+    expect tile_of(ann, tea).stock.spares == 5
   })
 }
 
@@ -74,9 +75,9 @@ test "a correction to the number shown is saved, and can shorten the list" {
     Office { bea, ann, .. } = set_up_office()
     tea = add_tea(bea, 2)
     report(ann, tea, :opened, times: 5)
-    expect figures(bea, tea) == (0, 5, 5, 5)
+    expect figures(bea, tea) == Figures { left: 0, listed: 5, waiting: 5, advised: 5 }
     correct(bea, tea, 0)
-    expect figures(bea, tea) == (0, 2, 5, 5)
+    expect figures(bea, tea) == Figures { left: 0, listed: 2, waiting: 5, advised: 5 }
     expect story_of(bea, tea).entries[0].what == "Corrected the shelf: 0 shown, 0 found"
   })
 }
@@ -89,10 +90,12 @@ test "a corrected shelf can be found bare again, and its wait still ran bare" {
     order_packs(bea, tea, 3)
     correct(bea, tea, 1)
     stock = tile_of(ann, tea).stock
-    expect figures(bea, tea) == (1, 0, 3, 3) and (stock.is_bare, stock.on_order) == (false, 3)
+    expect figures(bea, tea) == Figures { left: 1, listed: 0, waiting: 3, advised: 3 }
+    expect (stock.is_bare, stock.on_order) == (false, 3)
     expect story_of(bea, tea).waits.map(it => it.ran_bare) == [true]
     report(ann, tea, :found_bare)
-    expect figures(bea, tea) == (0, 0, 5, 5) and story_of(bea, tea).times_bare == 2
+    expect figures(bea, tea) == Figures { left: 0, listed: 0, waiting: 5, advised: 5 }
+    expect story_of(bea, tea).times_bare == 2
   })
 }
 
@@ -125,7 +128,7 @@ test "an undo makes earlier screens good again, but not one that showed the corr
     expect_out_of_date(ann, during)
     undo_latest(bea, paper)
     _ = ann.send(Server.closet.send_report(paper, :opened, before.view, before.marks))
-    expect figures(bea, paper) == (2, 1, 1, 1)
+    expect figures(bea, paper) == Figures { left: 2, listed: 1, waiting: 1, advised: 1 }
   })
 }
 
@@ -148,7 +151,7 @@ test "of two buyers who correct a shelf from the same view, one is taken" (delay
       buyers[i].post_call(Server.amendments.correct(paper, latest, i))
     }))
 
-    expect (statuses[0], statuses[1], figures(bea, paper).0) is (200, 400, 0) | (400, 200, 1)
+    expect (statuses[0], statuses[1], figures(bea, paper).left) is (200, 400, 0) | (400, 200, 1)
   })
 }
 
@@ -167,7 +170,7 @@ test "a correction is refused exactly if the history differs from when its form 
 
     undo_latest(bea, paper)
     _ = bea.send(at_first)
-    expect figures(bea, paper) == (1, 2, 0, 0)
+    expect figures(bea, paper) == Figures { left: 1, listed: 2, waiting: 0, advised: 0 }
   })
 }
 
@@ -180,7 +183,8 @@ test "staff can't correct a shelf or undo that, and nobody can correct a retired
     expect ann.send(Server.undo.take_back(Seen.of(step))) fails e and e.kind is :forbidden
     bea.send(Server.supplies.set_retired(paper, true))
     expect bea.send(another) fails e and e.kind is :not_found
-    expect figures(bea, paper) == (1, 2, 0, 0) and story_of(bea, paper).entries.size == 2
+    expect figures(bea, paper) == Figures { left: 1, listed: 2, waiting: 0, advised: 0 }
+    expect story_of(bea, paper).entries.size == 2
   })
 }
 
@@ -191,7 +195,7 @@ test "the server takes a correction from 0 to 999, and no other" {
     latest = "\{\"number\": 0, \"at\": {json.encode(latest_step(bea, paper).at)}}"
     body = "\{\"id\": \"{paper}\", \"latest\": {latest}, \"found\": {found}}"
     expect Int(bea.post("/_calls/amendments/correct", body).status()) == status
-    expect figures(bea, paper).0 == left
+    expect figures(bea, paper).left == left
   })
 }
 
@@ -243,13 +247,14 @@ test "a form is refused after an opening, though the screen behind it has caught
     report(ann, paper, :opened)
     wait(5s)
     tab.click("Save")
-    expect tab.has_text(css("body"), "Please look again") and figures(bea, paper) == (2, 1, 1, 1)
+    expect tab.has_text(css("body"), "Please look again")
+    expect figures(bea, paper) == Figures { left: 2, listed: 1, waiting: 1, advised: 1 }
 
     tab.click("Correct the shelf: Paper")
     expect tab.value("Spares found") == ""
     tab.type("Spares found", "0")
     tab.click("Save")
-    expect figures(bea, paper) == (0, 3, 1, 1)
+    expect figures(bea, paper) == Figures { left: 0, listed: 3, waiting: 1, advised: 1 }
   })
 }
 

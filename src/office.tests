@@ -108,10 +108,17 @@ pub fn open_and_replace(reporter: TestClient, buyer: TestClient, id: Str, packs:
 
 pub fn story_of(buyer: TestClient, id: Str) -> Story { buyer.send(Server.story.of_supply(id)) }
 
-// The spares left, the packs that are listed and waiting, and the advice.
-pub fn figures(buyer: TestClient, id: Str) -> (Int, Int, Int, Int) {
+// `left` counts the spares on the shelf, and `waiting` the packs opened and not yet replaced.
+pub data Figures { left: Int, listed: Int, waiting: Int, advised: Int }
+
+pub fn figures(buyer: TestClient, id: Str) -> Figures {
   Story { supply, entries, advice, .. } = story_of(buyer, id)
-  (supply.stock.spares_left, supply.stock.to_order, entries[0].unreplaced, advice.advised)
+  Figures {
+    left: supply.stock.spares_left,
+    listed: supply.stock.to_order,
+    waiting: entries[0].unreplaced,
+    advised: advice.advised,
+  }
 }
 
 pub fn latest_step(buyer: TestClient, id: Str) -> Mark {

@@ -3,13 +3,11 @@ import test_tabs { css }
 import server/scenarios { TestClient, kill, start }
 import ./main { play }
 import ./office {
-  Office, add_tea, figures, open_and_replace, order_packs, receive_packs, replace_all, report,
-  set_up_office, story_of, strike_out, undo_latest,
+  Figures, Office, add_tea, figures, open_and_replace, order_packs, receive_packs, replace_all,
+  report, set_up_office, story_of, strike_out, undo_latest,
 }
 
 with scenarios
-
-// `figures` gives the spares left, the packs that are listed and waiting, and the advice.
 
 // These two have the oldest first.
 fn waits(buyer: TestClient, id: Str) -> List<Int> { story_of(buyer, id).waits.map(it => it.packs) }
@@ -37,12 +35,15 @@ test "the waits after a struck Found none stand, also after a restart" {
     here = set_up_office()
     (bea, tea) = (here.bea, busy_tea(here))
     strike_out(bea, tea, 4)
-    expect figures(bea, tea) == (11, 0, 0, 4) and waits(bea, tea) == [1, 4, 4, 4, 4]
+    expect figures(bea, tea) == Figures { left: 11, listed: 0, waiting: 0, advised: 4 }
+    expect waits(bea, tea) == [1, 4, 4, 4, 4]
     kill()
     start([])
-    expect figures(bea, tea) == (11, 0, 0, 4) and waits(bea, tea) == [1, 4, 4, 4, 4]
+    expect figures(bea, tea) == Figures { left: 11, listed: 0, waiting: 0, advised: 4 }
+    expect waits(bea, tea) == [1, 4, 4, 4, 4]
     undo_latest(bea, tea)
-    expect figures(bea, tea) == (5, 0, 0, 6) and waits(bea, tea) == [1, 6, 4, 4, 4, 4]
+    expect figures(bea, tea) == Figures { left: 5, listed: 0, waiting: 0, advised: 6 }
+    expect waits(bea, tea) == [1, 6, 4, 4, 4, 4]
   })
 }
 
@@ -75,7 +76,8 @@ test "the waits after a struck opening keep their size" {
     Office { bea, paper, .. } = here
     for packs in [1, 3, 2] { open_and_replace(here.ann, here.bea, paper, packs) }
     strike_out(bea, paper, 1)
-    expect figures(bea, paper) == (4, 0, 0, 3) and waits(bea, paper) == [3, 2]
+    expect figures(bea, paper) == Figures { left: 4, listed: 0, waiting: 0, advised: 3 }
+    expect waits(bea, paper) == [3, 2]
     expect story_of(bea, paper).advice.verdict is :just_right
   })
 }
@@ -91,7 +93,7 @@ test "a delivery replaces a struck report's packs first, if they were the oldest
     report(ann, tea, :opened, times: 2)
     replace_all(bea, tea)
     strike_out(bea, tea, 1)
-    expect counts(bea, tea) == [0, 0, 0, 1, 2, 2, 3, 4, 4, 0, 0] and figures(bea, tea).3 == 4
+    expect counts(bea, tea) == [0, 0, 0, 1, 2, 2, 3, 4, 4, 0, 0] and figures(bea, tea).advised == 4
   })
 }
 
@@ -102,7 +104,7 @@ test "two strikes leave the rest of a wait, in either order" {
     find_none_and_replace(here, tea)
     open_and_replace(here.ann, here.bea, tea, 4)
     for number in each([1, 4], [4, 1]) { strike_out(here.bea, tea, number) }
-    expect figures(here.bea, tea) == (12, 0, 0, 3)
+    expect figures(here.bea, tea) == Figures { left: 12, listed: 0, waiting: 0, advised: 3 }
   })
 }
 
@@ -114,11 +116,12 @@ test "from the strike on, the extra packs are known and get used up" {
     find_none_and_replace(here, tea)
     report(ann, tea, :opened, times: 3)
     strike_out(bea, tea, 1)
-    expect figures(bea, tea) == (8, 0, 0, 3) and story_of(bea, tea).advice.verdict is :too_early
+    expect figures(bea, tea) == Figures { left: 8, listed: 0, waiting: 0, advised: 3 }
+    expect story_of(bea, tea).advice.verdict is :too_early
     report(ann, tea, :opened, times: 3)
-    expect figures(bea, tea) == (5, 0, 0, 3)
+    expect figures(bea, tea) == Figures { left: 5, listed: 0, waiting: 0, advised: 3 }
     report(ann, tea, :opened)
-    expect figures(bea, tea) == (4, 1, 1, 3)
+    expect figures(bea, tea) == Figures { left: 4, listed: 1, waiting: 1, advised: 3 }
   })
 }
 
@@ -132,7 +135,7 @@ test "a struck opening that had been replaced doesn't lower the wait after it" {
     report(ann, tea, :opened, times: 2)
     for (number, advised) in [(1, 3), (2, 2)] {
       strike_out(bea, tea, number)
-      expect figures(bea, tea) == (3, 1, 2, advised)
+      expect figures(bea, tea) == Figures { left: 3, listed: 1, waiting: 2, advised }
       expect story_of(bea, tea).supply.stock.on_order == 1
       undo_latest(bea, tea)
     }
@@ -145,13 +148,13 @@ test "a Found none takes in a struck opening's pack, if that was a spare that th
     report(ann, paper, :opened)
     report(ann, paper, :found_bare)
     strike_out(bea, paper, 1)
-    expect figures(bea, paper) == (0, 4, 4, 4)
+    expect figures(bea, paper) == Figures { left: 0, listed: 4, waiting: 4, advised: 4 }
 
     tea = add_tea(bea, 1)
     report(ann, tea, :opened, times: 2)
     report(ann, tea, :found_bare)
     strike_out(bea, tea, 2)
-    expect figures(bea, tea) == (0, 2, 2, 2)
+    expect figures(bea, tea) == Figures { left: 0, listed: 2, waiting: 2, advised: 2 }
   })
 }
 
@@ -162,6 +165,6 @@ test "with no strike, the extra packs of a large order still replace opened ones
     order_packs(bea, paper, 3)
     receive_packs(bea, paper, 3)
     report(ann, paper, :opened, times: 3)
-    expect figures(bea, paper) == (2, 1, 1, 1)
+    expect figures(bea, paper) == Figures { left: 2, listed: 1, waiting: 1, advised: 1 }
   })
 }

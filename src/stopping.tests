@@ -12,10 +12,12 @@ with scenarios
 
 const paper = "Printer paper"
 
-// The spares left, the packs that are listed, and those on the way.
-fn packs_of(person: TestClient, name: Str) -> (Int, Int, Int) {
+// `left` counts the spares on the shelf.
+data Packs { left: Int, listed: Int, coming: Int }
+
+fn packs_of(person: TestClient, name: Str) -> Packs {
   stock = tile_of(person, id_of_supply(person, name)).stock
-  (stock.spares_left, stock.to_order, stock.on_order)
+  Packs { left: stock.spares_left, listed: stock.to_order, coming: stock.on_order }
 }
 
 // ## Someone else got there first
@@ -31,8 +33,10 @@ test "a delivery that another buyer has received isn't taken for their next orde
     (hers, his) = (bea.open_tab("/orders"), cy.open_tab("/orders"))
     expect press(his, ["Received: {name}"]) is :taken and press(his, ["Ordered: {name}"]) is :taken
 
-    expect press(hers, ["Received: {name}"]) is :stopped and packs_of(bea, name) == (left, 0, 1)
-    expect press(hers, ["Received: {name}"]) is :taken and packs_of(bea, name) == (left + 1, 0, 0)
+    expect press(hers, ["Received: {name}"]) is :stopped
+    expect packs_of(bea, name) == Packs { left, listed: 0, coming: 1 }
+    expect press(hers, ["Received: {name}"]) is :taken
+    expect packs_of(bea, name) == Packs { left: left + 1, listed: 0, coming: 0 }
   })
 }
 
@@ -41,7 +45,8 @@ test "a cancellation isn't taken for the order that replaced it" with test_tabs 
     SampleOffice { bea, cy, .. } = set_up_sample()
     (hers, his) = (bea.open_tab("/orders"), cy.open_tab("/orders"))
     expect cancel(his, "Coffee beans") is :taken and press(his, ["Ordered: Coffee beans"]) is :taken
-    expect cancel(hers, "Coffee beans") is :stopped and packs_of(bea, "Coffee beans") == (0, 0, 3)
+    expect cancel(hers, "Coffee beans") is :stopped
+    expect packs_of(bea, "Coffee beans") == Packs { left: 0, listed: 0, coming: 3 }
   })
 }
 
@@ -54,7 +59,7 @@ test "a tile's Undo isn't taken for the report that took the place of hers" with
     wait(3s)
     report(ann, staples, :opened)
     expect press(tab, ["Undo the report for Staples"]) is :stopped
-    expect packs_of(bea, "Staples") == (3, 1, 1)
+    expect packs_of(bea, "Staples") == Packs { left: 3, listed: 1, coming: 1 }
   })
 }
 
@@ -66,13 +71,16 @@ test "nor for one that came while hers was on its way, or while a search hid the
     is_late = each(true, false)
     if is_late { tab.set_network(:late_reply(1s)) }
     tab.click("Opened a spare: Staples")
-    expect becomes_true(900ms, () => packs_of(ann, "Staples") == (4, 1, 0))
+    expect becomes_true(
+      900ms,
+      () => packs_of(ann, "Staples") == Packs { left: 4, listed: 1, coming: 0 },
+    )
     if not is_late { tab.type("Find a supply", "tea") }
     report(ann, staples, :opened)
     wait(3s)
     tab.type("Find a supply", "")
     expect press(tab, ["Undo the report for Staples"]) is :stopped
-    expect packs_of(bea, "Staples") == (3, 2, 0)
+    expect packs_of(bea, "Staples") == Packs { left: 3, listed: 2, coming: 0 }
   })
 }
 
@@ -85,8 +93,10 @@ test "an opening stops Ordered once, whatever she has pressed on the other line"
     // With no wait, the opening reaches her screen in the answer to her own press.
     wait(each(0s, 3s))
     tab.click("Received: {paper}")
-    expect press(tab, ["Ordered: {paper}"]) is :stopped and packs_of(bea, paper) == (2, 2, 0)
-    expect press(tab, ["Ordered: {paper}"]) is :taken and packs_of(bea, paper) == (2, 0, 2)
+    expect press(tab, ["Ordered: {paper}"]) is :stopped
+    expect packs_of(bea, paper) == Packs { left: 2, listed: 2, coming: 0 }
+    expect press(tab, ["Ordered: {paper}"]) is :taken
+    expect packs_of(bea, paper) == Packs { left: 2, listed: 0, coming: 2 }
   })
 }
 
@@ -96,10 +106,11 @@ test "a delivery that's received while her own press is on its way stops her nex
     (id, tab) = (id_of_supply(bea, paper), bea.open_tab("/orders"))
     tab.set_network(:late_reply(1s))
     tab.click("Ordered: {paper}")
-    expect becomes_true(900ms, () => packs_of(cy, paper) == (0, 0, 4))
+    expect becomes_true(900ms, () => packs_of(cy, paper) == Packs { left: 0, listed: 0, coming: 4 })
     receive_packs(cy, id, 3)
     wait(3s)
-    expect press(tab, ["Received: {paper}"]) is :stopped and packs_of(bea, paper) == (3, 0, 1)
+    expect press(tab, ["Received: {paper}"]) is :stopped
+    expect packs_of(bea, paper) == Packs { left: 3, listed: 0, coming: 1 }
   })
 }
 
@@ -111,7 +122,8 @@ test "her own presses on another screen stop her too, even if this one was hidde
     expect press(there, ["Received: {paper}"]) is :taken
     expect press(there, ["Ordered: {paper}"]) is :taken
     here.show()
-    expect press(here, ["Received: {paper}"]) is :stopped and packs_of(bea, paper) == (3, 0, 1)
+    expect press(here, ["Received: {paper}"]) is :stopped
+    expect packs_of(bea, paper) == Packs { left: 3, listed: 0, coming: 1 }
   })
 }
 
@@ -130,7 +142,7 @@ test "the second half of a double press isn't taken for having checked" with tes
     }
 
     wait(2s)
-    expect packs_of(bea, paper) == (0, 2, 3)
+    expect packs_of(bea, paper) == Packs { left: 0, listed: 2, coming: 3 }
   })
 }
 
@@ -142,8 +154,10 @@ test "a number that's typed is stopped too, and stays in its form" with test_tab
     tab.type("Packs", "1")
     receive_packs(cy, id_of_supply(cy, paper), 1)
     wait(3s)
-    expect press(tab, ["Save"]) is :stopped and packs_of(bea, paper) == (1, 1, 2)
-    expect press(tab, ["Save"]) is :taken and packs_of(bea, paper) == (2, 1, 1)
+    expect press(tab, ["Save"]) is :stopped
+    expect packs_of(bea, paper) == Packs { left: 1, listed: 1, coming: 2 }
+    expect press(tab, ["Save"]) is :taken
+    expect packs_of(bea, paper) == Packs { left: 2, listed: 1, coming: 1 }
   })
 }
 
@@ -159,8 +173,10 @@ test "Ordered all is stopped once if its list has gained a line or lost one" wit
     }
 
     wait(2s)
-    expect press(tab, ["Ordered all: Quill & Co"]) is :stopped and packs_of(bea, paper) == (0, 1, 3)
-    expect press(tab, ["Ordered all: Quill & Co"]) is :taken and packs_of(bea, paper) == (0, 0, 4)
+    expect press(tab, ["Ordered all: Quill & Co"]) is :stopped
+    expect packs_of(bea, paper) == Packs { left: 0, listed: 1, coming: 3 }
+    expect press(tab, ["Ordered all: Quill & Co"]) is :taken
+    expect packs_of(bea, paper) == Packs { left: 0, listed: 0, coming: 4 }
   })
 }
 
@@ -171,7 +187,8 @@ test "a screen that's behind is stopped by the server, and not again by the page
     report(ann, id_of_supply(ann, paper), :opened)
     tab.click("Ordered: {paper}")
     expect tab.has_text(css("body"), "The list has changed since you saw it.")
-    expect press(tab, ["Ordered: {paper}"]) is :taken and packs_of(bea, paper) == (0, 0, 5)
+    expect press(tab, ["Ordered: {paper}"]) is :taken
+    expect packs_of(bea, paper) == Packs { left: 0, listed: 0, coming: 5 }
   })
 }
 
@@ -214,21 +231,25 @@ test "a buyer's own press doesn't stop their next one" with test_tabs {
     match each("ordered", "received", "canceled", "corrected") {
       "ordered" => {
         expect press(tab, ["Ordered: {paper}"]) is :taken
-        expect press(tab, ["Received: {paper}"]) is :taken and packs_of(bea, paper) == (4, 0, 0)
+        expect press(tab, ["Received: {paper}"]) is :taken
+        expect packs_of(bea, paper) == Packs { left: 4, listed: 0, coming: 0 }
       }
       "received" => {
         expect press(tab, ["Received: {paper}"]) is :taken
-        expect press(tab, ["Ordered: {paper}"]) is :taken and packs_of(bea, paper) == (3, 0, 1)
+        expect press(tab, ["Ordered: {paper}"]) is :taken
+        expect packs_of(bea, paper) == Packs { left: 3, listed: 0, coming: 1 }
       }
       "canceled" => {
         expect cancel(tab, paper) is :taken
-        expect press(tab, ["Ordered: {paper}"]) is :taken and packs_of(bea, paper) == (0, 0, 4)
+        expect press(tab, ["Ordered: {paper}"]) is :taken
+        expect packs_of(bea, paper) == Packs { left: 0, listed: 0, coming: 4 }
       }
       else => {
         expect press(tab, ["Received: {paper}", "Correct the shelf: {paper}"]) is :taken
         tab.type("Spares found", "2")
         expect press(tab, ["Save"]) is :taken
-        expect press(tab, ["Ordered: {paper}"]) is :taken and packs_of(bea, paper) == (2, 0, 2)
+        expect press(tab, ["Ordered: {paper}"]) is :taken
+        expect packs_of(bea, paper) == Packs { left: 2, listed: 0, coming: 2 }
       }
     }
   })
@@ -240,7 +261,8 @@ test "nor does a delivery that's been undone, whoever received it" with test_tab
     tabs = [bea.open_tab("/orders"), cy.open_tab("/orders")]
     first = tabs[each(0, 1)]
     expect press(first, ["Received: {paper}"]) is :taken and press(first, ["Undo"]) is :taken
-    expect press(tabs[0], ["Ordered: {paper}"]) is :taken and packs_of(bea, paper) == (0, 0, 4)
+    expect press(tabs[0], ["Ordered: {paper}"]) is :taken
+    expect packs_of(bea, paper) == Packs { left: 0, listed: 0, coming: 4 }
   })
 }
 
@@ -257,7 +279,8 @@ test "nor does her press that another buyer undoes, or her Undo of one from anot
       expect press(tab, ["Advice", css("a[href='/orders']"), "Undo"]) is :taken
     }
 
-    expect press(tab, ["Ordered: {paper}"]) is :taken and packs_of(bea, paper) == (0, 0, 4)
+    expect press(tab, ["Ordered: {paper}"]) is :taken
+    expect packs_of(bea, paper) == Packs { left: 0, listed: 0, coming: 4 }
   })
 }
 
@@ -331,6 +354,7 @@ test "a history's Undo always asks first, and names the step that it would remov
     expect press(tab, ["Undo the latest step"]) is :taken
     expect tab.has_text(css("body"), "as if {if is_undone { "bea" } else { "ann" }} had never")
     expect press(tab, ["Undo it"]) is :taken
-    expect packs_of(bea, "Staples") == if is_undone { (5, 0, 0) } else { (4, 1, 0) }
+    (left, listed) = if is_undone { (5, 0) } else { (4, 1) }
+    expect packs_of(bea, "Staples") == Packs { left, listed, coming: 0 }
   })
 }
