@@ -3,10 +3,12 @@ import test_tabs { BrowserTab, css }
 import server/scenarios { TestClient }
 import ./main { play }
 import ./office {
-  Office, add_tea, advised, correct, listed, open_and_replace, order_packs, paper_details,
-  receive_packs, replace_all, report, set_spares, set_up_office, strike_out,
+  Office, SampleOffice, add_tea, advised, correct, id_of_supply, listed, open_and_replace,
+  order_packs, paper_details, receive_packs, replace_all, report, set_spares, set_up_office,
+  set_up_sample, strike_out,
 }
 import ./people { invited }
+import ./pressing { press }
 import ./supplies { Details }
 
 with scenarios
@@ -202,6 +204,34 @@ test "on both screens, advice has either a button that works or the limit" with 
   })
 }
 
+test "one opening that's ordered and received brings advice to keep one" with test_tabs {
+  play(() => {
+    SampleOffice { bea, ann, .. } = set_up_sample()
+    _ = bea.send(Server.supplies.add(Details { name: "Tape", spares: 2 }))
+    (closet, tab) = (ann.open_tab("/?search=Tape"), bea.open_tab("/orders"))
+    expect press(closet, ["Opened a spare: Tape"]) is :taken
+    expect press(tab, ["Ordered: Tape"]) is :taken and press(tab, ["Received: Tape"]) is :taken
+    expect closet.texts(css(".tile .badge")) == ["2 spares left"]
+    tab.click("Advice")
+    expect tab.is_visible("Keeps 2 spares, but has never needed more than 1.")
+    expect tab.is_visible("Keep 1: Tape")
+  })
+}
+
+test "a retired supply keeps its figures, but has no advice until it's brought back"
+    with test_tabs {
+  play(() => {
+    bea = set_up_sample().bea
+    (all, own) = (bea.open_tab("/advice"), bea.open_tab("/supplies/{id_of_supply(bea, "Staples")}"))
+    expect all.texts(css(".stats dd")) == ["5", "2", "2", "0"]
+    expect press(own, ["Retire", "Retire it"]) is :taken
+    expect all.texts(css(".stats dd")) == ["5", "1", "2", "0"]
+    expect own.texts(css(".facts strong"))[..2] == ["5", "1"] and own.count(css(".advice")) == 0
+    expect press(own, ["Bring back"]) is :taken and own.is_visible("Keep 1: Staples")
+    expect all.texts(css(".stats dd")) == ["5", "2", "2", "0"]
+  })
+}
+
 // ## After a shelf has run bare
 // No cut is advised to a number of spares that a supply has been found bare with.
 
@@ -289,6 +319,24 @@ test "a Found none that's struck out holds back no cut" with test_tabs {
     expect advice_shown(tab, tea) == no_cut(3, 3)
     strike_out(bea, tea, 5)
     expect advice_shown(tab, tea) == cut(3, 1)
+  })
+}
+
+test "striking out one Found none leaves the words of the other, until that's undone"
+    with test_tabs {
+  play(() => {
+    bea = set_up_sample().bea
+    tape = bea.send(Server.supplies.add(Details { name: "Tape", spares: 3 }))
+    run_bare_unseen(bea, tape)
+    set_spares(bea, tape, 7)
+    replace_all(bea, tape)
+    run_bare_unseen(bea, tape)
+    (tab, words) = (bea.open_tab("/supplies/{tape}"), css(".advice p, .advice button"))
+    expect tab.texts(words) == no_cut(7, 7)[1..]
+    expect press(tab, ["Strike out step 9: Found the shelf bare", "Strike it out"]) is :taken
+    expect tab.texts(words) == no_cut(7, 3)[1..]
+    expect press(tab, [css(".toasts button", text: "Undo")]) is :taken
+    expect tab.texts(words) == no_cut(7, 7)[1..]
   })
 }
 

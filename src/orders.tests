@@ -3,7 +3,7 @@ import server/scenarios { wait }
 import ./main { play }
 import ./office {
   Delays, Office, coming, race, listed, needed, order_packs, receive_packs, report, set_up_office,
-  tile_of,
+  set_up_sample, tile_of,
 }
 import ./people { invited }
 import ./supplies { Details }
@@ -54,6 +54,17 @@ test "a pack that's opened after an order is still listed when that arrives" wit
     expect columns(tab) == ("Acme 1 × Paper", "2 × Paper")
     tab.click("Received: Paper")
     expect columns(tab) == ("Acme 1 × Paper", "")
+  })
+}
+
+test "Received says to put a pack into use only if the shelf is bare" with test_tabs {
+  play(() => {
+    tab = set_up_sample().bea.open_tab("/orders")
+    tab.click("Received: Coffee beans")
+    expect tab.is_visible("Received 3 packs of Coffee beans. Put one straight into use.")
+    wait(3s)
+    tab.click("Received: Printer paper")
+    expect tab.is_visible("Received 3 packs of Printer paper.")
   })
 }
 

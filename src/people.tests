@@ -1,8 +1,9 @@
-import test_tabs { css, open_tab }
+import test_tabs { BrowserTab, css, open_tab }
 import server/scenarios { TestClient, anonymous, becomes_true, checkpoint, wait }
-import ./account { join_by_form, joined, mailed_code, signed_in }
+import ./account { join_by_form, joined, mailed_code, sign_in_by_form, signed_in }
 import ./closet
 import ./main { play }
+import ./office { set_up_sample }
 import ./people
 import ./reset
 import ./roles { Role }
@@ -40,6 +41,57 @@ test "an admin invites someone as a buyer, demotes them, and disables them"
     tab.click("Change ann@example.com")
     tab.click("Disable")
     expect ann.send(Server.people.list()) fails e and e.kind is :signed_out
+  })
+}
+
+test "someone who is disabled and then enabled can sign in again, as staff"
+    with scenarios, test_tabs {
+  play(() => {
+    tab = set_up_sample().bea.open_tab("/people")
+    tab.click("Change ann@example.com")
+    tab.click("Disable")
+    expect anonymous().send(Server.account.sign_in("ann@example.com", "a-password")) fails _
+    wait(3s)
+    tab.click("Change ann@example.com")
+    tab.click("Enable")
+
+    hers = open_tab("/", browser: "phone")
+    sign_in_by_form(hers, "ann", "a-password")
+    expect hers.count(css(".tile")) == 9 and hers.count(css("nav a")) == 0
+  })
+}
+
+// Returns the code in their link.
+fn invite_by_form(tab: BrowserTab, name: Str) -> Text {
+  since = checkpoint()
+  tab.click("Invite someone")
+  tab.type("Their name", name)
+  tab.type("Their email", "{name}@example.com")
+  tab.click("Invite")
+  mailed_code(name, since)
+}
+
+fn accept_by_form(code: Str) -> BrowserTab {
+  tab = open_tab("/reset#{code}", browser: "phone")
+  tab.type("Password", "a-password")
+  tab.click("Set password")
+  tab
+}
+
+test "a withdrawn invitation's link stops working, and its address can be invited again"
+    with scenarios, test_tabs {
+  play(() => {
+    tab = set_up_sample().bea.open_tab("/people")
+    withdrawn = invite_by_form(tab, "dee")
+    tab.click("Change dee@example.com")
+    tab.click("Withdraw the invitation")
+    expect not tab.has_text(css("tbody"), "dee@example.com")
+    expect accept_by_form(withdrawn)
+      .has_text(css("body"), "This link has been used or has expired.")
+
+    wait(3s)
+    expect accept_by_form(invite_by_form(tab, "dee")).is_visible("Your password has been set.")
+    expect signed_in("dee").send(Server.closet.tiles()).size == 9
   })
 }
 

@@ -3,8 +3,8 @@ import test_tabs { becomes_true, css }
 import server/scenarios { TestClient, wait }
 import ./main { play }
 import ./office {
-  SampleOffice, add_tea, id_of_supply, order_packs, receive_packs, report, set_up_sample, tile_of,
-  undo_latest,
+  SampleOffice, add_tea, id_of_supply, order_packs, receive_packs, report, set_spares,
+  set_up_sample, tile_of, undo_latest,
 }
 import ./pressing { cancel, press }
 
@@ -97,6 +97,29 @@ test "an opening stops Ordered once, whatever she has pressed on the other line"
     expect packs_of(bea, paper) == Packs { left: 2, listed: 2, coming: 0 }
     expect press(tab, ["Ordered: {paper}"]) is :taken
     expect packs_of(bea, paper) == Packs { left: 2, listed: 0, coming: 2 }
+  })
+}
+
+test "each line that has changed is stopped once, and none is after a reload" with test_tabs {
+  play(() => {
+    SampleOffice { bea, cy, ann } = set_up_sample()
+    tab = bea.open_tab("/orders")
+    report(ann, id_of_supply(ann, paper), :opened)
+    receive_packs(cy, id_of_supply(cy, "Coffee beans"), 1)
+    buttons: List<Text> = ["Ordered: {paper}", "Received: Coffee beans"]
+    if each(false, true) {
+      tab.reload()
+    } else {
+      for button in buttons { expect press(tab, [button]) is :stopped }
+    }
+
+    for button in buttons {
+      tab.click(button)
+      wait(2s)
+    }
+
+    expect packs_of(bea, paper) == Packs { left: 0, listed: 0, coming: 5 }
+    expect packs_of(bea, "Coffee beans") == Packs { left: 2, listed: 0, coming: 0 }
   })
 }
 
@@ -266,6 +289,18 @@ test "nor does a delivery that's been undone, whoever received it" with test_tab
   })
 }
 
+test "nor does an opening whose undoing hasn't reached her screen yet" with test_tabs {
+  play(() => {
+    SampleOffice { bea, cy, ann } = set_up_sample()
+    (id, tab) = (id_of_supply(cy, paper), bea.open_tab("/orders"))
+    report(ann, id, :opened)
+    wait(3s)
+    undo_latest(cy, id)
+    tab.click("Ordered: {paper}")
+    expect press(tab, []) is :taken and tab.is_visible("Ordered 2 packs of {paper}.")
+  })
+}
+
 test "nor does her press that another buyer undoes, or her Undo of one from another screen"
     with test_tabs {
   play(() => {
@@ -310,6 +345,39 @@ test "Keep is stopped once by reports that change its number, unless they're und
     kept = each(1, 2)
     if kept == 1 { undo_latest(cy, id) } else { expect press(tab, ["Keep 2: Staples"]) is :stopped }
     expect press(tab, ["Keep {kept}: Staples"]) is :taken and tile_of(bea, id).stock.spares == kept
+  })
+}
+
+test "Keep is stopped once by another buyer's change of spares, unless she has edited it since"
+    with test_tabs {
+  play(() => {
+    SampleOffice { bea, cy, .. } = set_up_sample()
+    id = id_of_supply(bea, "Staples")
+    tab = bea.open_tab("/supplies/{id}")
+    set_spares(cy, id, 7)
+    if each(false, true) {
+      expect press(tab, ["Edit"]) is :taken and tab.value("Spares to keep") == "7"
+      tab.type("Kept in", "Hall")
+      tab.click("Save")
+    } else {
+      expect press(tab, ["Keep 1: Staples"]) is :stopped and tile_of(bea, id).stock.spares == 7
+    }
+
+    expect press(tab, ["Keep 1: Staples"]) is :taken and tile_of(bea, id).stock.spares == 1
+    expect packs_of(bea, "Staples") == Packs { left: 5, listed: 0, coming: 0 }
+  })
+}
+
+test "a tile's Undo is still for her report after she has corrected the shelf" with test_tabs {
+  play(() => {
+    SampleOffice { bea, ann, .. } = set_up_sample()
+    tab = bea.open_tab("/")
+    expect press(tab, ["Opened a spare: Staples"]) is :taken
+    tab.click("Correct the shelf: Staples")
+    tab.type("Spares found", "3")
+    expect press(tab, ["Save"]) is :taken
+    report(ann, id_of_supply(ann, "Staples"), :opened)
+    expect press(tab, ["Undo the report for Staples"]) is :stopped
   })
 }
 

@@ -25,6 +25,8 @@ test "a supply's screen has its history and waits, and its latest step can be un
     expect column(tab, 1)
       == "Received 1; Found the shelf bare; Ordered 1; Opened a spare; Added it, with 3 spares"
     expect column(tab, 2) == "bea; bo; bea; ann; bea" and column(tab, 4) == "3; 4; 1; 1; 0"
+    expect tab.texts(css("tbody td:nth-child(3)")).map(it => Text(it.cut(',').0))
+      == ["Mar 3", "Mar 1", "Mar 1", "Mar 1", "Mar 1"]
     expect tab.texts(css(".wait .date")) == ["Mar 1", "Mar 3"]
 
     tab.click("Waits")
