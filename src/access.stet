@@ -54,7 +54,7 @@ pub fn amendable(db: State, staff: Staff, id: Str) -> Mark? {
   claim (result is not none) == (is_buyer(staff) and db.is_in_closet(id))
 
   if staff.role < Role.buyer.rank() or db.supplies.get(id)?.is_retired != false { return none }
-  history.last_step(db, id)
+  history.latest(db, id).mark
 }
 
 pub fn all_supplies(db: State, staff: Staff) -> Map<Text, Supply> {

@@ -2,12 +2,11 @@
 import calls { Seen }
 import server/backend { Staff, Tx }
 import ./access
-import ./history { Mark }
+import ./history { Mark, Undoable }
 import ./replay { Replay, Verdict, Wait, has_run_bare_with }
 import ./shelf { Spares }
 import ./state { State, Step }
 import ./strikes
-import ./undo { Undoable }
 import ./waiting { is_most_ever }
 
 // `kept` is how many spares the supply keeps now. `bare_with` is only given if a bare shelf is why
@@ -131,7 +130,7 @@ export query findings(staff: Staff, db: State) -> List<Finding> {
     (advice, replayed) = for_supply(db, staff, id)
     waits = replayed.waits
     recent_waits = waits[max(0, waits.size - waits_in_a_finding)..]
-    latest = history.last_step(db, id)
+    latest = history.latest(db, id).mark
     found.push(Finding { name: supply.name, advice, wait_count: waits.size, recent_waits, latest })
   }
 
@@ -168,5 +167,4 @@ export mutation follow(staff: Staff, edit db: State, edit tx: Tx, seen: Seen<Adv
 
   spares = Spares.of(advice.advised) else fail calls.invalid("A supply keeps from 1 to 99 spares.")
   history.record(edit db, id, :spares_set(spares), tx.user_id, tx.now)
-  undo.latest(db, id)
 }

@@ -10,6 +10,7 @@ import ./office {
 import ./people { invited }
 import ./pressing { press }
 import ./supplies { Details }
+import ./undo
 
 with scenarios
 

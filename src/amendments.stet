@@ -2,12 +2,11 @@
 import calls
 import server/backend { Staff, Tx }
 import ./access
-import ./history { Mark }
+import ./history { Mark, Undoable }
 import ./replay
 import ./shelf { SparesFound }
 import ./state { State, Step }
 import ./strikes
-import ./undo { Undoable }
 import ./waiting { is_most_ever }
 
 const look_again = "This shelf has changed meanwhile, so nothing was saved. Please look again."
@@ -23,7 +22,7 @@ spec fn may_amend(db: State, staff: Staff, id: Str, latest: Mark) -> Bool {
 // Only the latest step can be undone, so two histories that end in the same step are the same.
 fn check_may_amend(db: State, staff: Staff, id: Str, latest: Mark) {
   _ = access.shelf_to_buy_for(db, staff, id)
-  if latest != history.last_step(db, id) { fail calls.invalid(look_again) }
+  if latest != history.latest(db, id).mark { fail calls.invalid(look_again) }
 }
 
 export mutation correct(
@@ -39,7 +38,6 @@ export mutation correct(
 
   check_may_amend(db, staff, id, latest)
   history.record(edit db, id, :corrected(found), tx.user_id, tx.now)
-  undo.latest(db, id)
 }
 
 pub data Outcome { spares_left: Int, to_order: Int, advised: Int }
@@ -62,7 +60,7 @@ export query strike_question(staff: Staff, db: State, id: Text, shown: Mark) -> 
   if steps.get(shown.number)?.at != shown.at { fail calls.invalid(look_again) }
   if strikes.refusal(steps, shown.number) is some(reason) { fail calls.invalid(reason) }
   StrikeQuestion {
-    latest: history.last_step(db, id),
+    latest: history.latest(db, id).mark,
     before: outcome_of(steps, none),
     after: outcome_of(steps, shown.number),
   }
@@ -102,5 +100,4 @@ export mutation strike(
   steps = access.steps(db, staff, id)
   if strikes.refusal(steps, number) is some(reason) { fail calls.invalid(reason) }
   history.record(edit db, id, strikes.strike_of(steps, number), tx.user_id, tx.now)
-  undo.latest(db, id)
 }

@@ -2,10 +2,10 @@
 import server/backend { Now, Staff, Tx }
 import ./access
 import ./account
-import ./history { Mark }
+import ./history { Mark, Undoable }
 import ./shelf { Report, Stock, View }
 import ./state { Source, State, Supply }
-import ./undo { Undoable }
+import ./undo
 
 // Screens follow each other's reports, so the second of two people who saw one opening may have a
 // fresh view by the time they press. So may someone who saw a shelf bare just before its delivery.
@@ -132,5 +132,4 @@ export mutation send_report(
   }
 
   history.record(edit db, id, :reported(report, seen), tx.user_id, tx.now)
-  undo.latest(db, id)
 }

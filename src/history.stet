@@ -4,12 +4,22 @@ import ./account
 import ./shelf { Event, Refusal, Report, Shelf, Spares }
 import ./state { State, Step }
 
-// Returns the supply's latest step, and that step's number.
-pub fn latest(db: State, id: Str) -> (Step, Int) {
-  claim identical(db.history.row((id, result.1)), some(result.0)) and result.1 == db.last_number(id)
+// Says which of a supply's steps is meant. An undone step's number is used again, but at another
+// time.
+pub data Mark { number: Int, at: Moment }
+
+// All that has to be sent to undo a step.
+pub data Undoable { supply_id: Text, mark: Mark, event: Event }
+
+pub data Latest { mark: Mark, step: Step }
+
+pub fn latest(db: State, id: Str) -> Latest {
+  claim identical(db.history.row((id, result.mark.number)), some(result.step))
+    and result.mark.number == db.last_number(id)
+    and result.mark.at == result.step.at
   claim if db.is_valid() {
     every number: Int {
-      (db.history.row((id, number)) is not none) == (0 <= number <= result.1)
+      (db.history.row((id, number)) is not none) == (0 <= number <= result.mark.number)
     }
   } by {
     state.a_history_has_no_gaps(db, id)
@@ -17,11 +27,14 @@ pub fn latest(db: State, id: Str) -> (Step, Int) {
 
   number = db.history.count_under(id) - 1
   is_last = number >= 0 and not db.history.has((id, number + 1))
-  if is_last and db.history.get((id, number)) is some(step) { return (step, number) }
+  if is_last and db.history.get((id, number)) is some(step) {
+    return Latest { mark: Mark { number, at: step.at }, step }
+  }
+
   panic("a supply's steps are numbered from 0, with no gaps")
 }
 
-pub fn shelf_now(db: State, id: Str) -> Shelf { latest(db, id).0.shelf }
+pub fn shelf_now(db: State, id: Str) -> Shelf { latest(db, id).step.shelf }
 
 // This passes over reports that have been struck out.
 pub fn latest_report(db: State, id: Str) -> (Step, Report)? {
@@ -38,14 +51,6 @@ pub fn latest_report(db: State, id: Str) -> (Step, Report)? {
 // Whether someone has opened a spare on a shelf that's still bare, with packs on order.
 pub fn delivery_may_have_come(db: State, id: Str, current: Shelf) -> Bool {
   current.is_bare and current.on_order > 0 and latest_report(db, id) is some((_, :opened))
-}
-
-// Says which step is meant. An undone step's number is used again, but at another time.
-pub data Mark { number: Int, at: Moment }
-
-pub fn last_step(db: State, id: Str) -> Mark {
-  (step, number) = latest(db, id)
-  Mark { number, at: step.at }
 }
 
 // Whether the step, if there was one, is still in the history.
@@ -77,7 +82,7 @@ pub spec fn is_latest_mark(db: State, id: Str, kind: Counted, shown: Mark?) -> B
 pub fn latest_mark(db: State, id: Str, kind: Counted) -> Mark? {
   claim is_latest_mark(db, id, kind, result)
 
-  for number in reverse 0..latest(db, id).1 + 1 {
+  for number in reverse 0..latest(db, id).mark.number + 1 {
     step = db.history.get((id, number)) else panic("a supply's steps have no gaps")
     if (kind, step.event) is (:report, :reported(_, _))
         | (:delivery, :received(_))
@@ -107,7 +112,7 @@ pub spec fn is_last_buying_step(db: State, id: Str, mark: Mark) -> Bool {
 pub fn last_buying_step(db: State, id: Str) -> Mark {
   claim if db.is_valid() { is_last_buying_step(db, id, result) }
 
-  for number in reverse 0..latest(db, id).1 + 1 {
+  for number in reverse 0..latest(db, id).mark.number + 1 {
     step = db.history.get((id, number)) else break
     if number == 0 or step.event is :ordered(_) | :canceled(_) | :received(_) {
       return Mark { number, at: step.at }
@@ -139,8 +144,8 @@ pub spec fn has_recorded(db: State, earlier: State, id: Str, event: Event) -> Bo
     and step.shelf == was.after(event)
 }
 
-// Adds a step, or tells the caller why the event can't have happened.
-pub fn record(edit db: State, id: Str, event: Event, user_id: Str, at: Moment) {
+// Adds a step and returns it, or tells the caller why the event can't have happened.
+pub fn record(edit db: State, id: Str, event: Event, user_id: Str, at: Moment) -> Undoable {
   spec next = (old db).last_number(id) + 1
   claim (old db).last_shelf(id) is some(was) and succeeds == (was.refusal(event) is none)
   claim db.has_grown_from(old db)
@@ -149,14 +154,24 @@ pub fn record(edit db: State, id: Str, event: Event, user_id: Str, at: Moment) {
     db.history.row((id, next)) is some(step) and step.user_id == user_id and step.at == at
   }
 
+  claim if succeeds {
+    result.supply_id == id
+      and result.mark.number == next
+      and result.mark.at == at
+      and result.event == event
+  }
+
   check_can_happen(db, id, event)
-  (previous, number) = latest(db, id)
-  db.history.insert((id, number + 1), Step {
+  previous = latest(db, id)
+  number = previous.mark.number + 1
+  db.history.insert((id, number), Step {
     at,
     user_id,
     event,
-    shelf: previous.shelf.after(event),
+    shelf: previous.step.shelf.after(event),
   })
+
+  Undoable { supply_id: id, mark: Mark { number, at }, event }
 }
 
 pub fn check_can_happen(db: State, id: Str, event: Event) {

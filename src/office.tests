@@ -121,10 +121,7 @@ pub fn figures(buyer: TestClient, id: Str) -> Figures {
   }
 }
 
-pub fn latest_step(buyer: TestClient, id: Str) -> Mark {
-  entries = story_of(buyer, id).entries
-  Mark { number: entries[0].number, at: entries[0].at }
-}
+pub fn latest_step(buyer: TestClient, id: Str) -> Mark { story_of(buyer, id).entries[0].mark }
 
 pub fn undo_latest(buyer: TestClient, id: Str) {
   step = story_of(buyer, id).undoable else panic("it has nothing to undo")
@@ -136,8 +133,8 @@ pub fn correct(buyer: TestClient, id: Str, found: Int) {
 }
 
 pub fn ask_to_strike(buyer: TestClient, id: Str, number: Int) -> StrikeQuestion {
-  at = story_of(buyer, id).entries.reversed()[number].at
-  buyer.send(Server.amendments.strike_question(id, Mark { number, at }))
+  mark = story_of(buyer, id).entries.reversed()[number].mark
+  buyer.send(Server.amendments.strike_question(id, mark))
 }
 
 pub fn strike_out(buyer: TestClient, id: Str, number: Int) {

@@ -2,12 +2,11 @@
 import calls { Seen }
 import server/backend { Staff, Tx }
 import ./access
-import ./history { Mark }
+import ./history { Mark, Undoable }
 import ./shelf { Event, Packs, Shelf }
 import ./state { State, Step }
 import ./strikes
 import ./supplies { Listing }
-import ./undo { Undoable }
 
 // What a buyer decides on: some packs of one supply that are listed, or that are on order. The
 // other fields tell it from a later batch of the same size.
@@ -92,7 +91,7 @@ export query board(staff: Staff, db: State) -> Board {
     }
 
     (supply, current) = (supplies.listing(db, staff, id, saved), history.shelf_now(db, id))
-    lines.latest[id] = history.last_step(db, id)
+    lines.latest[id] = history.latest(db, id).mark
     if current.to_order() > 0 {
       lines.to_order.push(Line {
         supply,
@@ -121,7 +120,7 @@ fn urgency(line: Line) -> (Bool, Int, Moment) {
 }
 
 fn listed_since(db: State, staff: Staff, id: Str) -> Moment {
-  var since = history.latest(db, id).0.at
+  var since = history.latest(db, id).mark.at
   for row in db.history.all().under(id).reversed() {
     step = row.value()
     if step.shelf.to_order() == 0 { break }
@@ -257,7 +256,6 @@ fn place_order(staff: Staff, edit db: State, tx: Tx, seen: Seen<Batch>, packs: P
   seen.check_unchanged(batch, message: "The list has changed since you saw it. Please look again.")
   if batch.packs == 0 { fail calls.invalid("That supply has nothing to order.") }
   history.record(edit db, id, :ordered(packs), tx.user_id, tx.now)
-  undo.latest(db, id)
 }
 
 fn settle_order(staff: Staff, edit db: State, tx: Tx, seen: Seen<Batch>, event: Event) -> Undoable {
@@ -268,5 +266,4 @@ fn settle_order(staff: Staff, edit db: State, tx: Tx, seen: Seen<Batch>, event: 
     message: "That order has changed since you saw it. Please look again.",
   )
   history.record(edit db, id, event, tx.user_id, tx.now)
-  undo.latest(db, id)
 }

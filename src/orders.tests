@@ -7,6 +7,7 @@ import ./office {
 }
 import ./people { invited }
 import ./supplies { Details }
+import ./undo
 
 with scenarios
 

@@ -42,7 +42,7 @@ export mutation load(staff: Staff, edit db: State, edit tx: Tx) {
     supplies.save(edit db, id, sample.details(), is_retired: false)
     history.begin(edit db, id, sample.spares, tx.user_id, tx.now - 24h * days_of_history)
     for (age, event) in sample.events() {
-      history.record(edit db, id, event, tx.user_id, tx.now - age)
+      _ = history.record(edit db, id, event, tx.user_id, tx.now - age)
     }
   }
 }

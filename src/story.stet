@@ -4,18 +4,17 @@ import server/backend { Now, Staff }
 import ./access
 import ./account
 import ./advice { Advice }
-import ./history { Mark }
+import ./history { Mark, Undoable }
 import ./replay { Wait }
 import ./state { State, Step }
 import ./supplies { Listing }
-import ./undo { Undoable }
+import ./undo
 import ./waiting
 
 pub data Struck { who: Text, at: Moment }
 
 pub data Entry {
-  number: Int,
-  at: Moment,
+  mark: Mark,
   who: Text,
   what: Text,
   unreplaced: Int,
@@ -51,8 +50,8 @@ export query of_supply(staff: Staff, db: State, now: Now, id: Text) -> Story {
       db.has_steps(id, saved)
         and result.entries.size == saved.size
         and every at, entry in result.entries {
-          entry.number == saved.size - 1 - at
-            and entry.unreplaced == waiting.count_at(saved, none, entry.number)
+          entry.mark.number == saved.size - 1 - at
+            and entry.unreplaced == waiting.count_at(saved, none, entry.mark.number)
         }
     }
   }
@@ -66,8 +65,9 @@ export query of_supply(staff: Staff, db: State, now: Now, id: Text) -> Story {
     entries[steps.size - 1 - number].unreplaced == count
   }
 
-  times_bare =
-    entries.count(it => it.struck is none and steps[it.number].event is :reported(:found_bare, _))
+  times_bare = entries.count(
+    it => it.struck is none and steps[it.mark.number].event is :reported(:found_bare, _)
+  )
   undoable = if supply.is_retired { none } else { undo.offer(db, staff, id, now) }
   amendable = access.amendable(db, staff, id)
   Story { supply, advice: given, waits: replayed.waits, times_bare, entries, undoable, amendable }
@@ -76,7 +76,7 @@ export query of_supply(staff: Staff, db: State, now: Now, id: Text) -> Story {
 fn entries_of(db: State, steps: [Step], counts: [Int]) -> List<Entry> {
   require counts.size == steps.size
   claim result.size == steps.size and every at, entry in result {
-    entry.number == steps.size - 1 - at and entry.unreplaced == counts[entry.number]
+    entry.mark.number == steps.size - 1 - at and entry.unreplaced == counts[entry.mark.number]
   }
 
   var entries = List<Entry>(), struck = Map<Int, Struck>()
@@ -84,8 +84,7 @@ fn entries_of(db: State, steps: [Step], counts: [Int]) -> List<Entry> {
     who = account.name_of(db, step.user_id)
     if step.event is :struck(report, _) { struck[report] = Struck { who, at: step.at } }
     entries.push(Entry {
-      number,
-      at: step.at,
+      mark: Mark { number, at: step.at },
       who,
       what: describe(db, steps, number),
       unreplaced: counts[number],

@@ -47,7 +47,7 @@ test "staff can't read a history, and nobody can undo its first step" {
     expect ann.send(Server.story.of_supply(paper)) fails e and e.kind is :forbidden
     shown = bea.send(Server.story.of_supply(paper))
     expect shown.undoable is none
-    first = Undoable { supply_id: paper, number: 0, at: shown.entries[0].at, event: :spares_set(3) }
+    first = Undoable { supply_id: paper, mark: shown.entries[0].mark, event: :spares_set(3) }
     expect bea.send(Server.undo.take_back(Seen.of(first))) fails e
       and e.message == "Adding a supply can't be undone."
   })

@@ -105,8 +105,9 @@ test "an old report can be struck out, which survives a restart and can be undon
     expect shown.times_bare == 0
     expect shown.waits.map(it => (it.packs, it.ran_bare)) == [(1, false)]
     expect shown.entries.map(it => it.unreplaced) == [0, 0, 0, 0, 0, 1, 1, 0]
-    expect shown.entries.filter_map(it => it.struck.map(by => (it.number, it.who, by.who, by.at)))
-      == [(4, "bo", "bea", shown.entries[0].at)]
+    expect shown.entries.filter_map(
+      it => it.struck.map(by => (it.mark.number, it.who, by.who, by.at))
+    ) == [(4, "bo", "bea", shown.entries[0].mark.at)]
     undo_latest(bea, tea)
     expect (tile_of(bea, tea), story_of(bea, tea)) == before
   })

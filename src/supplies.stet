@@ -67,7 +67,7 @@ export mutation update(
   details = change.over(saved)
   save(edit db, id, details, supply.is_retired)
   if details.spares != saved.spares {
-    history.record(edit db, id, :spares_set(details.spares), tx.user_id, tx.now)
+    _ = history.record(edit db, id, :spares_set(details.spares), tx.user_id, tx.now)
   }
 
   details

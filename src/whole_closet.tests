@@ -109,7 +109,7 @@ fn draw(here: Office, id: Str) -> Screen {
 
 fn Screen.report_mark(self, back: Few) -> Mark? {
   reports = @story.entries.filter(it => it.is_report and it.struck is none)
-  reports.get(back - 1).map(it => Mark { number: it.number, at: it.at })
+  reports.get(back - 1)?.mark
 }
 
 // Returns whether the press was taken. It isn't if the screen has no such button.
@@ -117,7 +117,7 @@ fn Screen.press(self, here: Office, button: Button) -> Bool {
   Office { bea, ann, .. } = here
   Tile { id, view, marks, .. } = @tile
   details = @story.supply.details
-  latest = Mark { number: @story.entries[0].number, at: @story.entries[0].at }
+  latest = @story.entries[0].mark
   reply = match button {
     :undo => bea.post_call(Server.undo.take_back(Seen.of(@story.undoable else return false)))
     :move(:follow_advice) => bea.post_call(Server.advice.follow(Seen.of(@story.advice)))

@@ -38,10 +38,6 @@ def sign_in():
     raise SystemExit("The server didn't start.")
 
 
-def mark(step):
-    return {"number": step["number"], "at": step["at"]}
-
-
 def run_a_year(cookie, number):
     """One pack is opened each week, and its replacement arrives after the next one is opened."""
     client = Client(cookie)
@@ -55,14 +51,14 @@ def run_a_year(cookie, number):
 
     def buy_one(export, **batch):
         nonlocal last_buying_step
-        seen = {"supply_id": supply, "last_buying_step": mark(last_buying_step), **batch}
+        seen = {"supply_id": supply, "last_buying_step": last_buying_step["mark"], **batch}
         last_buying_step = client.call(export, seen=seen, packs=1)
 
     for week in range(WEEKS):
         deliveries = max(0, week - 1)
         view = {"reports": week, "deliveries": deliveries}
         client.call("closet/send_report", id=supply, report="opened", seen=view, marks=marks)
-        marks = {"report": mark(latest_step())}
+        marks = {"report": latest_step()["mark"]}
         buy_one("orders/order", packs=1, on_order=min(week, 1), deliveries=deliveries)
         if week > 0:
             buy_one("orders/receive", packs=2, on_order=2, deliveries=deliveries)
@@ -72,10 +68,10 @@ def amend(cookie, supply):
     """Strikes out the year's first opening, which leaves the later waits, and finds 999 spares."""
     client = Client(cookie)
     first = client.call("story/of_supply", id=supply)["entries"][-2]
-    question = client.call("amendments/strike_question", id=supply, shown=mark(first))
+    question = client.call("amendments/strike_question", id=supply, shown=first["mark"])
     assert question["after"] == {"spares_left": 3, "to_order": 0, "advised": 2}, question
     step = client.call("amendments/strike", id=supply, latest=question["latest"], number=1)
-    client.call("amendments/correct", id=supply, latest=mark(step), found=999)
+    client.call("amendments/correct", id=supply, latest=step["mark"], found=999)
 
 
 def timed(cookie, query):

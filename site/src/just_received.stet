@@ -1,7 +1,6 @@
 // What should be on a shelf after a delivery. The buyer is standing there, and can see if it isn't.
 import ../../src/closet { Tile }
-import ../../src/history { Mark }
-import ../../src/undo { Undoable }
+import ../../src/history { Undoable }
 import ./correction_form { CorrectButton, Shown }
 import ./stock_views { spares }
 
@@ -12,8 +11,7 @@ pub view JustReceived(delivery: Undoable) {
   Tile { id, name, stock, marks, amendable, .. } =
     (@tiles else []).first_where(it => it.id == delivery.supply_id) else return
 
-  if marks.delivery == Mark { number: delivery.number, at: delivery.at }
-      and amendable is some(latest) {
+  if marks.delivery == delivery.mark and amendable is some(latest) {
     <div class="card row just-received" role="status">
       <p>"{name}: {spares(stock.spares_left)} should be there now, behind the pack in use."</p>
       <CorrectButton class="small" shelf={Shown { id, name, stock, latest }}/>

@@ -1,9 +1,9 @@
 // What the buttons on Orders decide on, and the calls that they make.
 import calls { Seen }
 import unicode
+import ../../src/history { Undoable }
 import ../../src/orders { Batch, Board }
 import ../../src/shelf { Packs }
-import ../../src/undo { Undoable }
 import ./groups
 import ./trails { Choice }
 import ./watching { watching }

@@ -4,9 +4,9 @@ import widgets/dialog
 import widgets/menus
 import widgets/relative_time { RelativeTime }
 import ../../share/batches { most_packs }
+import ../../src/history { Undoable }
 import ../../src/orders { Line }
 import ../../src/shelf { Packs }
-import ../../src/undo { Undoable }
 import ./layout { Field }
 import ./order_presses { order_presses }
 import ./stock_views { SparesBadge, delivery_hint, dotted, packs }

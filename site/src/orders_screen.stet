@@ -2,8 +2,8 @@
 import icons { Icon }
 import widgets/toasts
 import ../../share/batches { most_packs }
+import ../../src/history { Undoable }
 import ../../src/orders { Line }
-import ../../src/undo { Undoable }
 import ./groups
 import ./just_received { JustReceived }
 import ./layout { Shell }

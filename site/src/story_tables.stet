@@ -5,10 +5,10 @@ import locale
 import extra/data_table
 import widgets/dialog
 import ../../src/amendments { StrikeQuestion }
-import ../../src/history { Mark }
+import ../../src/history { Undoable }
 import ../../src/replay { Wait }
 import ../../src/story { Entry, Story }
-import ../../src/undo { Undoable }
+import ../../src/undo
 import ./own_steps
 import ./strike_question { StrikeDialog }
 
@@ -16,16 +16,15 @@ pub view HistoryTable(shown: Story) {
   live columns = [
     data_table.column("what", "What happened"),
     data_table.column("who", "Who"),
-    data_table.column("at", "When"),
+    data_table.column("mark.at", "When"),
     data_table.column("unreplaced", "Not yet replaced"),
     data_table.actions_column("Actions", width: 176),
   ]
-  live table = data_table.table(shown.entries, entry => "{entry.number}", @columns)
+  live table = data_table.table(shown.entries, entry => "{entry.mark.number}", @columns)
   var asking: (Entry, StrikeQuestion)? = none
 
   fn ask_to_strike(take entry: Entry) {
-    mark = Mark { number: entry.number, at: entry.at }
-    question = await Server.amendments.strike_question(shown.supply.id, mark)
+    question = await Server.amendments.strike_question(shown.supply.id, entry.mark)
     @asking = (entry, question)
   }
 
@@ -34,13 +33,13 @@ pub view HistoryTable(shown: Story) {
       match field {
         "what" => <WhatHappened entry={entry}/>
         "actions" => {
-          if shown.undoable is some(step) and step.number == entry.number {
+          if shown.undoable is some(step) and step.mark == entry.mark {
             <UndoButton entry={entry} step={step}/>
           }
           if shown.amendable is not none and entry.is_report and entry.struck is none {
             <button
               class="small ghost"
-              aria-label="Strike out step {entry.number}: {entry.what}"
+              aria-label="Strike out step {entry.mark.number}: {entry.what}"
               on.click={await ask_to_strike(entry)}
             >
               "Strike out"

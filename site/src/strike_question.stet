@@ -8,7 +8,7 @@ import ./undoing
 
 pub view StrikeDialog(id: Text, entry: Entry, question: StrikeQuestion, on.close) {
   fn strike() {
-    step = await Server.amendments.strike(id, question.latest, entry.number) catch refusal {
+    step = await Server.amendments.strike(id, question.latest, entry.mark.number) catch refusal {
       if refusal.kind is not :invalid { fail refusal }
       toasts.show(refusal.message, kind: :warning, duration: 15s)
       return await on.close()
@@ -24,7 +24,7 @@ pub view StrikeDialog(id: Text, entry: Entry, question: StrikeQuestion, on.close
     <form on.submit={await strike()}>
       <hgroup>
         <h2>"Strike out “{entry.what}”?"</h2>
-        <p>"Reported by {entry.who}, {locale.date_time(entry.at)}"</p>
+        <p>"Reported by {entry.who}, {locale.date_time(entry.mark.at)}"</p>
       </hgroup>
       <p>"This is for something that never happened. A real but unusual wait still counts."</p>
       <ul class="list">

@@ -2,7 +2,6 @@
 import icons { Icon }
 import widgets/dialog
 import widgets/tabs
-import ../../src/history { Mark }
 import ../../src/story { Story }
 import ../../src/supplies { Listing }
 import ./advice_views { AdviceLine, keeps_by_supply }
@@ -105,7 +104,7 @@ const most_waits_drawn = 12
 
 view AdviceCard(shown: Story) {
   live recent = shown.waits[max(0, shown.waits.size - most_waits_drawn)..]
-  live latest = Mark { number: shown.entries[0].number, at: shown.entries[0].at }
+  live latest = shown.entries[0].mark
   live watch =
     watching(keeps_by_supply([shown.advice]), Map.of([shown.supply.id], id => (id, @latest)))
 

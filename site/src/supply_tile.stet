@@ -5,8 +5,9 @@ import widgets/dialog
 import widgets/relative_time { RelativeTime }
 import widgets/toasts
 import ../../src/closet { LastReport, Tile }
+import ../../src/history { Undoable }
 import ../../src/shelf { Report }
-import ../../src/undo { Undoable }
+import ../../src/undo
 import ./correction_form { CorrectButton, Shown }
 import ./stock_views { ShelfPicture, StockBadges, delivery_hint, spares }
 import ./trails { Choice }

@@ -1,7 +1,8 @@
 // A toast that says what a buyer has just done, with a button to undo it.
 import calls { Seen }
 import widgets/toasts
-import ../../src/undo { Undoable }
+import ../../src/history { Undoable }
+import ../../src/undo
 import ./own_steps
 
 data Offer { message: Text, steps: List<Undoable> }
