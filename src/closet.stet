@@ -54,11 +54,11 @@ fn tile(db: State, staff: Staff, id: Str, supply: Supply, now: Moment) -> Tile {
   Supply { name, pack, place, .. } = supply
   Source { supplier, note } = access.visible_source(db, staff, id)
   current = history.shelf_now(db, id)
-  delivery = history.latest_mark(db, id, :delivery)
+  delivery = history.last_of_kind(db, id, :delivery)
 
   // Many supplies are never amended, and looking would walk the whole history.
   amendment = if current.view.amendments != 0 {
-    history.latest_mark(db, id, :amendment)
+    history.last_of_kind(db, id, :amendment)
   } else {
     none
   }
@@ -73,7 +73,7 @@ fn tile(db: State, staff: Staff, id: Str, supply: Supply, now: Moment) -> Tile {
     note,
     stock: current.stock(),
     view: current.view,
-    marks: Marks { report: history.latest_mark(db, id, :report), delivery, amendment },
+    marks: Marks { report: history.last_of_kind(db, id, :report), delivery, amendment },
     is_delivery_recent: delivery is some(mark) and now - mark.at <= time_to_ask,
     delivery_may_have_come: history.delivery_may_have_come(db, id, current),
     last_report: last_report(db, staff, id, now),
@@ -97,14 +97,14 @@ spec fn is_offered(report: Report, stock: Stock) -> Bool {
 spec fn is_news(db: State, id: Str, report: Report, seen: View, marks: Marks) -> Bool {
   current = db.last_shelf(id) else return false
   has_seen_amendments = seen.amendments == current.view.amendments
-    and (seen.amendments == 0 or history.is_latest_mark(db, id, :amendment, marks.amendment))
+    and (seen.amendments == 0 or history.is_last_of_kind(db, id, :amendment, marks.amendment))
   has_seen_amendments and match report {
     :opened => (not current.is_bare or current.on_order > 0)
       and seen.reports == current.view.reports
-      and history.is_latest_mark(db, id, :report, marks.report)
+      and history.is_last_of_kind(db, id, :report, marks.report)
     :found_bare => not current.is_bare
       and seen.deliveries == current.view.deliveries
-      and history.is_latest_mark(db, id, :delivery, marks.delivery)
+      and history.is_last_of_kind(db, id, :delivery, marks.delivery)
   }
 }
 
@@ -124,11 +124,14 @@ export mutation send_report(
   }
 
   access.check_in_closet(db, staff, id)
-  if seen.amendments != 0 { history.check_is_latest(db, id, :amendment, marks.amendment) }
+  if seen.amendments != 0 {
+    history.check_is_last_of_kind(db, id, :amendment, marks.amendment)
+  }
+
   history.check_can_happen(db, id, :reported(report, seen))  // It says who has already reported.
   match report {
-    :opened => history.check_is_latest(db, id, :report, marks.report)
-    :found_bare => history.check_is_latest(db, id, :delivery, marks.delivery)
+    :opened => history.check_is_last_of_kind(db, id, :report, marks.report)
+    :found_bare => history.check_is_last_of_kind(db, id, :delivery, marks.delivery)
   }
 
   history.record(edit db, id, :reported(report, seen), tx.user_id, tx.now)

@@ -59,67 +59,52 @@ spec fn stands(db: State, id: Str, shown: Mark?) -> Bool {
   db.history.row((id, mark.number))?.at == mark.at
 }
 
-// The kinds of step that a view counts.
-pub type Counted = report | delivery | amendment
-
-spec fn is_counted(db: State, id: Str, number: Int, kind: Counted) -> Bool {
-  (kind, db.history.row((id, number))?.event) is (:report, some(:reported(_, _)))
-    | (:delivery, some(:received(_)))
-    | (:amendment, some(:corrected(_) | :struck(_, _)))
-}
-
-// Whether `shown` is the supply's latest step of this kind, or is none because there's been none.
-pub spec fn is_latest_mark(db: State, id: Str, kind: Counted, shown: Mark?) -> Bool {
-  stands(db, id, shown)
-    and (if shown is some(mark) {
-      0 <= mark.number <= db.last_number(id) and is_counted(db, id, mark.number, kind)
-    })
-    and every later in 0..=db.last_number(id) {
-      later <= (shown?.number else -1) or not is_counted(db, id, later, kind)
-    }
-}
-
-pub fn latest_mark(db: State, id: Str, kind: Counted) -> Mark? {
-  claim is_latest_mark(db, id, kind, result)
-
-  for number in reverse 0..latest(db, id).mark.number + 1 {
-    step = db.history.get((id, number)) else panic("a supply's steps have no gaps")
-    if (kind, step.event) is (:report, :reported(_, _))
-        | (:delivery, :received(_))
-        | (:amendment, :corrected(_) | :struck(_, _)) {
-      return Mark { number, at: step.at }
-    }
-  }
-
-  none
-}
-
-pub fn check_is_latest(db: State, id: Str, kind: Counted, shown: Mark?) {
-  if shown != latest_mark(db, id, kind) { fail calls.invalid(explain(db, id, :out_of_date)) }
-}
+// The kinds of step that a screen may have to have seen. Adding a supply counts as `buying`, as an
+// order, a cancellation or a delivery does, so that every history has one.
+pub type Kind = report | delivery | amendment | buying
 
 pub spec fn is_buying_step(db: State, id: Str, number: Int) -> Bool {
   db.history.row((id, number))?.event is some(:ordered(_) | :canceled(_) | :received(_))
 }
 
-pub spec fn is_last_buying_step(db: State, id: Str, mark: Mark) -> Bool {
-  stands(db, id, mark)
-    and (mark.number == 0 or is_buying_step(db, id, mark.number))
-    and every later: Int { later <= mark.number or not is_buying_step(db, id, later) }
+spec fn is_of_kind(db: State, id: Str, number: Int, kind: Kind) -> Bool {
+  if kind is :buying { return number == 0 or is_buying_step(db, id, number) }
+  (kind, db.history.row((id, number))?.event) is (:report, some(:reported(_, _)))
+    | (:delivery, some(:received(_)))
+    | (:amendment, some(:corrected(_) | :struck(_, _)))
 }
 
-// Returns the supply's latest order, cancellation or delivery, or else its first step.
-pub fn last_buying_step(db: State, id: Str) -> Mark {
-  claim if db.is_valid() { is_last_buying_step(db, id, result) }
+// Whether `shown` is the supply's last step of this kind, or is none because there's been none.
+pub spec fn is_last_of_kind(db: State, id: Str, kind: Kind, shown: Mark?) -> Bool {
+  stands(db, id, shown)
+    and (if shown is some(mark) {
+      0 <= mark.number <= db.last_number(id) and is_of_kind(db, id, mark.number, kind)
+    })
+    and every later in 0..=db.last_number(id) {
+      later <= (shown?.number else -1) or not is_of_kind(db, id, later, kind)
+    }
+}
+
+pub fn last_of_kind(db: State, id: Str, kind: Kind) -> Mark? {
+  claim is_last_of_kind(db, id, kind, result)
 
   for number in reverse 0..latest(db, id).mark.number + 1 {
-    step = db.history.get((id, number)) else break
-    if number == 0 or step.event is :ordered(_) | :canceled(_) | :received(_) {
-      return Mark { number, at: step.at }
+    step = db.history.get((id, number)) else panic("a supply's steps have no gaps")
+    is_match = match kind {
+      :report => step.event is :reported(_, _)
+      :delivery => step.event is :received(_)
+      :amendment => step.event is :corrected(_) | :struck(_, _)
+      :buying => number == 0 or step.event is :ordered(_) | :canceled(_) | :received(_)
     }
+
+    if is_match { return Mark { number, at: step.at } }
   }
 
-  panic("a supply's steps are numbered from 0, with no gaps")
+  none
+}
+
+pub fn check_is_last_of_kind(db: State, id: Str, kind: Kind, shown: Mark?) {
+  if shown != last_of_kind(db, id, kind) { fail calls.invalid(explain(db, id, :out_of_date)) }
 }
 
 pub fn begin(edit db: State, id: Str, spares: Spares, user_id: Str, at: Moment) {

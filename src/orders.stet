@@ -33,7 +33,7 @@ spec fn Batch.is_up_to_date(self, db: State) -> Bool {
     and db.last_shelf(@supply_id) is some(current)
     and @on_order == current.on_order
     and @deliveries == current.view.deliveries
-    and history.is_last_buying_step(db, @supply_id, @last_buying_step)
+    and history.is_last_of_kind(db, @supply_id, :buying, @last_buying_step)
 }
 
 fn listed_batch(db: State, id: Str, current: Shelf) -> Batch {
@@ -42,7 +42,7 @@ fn listed_batch(db: State, id: Str, current: Shelf) -> Batch {
 
 fn coming_batch(db: State, id: Str, current: Shelf) -> Batch {
   Shelf { on_order, view, .. } = current
-  last_buying_step = history.last_buying_step(db, id)
+  last_buying_step = history.last_of_kind(db, id, :buying) else panic("every history has one")
   Batch { supply_id: id, packs: on_order, on_order, deliveries: view.deliveries, last_buying_step }
 }
 
