@@ -49,12 +49,11 @@ pub fn shelf_to_buy_for(db: State, staff: Staff, id: Str) -> Shelf {
   history.shelf_now(db, id)
 }
 
-// Returns the step that an amendment would have to name, or none if they may not make one.
-pub fn amendable(db: State, staff: Staff, id: Str) -> Mark? {
-  claim (result is not none) == (is_buyer(staff) and db.is_in_closet(id))
+// Whether they may correct the supply's shelf, or strike out its reports.
+pub fn may_amend(db: State, staff: Staff, id: Str) -> Bool {
+  claim result == (is_buyer(staff) and db.is_in_closet(id))
 
-  if staff.role < Role.buyer.rank() or db.supplies.get(id)?.is_retired != false { return none }
-  history.latest(db, id).mark
+  staff.role >= Role.buyer.rank() and db.supplies.get(id)?.is_retired == false
 }
 
 pub fn all_supplies(db: State, staff: Staff) -> Map<Text, Supply> {
@@ -93,6 +92,13 @@ pub fn steps(db: State, staff: Staff, id: Str) -> List<Step> {
   }
 
   found
+}
+
+// For a screen that everyone has. Staff aren't shown a history, so they get none.
+pub fn visible_latest(db: State, staff: Staff, id: Str) -> Mark? {
+  claim (result is not none) == is_buyer(staff)
+
+  if staff.role < Role.buyer.rank() { none } else { history.latest(db, id).mark }
 }
 
 // Returns why they may not undo a supply's latest step, or none if they may. Queries ask this too,

@@ -33,7 +33,8 @@ pub data Tile {
   delivery_may_have_come: Bool,
   last_report: LastReport?,
   undoable: Undoable?,  // That report, if they may undo it.
-  amendable: Mark?,     // The latest step, if they may correct the shelf.
+  latest: Mark?,        // The supply's latest step, which staff aren't sent.
+  may_amend: Bool,
 }
 
 export query tiles(staff: Staff, db: State, now: Now) -> List<Tile> {
@@ -78,7 +79,8 @@ fn tile(db: State, staff: Staff, id: Str, supply: Supply, now: Moment) -> Tile {
     delivery_may_have_come: history.delivery_may_have_come(db, id, current),
     last_report: last_report(db, staff, id, now),
     undoable: if offer?.event is some(:reported(_, _)) { offer } else { none },
-    amendable: access.amendable(db, staff, id),
+    latest: access.visible_latest(db, staff, id),
+    may_amend: access.may_amend(db, staff, id),
   }
 }
 

@@ -121,7 +121,7 @@ pub fn figures(buyer: TestClient, id: Str) -> Figures {
   }
 }
 
-pub fn latest_step(buyer: TestClient, id: Str) -> Mark { story_of(buyer, id).entries[0].mark }
+pub fn latest_step(buyer: TestClient, id: Str) -> Mark { story_of(buyer, id).latest }
 
 pub fn undo_latest(buyer: TestClient, id: Str) {
   step = story_of(buyer, id).undoable else panic("it has nothing to undo")

@@ -30,8 +30,9 @@ pub data Story {
   waits: List<Wait>,
   times_bare: Int,
   entries: List<Entry>,  // The newest is first.
+  latest: Mark,
   undoable: Undoable?,
-  amendable: Mark?,  // The latest step, unless the supply is retired.
+  may_amend: Bool,
 }
 
 export query of_supply(staff: Staff, db: State, now: Now, id: Text) -> Story {
@@ -68,9 +69,16 @@ export query of_supply(staff: Staff, db: State, now: Now, id: Text) -> Story {
   times_bare = entries.count(
     it => it.struck is none and steps[it.mark.number].event is :reported(:found_bare, _)
   )
-  undoable = if supply.is_retired { none } else { undo.offer(db, staff, id, now) }
-  amendable = access.amendable(db, staff, id)
-  Story { supply, advice: given, waits: replayed.waits, times_bare, entries, undoable, amendable }
+  Story {
+    supply,
+    advice: given,
+    waits: replayed.waits,
+    times_bare,
+    entries,
+    latest: history.latest(db, id).mark,
+    undoable: if supply.is_retired { none } else { undo.offer(db, staff, id, now) },
+    may_amend: access.may_amend(db, staff, id),
+  }
 }
 
 fn entries_of(db: State, steps: [Step], counts: [Int]) -> List<Entry> {

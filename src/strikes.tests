@@ -253,7 +253,8 @@ test "staff can't strike out even their own report or undo that, and nobody can 
     expect ann.send(question) fails e and e.kind is :forbidden
     expect ann.send(another) fails e and e.kind is :forbidden
     expect ann.send(Server.undo.take_back(Seen.of(step))) fails e and e.kind is :forbidden
-    expect tile_of(ann, paper).undoable is none and tile_of(ann, paper).amendable is none
+    tile = tile_of(ann, paper)
+    expect tile.undoable is none and tile.latest is none and not tile.may_amend
     bea.send(Server.supplies.set_retired(paper, true))
     expect bea.send(question) fails e and e.kind is :not_found
     expect bea.send(another) fails e and e.kind is :not_found

@@ -117,7 +117,7 @@ fn Screen.press(self, here: Office, button: Button) -> Bool {
   Office { bea, ann, .. } = here
   Tile { id, view, marks, .. } = @tile
   details = @story.supply.details
-  latest = @story.entries[0].mark
+  latest = @story.latest
   reply = match button {
     :undo => bea.post_call(Server.undo.take_back(Seen.of(@story.undoable else return false)))
     :move(:follow_advice) => bea.post_call(Server.advice.follow(Seen.of(@story.advice)))
@@ -149,6 +149,7 @@ fn expect_to_agree(here: Office, id: Str, log: [Taken]) {
   expect screen.story.advice == advice_of(id, box)
   expect screen.story.waits.map(it => it.packs) == box.waits()
   expect screen.story.entries.size == 1 + log.size
+  expect screen.story.latest == screen.story.entries[0].mark
   expect screen.story.times_bare == without_struck(log).count(it => it.move is some(:find_bare))
   expect screen.story.entries[0].unreplaced == box.unreplaced()
   expect screen.story.entries.reversed().map(it => it.unreplaced) == [0] + box.counts

@@ -101,7 +101,7 @@ try:
     tiles, board = timed(cookie, "closet/tiles"), timed(cookie, "orders/board")
     assert [it["stock"]["spares_left"] for it in tiles] == [999] * SUPPLIES
     assert len(board["on_the_way"]) == SUPPLIES
-    assert board["latest"] == {it["id"]: it["amendable"] for it in tiles}
+    assert board["latest"] == {it["id"]: it["latest"] for it in tiles}
     assert [it["advice"]["advised"] for it in timed(cookie, "advice/findings")] == [2] * SUPPLIES
 finally:
     server.terminate()

@@ -2,6 +2,7 @@
 import widgets/dialog
 import widgets/toasts
 import ../../src/amendments
+import ../../src/closet { Tile }
 import ../../src/history { Mark }
 import ../../src/shelf { SparesFound, Stock }
 import ./layout { Field }
@@ -10,6 +11,12 @@ import ./undoing
 
 // `latest` is the last step in the supply's history.
 pub data Shown { id: Text, name: Text, stock: Stock, latest: Mark }
+
+// Returns none if they may not correct this shelf.
+pub fn shown_on(tile: Tile) -> Shown? {
+  if not tile.may_amend { return none }
+  Shown { id: tile.id, name: tile.name, stock: tile.stock, latest: try tile.latest }
+}
 
 pub view CorrectButton(shelf: Shown, ...button) {
   // The correction goes with the shelf as it was when they pressed, however long they count.

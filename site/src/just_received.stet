@@ -1,5 +1,5 @@
 // What should be on a shelf after a delivery. The buyer is standing there, and can see if it isn't.
-import ../../src/closet { Tile }
+import ../../src/closet
 import ../../src/history { Undoable }
 import ./correction_form { CorrectButton, Shown }
 import ./stock_views { spares }
@@ -8,13 +8,13 @@ import ./stock_views { spares }
 pub view JustReceived(delivery: Undoable) {
   live tiles = Server.closet.tiles()
 
-  Tile { id, name, stock, marks, amendable, .. } =
-    (@tiles else []).first_where(it => it.id == delivery.supply_id) else return
+  tile = (@tiles else []).first_where(it => it.id == delivery.supply_id) else return
 
-  if marks.delivery == delivery.mark and amendable is some(latest) {
+  if tile.marks.delivery == delivery.mark and correction_form.shown_on(tile) is some(shelf) {
+    Shown { name, stock, .. } = shelf
     <div class="card row just-received" role="status">
       <p>"{name}: {spares(stock.spares_left)} should be there now, behind the pack in use."</p>
-      <CorrectButton class="small" shelf={Shown { id, name, stock, latest }}/>
+      <CorrectButton class="small" shelf={shelf}/>
     </div>
   }
 }

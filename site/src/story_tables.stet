@@ -36,7 +36,7 @@ pub view HistoryTable(shown: Story) {
           if shown.undoable is some(step) and step.mark == entry.mark {
             <UndoButton entry={entry} step={step}/>
           }
-          if shown.amendable is not none and entry.is_report and entry.struck is none {
+          if shown.may_amend and entry.is_report and entry.struck is none {
             <button
               class="small ghost"
               aria-label="Strike out step {entry.mark.number}: {entry.what}"

@@ -93,9 +93,9 @@ view ShelfCard(shown: Story) {
       <li><div>"Spares advised"</div><strong>"{shown.advice.advised}"</strong></li>
       <li><div>"Times found bare"</div><strong>"{shown.times_bare}"</strong></li>
     </ul>
-    if shown.amendable is some(latest) {
+    if shown.may_amend {
       Listing { id, details, stock, .. } = shown.supply
-      <CorrectButton shelf={Shown { id, name: details.name, stock, latest }}/>
+      <CorrectButton shelf={Shown { id, name: details.name, stock, latest: shown.latest }}/>
     }
   </div>
 }
@@ -104,9 +104,8 @@ const most_waits_drawn = 12
 
 view AdviceCard(shown: Story) {
   live recent = shown.waits[max(0, shown.waits.size - most_waits_drawn)..]
-  live latest = shown.entries[0].mark
-  live watch =
-    watching(keeps_by_supply([shown.advice]), Map.of([shown.supply.id], id => (id, @latest)))
+  live latest = Map.of([shown], it => (it.supply.id, it.latest))
+  live watch = watching(keeps_by_supply([shown.advice]), @latest)
 
   <div class="card stack wide">
     <h2>"Recent waits for a delivery"</h2>

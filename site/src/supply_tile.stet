@@ -8,7 +8,7 @@ import ../../src/closet { LastReport, Tile }
 import ../../src/history { Undoable }
 import ../../src/shelf { Report }
 import ../../src/undo
-import ./correction_form { CorrectButton, Shown }
+import ./correction_form { CorrectButton }
 import ./stock_views { ShelfPicture, StockBadges, delivery_hint, spares }
 import ./trails { Choice }
 import ./watching { watching }
@@ -37,11 +37,8 @@ pub view SupplyTile(tile: Tile, reasons: List<Text>, watch: watching<Undo>) {
     <ShelfPicture stock={tile.stock}/>
     <div class="row counts">
       <StockBadges stock={tile.stock}/>
-      if tile.amendable is some(latest) {
-        <CorrectButton
-          class="link end correct"
-          shelf={Shown { id: tile.id, name: tile.name, stock: tile.stock, latest }}
-        />
+      if correction_form.shown_on(tile) is some(shelf) {
+        <CorrectButton class="link end correct" shelf={shelf}/>
       }
     </div>
     if tile.delivery_may_have_come {
