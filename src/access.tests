@@ -1,10 +1,12 @@
+import calls { Seen }
 import server/access_test { Customer }
 import server/scenarios { TestClient, anonymous }
 import server/two_worlds
 import ./account { joined, signed_in }
 import ./amendments
 import ./main { play }
-import ./office { latest_step, paper_details, replace_all, report }
+import ./office { latest_step, needed, paper_details, replace_all, report }
+import ./orders { Batch }
 import ./people { invited }
 import ./shelf { Report }
 import ./supplies { Details }
@@ -57,6 +59,8 @@ test "only buyers can tell where a supply is bought, or what its note says" with
     expect bo.send(Server.amendments.correct(tile.id, latest, 1)) fails e and e.kind is :forbidden
     expect bo.send(Server.amendments.strike(tile.id, latest, 1)) fails e and e.kind is :forbidden
     expect bo.post_call(Server.amendments.strike_question(tile.id, latest)).status() == 403
+    lines: List<Batch> = [needed(bea, tile.id).value]
+    expect bo.post_call(Server.orders.order_all(Seen.of(lines))).status() == 403
   })
 }
 

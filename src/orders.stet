@@ -167,18 +167,24 @@ spec fn Batch.was_ordered(self, db: State, earlier: State) -> Bool {
   }
 }
 
+const list_has_changed = "The list has changed since you saw it. Please look again."
+
 // Orders just what's listed for each of these supplies, or nothing if any of them has changed.
+// Only the page knows if their list has gained a line meanwhile, and it then sets `is_stopped`.
 export mutation order_all(
   staff: Staff,
   edit db: State,
   edit tx: Tx,
   seen: Seen<List<Batch>>,
+  is_stopped: Bool = false,
 ) -> List<Undoable> {
+  claim if is_stopped { fails }
   claim if succeeds and (old db).is_valid() {
     every batch in seen.value { batch.was_ordered(db, old db) }
   }
 
   access.check_buyer(staff)
+  if is_stopped { fail calls.invalid(list_has_changed) }
   var steps = List<Undoable>()
   for done, batch in seen.value {
     invariant db.has_grown_from(old db)
@@ -253,7 +259,7 @@ export mutation cancel(
 fn place_order(staff: Staff, edit db: State, tx: Tx, seen: Seen<Batch>, packs: Packs) -> Undoable {
   id = seen.value.supply_id
   batch = listed_batch(db, id, access.shelf_to_buy_for(db, staff, id))
-  seen.check_unchanged(batch, message: "The list has changed since you saw it. Please look again.")
+  seen.check_unchanged(batch, message: list_has_changed)
   if batch.packs == 0 { fail calls.invalid("That supply has nothing to order.") }
   history.record(edit db, id, :ordered(packs), tx.user_id, tx.now)
 }

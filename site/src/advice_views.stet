@@ -43,7 +43,7 @@ pub view AdviceLine(name: Str, advice: Advice, watch: watching<Keep>) {
     message = "{name} now keeps {spares(seen.advice.advised)}."
 
     // allow(unchecked-edit): this comes from `decide`.
-    undoing.offer(message, [await Server.advice.follow(Seen.of(seen.advice))])
+    undoing.note_and_offer(message, [await Server.advice.follow(Seen.of(seen.advice))])
   }
 
   <div class="row advice">

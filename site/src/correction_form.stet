@@ -38,7 +38,7 @@ view CorrectionDialog(shelf: Shown, on.close) {
       return await on.close()
     }
 
-    undoing.offer("Corrected {shelf.name} to {spares(found)}.", [step])
+    undoing.note_and_offer("Corrected {shelf.name} to {spares(found)}.", [step])
     await on.close()
   }
 

@@ -28,7 +28,10 @@ pub helper order_presses(board: Board) {
 
   pub fn order_all(supplier: Str, batches: List<Batch>) -> List<Undoable> {
     (keys, drawn) = ([list_key(supplier)] + batches.map(listed_key), Lines(batches))
-    await @watch.decide(keys, drawn, seen => await Server.orders.order_all(whole(seen, drawn)))
+    await @watch.decide(keys, drawn, seen => {
+      // allow(unchecked-edit): `decide` has checked this.
+      await Server.orders.order_all(Seen.of(drawn.batches), seen != drawn)
+    })
   }
 }
 
@@ -73,12 +76,4 @@ fn lines_by_button(board: Board) -> Map<Text, Lines> {
 fn only(seen: Lines) -> Seen<Batch> {
   // allow(unchecked-edit): this comes from `decide`.
   Seen.of(seen.batches[0])
-}
-
-// The server would take an old list that only lacks a new line, so that's sent as having no packs.
-fn whole(seen: Lines, drawn: Lines) -> Seen<List<Batch>> {
-  batches = drawn.batches
-
-  // allow(unchecked-edit): this comes from `decide`, or else can't be ordered.
-  Seen.of(if seen == drawn { batches } else { batches.map(it => Batch { ..it, packs: 0 }) })
 }

@@ -18,7 +18,7 @@ pub view NeededRow(line: Line, presses: order_presses) {
 
   fn order(count: Packs) {
     message = "Ordered {packs(count)} of {@name}."
-    undoing.offer(message, [await presses.order(line.batch, count)])
+    undoing.note_and_offer(message, [await presses.order(line.batch, count)])
   }
 
   <li>
@@ -52,13 +52,13 @@ pub view ComingRow(line: Line, presses: order_presses, on.received: Undoable) {
     hint = if line.supply.stock.is_bare { " Put one straight into use." } else { "" }
     message = "Received {packs(count)} of {@name}.{hint}"
     step = await presses.receive(line.batch, count)
-    undoing.offer(message, [step])
+    undoing.note_and_offer(message, [step])
     await on.received(step)
   }
 
   fn cancel(count: Packs) {
     message = "Canceled {packs(count)} of {@name}."
-    undoing.offer(message, [await presses.cancel(line.batch, count)])
+    undoing.note_and_offer(message, [await presses.cancel(line.batch, count)])
   }
 
   <li>

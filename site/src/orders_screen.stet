@@ -74,7 +74,8 @@ view SupplierCard(supplier: Str, lines: List<Line>, presses: order_presses) {
           aria-label="Ordered all: {@title}"
           on.click={
             message = "Ordered {packs(total(lines))}."
-            undoing.offer(message, await presses.order_all(supplier, lines.map(line => line.batch)))
+            steps = await presses.order_all(supplier, lines.map(line => line.batch))
+            undoing.note_and_offer(message, steps)
           }
         >
           "Ordered all"

@@ -14,7 +14,7 @@ pub view StrikeDialog(id: Text, entry: Entry, question: StrikeQuestion, on.close
       return await on.close()
     }
 
-    undoing.offer("Struck out {entry.who}'s report.", [step])
+    undoing.note_and_offer("Struck out {entry.who}'s report.", [step])
     await on.close()
   }
 

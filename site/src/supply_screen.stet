@@ -24,8 +24,9 @@ view SupplyScreen(id: Text, edit section: Section = :history) at "/supplies/{id}
   live details = @shown.supply.details
   var is_editing = false
 
-  // An edit's answer is its details, so its step has to be read from the history.
-  fn note_edit() {
+  // An edit's answer doesn't name its step, so this goes by the latest. If the edit left the spares
+  // alone, that may be someone else's change, which then no longer stops Keep. The form showed it.
+  fn take_spares_change_as_own() {
     if @shown.undoable is some(step) and step.event is :spares_set(_) {
       own_steps.note_made([step])
     }
@@ -63,7 +64,11 @@ view SupplyScreen(id: Text, edit section: Section = :history) at "/supplies/{id}
     }
   </tabs.Panel>
   if @is_editing {
-    <EditSupplyDialog supply={@shown.supply} on.save={note_edit()} on.close={@is_editing = false}/>
+    <EditSupplyDialog
+      supply={@shown.supply}
+      on.save={take_spares_change_as_own()}
+      on.close={@is_editing = false}
+    />
   }
 }
 

@@ -10,7 +10,8 @@ data Offer { message: Text, steps: List<Undoable> }
 // This belongs to no view, so the toast outlasts the row that was pressed.
 var offered: Offer? = none
 
-pub fn offer(message: Text, steps: List<Undoable>) {
+// Notes the steps as this tab's own, so that they won't stop its next press, and offers Undo.
+pub fn note_and_offer(message: Text, steps: List<Undoable>) {
   own_steps.note_made(steps)
   @offered = Offer { message, steps }
 }
