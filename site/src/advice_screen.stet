@@ -1,15 +1,15 @@
 // Every supply's advice, with those that need a change first.
-import ../../src/advice { Finding }
+import ../../src/advice { Advice, Finding }
 import ../../src/replay { Verdict }
-import ./advice_views { AdviceLine, Keep, heading, keeps_by_supply, tone }
+import ./advice_views { AdviceLine, heading, keep_buttons, tone }
 import ./layout { Shell }
+import ./stopping { watching }
 import ./wait_chart { ChartKey, WaitChart }
-import ./watching { watching }
 
 view AdviceScreen() at "/advice" in Shell {
   live findings = await Server.advice.findings()
   live latest = Map.of(@findings, it => (it.advice.supply_id, it.latest))
-  live watch = watching(keeps_by_supply(@findings.map(it => it.advice)), @latest)
+  live watch = watching(keep_buttons(@findings.map(it => it.advice)), @latest)
 
   <title>"Advice"</title>
   <header>
@@ -45,7 +45,7 @@ view AdviceScreen() at "/advice" in Shell {
   }
 }
 
-view FindingCard(finding: Finding, watch: watching<Keep>) {
+view FindingCard(finding: Finding, watch: watching<Advice>) {
   <li class="card stack finding">
     <div class="row">
       <h3><a href="/supplies/{finding.advice.supply_id}?section=waits">{finding.name}</a></h3>

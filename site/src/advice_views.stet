@@ -4,9 +4,8 @@ import ../../share/shelves { most_spares }
 import ../../src/advice { Advice }
 import ../../src/replay { Verdict }
 import ./stock_views { spares }
-import ./trails { Choice }
+import ./stopping { watching }
 import ./undoing
-import ./watching { watching }
 
 pub table heading(verdict: Verdict) -> Str {
   :too_few    => "Need more"
@@ -22,28 +21,18 @@ pub table tone(verdict: Verdict) -> Literal {
   :too_early  => "muted"
 }
 
-// What a Keep button decides on.
-pub type Keep { advice: Advice }
-
-pub Keep is Choice {
-  fn supply_ids(self) -> List<Text> { [@advice.supply_id] }
-  fn covers(self, _later: Keep) -> Bool { false }
-}
-
-pub fn keeps_by_supply(shown: [Advice]) -> Map<Text, Keep> {
-  Map.of(shown.filter(can_be_followed), advice => (advice.supply_id, Keep { advice }))
+pub fn keep_buttons(shown: [Advice]) -> Map<Text, List<Advice>> {
+  stopping.by_supply(shown.filter(can_be_followed))
 }
 
 fn can_be_followed(advice: Advice) -> Bool {
   advice.verdict is :too_few | :too_many and advice.advised <= most_spares
 }
 
-pub view AdviceLine(name: Str, advice: Advice, watch: watching<Keep>) {
-  fn follow(seen: Keep) {
-    message = "{name} now keeps {spares(seen.advice.advised)}."
-
-    // allow(unchecked-edit): this comes from `decide`.
-    undoing.note_and_offer(message, [await Server.advice.follow(Seen.of(seen.advice))])
+pub view AdviceLine(name: Str, advice: Advice, watch: watching<Advice>) {
+  fn follow(seen: Seen<Advice>) {
+    message = "{name} now keeps {spares(seen.value.advised)}."
+    undoing.note_and_offer(message, [await Server.advice.follow(seen)])
   }
 
   <div class="row advice">
@@ -52,9 +41,7 @@ pub view AdviceLine(name: Str, advice: Advice, watch: watching<Keep>) {
       <button
         class="end"
         aria-label="Keep {advice.advised}: {name}"
-        on.click={
-          await watch.decide([advice.supply_id], Keep { advice }, seen => await follow(seen))
-        }
+        on.click={await watch.press(advice.supply_id, advice, seen => await follow(seen))}
       >
         "Keep {advice.advised}"
       </button>

@@ -7,16 +7,18 @@ import ../../src/closet { Tile }
 import ../../src/sample
 import ./groups
 import ./layout { Shell }
+import ./stopping { watching }
 import ./supply_search
-import ./supply_tile { SupplyTile, undos_by_tile }
-import ./watching { watching }
+import ./supply_tile { SupplyTile }
 
 view ClosetScreen(edit search: Text = "") at "/" in Shell {
   live me = await Server.account.me()
   live tiles = await Server.closet.tiles()
   live found = matching(@tiles, @search)
   live places = groups.by_label(@found, tile => tile.place)
-  live watch = watching(undos_by_tile(@found), Map())
+
+  // No report can stand for another, whoever made or undid it, so this needs no latest steps.
+  live watch = watching(stopping.by_supply(@found.filter_map(tile => tile.undoable)))
 
   <header>
     <hgroup>

@@ -9,7 +9,7 @@ import ../../src/history { Undoable }
 import ../../src/replay { Wait }
 import ../../src/story { Entry, Story }
 import ../../src/undo
-import ./own_steps
+import ./stopping
 import ./strike_question { StrikeDialog }
 
 pub view HistoryTable(shown: Story) {
@@ -79,7 +79,7 @@ view UndoButton(entry: Entry, step: Undoable) {
       is_destructive: true,
     ) {
       await Server.undo.take_back(@decision.seen)
-      own_steps.note_undone([step])
+      stopping.note_undone([step])
     }
   }
 

@@ -4,15 +4,14 @@ import widgets/dialog
 import widgets/tabs
 import ../../src/story { Story }
 import ../../src/supplies { Listing }
-import ./advice_views { AdviceLine, keeps_by_supply }
+import ./advice_views { AdviceLine, keep_buttons }
 import ./correction_form { CorrectButton, Shown }
 import ./layout { Shell }
-import ./own_steps
 import ./stock_views { ShelfPicture, StockBadges, dotted }
+import ./stopping { watching }
 import ./story_tables { HistoryTable, WaitTable }
 import ./supply_form { EditSupplyDialog }
 import ./wait_chart { ChartKey, WaitChart }
-import ./watching { watching }
 
 table Section | title: Str {
   history     | "History"
@@ -27,9 +26,7 @@ view SupplyScreen(id: Text, edit section: Section = :history) at "/supplies/{id}
   // An edit's answer doesn't name its step, so this goes by the latest. If the edit left the spares
   // alone, that may be someone else's change, which then no longer stops Keep. The form showed it.
   fn take_spares_change_as_own() {
-    if @shown.undoable is some(step) and step.event is :spares_set(_) {
-      own_steps.note_made([step])
-    }
+    if @shown.undoable is some(step) and step.event is :spares_set(_) { stopping.note_made([step]) }
   }
 
   <title>{@details.name}</title>
@@ -110,7 +107,7 @@ const most_waits_drawn = 12
 view AdviceCard(shown: Story) {
   live recent = shown.waits[max(0, shown.waits.size - most_waits_drawn)..]
   live latest = Map.of([shown], it => (it.supply.id, it.latest))
-  live watch = watching(keeps_by_supply([shown.advice]), @latest)
+  live watch = watching(keep_buttons([shown.advice]), @latest)
 
   <div class="card stack wide">
     <h2>"Recent waits for a delivery"</h2>

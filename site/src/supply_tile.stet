@@ -1,5 +1,4 @@
 // One supply in the closet, with its two buttons.
-import calls { Seen }
 import icons { Icon }
 import widgets/dialog
 import widgets/relative_time { RelativeTime }
@@ -10,24 +9,10 @@ import ../../src/shelf { Report }
 import ../../src/undo
 import ./correction_form { CorrectButton }
 import ./stock_views { ShelfPicture, StockBadges, delivery_hint, spares }
-import ./trails { Choice }
-import ./watching { watching }
-
-// What a tile's Undo decides on. No report can stand for another, whoever made or undid it, so the
-// screen doesn't follow supplies' steps.
-pub type Undo { step: Undoable }
-
-pub Undo is Choice {
-  fn supply_ids(self) -> List<Text> { [] }
-  fn covers(self, _later: Undo) -> Bool { false }
-}
-
-pub fn undos_by_tile(tiles: [Tile]) -> Map<Text, Undo> {
-  Map.of(tiles.filter_map(tile => tile.undoable), step => (step.supply_id, Undo { step }))
-}
+import ./stopping { watching }
 
 // `reasons` are the other details that a search found it by.
-pub view SupplyTile(tile: Tile, reasons: List<Text>, watch: watching<Undo>) {
+pub view SupplyTile(tile: Tile, reasons: List<Text>, watch: watching<Undoable>) {
   <li class="card tile" class.bare={tile.stock.is_bare}>
     <hgroup>
       <h3>{tile.name}</h3>
@@ -78,13 +63,11 @@ pub view SupplyTile(tile: Tile, reasons: List<Text>, watch: watching<Undo>) {
   </li>
 }
 
-view UndoButton(name: Str, step: Undoable, watch: watching<Undo>) {
+view UndoButton(name: Str, step: Undoable, watch: watching<Undoable>) {
   fn take_back() {
-    keys: List<Text> = [step.supply_id]
-
-    // allow(unchecked-edit): this comes from `decide`.
-    await watch.decide(keys, Undo { step }, seen => await Server.undo.take_back(Seen.of(seen.step)))
-    await watch.catch_up(keys)
+    id = copy step.supply_id
+    await watch.press(id, step, seen => await Server.undo.take_back(seen))
+    await watch.start_afresh([id])
   }
 
   <button class="link" aria-label="Undo the report for {name}" on.click={await take_back()}>
@@ -101,7 +84,7 @@ fn describe(last: LastReport) -> Text {
 }
 
 // The report goes with the tile as it was when they pressed, however long they take to answer.
-fn send(take tile: Tile, report: Report, watch: watching<Undo>) {
+fn send(take tile: Tile, report: Report, watch: watching<Undoable>) {
   if report is :opened and not await is_another_pack(tile) { return }
   if report is :found_bare and not await is_really_bare(tile) { return }
   step = await Server.closet.send_report(tile.id, report, tile.view, tile.marks) catch refusal {
@@ -109,7 +92,7 @@ fn send(take tile: Tile, report: Report, watch: watching<Undo>) {
     return toasts.show(refusal.message, kind: :warning, duration: 15s)
   }
 
-  watch.mean(tile.id, Undo { step })
+  watch.start_from(tile.id, step)
   toasts.show("Thanks. That's noted for {tile.name}.", kind: :success)
 }
 

@@ -3,7 +3,7 @@ import calls { Seen }
 import widgets/toasts
 import ../../src/history { Undoable }
 import ../../src/undo
-import ./own_steps
+import ./stopping
 
 data Offer { message: Text, steps: List<Undoable> }
 
@@ -12,7 +12,7 @@ var offered: Offer? = none
 
 // Notes the steps as this tab's own, so that they won't stop its next press, and offers Undo.
 pub fn note_and_offer(message: Text, steps: List<Undoable>) {
-  own_steps.note_made(steps)
+  stopping.note_made(steps)
   @offered = Offer { message, steps }
 }
 
@@ -29,5 +29,5 @@ action take_back(steps: List<Undoable>) {
 
   // allow(unchecked-edit): these came in the reply to a save, so no refresh can change them.
   await Server.undo.take_back_all(Seen.of(steps))
-  own_steps.note_undone(steps)
+  stopping.note_undone(steps)
 }
