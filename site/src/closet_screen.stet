@@ -7,7 +7,7 @@ import ../../src/closet { Tile }
 import ../../src/sample
 import ./groups
 import ./layout { Shell }
-import ./stopping { watching }
+import ./reporting { reporting }
 import ./supply_search
 import ./supply_tile { SupplyTile }
 
@@ -16,9 +16,7 @@ view ClosetScreen(edit search: Text = "") at "/" in Shell {
   live tiles = await Server.closet.tiles()
   live found = matching(@tiles, @search)
   live places = groups.by_label(@found, tile => tile.place)
-
-  // No report can stand for another, whoever made or undid it, so this needs no latest steps.
-  live watch = watching(stopping.by_supply(@found.filter_map(tile => tile.undoable)))
+  live reports = reporting(@found.filter_map(tile => tile.undoable))
 
   <header>
     <hgroup>
@@ -47,7 +45,11 @@ view ClosetScreen(edit search: Text = "") at "/" in Shell {
       }
       <ul class="tiles">
         for tile in place.items {
-          <SupplyTile tile={tile} reasons={supply_search.reasons(@search, tile)} watch={@watch}/>
+          <SupplyTile
+            tile={tile}
+            reasons={supply_search.reasons(@search, tile)}
+            reports={@reports}
+          />
         }
       </ul>
     </div>

@@ -1,11 +1,11 @@
 // The button and form with which a buyer says how many spares are really there.
 import widgets/dialog
-import widgets/toasts
 import ../../src/amendments
 import ../../src/closet { Tile }
 import ../../src/history { Mark }
 import ../../src/shelf { SparesFound, Stock }
 import ./layout { Field }
+import ./refusals
 import ./stock_views { packs, spares }
 import ./undoing
 
@@ -33,8 +33,7 @@ pub view CorrectButton(shelf: Shown, ...button) {
 view CorrectionDialog(shelf: Shown, on.close) {
   fn save(found: SparesFound) {
     step = await Server.amendments.correct(shelf.id, shelf.latest, found) catch refusal {
-      if refusal.kind is not :invalid { fail refusal }
-      toasts.show(refusal.message, kind: :warning, duration: 15s)
+      refusals.warn_of(refusal)
       return await on.close()
     }
 

@@ -1,4 +1,5 @@
 // How a shelf is drawn and described, on every screen that shows one.
+import ../../src/closet { LastReport }
 import ../../src/shelf { Stock }
 
 pub fn packs(count: Int) -> Text { count.with_noun("pack", "packs") }
@@ -24,6 +25,14 @@ pub view StockBadges(stock: Stock) {
       <span class="badge primary">"{stock.on_order} on the way"</span>
     }
   </span>
+}
+
+pub fn describe_report(last: LastReport) -> Text {
+  who = if last.is_mine { "You" } else { last.reporter }
+  match last.report {
+    :opened => "{who} opened a spare"
+    :found_bare => "{who} found none"
+  }
 }
 
 pub const delivery_hint = "A spare has been opened, so the delivery may have come."

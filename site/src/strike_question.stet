@@ -1,16 +1,15 @@
 // What a buyer is asked before a report is struck out.
 import locale
 import widgets/dialog
-import widgets/toasts
 import ../../src/amendments { StrikeQuestion }
 import ../../src/story { Entry }
+import ./refusals
 import ./undoing
 
 pub view StrikeDialog(id: Text, entry: Entry, question: StrikeQuestion, on.close) {
   fn strike() {
     step = await Server.amendments.strike(id, question.latest, entry.mark.number) catch refusal {
-      if refusal.kind is not :invalid { fail refusal }
-      toasts.show(refusal.message, kind: :warning, duration: 15s)
+      refusals.warn_of(refusal)
       return await on.close()
     }
 
