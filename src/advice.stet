@@ -9,15 +9,8 @@ import ./state { State, Step }
 import ./strikes
 import ./waiting { is_most_ever }
 
-// `kept` is how many spares the supply keeps now. `bare_with` is only given if a bare shelf is why
-// no cut is advised, and is the most that it kept when it was found so.
-pub data Advice {
-  supply_id: Text,
-  kept: Int,
-  advised: Int,
-  verdict: Verdict,
-  bare_with: Int? = none,
-}
+// `kept` is how many spares the supply keeps now.
+pub data Advice { supply_id: Text, kept: Int, advised: Int, verdict: Verdict }
 
 // What a buyer may rely on: the number comes from all of the supply's saved history and from no
 // other's, with only its struck reports' packs left out, and the verdict fits it.
@@ -31,15 +24,14 @@ pub spec fn Advice.is_right_for(self, db: State, id: Str) -> Bool {
 
 spec fn Advice.fits(self, steps: [Step]) -> Bool {
   has_spares_to_cut = 1 <= @advised < @kept and has_had_a_replacement(steps)
-  is_most_ever(steps, none, @advised) and match (@verdict, @bare_with) {
-    (:too_few, none) => @advised > @kept
-    (:too_many, none) => has_spares_to_cut and not has_run_bare_with(steps, none, @advised)
-    (:just_right, none) => @advised == @kept and has_had_a_replacement(steps)
-    (:too_early, none) => @advised <= @kept and not has_had_a_replacement(steps)
-    (:too_early, some(spares)) => has_spares_to_cut
+  is_most_ever(steps, none, @advised) and match @verdict {
+    :too_few => @advised > @kept
+    :too_many => has_spares_to_cut and not has_run_bare_with(steps, none, @advised)
+    :just_right => @advised == @kept and has_had_a_replacement(steps)
+    :too_early(:nothing_replaced) => @advised <= @kept and not has_had_a_replacement(steps)
+    :too_early(:found_bare(spares)) => has_spares_to_cut
       and spares >= @advised
       and replay.is_most_kept_when_bare(steps, none, spares)
-    else => false
   }
 }
 
@@ -81,7 +73,6 @@ pub fn for_supply(db: State, staff: Staff, id: Str) -> (Advice, Replay) {
     kept,
     advised: replayed.advised,
     verdict: replayed.verdict(kept),
-    bare_with: if replayed.holds_back_a_cut(kept) { replayed.bare_with } else { none },
   }
 
   (advice, replayed)
@@ -161,7 +152,7 @@ export mutation follow(staff: Staff, edit db: State, edit tx: Tx, seen: Seen<Adv
     advice,
     message: "That advice has changed since you saw it. Please look again.",
   )
-  if advice.verdict is :just_right | :too_early {
+  if advice.verdict is :just_right | :too_early(_) {
     fail calls.invalid("No change is advised for that supply.")
   }
 

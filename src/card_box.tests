@@ -152,9 +152,10 @@ pub fn CardBox.stock(self) -> Stock {
 pub fn CardBox.verdict(self) -> Verdict {
   match (@most > @spares, @has_replaced, @most == @spares) {
     (true, _, _) => :too_few
-    (false, false, _) => :too_early
+    (false, false, _) => :too_early(:nothing_replaced)
     (false, true, true) => :just_right
-    (false, true, false) if @kept_when_bare.any(kept => kept >= @most) => :too_early
+    (false, true, false) if @kept_when_bare.max() is some(kept) and kept >= @most =>
+      :too_early(:found_bare(kept))
     (false, true, false) => :too_many
   }
 }

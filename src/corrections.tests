@@ -45,7 +45,7 @@ test "a wait goes on through a correction, unless nothing is then listed or on o
     expect figures(bea, tea) == Figures { left: 2, listed: 2, waiting: 4, advised: 4 }
     correct(bea, tea, 4)
     expect figures(bea, tea) == Figures { left: 4, listed: 0, waiting: 0, advised: 4 }
-    expect story_of(bea, tea).advice.verdict is :too_early
+    expect story_of(bea, tea).advice.verdict is :too_early(:nothing_replaced)
     if each(true, false) {
       report(ann, tea, :opened)
       expect figures(bea, tea) == Figures { left: 3, listed: 1, waiting: 1, advised: 4 }

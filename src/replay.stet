@@ -9,13 +9,13 @@ pub data Wait { began: Moment, ended: Moment? = none, packs: Int = 0, ran_bare: 
 
 // `counts` says how many packs were waiting at each step, and `waits` has the oldest first.
 // `has_evidence` says that a delivery has ended one of them. `bare_with` is the most spares that it
-// kept at any "Found none" that stands, or 0 if there's none.
+// kept at any "Found none" that stands, if there is one.
 pub data Replay {
   counts: List<Int>,
   waits: List<Wait>,
   advised: Int,
   has_evidence: Bool,
-  bare_with: Int = 0,
+  bare_with: Int? = none,
 }
 
 // Whether the step is a delivery that replaced an opened pack.
@@ -79,35 +79,39 @@ pub spec fn has_run_bare_with(steps: [Step], also: Int?, spares: Int) -> Bool {
   }
 }
 
-pub spec fn is_most_kept_when_bare(steps: [Step], also: Int?, spares: Int) -> Bool {
-  (spares == 0 or has_run_bare_with(steps, also, spares))
-    and not has_run_bare_with(steps, also, spares + 1)
+pub spec fn is_most_kept_when_bare(steps: [Step], also: Int?, most: Int?) -> Bool {
+  spares = most else return not has_run_bare_with(steps, also, 1)
+  has_run_bare_with(steps, also, spares) and not has_run_bare_with(steps, also, spares + 1)
 }
 
-fn most_kept_when_bare(steps: [Step], also: Int?) -> Int {
+fn most_kept_when_bare(steps: [Step], also: Int?) -> Int? {
   claim is_most_kept_when_bare(steps, also, result)
 
   struck = strikes.struck_flags(steps, also)
-  var most = 0
+  var most: Int? = none
   for number, step in steps {
     if step.event is :reported(:found_bare, _) and not struck[number] {
-      most = max(most, step.shelf.spares)
+      most = max(most else 0, step.shelf.spares)
     }
   }
 
   most
 }
 
-pub type Verdict = too_few | too_many | just_right | too_early
+pub type Verdict = too_few | too_many | just_right | too_early(Doubt)
 
-// Until a whole wait has been seen, a low count may only mean that the supply is new.
+// Why a low count may not be enough to go by.
+pub type Doubt =
+  // Until a whole wait has been seen, it may only mean that the supply is new.
+  | nothing_replaced
+  // The cut would be to no more than it once ran bare with. That can happen with a low count, since
+  // packs that a correction finds missing aren't counted.
+  | found_bare(most_kept: Int)
+
 pub fn Replay.verdict(self, spares: Int) -> Verdict {
   if @advised > spares { return :too_few }
-  if not @has_evidence or @holds_back_a_cut(spares) { return :too_early }
-  if @advised < spares { :too_many } else { :just_right }
-}
-
-// Packs that a correction finds missing aren't counted, so a shelf can run bare with a low count.
-pub fn Replay.holds_back_a_cut(self, spares: Int) -> Bool {
-  @has_evidence and @advised < spares and @advised <= @bare_with
+  if not @has_evidence { return :too_early(:nothing_replaced) }
+  if @advised == spares { return :just_right }
+  if @bare_with is some(kept) and kept >= @advised { return :too_early(:found_bare(kept)) }
+  :too_many
 }

@@ -22,7 +22,7 @@ fn make(edit steps: List<Step>, spares: Few, move: Move, at: Moment) {
     :correct(found) => :corrected(found)
     :follow_advice => {
       replayed = run(steps)
-      if replayed.verdict(current.spares) is :just_right | :too_early { return }
+      if replayed.verdict(current.spares) is :just_right | :too_early(_) { return }
       :spares_set(shelf.Spares.of(replayed.advised) else return)
     }
   }
@@ -54,12 +54,13 @@ expect run([]) == Replay { counts: [], waits: [], advised: 0, has_evidence: fals
 
 test "fewer spares are only advised once a delivery has ended a wait" {
   waiting = run(history_of(3, [:open, :open]))
-  expect waiting.verdict(1) is :too_few and waiting.verdict(each(2, 3)) is :too_early
+  expect waiting.verdict(1) is :too_few
+    and waiting.verdict(each(2, 3)) is :too_early(:nothing_replaced)
   replaced = run(history_of(3, [:open, :open, :order(2), :receive(2)]))
   expect replaced.verdict(2) is :just_right and replaced.verdict(3) is :too_many
 
   only_topped_up = run(history_of(2, [:keep(3), :order(1), :receive(1)]))
-  expect only_topped_up.verdict(3) is :too_early
+  expect only_topped_up.verdict(3) is :too_early(:nothing_replaced)
 }
 
 // ## Against a closet that's run with a card for each pack

@@ -434,7 +434,7 @@ test "from the strike on, the extra packs are known and get used up" {
     report(ann, tea, :opened, times: 3)
     strike_out(bea, tea, 1)
     expect figures(bea, tea) == Figures { left: 8, listed: 0, waiting: 0, advised: 3 }
-    expect story_of(bea, tea).advice.verdict is :too_early
+    expect story_of(bea, tea).advice.verdict is :too_early(:nothing_replaced)
     report(ann, tea, :opened, times: 3)
     expect figures(bea, tea) == Figures { left: 5, listed: 0, waiting: 0, advised: 3 }
     report(ann, tea, :opened)

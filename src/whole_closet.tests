@@ -71,14 +71,7 @@ fn is_good(button: Button, shown: [Taken], log: [Taken]) -> Bool {
 }
 
 fn advice_of(supply_id: Str, box: CardBox) -> Advice {
-  verdict = box.verdict()
-  bare_with = if verdict is :too_early and box.has_replaced {
-    box.kept_when_bare.max()
-  } else {
-    none
-  }
-
-  Advice { supply_id, kept: box.spares, advised: box.most, verdict, bare_with }
+  Advice { supply_id, kept: box.spares, advised: box.most, verdict: box.verdict() }
 }
 
 fn note(edit log: List<Taken>, button: Button, serial: Int) {

@@ -1,10 +1,24 @@
 // Every supply's advice, with those that need a change first.
 import ../../src/advice { Advice, Finding }
 import ../../src/replay { Verdict }
-import ./advice_views { AdviceLine, heading, keep_buttons, tone }
+import ./advice_views { AdviceLine, keep_buttons }
 import ./layout { Shell }
 import ./stopping { watching }
 import ./wait_chart { ChartKey, WaitChart }
+
+table Heading | title: Str         | tone: Literal {
+  too_few     | "Need more"        | "danger"
+  too_many    | "Have too many"    | "warning"
+  just_right  | "Just right"       | "success"
+  too_early   | "Too early to say" | "muted"
+}
+
+table heading_for(verdict: Verdict) -> Heading {
+  :too_few      => :too_few
+  :too_many     => :too_many
+  :just_right   => :just_right
+  :too_early(_) => :too_early
+}
 
 view AdviceScreen() at "/advice" in Shell {
   live findings = await Server.advice.findings()
@@ -23,19 +37,19 @@ view AdviceScreen() at "/advice" in Shell {
     return
   }
   <dl class="stats">
-    for verdict in Verdict.all {
+    for heading in Heading.all {
       <div>
-        <dt><span class="status {tone(verdict)}">{heading(verdict)}</span></dt>
-        <dd>"{@findings.count(it => it.advice.verdict == verdict)}"</dd>
+        <dt><span class="status {heading.tone}">{heading.title}</span></dt>
+        <dd>"{@findings.count(it => heading_for(it.advice.verdict) == heading)}"</dd>
       </div>
     }
   </dl>
   <ChartKey/>
-  for verdict in Verdict.all {
-    alike = @findings.filter(it => it.advice.verdict == verdict)
+  for heading in Heading.all {
+    alike = @findings.filter(it => heading_for(it.advice.verdict) == heading)
     if alike.is_empty() { continue }
     <div class="stack verdict">
-      <h2>{heading(verdict)}</h2>
+      <h2>{heading.title}</h2>
       <ul class="tiles">
         for finding in alike key finding.advice.supply_id {
           <FindingCard finding={finding} watch={@watch}/>

@@ -2,24 +2,9 @@
 import calls { Seen }
 import ../../share/shelves { most_spares }
 import ../../src/advice { Advice }
-import ../../src/replay { Verdict }
 import ./stock_views { spares }
 import ./stopping { watching }
 import ./undoing
-
-pub table heading(verdict: Verdict) -> Str {
-  :too_few    => "Need more"
-  :too_many   => "Have too many"
-  :just_right => "Just right"
-  :too_early  => "Too early to say"
-}
-
-pub table tone(verdict: Verdict) -> Literal {
-  :too_few    => "danger"
-  :too_many   => "warning"
-  :just_right => "success"
-  :too_early  => "muted"
-}
 
 pub fn keep_buttons(shown: [Advice]) -> Map<Text, List<Advice>> {
   stopping.by_supply(shown.filter(can_be_followed))
@@ -57,9 +42,9 @@ fn explain(shown: Advice) -> Text {
     :too_few => "Keeps {kept}, but has needed {shown.advised}."
     :too_many => "Keeps {kept}, but has never needed more than {shown.advised}."
     :just_right => "Keeps {kept}, and has needed just that."
-    :too_early if shown.bare_with is some(then) =>
+    :too_early(:found_bare(then)) =>
       "Keeps {kept}, and was found bare while keeping {then}, so no cut is advised."
-    :too_early =>
+    :too_early(:nothing_replaced) =>
       "Keeps {kept}, and has needed {shown.advised} so far. No replacement has come yet."
   }
 }
