@@ -1,6 +1,7 @@
 // Which supplies need more spares, and which have too many.
 import calls { Seen }
 import server/backend { Staff, Tx }
+import ../share/charts { waits_drawn }
 import ./access
 import ./history { Mark, Undoable }
 import ./replay { Replay, Verdict, Wait, has_run_bare_with }
@@ -86,8 +87,6 @@ pub data Finding {
   latest: Mark,  // The supply's latest step.
 }
 
-const waits_in_a_finding = 12
-
 // The supplies that are furthest from their advice come first.
 export query findings(staff: Staff, db: State) -> List<Finding> {
   claim succeeds == access.is_buyer(staff)
@@ -120,7 +119,7 @@ export query findings(staff: Staff, db: State) -> List<Finding> {
 
     (advice, replayed) = for_supply(db, staff, id)
     waits = replayed.waits
-    recent_waits = waits[max(0, waits.size - waits_in_a_finding)..]
+    recent_waits = waits_drawn(waits)
     latest = history.latest(db, id).mark
     found.push(Finding { name: supply.name, advice, wait_count: waits.size, recent_waits, latest })
   }

@@ -2,6 +2,7 @@
 import icons { Icon }
 import widgets/dialog
 import widgets/tabs
+import ../../share/charts { waits_drawn }
 import ../../src/story { Story }
 import ../../src/supplies { Listing }
 import ./advice_views { AdviceLine, keep_buttons }
@@ -102,10 +103,8 @@ view ShelfCard(shown: Story) {
   </div>
 }
 
-const most_waits_drawn = 12
-
 view AdviceCard(shown: Story) {
-  live recent = shown.waits[max(0, shown.waits.size - most_waits_drawn)..]
+  live recent = waits_drawn(shown.waits)
   live latest = Map.of([shown], it => (it.supply.id, it.latest))
   live watch = watching(keep_buttons([shown.advice]), @latest)
 
