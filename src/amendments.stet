@@ -66,12 +66,12 @@ export query strike_question(staff: Staff, db: State, id: Text, shown: Mark) -> 
   }
 }
 
-fn outcome_of(steps: [Step], also: Int?) -> Outcome {
-  last = strikes.standing(steps, also)[steps.size - 1].shelf
+fn outcome_of(steps: [Step], to_strike: Int?) -> Outcome {
+  last = strikes.standing(steps, to_strike)[steps.size - 1].shelf
   Outcome {
     spares_left: last.spares_left(),
     to_order: last.to_order(),
-    advised: replay.run(steps, also).advised,
+    advised: replay.run(steps, to_strike).advised,
   }
 }
 

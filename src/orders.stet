@@ -119,22 +119,27 @@ fn urgency(line: Line) -> (Bool, Int, Moment) {
   (not line.supply.stock.is_bare, line.supply.stock.spares_left, line.since)
 }
 
+// When the supply came on the list. A replay always knows, but it reads the whole history.
 fn listed_since(db: State, staff: Staff, id: Str) -> Moment {
+  listed_since_as_saved(db, id) else listed_since_as_replayed(access.steps(db, staff, id))
+}
+
+// Reads just the latest steps, and returns none if it meets a strike. The shelves that were saved
+// before that still count its report, so they may have packs listed that never should have been.
+fn listed_since_as_saved(db: State, id: Str) -> Moment? {
   var since = history.latest(db, id).mark.at
   for row in db.history.all().under(id).reversed() {
     step = row.value()
     if step.shelf.to_order() == 0 { break }
-    if step.event is :struck(_, _) {
-      return listed_since_in(strikes.standing(access.steps(db, staff, id)))
-    }
-
+    if step.event is :struck(_, _) { return none }
     since = step.at
   }
 
   since
 }
 
-fn listed_since_in(steps: [Step]) -> Moment {
+fn listed_since_as_replayed(take saved: List<Step>) -> Moment {
+  steps = strikes.standing(saved)
   unlisted = steps[..steps.size - 1].find_last_where(step => step.shelf.to_order() == 0)
   steps[(unlisted else panic("a shelf is full when it's added")) + 1].at
 }

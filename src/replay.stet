@@ -23,10 +23,10 @@ spec fn is_replacement(steps: [Step], counts: [Int], number: Int) -> Bool {
   steps[number].event is :received(_) and counts[number] < counts[number - 1]
 }
 
-// Give it the steps as they were saved. `also` is a report that's about to be struck.
-pub fn run(take steps: List<Step>, also: Int? = none) -> Replay {
+// Give it the steps as they were saved. It leaves out report `to_strike` as if that were struck.
+pub fn run(take steps: List<Step>, to_strike: Int? = none) -> Replay {
   claim result.counts.size == (old steps).size and every number in 0..(old steps).size {
-    result.counts[number] == count_at(old steps, also, number)
+    result.counts[number] == count_at(old steps, to_strike, number)
   }
 
   // The advised number of spares equals the most packs ever opened and not yet replaced at one
@@ -36,19 +36,19 @@ pub fn run(take steps: List<Step>, also: Int? = none) -> Replay {
 
   // No strike takes it below the packs from other reports that were really counted as waiting.
   claim every number in 0..(old steps).size {
-    result.advised >= waiting.unstruck_at(old steps, also, number)
+    result.advised >= waiting.unstruck_at(old steps, to_strike, number)
   }
 
   claim result.has_evidence
     == any at in 1..(old steps).size { is_replacement(old steps, result.counts, at) }
 
-  claim is_most_kept_when_bare(old steps, also, result.bare_with)
+  claim is_most_kept_when_bare(old steps, to_strike, result.bare_with)
 
-  bare_with = most_kept_when_bare(steps, also)
-  unstruck = waiting.unstruck_counts(steps, also)
+  bare_with = most_kept_when_bare(steps, to_strike)
+  unstruck = waiting.unstruck_counts(steps, to_strike)
   var counts = List<Int>(), waits = List<Wait>(), advised = 0, has_evidence = false
   var current: Wait? = none
-  for done, step in strikes.standing(steps, also) {
+  for done, step in strikes.standing(steps, to_strike) {
     invariant (current?.packs else 0) == if done == 0 { 0 } else { counts[done - 1] }
 
     packs = max(step.shelf.unreplaced, unstruck[done])
@@ -71,23 +71,24 @@ pub fn run(take steps: List<Step>, also: Int? = none) -> Replay {
 }
 
 // Whether a report that isn't struck found the shelf bare while it kept at least this many.
-pub spec fn has_run_bare_with(steps: [Step], also: Int?, spares: Int) -> Bool {
+pub spec fn has_run_bare_with(steps: [Step], to_strike: Int?, spares: Int) -> Bool {
   any number, step in steps {
     step.event is :reported(:found_bare, _)
-      and not strikes.is_struck(steps, also, number)
+      and not strikes.is_struck(steps, to_strike, number)
       and step.shelf.spares >= spares
   }
 }
 
-pub spec fn is_most_kept_when_bare(steps: [Step], also: Int?, most: Int?) -> Bool {
-  spares = most else return not has_run_bare_with(steps, also, 1)
-  has_run_bare_with(steps, also, spares) and not has_run_bare_with(steps, also, spares + 1)
+pub spec fn is_most_kept_when_bare(steps: [Step], to_strike: Int?, most: Int?) -> Bool {
+  spares = most else return not has_run_bare_with(steps, to_strike, 1)
+  has_run_bare_with(steps, to_strike, spares)
+    and not has_run_bare_with(steps, to_strike, spares + 1)
 }
 
-fn most_kept_when_bare(steps: [Step], also: Int?) -> Int? {
-  claim is_most_kept_when_bare(steps, also, result)
+fn most_kept_when_bare(steps: [Step], to_strike: Int?) -> Int? {
+  claim is_most_kept_when_bare(steps, to_strike, result)
 
-  struck = strikes.struck_flags(steps, also)
+  struck = strikes.struck_flags(steps, to_strike)
   var most: Int? = none
   for number, step in steps {
     if step.event is :reported(:found_bare, _) and not struck[number] {

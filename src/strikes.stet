@@ -4,22 +4,23 @@
 import ./shelf { Event, Shelf }
 import ./state { Step }
 
-// `also` is the number of a report that's about to be struck, if there is one.
-pub spec fn is_struck(steps: [Step], also: Int?, number: Int) -> Bool {
-  also == number or any step in steps { step.event.struck_number() == number }
+// Here and in waiting.stet and replay.stet, `to_strike` asks what a strike would do. It's the
+// number of a report to leave out as if it were struck, or none for the history as it is.
+pub spec fn is_struck(steps: [Step], to_strike: Int?, number: Int) -> Bool {
+  to_strike == number or any step in steps { step.event.struck_number() == number }
 }
 
 // The shelf after this step. Up to the first struck report that's the saved one, which an earlier
 // release may have counted by other rules.
-pub spec fn shelf_at(steps: [Step], also: Int?, number: Int) -> Shelf {
+pub spec fn shelf_at(steps: [Step], to_strike: Int?, number: Int) -> Shelf {
   require 0 <= number < steps.size
 
-  if number == 0 or every earlier in 1..=number { not is_struck(steps, also, earlier) } {
+  if number == 0 or every earlier in 1..=number { not is_struck(steps, to_strike, earlier) } {
     return steps[number].shelf
   }
 
-  previous = shelf_at(steps, also, number - 1)
-  if is_struck(steps, also, number) or steps[number].event is :struck(_, _) { return previous }
+  previous = shelf_at(steps, to_strike, number - 1)
+  if is_struck(steps, to_strike, number) or steps[number].event is :struck(_, _) { return previous }
 
   // No sound history gets here: see `every_later_step_stands`.
   if previous.refusal(steps[number].event) is some(:not_on_order) { return previous }
@@ -27,43 +28,48 @@ pub spec fn shelf_at(steps: [Step], also: Int?, number: Int) -> Shelf {
 }
 
 // The same steps, with those shelves. Struck reports and strikes stay in, and change nothing.
-pub fn standing(take steps: List<Step>, also: Int? = none) -> List<Step> {
+pub fn standing(take steps: List<Step>, to_strike: Int? = none) -> List<Step> {
   claim result.size == (old steps).size and every number, step in old steps {
-    result[number] == Step { ..step, shelf: shelf_at(old steps, also, number) }
+    result[number] == Step { ..step, shelf: shelf_at(old steps, to_strike, number) }
   }
 
-  struck = struck_flags(steps, also)
+  struck = struck_flags(steps, to_strike)
   var is_replaying = false
   for number in 1..steps.size {
-    invariant is_replaying == any earlier in 1..number { is_struck(old steps, also, earlier) }
+    invariant is_replaying == any earlier in 1..number { is_struck(old steps, to_strike, earlier) }
     invariant steps.size == (old steps).size and every at, step in old steps {
       steps[at]
-        == if at < number { Step { ..step, shelf: shelf_at(old steps, also, at) } } else { step }
+        == if at < number {
+          Step { ..step, shelf: shelf_at(old steps, to_strike, at) }
+        } else {
+          step
+        }
     }
 
     if struck[number] { is_replaying = true }
     if not is_replaying { continue }
-    steps[number].shelf = replayed(steps[number - 1].shelf, steps[number].event, struck[number])
+    steps[number].shelf = next_shelf(steps[number - 1].shelf, steps[number].event, struck[number])
   }
 
   steps
 }
 
 // Says of each step whether it's a struck report.
-pub fn struck_flags(steps: [Step], also: Int?) -> List<Bool> {
+pub fn struck_flags(steps: [Step], to_strike: Int?) -> List<Bool> {
   claim result.size == steps.size
-    and every number in 0..steps.size { result[number] == is_struck(steps, also, number) }
+    and every number in 0..steps.size { result[number] == is_struck(steps, to_strike, number) }
 
   var struck = List.filled(steps.size, false)
   for step in steps {
     if step.event is :struck(number, _) { struck[number] = true }
   }
 
-  if also is some(number) { struck[number] = true }
+  if to_strike is some(number) { struck[number] = true }
   struck
 }
 
-pub fn replayed(previous: Shelf, event: Event, is_left_out: Bool) -> Shelf {
+// One step of a replay. A strike has done its work by leaving its report out.
+pub fn next_shelf(previous: Shelf, event: Event, is_left_out: Bool) -> Shelf {
   if is_left_out or event is :struck(_, _) { previous } else { previous.replayed(event) }
 }
 
@@ -92,7 +98,7 @@ pub fn refusal(steps: [Step], number: Int) -> Literal? {
 
 // The event that strikes out this report.
 pub fn strike_of(steps: [Step], number: Int) -> Event {
-  :struck(number, standing(steps, also: number)[steps.size - 1].shelf.recount())
+  :struck(number, standing(steps, to_strike: number)[steps.size - 1].shelf.recount())
 }
 
 // ## What users rely on
@@ -111,29 +117,29 @@ spec fn has_right_books(steps: [Step]) -> Bool {
   every number in 1..steps.size { keeps_the_books(steps[number - 1].shelf, steps[number]) }
 }
 
-spec fn leaves_out_only_reports(steps: [Step], also: Int?) -> Bool {
-  (if also is some(number) { is_report(steps, number) }) and every step in steps {
+spec fn leaves_out_only_reports(steps: [Step], to_strike: Int?) -> Bool {
+  (if to_strike is some(number) { is_report(steps, number) }) and every step in steps {
     if step.event is :struck(number, _) { is_report(steps, number) }
   }
 }
 
 // As in every other proof, a count that passes 64 bits is left out.
-pub spec fn never_overflows(steps: [Step], also: Int?) -> Bool {
+pub spec fn never_overflows(steps: [Step], to_strike: Int?) -> Bool {
   every number in 1..steps.size {
-    (previous, event) = (shelf_at(steps, also, number - 1), steps[number].event)
+    (previous, event) = (shelf_at(steps, to_strike, number - 1), steps[number].event)
     previous.refusal(event) is some(:not_on_order) or previous.replayed(event) returns _
   }
 }
 
 // Whichever reports are left out, every order, delivery and change of spares has its full effect.
-pub proof fn every_later_step_stands(steps: [Step], also: Int?, number: Int) {
-  require has_right_books(steps) and leaves_out_only_reports(steps, also)
-  require never_overflows(steps, also) and 0 <= number < steps.size
+pub proof fn every_later_step_stands(steps: [Step], to_strike: Int?, number: Int) {
+  require has_right_books(steps) and leaves_out_only_reports(steps, to_strike)
+  require never_overflows(steps, to_strike) and 0 <= number < steps.size
 
-  spec left = shelf_at(steps, also, number)
+  spec left = shelf_at(steps, to_strike, number)
   claim left.spares == steps[number].shelf.spares and left.on_order == steps[number].shelf.on_order
 
-  if number > 0 { every_later_step_stands(steps, also, number - 1) }
+  if number > 0 { every_later_step_stands(steps, to_strike, number - 1) }
 }
 
 // A new step only changes the past if it's a strike, and then just as its question said.

@@ -49,8 +49,8 @@ test "counts that an earlier release saved are kept, up to the first struck repo
   steps[4].shelf = Shelf { ..steps[4].shelf, unreplaced: 2, let_off: 1 }
   add_reports(edit steps, :opened, times: 2)
   expect standing(steps) == steps
-  expect counts_in(standing(steps, also: 5)) == [0, 1, 2, 3, 2, 2, 3]
-  expect counts_in(standing(steps, also: 3)) == [0, 1, 2, 2, 2, 3, 4]
+  expect counts_in(standing(steps, to_strike: 5)) == [0, 1, 2, 3, 2, 2, 3]
+  expect counts_in(standing(steps, to_strike: 3)) == [0, 1, 2, 2, 2, 3, 4]
 }
 
 test "a Found none stands for the packs that an earlier release gave it" {

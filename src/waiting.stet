@@ -4,38 +4,37 @@ import ./shelf { Shelf }
 import ./state { Step }
 import ./strikes { is_struck, shelf_at }
 
-// The step's count, which the history, waits and advice all go by. `also` is the number of a report
-// that's about to be struck, if there is one.
-pub spec fn count_at(steps: [Step], also: Int?, number: Int) -> Int {
+// The step's count, which the history, waits and advice all go by.
+pub spec fn count_at(steps: [Step], to_strike: Int?, number: Int) -> Int {
   require 0 <= number < steps.size
 
-  max(shelf_at(steps, also, number).unreplaced, unstruck_at(steps, also, number))
+  max(shelf_at(steps, to_strike, number).unreplaced, unstruck_at(steps, to_strike, number))
 }
 
-pub spec fn is_most_ever(steps: [Step], also: Int?, packs: Int) -> Bool {
-  (every number in 0..steps.size { count_at(steps, also, number) <= packs })
-    and (packs == 0 or any number in 0..steps.size { count_at(steps, also, number) == packs })
+pub spec fn is_most_ever(steps: [Step], to_strike: Int?, packs: Int) -> Bool {
+  (every number in 0..steps.size { count_at(steps, to_strike, number) <= packs })
+    and (packs == 0 or any number in 0..steps.size { count_at(steps, to_strike, number) == packs })
 }
 
 // How many of the packs that were counted as waiting at this step came from reports that stand.
-pub spec fn unstruck_at(steps: [Step], also: Int?, number: Int) -> Int {
+pub spec fn unstruck_at(steps: [Step], to_strike: Int?, number: Int) -> Int {
   require 0 <= number < steps.size
 
   counted = steps[number].shelf.unreplaced
-  counted - struck_among(steps, also, steps[..number + 1], number, counted)
+  counted - struck_among(steps, to_strike, steps[..number + 1], number, counted)
 }
 
 // The oldest packs are replaced first, so those waiting were the latest reported. This says how
 // many of the latest `packs`, up to step `number` of the history as it was `then`, have since been
 // struck.
-spec fn struck_among(steps: [Step], also: Int?, then: [Step], number: Int, packs: Int) -> Int {
+spec fn struck_among(steps: [Step], to_strike: Int?, then: [Step], number: Int, packs: Int) -> Int {
   require 0 <= number < then.size and packs >= 0
   claim 0 <= result <= packs
 
   if number == 0 { return 0 }
   own = min(packs, packs_reported(then, number))
-  earlier = struck_among(steps, also, then, number - 1, packs - own)
-  if is_struck(steps, also, number) { earlier + own } else { earlier }
+  earlier = struck_among(steps, to_strike, then, number - 1, packs - own)
+  if is_struck(steps, to_strike, number) { earlier + own } else { earlier }
 }
 
 // A report stands for the packs that it took off the shelf. For a "Found none", that depends on
@@ -48,15 +47,15 @@ spec fn packs_reported(then: [Step], number: Int) -> Int {
 }
 
 // Tallies are only brought up to date when packs are waiting, and only from a struck report on.
-pub fn unstruck_counts(steps: [Step], also: Int?) -> List<Int> {
+pub fn unstruck_counts(steps: [Step], to_strike: Int?) -> List<Int> {
   claim result.size == steps.size
-    and every number in 0..steps.size { result[number] == unstruck_at(steps, also, number) }
+    and every number in 0..steps.size { result[number] == unstruck_at(steps, to_strike, number) }
 
-  struck_now = strikes.struck_flags(steps, also)
+  struck_now = strikes.struck_flags(steps, to_strike)
   var struck_then = List.filled(steps.size, false), tallies = List<Tally>(), counts = List<Int>()
   for number, step in steps {
     invariant counts.size == number
-      and every at in 0..number { counts[at] == unstruck_at(steps, also, at) }
+      and every at in 0..number { counts[at] == unstruck_at(steps, to_strike, at) }
     invariant struck_then.size == steps.size
       and every at in 0..steps.size { struck_then[at] == is_struck(steps[..number], none, at) }
     invariant are_right(tallies, steps[..number], struck_now)
@@ -82,14 +81,14 @@ pub fn unstruck_counts(steps: [Step], also: Int?) -> List<Int> {
       replaced = max(0, tallies[number].packs - packs)
       first = tallies.partition_point(tally => tally.packs < replaced)
       from_first = tallies[first].packs - replaced
-      proof tallies_add_up(steps, also, then, tallies, struck_now, first, number, packs)
-      prove struck_among(steps, also, then, first, from_first)
+      proof tallies_add_up(steps, to_strike, then, tallies, struck_now, first, number, packs)
+      prove struck_among(steps, to_strike, then, first, from_first)
         == if struck_now[first] { from_first } else { 0 }
       packs -= tallies[number].struck_packs - tallies[first].struck_packs
       if struck_now[first] { packs -= from_first }
     }
 
-    prove packs == unstruck_at(steps, also, number)
+    prove packs == unstruck_at(steps, to_strike, number)
     counts.push(packs)
   }
 
@@ -132,7 +131,7 @@ fn catch_up(edit tallies: List<Tally>, then: [Step], struck_then: [Bool], struck
     was_struck = struck_then[number]
     is_replayed = previous.is_replayed or was_struck
     left = if is_replayed {
-      strikes.replayed(previous.shelf, step.event, was_struck)
+      strikes.next_shelf(previous.shelf, step.event, was_struck)
     } else {
       step.shelf
     }
@@ -151,7 +150,7 @@ fn catch_up(edit tallies: List<Tally>, then: [Step], struck_then: [Bool], struck
 // The steps after `first` can be taken all at once, by subtracting its tally from the later one.
 proof fn tallies_add_up(
   steps: [Step],
-  also: Int?,
+  to_strike: Int?,
   then: [Step],
   tallies: [Tally],
   struck_now: [Bool],
@@ -160,21 +159,21 @@ proof fn tallies_add_up(
   packs: Int,
 ) {
   require are_right(tallies, then, struck_now) and 0 <= first <= number < tallies.size
-  require every at in 0..tallies.size { struck_now[at] == is_struck(steps, also, at) }
+  require every at in 0..tallies.size { struck_now[at] == is_struck(steps, to_strike, at) }
 
   spec later = tallies[number].packs - tallies[first].packs
   claim later >= 0
   claim if packs >= later {
-    struck_among(steps, also, then, number, packs)
+    struck_among(steps, to_strike, then, number, packs)
       == tallies[number].struck_packs
         - tallies[first].struck_packs
-        + struck_among(steps, also, then, first, packs - later)
+        + struck_among(steps, to_strike, then, first, packs - later)
   }
 
   if first < number {
     tallies_add_up(
       steps,
-      also,
+      to_strike,
       then,
       tallies,
       struck_now,
@@ -218,11 +217,11 @@ proof fn same_strikes_same_packs(steps: [Step], next: Step, then: [Step], number
 }
 
 // Before the first struck report, and so all through a history with none, the saved counts stand.
-pub proof fn counts_stand_until_a_struck_report(steps: [Step], also: Int?, number: Int) {
+pub proof fn counts_stand_until_a_struck_report(steps: [Step], to_strike: Int?, number: Int) {
   require 0 <= number < steps.size
-    and every earlier in 1..=number { not is_struck(steps, also, earlier) }
+    and every earlier in 1..=number { not is_struck(steps, to_strike, earlier) }
 
-  claim count_at(steps, also, number) == steps[number].shelf.unreplaced
+  claim count_at(steps, to_strike, number) == steps[number].shelf.unreplaced
 }
 
 // The latest count is the shelf's own, so the extra packs that a strike finds do get used up.
