@@ -91,6 +91,13 @@ fn most_kept_when_bare(steps: [Step], to_strike: Int?) -> Int? {
   struck = strikes.struck_flags(steps, to_strike)
   var most: Int? = none
   for number, step in steps {
+    invariant if most is some(spares) { has_run_bare_with(steps, to_strike, spares) }
+    invariant every at in 0..number {
+      if steps[at].event is :reported(:found_bare, _) and not struck[at] {
+        steps[at].shelf.spares <= (most else 0)
+      }
+    }
+
     if step.event is :reported(:found_bare, _) and not struck[number] {
       most = max(most else 0, step.shelf.spares)
     }

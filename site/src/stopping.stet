@@ -85,8 +85,9 @@ pub helper watching<T: Subject + Copy + Owned + Equal>(
 
     since = Clock.monotonic()
     for key in @trails.keys() {
-      (was, subjects) = (@trails[key].drawn().subjects, buttons.get(key))
-      if subjects != was {
+      was = @trails[key].drawn().subjects
+      if buttons.get(key) != was {
+        subjects = copy buttons.get(key)
         causes = changes_to((was else []) + (subjects else []))
         @trails[key].add(Sighting { subjects, since, causes })
       }
@@ -137,9 +138,9 @@ pub helper watching<T: Subject + Copy + Owned + Equal>(
       if not keys.has(key) { @trails[key].start_at(long_ago) }
     }
 
-    outdated = keys.filter_map(key => @trails.get(key)?.outdated(@own_steps)).first()
-    await send(outdated else drawn) catch refusal {
-      is_stopped = outdated is not none and refusal.kind is :invalid
+    outdated = keys.filter_map(key => @trails.get(key)?.outdated(@own_steps))
+    await send(outdated.first() else drawn) catch refusal {
+      is_stopped = not outdated.is_empty() and refusal.kind is :invalid
       if is_stopped or refusal.code == "changed_elsewhere" { await start_afresh(keys) }
       fail if is_stopped { CallError { ..refusal, message: please_check } } else { refusal }
     }
