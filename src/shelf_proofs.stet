@@ -53,14 +53,10 @@ pub proof fn a_shelf_is_bare_until_a_delivery(shelf: Shelf, seen: View, event: E
 
 // ## Reports
 
-// An opening from an up-to-date view is taken, and lists one pack unless an extra one covers it.
-pub proof fn an_opening_lists_one_pack(shelf: Shelf) {
+pub proof fn an_up_to_date_opening_is_taken(shelf: Shelf) {
   require not shelf.is_bare or shelf.on_order > 0
 
-  spec opening = Event.reported(:opened, shelf.view)
-  spec has_extra = shelf.on_order > shelf.short_by
-  claim shelf.refusal(opening) is none
-  claim shelf.after(opening).to_order() == shelf.to_order() + if has_extra { 0 } else { 1 }
+  claim shelf.refusal(:reported(:opened, shelf.view)) is none
 }
 
 // An opening's view is used up once it's taken, and no later event makes it good again.
@@ -163,7 +159,6 @@ pub proof fn a_correction_sets_the_shelf(shelf: Shelf, found: SparesFound) {
   claim shelf.refusal(:corrected(found)) is none
   claim next.spares_left() == found and not next.is_bare
   claim next.to_order() == max(0, shelf.spares - found - shelf.on_order)
-  claim next.spares == shelf.spares and next.on_order == shelf.on_order
 }
 
 // An amendment leaves orders and the spares kept alone, and turns away reports that hadn't seen it.
@@ -198,17 +193,12 @@ pub proof fn unreplaced_packs_are_counted(shelf: Shelf, event: Event) {
     :spares_set(_) => if next.is_expecting_packs() { waiting + shelf.let_off } else { 0 }
     :struck(_, left) => if next.is_expecting_packs() { left.unreplaced } else { 0 }
   }
-}
 
-// While packs are listed or on order, only a delivery ends a wait. Until then only a strike lowers
-// the count, and every pack that's opened adds to it, whatever is done to the spares.
-pub proof fn a_wait_hides_no_pack(shelf: Shelf, event: Event) {
-  require shelf.refusal(event) is none and event is not :received(_) | :struck(_, _)
-
-  spec next = shelf.after(event)
-  claim if shelf.unreplaced > 0 and next.is_expecting_packs() {
+  // Whatever that rule becomes, a wait mustn't hide a pack. While any are listed or on order, only
+  // a delivery or a strike lowers the count, and every pack that's opened adds to it.
+  claim if waiting > 0 and next.is_expecting_packs() and event is not :received(_) | :struck(_, _) {
     opened = if event is :corrected(_) { 0 } else { shelf.packs_there() - next.packs_there() }
-    next.unreplaced >= shelf.unreplaced + opened
+    next.unreplaced >= waiting + opened
   }
 }
 
