@@ -1,11 +1,40 @@
-// What has to be true of every screen.
-import test_tabs { css }
-import server/scenarios
+// A walk through the screens, and what has to be true of every one.
+import test_tabs { css, open_tab }
+import server/scenarios { wait }
+import ./account { sign_in_by_form }
 import ./main { play }
 import ./office { order_packs, report, set_up_office }
 import ./supplies { Details }
 
 with scenarios
+
+test "the example in README.md runs as shown" with test_tabs {
+  play(() => {
+    tab = open_tab("/")
+    sign_in_by_form(tab, "admin", "a-password")
+    tab.click("Supplies")
+    tab.click("Add a supply")
+    tab.type("Name", "Tape")
+    tab.type("Spares to keep", "2")
+    tab.click("Add to the closet")
+
+    tab.click("Closet")
+    tab.click("Opened a spare: Tape")
+    expect tab.texts(css(".tile .badge")) == ["1 spare left", "1 to order"]
+
+    tab.click(css("nav a[href='/orders']"))
+    expect tab.texts(css(".to-order .quantity, .to-order .name")) == ["1 ×", "Tape"]
+    tab.click("Ordered: Tape")
+    expect tab.texts(css(".on-the-way .name")) == ["Tape"]
+    wait(2s)
+    tab.click("Received: Tape")
+    expect tab.is_visible("Tape: 2 spares should be there now, behind the pack in use.")
+
+    tab.click("Advice")
+    expect tab.texts(css(".advice p, .advice button"))
+      == ["Keeps 2 spares, but has never needed more than 1.", "Keep 1"]
+  })
+}
 
 test "a buyer's Closet link leads back to the closet" with test_tabs {
   play(() => {
