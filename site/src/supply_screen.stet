@@ -105,7 +105,7 @@ view ShelfCard(shown: Story) {
 
 view AdviceCard(shown: Story) {
   live recent = waits_drawn(shown.waits)
-  live latest = Map.of([shown], it => (it.supply.id, it.latest))
+  live latest = Map.of([shown.supply.id], id => (id, shown.latest))
   live watch = watching(keep_buttons([shown.advice]), @latest)
 
   <div class="card stack wide">
